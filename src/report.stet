@@ -1,0 +1,28 @@
+// A report is what one handset believes about a member of the tour. It's what packets carry, and
+// what is saved.
+import addr
+import bytes { Bytes }
+
+// A handset that announces a number every microsecond takes 285 years to get here.
+pub const max_incarnation = 1 << 53
+
+// A handset draws its id at its first start, so two guests who share a name are never confused.
+pub type Id = u64
+pub type Name = Text where 1 <= it.size <= 32, "must be 1 to 32 bytes"
+pub type Incarnation = Int where 0 <= it <= max_incarnation
+pub type Role = guest | guide
+pub type Status = present | suspected | signed_out
+
+pub data Report is Bytes {
+  id: Id,
+  name: Name,
+  role: Role,
+  address: addr.Endpoint,
+  incarnation: Incarnation,
+  status: Status,
+}
+
+// Returns a handset's own report with a number above `number`, or none if there's no such number.
+pub fn Report.raised_above(self, number: Incarnation) -> Report? {
+  Report { ..self, incarnation: try Incarnation.of(number + 1) }
+}

@@ -1,0 +1,38 @@
+// What a handset remembers across a restart.
+import addr
+import error
+import server/rules
+import server/saved_state
+import server/store
+import ./report { Id, Name, Report, Role }
+
+pub type State { own_id: Id? = none, reports: store.Table<Id, Report> = store.Table() }
+pub State is store.Tables
+
+pub State is saved_state.Stored {
+  fn rules(_before: State, _after: State, edit _tx: saved_state.Tx) {}
+}
+
+pub const database = saved_state.Database<State>.new()
+
+// What the command line says about this handset. Any of it may differ from the last run's.
+pub data Profile { name: Name, role: Role, address: addr.Endpoint }
+
+// Saves and returns this handset's own report, with a number above the last run's.
+pub fn begin_run(profile: Profile) -> Report {
+  new_id = Random.bytes(8).be64(0) else panic("a u64 is eight bytes")
+  database.change(rules.no_caller(), (state, _) => state.begin_run(profile, new_id))
+}
+
+fn State.begin_run(edit self, profile: Profile, new_id: Id) -> Report {
+  Profile { name, role, address } = profile
+  id = @own_id else new_id
+  var me = Report { id, name, role, address, incarnation: 0, status: :present }
+  if @reports.get(id) is some(last) {
+    me = me.raised_above(last.incarnation) else fail error.other("no incarnation number is left")
+  }
+
+  @own_id = id
+  @reports.put(id, me)
+  me
+}
