@@ -11,8 +11,9 @@ import ./radio
 import ./report { Name }
 import ./saved { Profile, database }
 import ./station { Station }
+import ./tour_key { TourKey }
 
-// Keeps track of the people on a walking tour.
+// Keeps track of the people on a walking tour. TOUR_KEY is the secret that they share.
 data Options is cli.Cli {
   name: Name,           // who carries this handset
   listen: net.Address,  // its IP address and UDP port, as the other handsets reach it
@@ -34,10 +35,11 @@ fn Options.profile(self) -> Profile {
   Profile { name: @name, role: if @guide { :guide } else { :guest }, address }
 }
 
-fn serve(options: Options, profile: Profile) {
+fn serve(options: Options, profile: Profile, take key: TourKey) {
   _serving = serving.begin()
-  link = radio.open(options.listen)
-  var running = Station.new(Handset.new(saved.begin_run(profile)), link)
+  tour = key.fingerprint()
+  link = radio.open(options.listen, key)
+  var running = Station.new(Handset.new(saved.begin_run(tour, profile)), link)
   Console.line("listening on {options.listen}")
   tasks.cancel_when(() => running.run(), () => { _ = Signal.wait_for_term() })
 }
@@ -48,7 +50,8 @@ fn main() {
   system.private_file_modes()
   options = cli.read<Options>("rollcall")
   profile = options.profile()
+  key = tour_key.from_environment()
   with saved_state.Store = database.open_in(options.data.path()) {
-    database.upkeep().run(() => serve(options, profile))
+    database.upkeep().run(() => serve(options, profile, key))
   }
 }

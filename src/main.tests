@@ -1,6 +1,7 @@
 // These tests run the real main on a simulated network, disk and clock, and play the other handsets
 // packet by packet.
 import bytes
+import sha256
 import server/scenarios {
   checkpoint, power_loss, run_command, send_sigterm, start, stored_rows, udp_connect_to,
   udp_listen_at, write_bytes,
@@ -11,7 +12,17 @@ import ./samples { sample }
 
 with scenarios
 
-const flags: List<Str> = ["--name", "Ann", "--listen", "127.0.0.1:8090", "--data", "data"]
+const secret = "the-harbor-walk-at-ten"
+
+const flags: List<Str> = [
+  "TOUR_KEY={secret}",
+  "--name",
+  "Ann",
+  "--listen",
+  "127.0.0.1:8090",
+  "--data",
+  "data",
+]
 
 // Runs Ann's handset. The test plays member 1.
 fn with_handset(scene: fn()) {
@@ -22,13 +33,20 @@ fn with_handset(scene: fn()) {
   })
 }
 
-fn exchange(body: Body) -> Packet? {
-  reply = write_bytes("peer", bytes.encode(Packet { sender: sample(1), body }), 200ms)
-  bytes.try_decode<Packet>(reply.bytes())
+fn signed(body: Body, key: Str = secret) -> List<u8> {
+  encoded = bytes.encode(Packet { sender: sample(1), body })
+  concat([sha256.hmac_bytes(key, encoded), encoded])
+}
+
+fn send(datagram: [u8]) -> Packet? {
+  reply = write_bytes("peer", datagram, 200ms).bytes()
+  if reply.is_empty() { return none }
+  expect sha256.hmac_bytes(secret, reply[32..]) == reply[..32]
+  bytes.try_decode<Packet>(reply[32..])
 }
 
 fn ping(callee: Report) -> Packet? {
-  exchange(:ping(Call { ticket: 7, caller: sample(1), callee }))
+  send(signed(:ping(Call { ticket: 7, caller: sample(1), callee })))
 }
 
 // Pings the handset by the id that it saved, and returns the report that it answers with.
@@ -63,7 +81,7 @@ test "a restarted handset keeps its id and raises its number" {
 test "a datagram that isn't a packet is ignored" {
   with_handset(() => {
     size = each(1, 100, 1400, 5000)
-    expect write_bytes("peer", List.filled(size, u8(0x83)), 200ms).bytes().is_empty()
+    expect send(List.filled(size, u8(0x83))) is none
     expect own_report().name == "Ann"
   })
 }
@@ -81,5 +99,38 @@ test "an address that other handsets can't send to is refused" {
     listen = each("0.0.0.0:8090", "127.0.0.1:0", "localhost:8090")
     refused = run_command("--name Ann --data data --listen {listen}")
     expect refused.exit_code == 2 and refused.stderr.contains("own IP address")
+  })
+}
+
+test "a packet from another tour, or with any byte changed, is ignored" {
+  with_handset(() => {
+    body = Body.ping(Call { ticket: 7, caller: sample(1), callee: own_report() })
+    expect send(signed(body, key: "the-castle-walk-at-noon")) is none
+    for at in 0..signed(body).size {
+      var datagram = signed(body)
+      datagram[at] ^= 1
+      expect send(datagram) is none
+    }
+
+    expect send(signed(body)) is not none
+  })
+}
+
+test "a handset doesn't start without a key" {
+  scenarios.run(main, autostart: false, () => {
+    refused = run_command("--name Ann --data data --listen 127.0.0.1:8090")
+    expect refused.exit_code == 2 and refused.stderr.contains("TOUR_KEY")
+  })
+}
+
+test "another tour's data folder is refused, and left as it was" {
+  with_handset(() => {
+    before = own_report()
+    send_sigterm()
+    refused =
+      run_command("TOUR_KEY=the-castle-walk-at-noon --name Bo --data data --listen 127.0.0.1:8090")
+    expect refused.exit_code == 2 and refused.stderr.contains("another TOUR_KEY")
+    start([])
+    expect own_report().id == before.id
   })
 }

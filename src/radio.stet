@@ -1,30 +1,41 @@
-// Sends and receives packets over UDP.
+// Sends and receives packets over UDP. A datagram is a signature, and then the packet that it
+// signs.
 import addr
 import bytes
 import error
 import net
 import ./packet { Packet }
+import ./tour_key { TourKey, signature_size }
 
 // This fits in one frame on Wi-Fi or Ethernet, so a packet is never split into fragments.
 pub const max_datagram_size = 1400
 
-pub type Radio { socket: net.Socket }
+pub type Radio { socket: net.Socket, key: TourKey }
 
-pub fn open(address: net.Address) -> Radio {
-  Radio { socket: net.listen_udp(address.host, address.port) }
+pub fn open(address: net.Address, take key: TourKey) -> Radio {
+  Radio { socket: net.listen_udp(address.host, address.port), key }
 }
 
 // A send that fails is one more lost packet, which the protocol already allows for.
 pub fn Radio.send(self, to: addr.Endpoint, packet: Packet) {
-  _ = Udp.send(@socket, net.any_host("{to.address}"), net.Port(to.port), bytes.encode(packet))
+  encoded = bytes.encode(packet)
+  datagram = @key.signature(encoded) + encoded
+  _ = Udp.send(@socket, net.any_host("{to.address}"), net.Port(to.port), datagram)
 }
 
-// Waits for a datagram, and returns none if it isn't a packet or the wait is interrupted.
+// Waits for a datagram, and returns none if it isn't this tour's packet or the wait is interrupted.
 pub fn Radio.receive(self) -> Packet? {
   var datagram = List<u8>()
   match Udp.receive(@socket, edit datagram, max_datagram_size) {
-    :ok(_, _) => bytes.try_decode<Packet>(datagram)
+    :ok(_, _) => @read(datagram)
     :refused | :timed_out | :canceled => none
     :closed | :malformed => fail error.other("the socket failed")
   }
+}
+
+fn Radio.read(self, datagram: [u8]) -> Packet? {
+  if datagram.size < signature_size { return none }
+  encoded = datagram[signature_size..]
+  if not @key.has_signed(encoded, datagram[..signature_size]) { return none }
+  bytes.try_decode<Packet>(encoded)
 }

@@ -1,12 +1,18 @@
 // What a handset remembers across a restart.
 import addr
 import error
+import server/config
 import server/rules
 import server/saved_state
 import server/store
 import ./report { Id, Name, Report, Role }
 
-pub type State { own_id: Id? = none, reports: store.Table<Id, Report> = store.Table() }
+pub type State {
+  tour: List<u8>? = none,  // the fingerprint of the tour's key
+  own_id: Id? = none,
+  reports: store.Table<Id, Report> = store.Table(),
+}
+
 pub State is store.Tables
 
 pub State is saved_state.Stored {
@@ -19,12 +25,17 @@ pub const database = saved_state.Database<State>.new()
 pub data Profile { name: Name, role: Role, address: addr.Endpoint }
 
 // Saves and returns this handset's own report, with a number above the last run's.
-pub fn begin_run(profile: Profile) -> Report {
+pub fn begin_run(tour: [u8], profile: Profile) -> Report {
+  // Yesterday's guests would be reported missing from today's tour.
+  if database.state().tour is some(saved) and saved != tour {
+    fail config.invalid("--data", "was used with another TOUR_KEY. Give each tour its own folder")
+  }
+
   new_id = Random.bytes(8).be64(0) else panic("a u64 is eight bytes")
-  database.change(rules.no_caller(), (state, _) => state.begin_run(profile, new_id))
+  database.change(rules.no_caller(), (state, _) => state.begin_run(tour, profile, new_id))
 }
 
-fn State.begin_run(edit self, profile: Profile, new_id: Id) -> Report {
+fn State.begin_run(edit self, tour: [u8], profile: Profile, new_id: Id) -> Report {
   Profile { name, role, address } = profile
   id = @own_id else new_id
   var me = Report { id, name, role, address, incarnation: 0, status: :present }
@@ -32,6 +43,7 @@ fn State.begin_run(edit self, profile: Profile, new_id: Id) -> Report {
     me = me.raised_above(last.incarnation) else fail error.other("no incarnation number is left")
   }
 
+  @tour = copy tour
   @own_id = id
   @reports.put(id, me)
   me
