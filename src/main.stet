@@ -39,7 +39,8 @@ fn serve(options: Options, profile: Profile, take key: TourKey) {
   _serving = serving.begin()
   tour = key.fingerprint()
   link = radio.open(options.listen, key)
-  var running = Station.new(Handset.new(saved.begin_run(tour, profile)), link)
+  me = saved.begin_run(tour, profile)
+  var running = Station.new(Handset.new(me, saved.others()), link)
   Console.line("listening on {options.listen}")
   tasks.cancel_when(() => running.run(), () => { _ = Signal.wait_for_term() })
 }

@@ -1,5 +1,6 @@
 // These tests run the real main on a simulated network, disk and clock, and play the other handsets
 // packet by packet.
+import addr
 import bytes
 import sha256
 import server/scenarios {
@@ -51,8 +52,10 @@ fn ping(callee: Report) -> Packet? {
 
 // Pings the handset by the id that it saved, and returns the report that it answers with.
 fn own_report() -> Report {
-  id = stored_rows("reports")[0].key.to_u64() else panic("a key is an id")
-  (ping(Report { ..sample(2), id }) else panic("no answer")).sender
+  row = stored_rows("reports").first_where(row => row.value.contains("Ann")) else panic("not saved")
+  id = row.key.to_u64() else panic("a key is an id")
+  address = addr.parse_endpoint("127.0.0.1:8090") else panic("that's an address")
+  (ping(Report { ..sample(2), id, name: "Ann", address }) else panic("no answer")).sender
 }
 
 test "a handset answers a ping with its own report" {
@@ -132,5 +135,24 @@ test "another tour's data folder is refused, and left as it was" {
     expect refused.exit_code == 2 and refused.stderr.contains("another TOUR_KEY")
     start([])
     expect own_report().id == before.id
+  })
+}
+
+test "a number that cleared a suspicion isn't used again after a power loss" {
+  with_handset(() => {
+    expect ping(Report { ..own_report(), status: :suspected })?.sender.incarnation == 1
+    power_loss()
+    start([])
+    expect own_report().incarnation == 2
+  })
+}
+
+test "a suspicion outlasts a power loss, so an old packet can't undo it" {
+  with_handset(() => {
+    me = own_report()
+    _ = send(signed(:ping(Call { ticket: 7, caller: sample(1, :suspected), callee: me })))
+    power_loss()
+    start([])
+    expect ping(me)?.body is some(:ack(call)) and call.caller == sample(1, :suspected)
   })
 }

@@ -15,5 +15,12 @@ pub type Body =
 
 pub data Packet is Bytes { sender: Report, body: Body }
 
+// Returns every report that the packet carries.
+pub fn Packet.reports(self) -> List<Report> {
+  match @body {
+    :ping(call) | :ack(call) => [@sender, call.caller, call.callee]
+  }
+}
+
 // Something to say, and where to send it.
 pub data Message { to: addr.Endpoint, body: Body }

@@ -26,3 +26,17 @@ pub data Report is Bytes {
 pub fn Report.raised_above(self, number: Incarnation) -> Report? {
   Report { ..self, incarnation: try Incarnation.of(number + 1) }
 }
+
+// Whether this report replaces another about the same member. A higher number always does. With the
+// same number, the only change is from present to suspected.
+pub fn Report.supersedes(self, held: Report) -> Bool {
+  if @incarnation != held.incarnation { return @incarnation > held.incarnation }
+  @status is :suspected and held.status is :present
+}
+
+// Returns a handset's own report once it has heard a rumor about itself. It outbids any rumor that
+// is wrong and not yet out of date: a suspicion, or a number that it announced and failed to save.
+pub fn Report.correcting(self, rumor: Report) -> Report {
+  if rumor == self or rumor.incarnation < @incarnation { return self }
+  @raised_above(rumor.incarnation) else self
+}

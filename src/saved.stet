@@ -48,3 +48,22 @@ fn State.begin_run(edit self, tour: [u8], profile: Profile, new_id: Id) -> Repor
   @reports.put(id, me)
   me
 }
+
+// Returns what was last known of everyone but this handset's own user.
+pub fn others() -> List<Report> {
+  state = database.state()
+  state.reports.all().values().filter(report => report.id != state.own_id)
+}
+
+// Saves the reports that have changed, if any have.
+pub fn remember(reports: [Report]) {
+  changed = database.state().unsaved(reports)
+  if changed.is_empty() { return }
+  database.change(rules.no_caller(), (state, _) => {
+    for report in changed { state.reports.put(report.id, report) }
+  })
+}
+
+fn State.unsaved(self, reports: [Report]) -> List<Report> {
+  reports.filter(report => @reports.get(report.id) != report)
+}

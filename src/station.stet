@@ -1,7 +1,9 @@
-// The loop that connects a handset to its radio. It's the only task that touches the handset.
+// The loop that connects a handset to its radio, its disk and its user. It's the only task that
+// touches the handset.
 import tasks
-import ./handset { Handset }
+import ./handset { Handset, Reaction }
 import ./radio { Radio }
+import ./saved
 
 pub type Station { handset: Handset, radio: Radio }
 
@@ -13,8 +15,14 @@ pub fn Station.new(take handset: Handset, take radio: Radio) -> Station {
 pub fn Station.run(edit self) {
   while not tasks.is_canceled() {
     packet = @radio.receive() else continue
-    for message in @handset.receive(packet) {
-      @radio.send(message.to, @handset.packet(message.body))
-    }
+    reaction = @handset.receive(packet)
+    @carry_out(reaction)
   }
+}
+
+fn Station.carry_out(edit self, reaction: Reaction) {
+  // This comes first, so that a restart can't take back what the handset has said.
+  saved.remember(@handset.reports())
+  for notice in reaction.notices { Console.line(notice.text()) }
+  for message in reaction.messages { @radio.send(message.to, @handset.packet(message.body)) }
 }

@@ -1,0 +1,16 @@
+// What a handset tells the person who carries it.
+import ./report { Report }
+
+pub type Notice = joined(Report) | roll_is_full
+
+pub Notice is Shown {
+  fn text(self) -> LogLine {
+    match self {
+      :joined(member) => "joined: {label(member)}"
+      :roll_is_full => "the roll is full: nobody else can join"
+    }
+  }
+}
+
+// Two guests may share a name, so the address goes with it.
+fn label(member: Report) -> LogLine { "{member.name} at {member.address}" }
