@@ -13,13 +13,19 @@ import ./saved { Profile, database }
 import ./station { Station }
 import ./tour_key { TourKey }
 
+type Beat = Duration where 10ms <= it <= 1m, "must be from 10ms to 1m"
+
 // Keeps track of the people on a walking tour. TOUR_KEY is the secret that they share.
-data Options is cli.Cli {
-  name: Name,           // who carries this handset
-  listen: net.Address,  // its IP address and UDP port, as the other handsets reach it
-  data: cli.File,       // a folder for what it remembers across a restart
-  guide: Bool,          // this is the guide's handset
+data Options {
+  name: Name,                 // who carries this handset
+  listen: net.Address,        // its IP address and UDP port, as the other handsets reach it
+  data: cli.File,             // a folder for what it remembers across a restart
+  guide: Bool,                // this is the guide's handset
+  join: List<addr.Endpoint>,  // the IP address and port of any handset that's on the tour
+  beat: Beat = 500ms,         // the time between pings
 }
+
+Options is cli.Cli { join as "--join" }
 
 // The other handsets send to the address that this one announces, so it has to be a real one.
 fn announced_address(listen: net.Address) -> addr.Endpoint? {
@@ -31,16 +37,24 @@ fn announced_address(listen: net.Address) -> addr.Endpoint? {
 fn Options.profile(self) -> Profile {
   address = announced_address(@listen)
     else fail cli.invalid("rollcall", "--listen needs this handset's own IP address and a port")
-
+  if not @guide and @join.is_empty() { fail cli.invalid("rollcall", "give --guide or --join") }
   Profile { name: @name, role: if @guide { :guide } else { :guest }, address }
 }
+
+fn random_u64() -> u64 { Random.bytes(8).be64(0) else panic("a u64 is eight bytes") }
 
 fn serve(options: Options, profile: Profile, take key: TourKey) {
   _serving = serving.begin()
   tour = key.fingerprint()
   link = radio.open(options.listen, key)
-  me = saved.begin_run(tour, profile)
-  var running = Station.new(Handset.new(me, saved.others()), link)
+  me = saved.begin_run(tour, profile, new_id: random_u64())
+  var running = Station {
+    handset: Handset.new(me, saved.others(), seed: random_u64()),
+    radio: link,
+    beat: options.beat,
+    contacts: options.join,
+  }
+
   Console.line("listening on {options.listen}")
   tasks.cancel_when(() => running.run(), () => { _ = Signal.wait_for_term() })
 }

@@ -7,7 +7,7 @@ import server/scenarios {
   checkpoint, power_loss, run_command, send_sigterm, start, stored_rows, udp_connect_to,
   udp_listen_at, write_bytes,
 }
-import ./packet { Body, Call, Packet }
+import ./packet { Answer, Body, Call, Packet }
 import ./report { Report }
 import ./samples { sample }
 
@@ -23,6 +23,10 @@ const flags: List<Str> = [
   "127.0.0.1:8090",
   "--data",
   "data",
+  "--join",
+  "127.0.0.1:9001",
+  "--beat",
+  "1m",
 ]
 
 // Runs Ann's handset. The test plays member 1.
@@ -39,11 +43,20 @@ fn signed(body: Body, key: Str = secret) -> List<u8> {
   concat([sha256.hmac_bytes(key, encoded), encoded])
 }
 
+// Sends a datagram, and returns the packets that arrive in the next moment.
+fn exchange(datagram: [u8]) -> List<Packet> {
+  var packets = List<Packet>()
+  loop {
+    reply = write_bytes("peer", if packets.is_empty() { datagram } else { [] }, 10ms).bytes()
+    if reply.is_empty() { return packets }
+    expect sha256.hmac_bytes(secret, reply[32..]) == reply[..32]
+    packets.push(bytes.try_decode<Packet>(reply[32..]) else panic("that isn't a packet"))
+  }
+}
+
+// Returns the ack to a datagram, and leaves out what the handset sends unprompted.
 fn send(datagram: [u8]) -> Packet? {
-  reply = write_bytes("peer", datagram, 200ms).bytes()
-  if reply.is_empty() { return none }
-  expect sha256.hmac_bytes(secret, reply[32..]) == reply[..32]
-  bytes.try_decode<Packet>(reply[32..])
+  exchange(datagram).first_where(packet => packet.body is :ack(_))
 }
 
 fn ping(callee: Report) -> Packet? {
@@ -62,7 +75,10 @@ test "a handset answers a ping with its own report" {
   with_handset(() => {
     me = own_report()
     expect me.name == "Ann" and me.status is :present and "{me.address}" == "127.0.0.1:8090"
-    expect ping(me)?.body == :ack(Call { ticket: 7, caller: sample(1), callee: me })
+    expect ping(me)?.body == :ack(Answer {
+      call: Call { ticket: 7, caller: sample(1), callee: me },
+      is_caller_known: true,
+    })
   })
 }
 
@@ -100,7 +116,7 @@ test "a handset stops cleanly at SIGTERM" {
 test "an address that other handsets can't send to is refused" {
   scenarios.run(main, autostart: false, () => {
     listen = each("0.0.0.0:8090", "127.0.0.1:0", "localhost:8090")
-    refused = run_command("--name Ann --data data --listen {listen}")
+    refused = run_command("--guide --name Ann --data data --listen {listen}")
     expect refused.exit_code == 2 and refused.stderr.contains("own IP address")
   })
 }
@@ -121,7 +137,7 @@ test "a packet from another tour, or with any byte changed, is ignored" {
 
 test "a handset doesn't start without a key" {
   scenarios.run(main, autostart: false, () => {
-    refused = run_command("--name Ann --data data --listen 127.0.0.1:8090")
+    refused = run_command("--guide --name Ann --data data --listen 127.0.0.1:8090")
     expect refused.exit_code == 2 and refused.stderr.contains("TOUR_KEY")
   })
 }
@@ -130,8 +146,9 @@ test "another tour's data folder is refused, and left as it was" {
   with_handset(() => {
     before = own_report()
     send_sigterm()
-    refused =
-      run_command("TOUR_KEY=the-castle-walk-at-noon --name Bo --data data --listen 127.0.0.1:8090")
+    refused = run_command(
+      "TOUR_KEY=the-castle-walk-at-noon --guide --name Bo --data data --listen 127.0.0.1:8090"
+    )
     expect refused.exit_code == 2 and refused.stderr.contains("another TOUR_KEY")
     start([])
     expect own_report().id == before.id
@@ -153,6 +170,13 @@ test "a suspicion outlasts a power loss, so an old packet can't undo it" {
     _ = send(signed(:ping(Call { ticket: 7, caller: sample(1, :suspected), callee: me })))
     power_loss()
     start([])
-    expect ping(me)?.body is some(:ack(call)) and call.caller == sample(1, :suspected)
+    expect ping(me)?.body is some(:ack(answer)) and answer.call.caller == sample(1, :suspected)
+  })
+}
+
+test "a guest has to say where to join" {
+  scenarios.run(main, autostart: false, () => {
+    refused = run_command("TOUR_KEY={secret} --name Ann --data data --listen 127.0.0.1:8090")
+    expect refused.exit_code == 2 and refused.stderr.contains("--join")
   })
 }

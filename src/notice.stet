@@ -1,12 +1,13 @@
 // What a handset tells the person who carries it.
 import ./report { Report }
 
-pub type Notice = joined(Report) | roll_is_full
+pub type Notice = joined(Report) | confirmed(guide: Report) | roll_is_full
 
 pub Notice is Shown {
   fn text(self) -> LogLine {
     match self {
       :joined(member) => "joined: {label(member)}"
+      :confirmed(guide) => "you are on the tour, confirmed by {label(guide)}"
       :roll_is_full => "the roll is full: nobody else can join"
     }
   }

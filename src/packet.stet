@@ -9,16 +9,28 @@ pub type Ticket = u64
 // One handset's attempt to reach another.
 pub data Call { ticket: Ticket, caller: Report, callee: Report }
 
-pub type Body =
-  | ping(Call)  // Are you there?
-  | ack(Call)   // I am.
+// `is_caller_known` is false if the callee's roll had no room for the caller.
+pub data Answer { call: Call, is_caller_known: Bool }
 
-pub data Packet is Bytes { sender: Report, body: Body }
+pub type Body =
+  | hello         // I'm new here. Who is the guide?
+  | tell(Report)  // This is who you asked about.
+  | ping(Call)    // Are you there?
+  | ack(Answer)   // I am.
+
+// With this much news, the largest packet still fits in a datagram.
+pub const max_news = 9
+
+pub data Packet is Bytes { sender: Report, body: Body, news: List<Report> = [] }
 
 // Returns every report that the packet carries.
-pub fn Packet.reports(self) -> List<Report> {
-  match @body {
-    :ping(call) | :ack(call) => [@sender, call.caller, call.callee]
+pub fn Packet.reports(self) -> List<Report> { [@sender] + @body.reports() + @news }
+
+fn Body.reports(self) -> List<Report> {
+  match self {
+    :hello => []
+    :tell(report) => [report]
+    :ping(call) | :ack(Answer { call, .. }) => [call.caller, call.callee]
   }
 }
 

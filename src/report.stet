@@ -22,6 +22,10 @@ pub data Report is Bytes {
   status: Status,
 }
 
+pub fn Report.is_on_tour(self) -> Bool { @status is not :signed_out }
+
+pub fn Report.is_leading(self) -> Bool { @role is :guide and @is_on_tour() }
+
 // Returns a handset's own report with a number above `number`, or none if there's no such number.
 pub fn Report.raised_above(self, number: Incarnation) -> Report? {
   Report { ..self, incarnation: try Incarnation.of(number + 1) }

@@ -1,10 +1,15 @@
 // A handset's list of the other members of the tour.
+import random
 import ./member { Member }
 import ./notice { Notice }
+import ./packet { max_news }
 import ./report { Id, Report }
 
 // With the handset's own user, that's a tour of 250.
 pub const max_others = 249
+
+// The rest of a packet's news is old, so that a handset that missed something still catches up.
+const max_fresh_news = 6
 
 // Nobody is ever removed, since an old packet could then bring them back.
 pub type Roll { pub readonly members: Map<Id, Member> = Map() }
@@ -15,11 +20,34 @@ pub fn Roll.report_on(self, id: Id) -> Report? { @members.get(id)?.report }
 
 pub fn Roll.reports(self) -> List<Report> { @members.map((_, member) => member.report) }
 
+pub fn Roll.reports_where(self, test: fn(Member) -> Bool) -> List<Report> {
+  @members.filter_map((_, member) => if test(member) { member.report } else { none })
+}
+
+// Picks the reports that ride along on a packet.
+pub fn Roll.news(self, edit rng: random.Rng) -> List<Report> {
+  fresh = rng.sample(@reports_where(member => member.is_news()), max_fresh_news)
+  fresh + rng.sample(@reports_where(member => not member.is_news()), max_news - fresh.size)
+}
+
 pub fn Roll.hear(edit self, report: Report, edit notices: List<Notice>) {
   if edit @members.get(report.id) is some(member) { return member.hear(report) }
   if @members.size >= max_others { return }
 
   @members[report.id] = Member.new(report)
-  if report.status is not :signed_out { notices.push(:joined(report)) }
+  if report.is_on_tour() { notices.push(:joined(report)) }
   if @members.size == max_others { notices.push(:roll_is_full) }
+}
+
+pub fn Roll.beat(edit self) {
+  for _, edit member in @members { member.beat() }
+}
+
+// Notes that a member holds this handset's own status, and says so the first time that a guide
+// does.
+pub fn Roll.confirm_my_status(edit self, id: Id, edit notices: List<Notice>) {
+  edit member = @members.get(id) else return
+  if member.confirm_my_status() and member.report.is_leading() {
+    notices.push(:confirmed(member.report))
+  }
 }

@@ -24,14 +24,14 @@ pub const database = saved_state.Database<State>.new()
 // What the command line says about this handset. Any of it may differ from the last run's.
 pub data Profile { name: Name, role: Role, address: addr.Endpoint }
 
-// Saves and returns this handset's own report, with a number above the last run's.
-pub fn begin_run(tour: [u8], profile: Profile) -> Report {
+// Saves and returns this handset's own report, with a number above the last run's. `new_id` is
+// only used at the first start.
+pub fn begin_run(tour: [u8], profile: Profile, new_id: Id) -> Report {
   // Yesterday's guests would be reported missing from today's tour.
   if database.state().tour is some(saved) and saved != tour {
     fail config.invalid("--data", "was used with another TOUR_KEY. Give each tour its own folder")
   }
 
-  new_id = Random.bytes(8).be64(0) else panic("a u64 is eight bytes")
   database.change(rules.no_caller(), (state, _) => state.begin_run(tour, profile, new_id))
 }
 

@@ -1,0 +1,93 @@
+// A whole tour of handsets in memory, on a network that a test can cut, and make lose, delay and
+// repeat packets. Member 0 is the guide, and each of the others joins through the one before.
+import random
+import ./handset { Handset, Reaction }
+import ./notice { Notice }
+import ./packet { Body, Packet }
+import ./report { Id, Status }
+import ./samples { sample }
+
+pub data Flight { to: Int, packet: Packet, due: Int }
+
+pub type Tour {
+  pub handsets: List<Handset>,
+  pub notices: List<List<Notice>>,  // what each handset has told its user
+  pub loss_percent: Int = 0,
+  pub repeat_percent: Int = 0,
+  pub max_delay: Int = 0,  // in beats
+  cuts: Set<(Int, Int)> = Set(),
+  in_flight: List<Flight> = [],
+  now: Int = 0,
+  rng: random.Rng,
+}
+
+pub fn Tour.new(size: Int, seed: u64 = 0) -> Tour {
+  var rng = random.new(seed)
+  handsets = List.filled_by(size, i => Handset.new(sample(u8(i)), [], rng.next()))
+  Tour { handsets, notices: List.filled(size, List<Notice>()), rng }
+}
+
+// Returns a tour in which everyone already knows everyone else.
+pub fn under_way(size: Int, seed: u64 = 0) -> Tour {
+  var tour = Tour.new(size, seed)
+  everyone = List.filled_by(size, i => sample(u8(i)))
+  for edit handset in tour.handsets { handset = Handset.new(handset.me, everyone, tour.rng.next()) }
+  tour.run(1)
+  for edit notices in tour.notices { notices.clear() }
+  tour
+}
+
+pub fn Tour.status(self, of: Int, seen_by: Int = 0) -> Status? {
+  @handsets[seen_by].roll.report_on(Id(of))?.status
+}
+
+// Stops packets between two members, both ways.
+pub fn Tour.cut(edit self, a: Int, b: Int) { @cuts.extend([(a, b), (b, a)]) }
+
+pub fn Tour.isolate(edit self, member: Int, except: [Int] = []) {
+  for other in 0..@handsets.size {
+    if not except.has(other) { @cut(member, other) }
+  }
+}
+
+pub fn Tour.heal(edit self) { @cuts.clear() }
+
+pub fn Tour.run(edit self, beats: Int) {
+  for _ in 0..beats {
+    @now += 1
+    for member in 0..@handsets.size {
+      reaction = @handsets[member].beat()
+      @carry_out(member, reaction)
+      if member > 0 and @handsets[member].is_joining() { @send(member, member - 1, :hello) }
+    }
+
+    @deliver_due()
+  }
+}
+
+pub fn Tour.deliver(edit self, to: Int, packet: Packet) {
+  reaction = @handsets[to].receive(packet)
+  @carry_out(to, reaction)
+}
+
+fn Tour.deliver_due(edit self) {
+  while @in_flight.any(flight => flight.due <= @now) {
+    for flight in replace(edit @in_flight, []) {
+      if flight.due <= @now { @deliver(flight.to, flight.packet) } else { @in_flight.push(flight) }
+    }
+  }
+}
+
+fn Tour.carry_out(edit self, member: Int, reaction: Reaction) {
+  @notices[member].extend(reaction.notices)
+  for message in reaction.messages { @send(member, Int(message.to.port) - 9000, message.body) }
+}
+
+fn Tour.send(edit self, from: Int, to: Int, body: Body) {
+  if @cuts.has((from, to)) or @rng.below(100) < @loss_percent { return }
+  sent = @handsets[from].packet(body)
+  copies = if @rng.below(100) < @repeat_percent { 2 } else { 1 }
+  for _ in 0..copies {
+    @in_flight.push(Flight { to, packet: sent, due: @now + @rng.below(@max_delay + 1) })
+  }
+}
