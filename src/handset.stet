@@ -1,6 +1,7 @@
 // The protocol, as one handset follows it. Nothing here waits or reads a clock, so tests can run a
 // whole tour in memory. Time passes in beats, and the station calls `beat` for each.
 import random
+import ./member { Probe }
 import ./notice { Notice }
 import ./packet { Answer, Body, Call, Message, Packet }
 import ./report { Id, Report }
@@ -40,7 +41,11 @@ pub fn Handset.packet(edit self, body: Body) -> Packet {
 pub fn Handset.receive(edit self, packet: Packet) -> Reaction {
   // This comes first, so that the reply to a suspicion already has the number that clears it.
   var notices = @learn(packet.reports())
-  if packet.body is :ack(answer) { @take_answer(answer, edit notices) }
+  @roll.note_packet_from(packet.sender.id)
+  if packet.body is :ack(answer) | :relay(answer) and answer.call.caller.id == @me.id {
+    @take_answer(answer, edit notices)
+  }
+
   Reaction { notices, messages: @replies_to(packet) }
 }
 
@@ -58,20 +63,31 @@ fn Handset.learn(edit self, reports: [Report]) -> List<Notice> {
 }
 
 fn Handset.take_answer(edit self, answer: Answer, edit notices: List<Notice>) {
-  if answer.is_caller_known and answer.call.caller == @me {
-    @roll.confirm_my_status(answer.call.callee.id, edit notices)
-  }
+  Call { ticket, caller, callee } = answer.call
+  @roll.take_answer(callee.id, ticket)
+  if answer.is_caller_known and caller == @me { @roll.confirm_my_status(callee.id, edit notices) }
 }
 
+// A neighbor keeps no record of a call that it passes on, since the call names both of its ends.
 fn Handset.replies_to(self, packet: Packet) -> List<Message> {
   sender = packet.sender.address
   match packet.body {
     :hello => @guides().map(guide => Message { to: sender, body: :tell(guide) })
+    :ask(call) => [@pass_on(call)]
 
     // A ping for someone else may be for the last handset that had this address.
     :ping(call) if call.callee.id == @me.id => [Message { to: sender, body: :ack(@answer(call)) }]
-    :ping(_) | :ack(_) | :tell(_) => []
+    :ack(answer) if answer.call.caller.id != @me.id => [
+      Message { to: answer.call.caller.address, body: :relay(answer) },
+    ]
+    :ping(_) | :ack(_) | :relay(_) | :tell(_) => []
   }
+}
+
+// The callee may have moved to a new address since the caller last heard of them.
+fn Handset.pass_on(self, call: Call) -> Message {
+  latest = @roll.report_on(call.callee.id) else call.callee
+  Message { to: latest.address, body: :ping(call) }
 }
 
 fn Handset.guides(self) -> List<Report> { @reports().filter(report => report.is_leading()) }
@@ -89,17 +105,30 @@ fn Handset.answer(self, call: Call) -> Answer {
 
 pub fn Handset.beat(edit self) -> Reaction {
   @roll.beat()
-  var callees =
-    @roll.reports_where(member => member.report.is_leading() and not member.knows_my_status)
-  if @next_turn() is some(id) and @roll.report_on(id) is some(report) { callees.push(report) }
-
-  ticket = @rng.next()
-  messages = callees.map(callee => Message {
-    to: callee.address,
-    body: :ping(Call { ticket, caller: @me, callee }),
-  })
+  @start_probes()
+  var messages = List<Message>()
+  for _, member in @roll.members {
+    if member.probe is some(probe) { messages.append(@probe_messages(member.report, probe)) }
+  }
 
   Reaction { messages }
+}
+
+fn Handset.start_probes(edit self) {
+  if @next_turn() is some(id) { @roll.start_probe(id, @rng.next()) }
+  unaware_guides =
+    @roll.reports_where(member => member.report.is_leading() and not member.knows_my_status)
+  for guide in unaware_guides { @roll.start_probe(guide.id, @rng.next()) }
+}
+
+fn Handset.probe_messages(self, callee: Report, probe: Probe) -> List<Message> {
+  helpers: List<Report> = if probe.age == 0 { [] } else { @roll.helpers_for(callee.id) }
+  ping_and_ask(Call { ticket: probe.ticket, caller: @me, callee }, helpers)
+}
+
+fn ping_and_ask(call: Call, helpers: [Report]) -> List<Message> {
+  [Message { to: call.callee.address, body: :ping(call) }]
+    + helpers.map(helper => Message { to: helper.address, body: :ask(call) })
 }
 
 // Everyone gets one turn in each lap. Each lap has a new order, so that handsets that started

@@ -63,3 +63,59 @@ test "everyone on the tour is pinged once in a lap" {
 
   expect Set.of(ports) == Set.of([u16(9001), 9002, 9004])
 }
+
+fn ack(call: Call) -> Packet {
+  Packet { sender: call.callee, body: :ack(Answer { call, is_caller_known: true }) }
+}
+
+fn first_ping(reaction: Reaction) -> Call {
+  :ping(call) = reaction.messages[0].body else panic("expected a ping")
+  call
+}
+
+test "a silent member is tried through the three neighbors heard last, and then suspected" {
+  var handset = handset_of(sample(0), List.filled_by(7, i => sample(u8(i + 1))))
+  first = handset.beat()
+  expect first.messages.size == 1
+  call = first_ping(first)
+
+  near = handset.roll.reports().filter(report => report != call.callee)[2..5]
+  _ = handset.beat()
+  for neighbor in near { _ = handset.receive(ping(neighbor, sample(0))) }
+  for _ in 0..2 {
+    asks = handset.beat().messages.filter(message => message.body == :ask(call))
+    expect asks.map(message => message.to) == near.map(neighbor => neighbor.address)
+    expect handset.roll.report_on(call.callee.id)?.status == :present
+  }
+
+  _ = handset.beat()
+  expect handset.roll.report_on(call.callee.id)?.status == :suspected
+}
+
+test "repeats of an old ack and an old ping don't answer a new probe" {
+  var handset = handset_of(sample(0), [sample(1)])
+  old_ack = ack(first_ping(handset.beat()))
+  for _ in 0..5 {
+    _ = handset.receive(old_ack)
+    _ = handset.receive(ping(sample(1), sample(0)))
+    _ = handset.beat()
+  }
+
+  expect handset.roll.report_on(1) == sample(1, :suspected)
+}
+
+test "a probe that began before a restart says nothing against the new number" {
+  var handset = handset_of(sample(0), [sample(1)])
+  for _ in 0..4 { _ = handset.beat() }
+  _ = handset.receive(ping(sample(1, :present, 1), sample(0)))
+  _ = handset.beat()
+  expect handset.roll.report_on(1) == sample(1, :present, 1)
+}
+
+test "a neighbor pings the newest address that it knows" {
+  moved = Report { ..sample(2, :present, 1), address: sample(9).address }
+  call = Call { ticket: 7, caller: sample(0), callee: sample(2) }
+  var neighbor = handset_of(sample(1), [moved])
+  expect neighbor.receive(Packet { sender: sample(0), body: :ask(call) }).messages
+    == [Message { to: moved.address, body: :ping(call) }]
+}

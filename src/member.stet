@@ -1,12 +1,21 @@
 // All that a handset knows about one other member of the tour.
+import ./packet { Ticket }
 import ./report { Report }
 
 // A changed report is passed on ahead of the others for this many beats.
 const news_beats = 20
 
+// A probe pings on each of its beats, and from the second it asks neighbors to try too.
+const probe_beats = 4
+
+// An attempt to reach the member that hasn't been answered yet.
+pub data Probe { ticket: Ticket, age: Size = 0 }
+
 pub type Member {
   pub readonly report: Report,
-  pub readonly age: Size = 0,  // beats since the report changed
+  pub readonly age: Size = 0,      // beats since the report changed
+  pub readonly silence: Size = 0,  // beats since a packet came straight from the member
+  pub readonly probe: Probe? = none,
 
   // Whether this member has shown that they hold this handset's own status.
   pub readonly knows_my_status: Bool = false,
@@ -21,9 +30,31 @@ pub fn Member.hear(edit self, report: Report) {
   if not report.supersedes(@report) { return }
   @report = report
   @age = 0
+  @probe = none  // Its silence would say nothing against a newer number.
 }
 
-pub fn Member.beat(edit self) { @age += 1 }
+pub fn Member.note_packet(edit self) { @silence = 0 }
+
+pub fn Member.start_probe(edit self, ticket: Ticket) {
+  if @probe is none { @probe = Probe { ticket } }
+}
+
+// An answer only ends the probe that it answers, and doesn't clear a suspicion.
+pub fn Member.take_answer(edit self, ticket: Ticket) {
+  if @probe?.ticket == ticket { @probe = none }
+}
+
+// Lets a beat pass, and suspects the member if a probe has run out of time.
+pub fn Member.beat(edit self) {
+  @age += 1
+  @silence += 1
+  edit probe = @probe else return
+  probe.age += 1
+  if probe.age < probe_beats { return }
+
+  @probe = none
+  @hear(Report { ..@report, status: :suspected })
+}
 
 // Returns false if it was already known.
 pub fn Member.confirm_my_status(edit self) -> Bool { not replace(edit @knows_my_status, true) }

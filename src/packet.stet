@@ -12,11 +12,15 @@ pub data Call { ticket: Ticket, caller: Report, callee: Report }
 // `is_caller_known` is false if the callee's roll had no room for the caller.
 pub data Answer { call: Call, is_caller_known: Bool }
 
+// A call goes straight there and back as a ping and an ack, or through a neighbor as an ask, a
+// ping, an ack and a relay. Each leads only to the next, so no packet can go round in circles.
 pub type Body =
-  | hello         // I'm new here. Who is the guide?
-  | tell(Report)  // This is who you asked about.
-  | ping(Call)    // Are you there?
-  | ack(Answer)   // I am.
+  | hello          // I'm new here. Who is the guide?
+  | tell(Report)   // This is who you asked about.
+  | ask(Call)      // Please try them for me.
+  | ping(Call)     // Are you there?
+  | ack(Answer)    // I am.
+  | relay(Answer)  // They answered me.
 
 // With this much news, the largest packet still fits in a datagram.
 pub const max_news = 9
@@ -30,7 +34,8 @@ fn Body.reports(self) -> List<Report> {
   match self {
     :hello => []
     :tell(report) => [report]
-    :ping(call) | :ack(Answer { call, .. }) => [call.caller, call.callee]
+    :ask(call) | :ping(call) => [call.caller, call.callee]
+    :ack(answer) | :relay(answer) => [answer.call.caller, answer.call.callee]
   }
 }
 

@@ -2,7 +2,7 @@
 import random
 import ./member { Member }
 import ./notice { Notice }
-import ./packet { max_news }
+import ./packet { Ticket, max_news }
 import ./report { Id, Report }
 
 // With the handset's own user, that's a tour of 250.
@@ -10,6 +10,9 @@ pub const max_others = 249
 
 // The rest of a packet's news is old, so that a handset that missed something still catches up.
 const max_fresh_news = 6
+
+// How many neighbors a probe asks on each beat.
+const probe_helpers = 3
 
 // Nobody is ever removed, since an old packet could then bring them back.
 pub type Roll { pub readonly members: Map<Id, Member> = Map() }
@@ -30,6 +33,14 @@ pub fn Roll.news(self, edit rng: random.Rng) -> List<Report> {
   fresh + rng.sample(@reports_where(member => not member.is_news()), max_news - fresh.size)
 }
 
+// Picks neighbors to try a member. Those who were heard last are the likeliest to be in range.
+pub fn Roll.helpers_for(self, callee: Id) -> List<Report> {
+  var others =
+    @members.values().filter(member => member.report.id != callee and member.report.is_on_tour())
+  others.sort_by(member => (member.report.status is :suspected, member.silence))
+  others.first_items(probe_helpers).map(member => member.report)
+}
+
 pub fn Roll.hear(edit self, report: Report, edit notices: List<Notice>) {
   if edit @members.get(report.id) is some(member) { return member.hear(report) }
   if @members.size >= max_others { return }
@@ -37,6 +48,18 @@ pub fn Roll.hear(edit self, report: Report, edit notices: List<Notice>) {
   @members[report.id] = Member.new(report)
   if report.is_on_tour() { notices.push(:joined(report)) }
   if @members.size == max_others { notices.push(:roll_is_full) }
+}
+
+pub fn Roll.note_packet_from(edit self, id: Id) {
+  if edit @members.get(id) is some(member) { member.note_packet() }
+}
+
+pub fn Roll.start_probe(edit self, id: Id, ticket: Ticket) {
+  if edit @members.get(id) is some(member) { member.start_probe(ticket) }
+}
+
+pub fn Roll.take_answer(edit self, id: Id, ticket: Ticket) {
+  if edit @members.get(id) is some(member) { member.take_answer(ticket) }
 }
 
 pub fn Roll.beat(edit self) {
