@@ -1,11 +1,14 @@
 // The protocol, as one handset follows it. Nothing here waits or reads a clock, so tests can run a
 // whole tour in memory. Time passes in beats, and the station calls `beat` for each.
 import random
-import ./member { Probe }
+import ./member { Member, Probe }
 import ./notice { Notice }
-import ./packet { Answer, Body, Call, Message, Packet }
+import ./packet { Answer, Body, Call, Message, Packet, Ticket }
 import ./report { Id, Report }
 import ./roll { Roll }
+
+// While a member is sought, each neighbor tries them once in this many beats.
+const sweep_beats = 10
 
 pub type Handset {
   pub readonly me: Report,
@@ -105,13 +108,20 @@ fn Handset.answer(self, call: Call) -> Answer {
 
 pub fn Handset.beat(edit self) -> Reaction {
   @roll.beat()
+  notices: List<Notice> = if @me.is_leading() { @roll.raise_alerts() } else { [] }
   @start_probes()
+  ticket = @rng.next()
+  Reaction { notices, messages: @calls(ticket) }
+}
+
+fn Handset.calls(self, search_ticket: Ticket) -> List<Message> {
   var messages = List<Message>()
   for _, member in @roll.members {
     if member.probe is some(probe) { messages.append(@probe_messages(member.report, probe)) }
+    if member.is_sought() { messages.append(@search_messages(member, search_ticket)) }
   }
 
-  Reaction { messages }
+  messages
 }
 
 fn Handset.start_probes(edit self) {
@@ -125,6 +135,26 @@ fn Handset.probe_messages(self, callee: Report, probe: Probe) -> List<Message> {
   helpers: List<Report> = if probe.age == 0 { [] } else { @roll.helpers_for(callee.id) }
   ping_and_ask(Call { ticket: probe.ticket, caller: @me, callee }, helpers)
 }
+
+// A probe's few neighbors may be the wrong ones, so before an alert everyone tries. Each call tells
+// the suspect of the suspicion, so any answer has the number that clears it.
+//
+// The guide pings on every beat, and asks each present neighbor once in a sweep. A guest pings once
+// in a sweep without being asked, in case the guide can't reach that guest either.
+fn Handset.search_messages(self, suspect: Member, ticket: Ticket) -> List<Message> {
+  call = Call { ticket, caller: @me, callee: suspect.report }
+  if not @me.is_leading() {
+    return if is_turn_in_sweep(@me.id, suspect.age) { ping_and_ask(call, []) } else { [] }
+  }
+
+  helpers = @roll.reports_where(
+    member => member.report.status is :present and is_turn_in_sweep(member.report.id, suspect.age)
+  )
+  ping_and_ask(call, helpers)
+}
+
+// Ids are random, so this spreads a sweep's packets over its beats.
+fn is_turn_in_sweep(id: Id, age: Size) -> Bool { Int(id % sweep_beats) == age % sweep_beats }
 
 fn ping_and_ask(call: Call, helpers: [Report]) -> List<Message> {
   [Message { to: call.callee.address, body: :ping(call) }]

@@ -119,3 +119,31 @@ test "a neighbor pings the newest address that it knows" {
   expect neighbor.receive(Packet { sender: sample(0), body: :ask(call) }).messages
     == [Message { to: moved.address, body: :ping(call) }]
 }
+
+test "the guide is alerted once, 60 beats after hearing of a suspicion, and a guest never is" {
+  number = each(u8(0), 1)
+  var handset = handset_of(sample(number), [sample(2, :suspected)])
+  for beat in 1..=200 {
+    expected: List<Notice> = if number == 0 and beat == 60 {
+      [:missing(sample(2, :suspected))]
+    } else {
+      []
+    }
+
+    expect handset.beat().notices == expected
+  }
+}
+
+test "a suspicion with a newer number starts the wait again, but doesn't undo an alert" {
+  var guide = handset_of(sample(0), [sample(2, :suspected)])
+  for _ in 0..59 { _ = guide.beat() }
+  _ = guide.receive(ping(sample(2, :suspected, 1), sample(0)))
+  for beat in 1..=60 {
+    expect guide.beat().notices.size == if beat == 60 { 1 } else { 0 }
+  }
+
+  expect guide.receive(ping(sample(2, :suspected, 2), sample(0))).notices.is_empty()
+  for _ in 0..100 { expect guide.beat().notices.is_empty() }
+  back = sample(2, :present, 3)
+  expect guide.receive(ping(back, sample(0))).notices == [:found(back)]
+}

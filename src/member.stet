@@ -1,4 +1,5 @@
 // All that a handset knows about one other member of the tour.
+import ./notice { Notice }
 import ./packet { Ticket }
 import ./report { Report }
 
@@ -8,6 +9,9 @@ const news_beats = 20
 // A probe pings on each of its beats, and from the second it asks neighbors to try too.
 const probe_beats = 4
 
+// A suspicion has to stand for this many beats before the guide is alerted.
+pub const patience = 60
+
 // An attempt to reach the member that hasn't been answered yet.
 pub data Probe { ticket: Ticket, age: Size = 0 }
 
@@ -16,6 +20,7 @@ pub type Member {
   pub readonly age: Size = 0,      // beats since the report changed
   pub readonly silence: Size = 0,  // beats since a packet came straight from the member
   pub readonly probe: Probe? = none,
+  pub readonly is_missing: Bool = false,  // whether the guide has been alerted
 
   // Whether this member has shown that they hold this handset's own status.
   pub readonly knows_my_status: Bool = false,
@@ -25,12 +30,19 @@ pub fn Member.new(report: Report) -> Member { Member { report } }
 
 pub fn Member.is_news(self) -> Bool { @age < news_beats }
 
-// Takes in a report about this member, unless it's a repeat or is out of date.
-pub fn Member.hear(edit self, report: Report) {
-  if not report.supersedes(@report) { return }
+// Whether the member is suspected, and still has time to answer before the guide is alerted.
+pub fn Member.is_sought(self) -> Bool { @report.status is :suspected and @age < patience }
+
+// Takes in a report about this member, unless it's a repeat or is out of date. A suspicion with a
+// newer number starts the wait again, since the member must have answered someone in between.
+pub fn Member.hear(edit self, report: Report) -> Notice? {
+  if not report.supersedes(@report) { return none }
+  is_found = @is_missing and report.status is :present
   @report = report
   @age = 0
   @probe = none  // Its silence would say nothing against a newer number.
+  @is_missing = @is_missing and report.status is :suspected
+  if is_found { :found(report) } else { none }
 }
 
 pub fn Member.note_packet(edit self) { @silence = 0 }
@@ -53,7 +65,14 @@ pub fn Member.beat(edit self) {
   if probe.age < probe_beats { return }
 
   @probe = none
-  @hear(Report { ..@report, status: :suspected })
+  _ = @hear(Report { ..@report, status: :suspected })
+}
+
+// Returns true, just once, when a suspicion has stood long enough to alert the guide.
+pub fn Member.raise_alert(edit self) -> Bool {
+  is_due = @report.status is :suspected and @age >= patience and not @is_missing
+  if is_due { @is_missing = true }
+  is_due
 }
 
 // Returns false if it was already known.

@@ -42,7 +42,11 @@ pub fn Roll.helpers_for(self, callee: Id) -> List<Report> {
 }
 
 pub fn Roll.hear(edit self, report: Report, edit notices: List<Notice>) {
-  if edit @members.get(report.id) is some(member) { return member.hear(report) }
+  if edit @members.get(report.id) is some(member) {
+    if member.hear(report) is some(notice) { notices.push(notice) }
+    return
+  }
+
   if @members.size >= max_others { return }
 
   @members[report.id] = Member.new(report)
@@ -64,6 +68,15 @@ pub fn Roll.take_answer(edit self, id: Id, ticket: Ticket) {
 
 pub fn Roll.beat(edit self) {
   for _, edit member in @members { member.beat() }
+}
+
+pub fn Roll.raise_alerts(edit self) -> List<Notice> {
+  var alerts = List<Notice>()
+  for _, edit member in @members {
+    if member.raise_alert() { alerts.push(:missing(member.report)) }
+  }
+
+  alerts
 }
 
 // Notes that a member holds this handset's own status, and says so the first time that a guide

@@ -14,7 +14,8 @@ pub type Tour {
   pub notices: List<List<Notice>>,  // what each handset has told its user
   pub loss_percent: Int = 0,
   pub repeat_percent: Int = 0,
-  pub max_delay: Int = 0,  // in beats
+  pub max_delay: Int = 0,               // in beats
+  pub recording: List<Flight>? = none,  // If it's set, it gets every packet that's sent.
   cuts: Set<(Int, Int)> = Set(),
   in_flight: List<Flight> = [],
   now: Int = 0,
@@ -39,6 +40,11 @@ pub fn under_way(size: Int, seed: u64 = 0) -> Tour {
 
 pub fn Tour.status(self, of: Int, seen_by: Int = 0) -> Status? {
   @handsets[seen_by].roll.report_on(Id(of))?.status
+}
+
+// Returns who the guide has been alerted about, in order.
+pub fn Tour.alerts(self) -> List<Id> {
+  @notices[0].filter_map(notice => if notice is :missing(guest) { guest.id } else { none })
 }
 
 // Stops packets between two members, both ways.
@@ -86,6 +92,7 @@ fn Tour.carry_out(edit self, member: Int, reaction: Reaction) {
 fn Tour.send(edit self, from: Int, to: Int, body: Body) {
   if @cuts.has((from, to)) or @rng.below(100) < @loss_percent { return }
   sent = @handsets[from].packet(body)
+  if edit @recording is some(flights) { flights.push(Flight { to, packet: sent, due: @now }) }
   copies = if @rng.below(100) < @repeat_percent { 2 } else { 1 }
   for _ in 0..copies {
     @in_flight.push(Flight { to, packet: sent, due: @now + @rng.below(@max_delay + 1) })

@@ -41,3 +41,77 @@ test "a suspicion reaches everyone, and is cleared everywhere when the guest is 
     expect handset.roll.reports().all(it => it.status is :present)
   }
 }
+
+test "a lost guest is reported to the guide, and so is their return" (seed: u64) {
+  var tour = under_way(6, seed)
+  tour.isolate(3)
+  tour.run(60)
+  expect tour.alerts().is_empty()
+  tour.run(20)
+  expect tour.alerts() == [3]
+
+  tour.heal()
+  tour.run(70)
+  expect tour.notices[0] == [:missing(sample(3, :suspected)), :found(sample(3, :present, 1))]
+}
+
+test "in a large tour, any one neighbor is enough to prevent an alert" {
+  var tour = under_way(30)
+  tour.isolate(29, except: [each(1, 10, 17, 28)])
+  tour.run(200)
+  expect tour.handsets[29].me.incarnation > 0  // So it was suspected.
+  expect tour.alerts().is_empty()
+}
+
+test "a tour that's strung out in single file sets off no alert" {
+  var tour = under_way(8, seed: u64(each(0..10)))
+  for member in 0..8 { tour.isolate(member, except: [member - 1, member + 1]) }
+  tour.run(300)
+  expect tour.alerts().is_empty()
+}
+
+test "when a tour splits, the guide is alerted about just the other half" {
+  var tour = under_way(12)
+  for member in 0..6 { tour.isolate(member, except: [0, 1, 2, 3, 4, 5]) }
+  tour.run(100)
+  tour.heal()
+  tour.run(100)
+  expect tour.alerts().sorted() == [6, 7, 8, 9, 10, 11]
+  expect tour.notices[0].count(notice => notice is :found(_)) == 6
+}
+
+test "on a network that loses, delays and repeats, just the lost guest is reported" {
+  var tour = under_way(each(2, 3, 10), seed: u64(each(0..10)))
+  tour.loss_percent = 30
+  tour.repeat_percent = 20
+  tour.max_delay = 3
+  tour.run(200)
+  expect tour.alerts().is_empty()
+
+  tour.isolate(1)
+  tour.run(110)
+  expect tour.alerts() == [1]
+}
+
+test "replaying every packet ever sent doesn't hide a lost guest, or find them" {
+  var tour = under_way(4, seed: u64(each(0..5)))
+  tour.recording = []
+
+  // An earlier scare leaves packets with several of the guest's numbers.
+  tour.isolate(3)
+  tour.run(10)
+  tour.heal()
+  tour.run(15)
+  old_packets = tour.recording.take() else panic("it was recording")
+
+  tour.isolate(3)
+  for _ in 0..90 {
+    for flight in old_packets {
+      if flight.to != 3 { tour.deliver(flight.to, flight.packet) }
+    }
+
+    tour.run(1)
+  }
+
+  expect tour.notices[0] == [:missing(sample(3, :suspected, 1))]
+}
