@@ -4,7 +4,7 @@ import random
 import ./member { Member, Probe }
 import ./notice { Notice }
 import ./packet { Answer, Body, Call, Message, Packet, Ticket }
-import ./report { Id, Report }
+import ./report { Id, Report, Status }
 import ./roll { Roll }
 
 // While a member is sought, each neighbor tries them once in this many beats.
@@ -39,6 +39,27 @@ pub fn Handset.packet(edit self, body: Body) -> Packet {
   Packet { sender: @me, body, news: @roll.news(edit @rng) }
 }
 
+// ## Signing out, and coming back
+
+pub fn Handset.sign_out(edit self) -> Notice { @announce(:signed_out) }
+
+pub fn Handset.rejoin(edit self) -> Notice { @announce(:present) }
+
+// The new number puts the announcement ahead of any suspicion that's going round.
+fn Handset.announce(edit self, status: Status) -> Notice {
+  if @me.status == status { return :no_change }
+  @me = Report { ..@me, status }.raised_above(@me.incarnation) else return :out_of_numbers
+  @roll.start_over()
+  @own_status()
+}
+
+pub fn Handset.own_status(self) -> Notice {
+  match @me.role {
+    :guide => if @me.is_on_tour() { :alerts_on } else { :alerts_off }
+    :guest => if @me.is_on_tour() { :joining } else { :signing_out }
+  }
+}
+
 // ## When a packet arrives
 
 pub fn Handset.receive(edit self, packet: Packet) -> Reaction {
@@ -68,7 +89,11 @@ fn Handset.learn(edit self, reports: [Report]) -> List<Notice> {
 fn Handset.take_answer(edit self, answer: Answer, edit notices: List<Notice>) {
   Call { ticket, caller, callee } = answer.call
   @roll.take_answer(callee.id, ticket)
-  if answer.is_caller_known and caller == @me { @roll.confirm_my_status(callee.id, edit notices) }
+  if answer.is_caller_known and caller == @me and @roll.confirm_my_status(callee.id) {
+    notices.push(
+      if @me.is_on_tour() { :join_confirmed(callee) } else { :sign_out_confirmed(callee) }
+    )
+  }
 }
 
 // A neighbor keeps no record of a call that it passes on, since the call names both of its ends.
@@ -76,7 +101,7 @@ fn Handset.replies_to(self, packet: Packet) -> List<Message> {
   sender = packet.sender.address
   match packet.body {
     :hello => @guides().map(guide => Message { to: sender, body: :tell(guide) })
-    :ask(call) => [@pass_on(call)]
+    :ask(call) => [@help_with(call)]
 
     // A ping for someone else may be for the last handset that had this address.
     :ping(call) if call.callee.id == @me.id => [Message { to: sender, body: :ack(@answer(call)) }]
@@ -87,10 +112,14 @@ fn Handset.replies_to(self, packet: Packet) -> List<Message> {
   }
 }
 
-// The callee may have moved to a new address since the caller last heard of them.
-fn Handset.pass_on(self, call: Call) -> Message {
+// The callee may have signed out, or moved to a new address, since the caller last heard of them.
+fn Handset.help_with(self, call: Call) -> Message {
   latest = @roll.report_on(call.callee.id) else call.callee
-  Message { to: latest.address, body: :ping(call) }
+  if latest.is_on_tour() {
+    Message { to: latest.address, body: :ping(call) }
+  } else {
+    Message { to: call.caller.address, body: :tell(latest) }
+  }
 }
 
 fn Handset.guides(self) -> List<Report> { @reports().filter(report => report.is_leading()) }
@@ -118,14 +147,17 @@ fn Handset.calls(self, search_ticket: Ticket) -> List<Message> {
   var messages = List<Message>()
   for _, member in @roll.members {
     if member.probe is some(probe) { messages.append(@probe_messages(member.report, probe)) }
-    if member.is_sought() { messages.append(@search_messages(member, search_ticket)) }
+    if member.is_sought() and @me.is_on_tour() {
+      messages.append(@search_messages(member, search_ticket))
+    }
   }
 
   messages
 }
 
+// A handset that has signed out takes no turns, but keeps trying the guide until the guide knows.
 fn Handset.start_probes(edit self) {
-  if @next_turn() is some(id) { @roll.start_probe(id, @rng.next()) }
+  if @me.is_on_tour() and @next_turn() is some(id) { @roll.start_probe(id, @rng.next()) }
   unaware_guides =
     @roll.reports_where(member => member.report.is_leading() and not member.knows_my_status)
   for guide in unaware_guides { @roll.start_probe(guide.id, @rng.next()) }

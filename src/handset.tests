@@ -50,7 +50,7 @@ test "a guide with a full roll doesn't confirm a newcomer" {
   var guide = handset_of(sample(0), List.filled_by(249, i => sample(u8(i + 1))))
   var newcomer = handset_of(sample(250), [sample(0)])
   [ack] = guide.receive(ping(sample(250), sample(0))).messages[..] else panic("expected an ack")
-  expect not newcomer.receive(guide.packet(ack.body)).notices.has(:confirmed(sample(0)))
+  expect not newcomer.receive(guide.packet(ack.body)).notices.has(:join_confirmed(sample(0)))
   expect newcomer.is_joining()
 }
 

@@ -37,18 +37,27 @@ pub fn Member.is_sought(self) -> Bool { @report.status is :suspected and @age < 
 // newer number starts the wait again, since the member must have answered someone in between.
 pub fn Member.hear(edit self, report: Report) -> Notice? {
   if not report.supersedes(@report) { return none }
-  is_found = @is_missing and report.status is :present
+  notice = @notice_of(report)
   @report = report
   @age = 0
   @probe = none  // Its silence would say nothing against a newer number.
   @is_missing = @is_missing and report.status is :suspected
-  if is_found { :found(report) } else { none }
+  notice
+}
+
+fn Member.notice_of(self, change: Report) -> Notice? {
+  match (@report.is_on_tour(), change.status) {
+    (true, :signed_out) => :signed_out(change)
+    (false, :present | :suspected) => :joined(change)
+    (true, :present) if @is_missing => :found(change)
+    (true, :present | :suspected) | (false, :signed_out) => none
+  }
 }
 
 pub fn Member.note_packet(edit self) { @silence = 0 }
 
 pub fn Member.start_probe(edit self, ticket: Ticket) {
-  if @probe is none { @probe = Probe { ticket } }
+  if @probe is none and @report.is_on_tour() { @probe = Probe { ticket } }
 }
 
 // An answer only ends the probe that it answers, and doesn't clear a suspicion.
@@ -77,3 +86,11 @@ pub fn Member.raise_alert(edit self) -> Bool {
 
 // Returns false if it was already known.
 pub fn Member.confirm_my_status(edit self) -> Bool { not replace(edit @knows_my_status, true) }
+
+// For when this handset's own user signs out or comes back. The member hasn't heard that yet, and
+// nobody looks for a suspect while signed out, so that time mustn't count against them.
+pub fn Member.start_over(edit self) {
+  @knows_my_status = false
+  @age = 0
+  @probe = none
+}

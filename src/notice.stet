@@ -2,23 +2,42 @@
 import ./report { Report }
 
 pub type Notice =
+  // These are about other members.
   | joined(Report)
+  | signed_out(Report)
   | missing(Report)
   | found(Report)
-  | confirmed(guide: Report)
   | roll_is_full
+
+  // These are about the handset's own user.
+  | joining
+  | join_confirmed(guide: Report)
+  | signing_out
+  | sign_out_confirmed(guide: Report)
+  | alerts_on
+  | alerts_off
+  | no_change
+  | out_of_numbers
 
 pub Notice is Shown {
   fn text(self) -> LogLine {
     match self {
       :joined(member) => "joined: {label(member)}"
+      :signed_out(member) => "signed out: {label(member)}"
       :missing(member) => "MISSING: {label(member)}"
       :found(member) => "found: {label(member)}"
-      :confirmed(guide) => "you are on the tour, confirmed by {label(guide)}"
       :roll_is_full => "the roll is full: nobody else can join"
+      :joining => "you are joining: wait for the guide to confirm it"
+      :join_confirmed(guide) => "you are on the tour, confirmed by {label(guide)}"
+      :signing_out => "you are signing out: keep this handset on until the guide confirms it"
+      :sign_out_confirmed(guide) => "you are signed out, confirmed by {label(guide)}"
+      :alerts_on => "you are guiding: alerts are on"
+      :alerts_off => "you are signed out: alerts are off until you type join"
+      :no_change => "nothing changed: you have already done that"
+      :out_of_numbers => "nothing changed: no incarnation number is left"
     }
   }
 }
 
 // Two guests may share a name, so the address goes with it.
-fn label(member: Report) -> LogLine { "{member.name} at {member.address}" }
+pub fn label(member: Report) -> LogLine { "{member.name} at {member.address}" }

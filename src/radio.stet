@@ -2,7 +2,6 @@
 // signs.
 import addr
 import bytes
-import error
 import net
 import ./packet { Packet }
 import ./tour_key { TourKey, signature_size }
@@ -23,17 +22,19 @@ pub fn Radio.send(self, to: addr.Endpoint, packet: Packet) {
   _ = Udp.send(@socket, net.any_host("{to.address}"), net.Port(to.port), datagram)
 }
 
-// Waits for a datagram, and returns none if it isn't this tour's packet or the wait is interrupted.
-pub fn Radio.receive(self) -> Packet? {
+pub type Heard = datagram(List<u8>) | nothing | socket_failed
+
+pub fn Radio.wait(self) -> Heard {
   var datagram = List<u8>()
   match Udp.receive(@socket, edit datagram, max_datagram_size) {
-    :ok(_, _) => @read(datagram)
-    :refused | :timed_out | :canceled => none
-    :closed | :malformed => fail error.other("the socket failed")
+    :ok(_, _) => :datagram(datagram)
+    :refused | :timed_out | :canceled => :nothing
+    :closed | :malformed => :socket_failed
   }
 }
 
-fn Radio.read(self, datagram: [u8]) -> Packet? {
+// Returns none unless the datagram is a packet from this tour.
+pub fn Radio.read(self, datagram: [u8]) -> Packet? {
   if datagram.size < signature_size { return none }
   encoded = datagram[signature_size..]
   if not @key.has_signed(encoded, datagram[..signature_size]) { return none }

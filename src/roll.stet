@@ -79,11 +79,12 @@ pub fn Roll.raise_alerts(edit self) -> List<Notice> {
   alerts
 }
 
-// Notes that a member holds this handset's own status, and says so the first time that a guide
-// does.
-pub fn Roll.confirm_my_status(edit self, id: Id, edit notices: List<Notice>) {
-  edit member = @members.get(id) else return
-  if member.confirm_my_status() and member.report.is_leading() {
-    notices.push(:confirmed(member.report))
-  }
+// Notes that a guide holds this handset's own status, and returns false if that's nothing new.
+pub fn Roll.confirm_my_status(edit self, id: Id) -> Bool {
+  edit member = @members.get(id) else return false
+  member.report.is_leading() and member.confirm_my_status()
+}
+
+pub fn Roll.start_over(edit self) {
+  for _, edit member in @members { member.start_over() }
 }

@@ -40,6 +40,7 @@ fn State.begin_run(edit self, tour: [u8], profile: Profile, new_id: Id) -> Repor
   id = @own_id else new_id
   var me = Report { id, name, role, address, incarnation: 0, status: :present }
   if @reports.get(id) is some(last) {
+    me.status = last.status  // Someone who has signed out stays out.
     me = me.raised_above(last.incarnation) else fail error.other("no incarnation number is left")
   }
 

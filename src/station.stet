@@ -1,8 +1,11 @@
 // The loop that connects a handset to its radio, its disk and its user. It's the only task that
 // touches the handset.
 import addr
+import error
 import tasks
 import ./handset { Handset, Reaction }
+import ./keyboard { Command, Keyboard }
+import ./notice { label }
 import ./packet { Message }
 import ./radio { Radio }
 import ./saved
@@ -10,12 +13,14 @@ import ./saved
 pub data Station {
   handset: Handset,
   radio: Radio,
+  keyboard: Keyboard = Keyboard.new(),
   beat: Duration,
   contacts: List<addr.Endpoint>,  // who to say hello to
 }
 
 // Runs until it's canceled.
 pub fn Station.run(edit self) {
+  Console.line(@handset.own_status().text())
   while not tasks.is_canceled() {
     @take_beat()
 
@@ -36,9 +41,42 @@ fn Station.take_beat(edit self) {
 }
 
 fn Station.listen_until(edit self, deadline: MonotonicTime) {
-  packet = tasks.limit_waits(deadline - Clock.monotonic(), () => @radio.receive()) else return
+  (heard, input) = tasks.race(
+    () => tasks.limit_waits(deadline - Clock.monotonic(), () => @radio.wait()),
+    () => @keyboard.wait(),
+  )
+  match heard {
+    :datagram(datagram) => @take_datagram(datagram)
+    :nothing => {}
+    :socket_failed => fail error.other("the socket failed")
+  }
+
+  for command in @keyboard.commands(input) { @obey(command) }
+}
+
+fn Station.take_datagram(edit self, datagram: [u8]) {
+  packet = @radio.read(datagram) else return
   reaction = @handset.receive(packet)
   @carry_out(reaction)
+}
+
+fn Station.obey(edit self, command: Command?) {
+  notice = match command {
+    some(:leave) => @handset.sign_out()
+    some(:join) => @handset.rejoin()
+    some(:roll) => return print_roll(@handset)
+    none => return Console.line("the commands are roll, leave and join")
+  }
+
+  @carry_out(Reaction { notices: [notice] })
+}
+
+fn print_roll(handset: Handset) {
+  Console.line("roll: {handset.roll.members.size} besides you")
+  for member in handset.roll.members.values().sorted_by(member => member.report.name[..]) {
+    status = if member.is_missing { "missing" } else { member.report.status.name }
+    Console.line("roll: {status} {label(member.report)}")
+  }
 }
 
 fn Station.carry_out(edit self, reaction: Reaction) {

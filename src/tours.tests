@@ -56,6 +56,8 @@ pub fn Tour.isolate(edit self, member: Int, except: [Int] = []) {
   }
 }
 
+pub fn Tour.sign_out(edit self, member: Int) { _ = @handsets[member].sign_out() }
+
 pub fn Tour.heal(edit self) { @cuts.clear() }
 
 pub fn Tour.run(edit self, beats: Int) {

@@ -90,3 +90,57 @@ test "time that the guide's handset spends asleep doesn't count against a guest"
     expect not says(gail, "MISSING", 40s)
   })
 }
+
+test "a guest who signs out stays out across restarts, until they type join" {
+  with_machines(() => {
+    (gail, ann, _) = set_off()
+    ann.type_text("leave\n")
+    expect says(ann, "you are signed out, confirmed by {label("gail")}")
+    expect says(gail, "signed out: {label("ann")}")
+    for name in ["gail", "ann", "bo"] { host(name).power_loss() }
+
+    restarted_gail = switch_on("gail")
+    expect says(restarted_gail, "MISSING: {label("bo")}", 35s)
+    expect not says(restarted_gail, label("ann"))
+
+    restarted_ann = switch_on("ann")
+    expect says(restarted_ann, "you are signed out, confirmed")
+    restarted_ann.type_text("join\n")
+    expect says(restarted_gail, "joined: {label("ann")}")
+  })
+}
+
+test "a handset that shuts down hasn't signed out" {
+  with_machines(() => {
+    (gail, ann, _) = set_off()
+    ann.signal(:term)
+    expect ann.wait_for_exit(1s) == 0 and says(gail, "MISSING: {label("ann")}", 35s)
+  })
+}
+
+test "the roll shows how everyone stands" {
+  with_machines(() => {
+    (gail, ann, _) = set_off()
+    ann.type_text("leave\n")
+    partition([host("bo")])
+    expect says(gail, "MISSING", 35s)
+    gail.type_text("roll\n")
+    expect says(
+      gail,
+      "roll: 2 besides you\nroll: signed_out {label("ann")}roll: missing {label("bo")}",
+    )
+  })
+}
+
+test "a handset carries on after bad commands, and after its input ends" {
+  with_machines(() => {
+    (gail, ann, _) = set_off()
+    ann.type_text("{"x".repeat(1000)}\n\nlunch\njoin\n RO")
+    wait(1s)
+    ann.type_text("LL")
+    ann.close_input()
+    help = "the commands are roll, leave and join\n"
+    expect says(ann, "{help}{help}nothing changed: you have already done that\nroll: 2 besides you")
+    expect not says(gail, "MISSING", 40s)
+  })
+}
