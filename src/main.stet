@@ -10,6 +10,7 @@ import ./handset { Handset }
 import ./radio
 import ./report { Name }
 import ./saved { Profile, database }
+import ./saver { Desk }
 import ./station { Station }
 import ./tour_key { TourKey }
 
@@ -43,6 +44,8 @@ fn Options.profile(self) -> Profile {
 
 fn random_u64() -> u64 { Random.bytes(8).be64(0) else panic("a u64 is eight bytes") }
 
+fn wait_for_stop() { _ = Signal.wait_for_term() }
+
 fn serve(options: Options, profile: Profile, take key: TourKey) {
   _serving = serving.begin()
   tour = key.fingerprint()
@@ -56,7 +59,9 @@ fn serve(options: Options, profile: Profile, take key: TourKey) {
   }
 
   Console.line("listening on {options.listen}")
-  tasks.cancel_when(() => running.run(), () => { _ = Signal.wait_for_term() })
+  with Desk = saver.Stage.idle {
+    tasks.cancel_when(() => running.run(), () => tasks.cancel_when(saver.run, wait_for_stop))
+  }
 }
 
 // The exit code is 2 for a bad setting, 3 if the data is in use, 4 if it's damaged, and 1 for any

@@ -56,15 +56,14 @@ pub fn others() -> List<Report> {
   state.reports.all().values().filter(report => report.id != state.own_id)
 }
 
-// Saves the reports that have changed, if any have.
-pub fn remember(reports: [Report]) {
-  changed = database.state().unsaved(reports)
-  if changed.is_empty() { return }
-  database.change(rules.no_caller(), (state, _) => {
-    for report in changed { state.reports.put(report.id, report) }
-  })
+// Returns the reports that differ from what's on disk.
+pub fn unsaved(reports: [Report]) -> List<Report> {
+  state = database.state()
+  reports.filter(report => state.reports.get(report.id) != report)
 }
 
-fn State.unsaved(self, reports: [Report]) -> List<Report> {
-  reports.filter(report => @reports.get(report.id) != report)
+pub fn put(reports: [Report]) {
+  database.change(rules.no_caller(), (state, _) => {
+    for report in reports { state.reports.put(report.id, report) }
+  })
 }

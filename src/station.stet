@@ -8,7 +8,7 @@ import ./keyboard { Command, Keyboard }
 import ./notice { label }
 import ./packet { Message }
 import ./radio { Radio }
-import ./saved
+import ./saver
 
 pub data Station {
   handset: Handset,
@@ -81,7 +81,7 @@ fn print_roll(handset: Handset) {
 
 fn Station.carry_out(edit self, reaction: Reaction) {
   // This comes first, so that a restart can't take back what the handset has said.
-  saved.remember(@handset.reports())
+  saver.remember(@handset.reports())
   for notice in reaction.notices { Console.line(notice.text()) }
   for message in reaction.messages { @radio.send(message.to, @handset.packet(message.body)) }
 }

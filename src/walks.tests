@@ -1,5 +1,7 @@
 // These tests run the real main on several simulated machines at once.
-import server/scenarios { HostProcess, becomes_true, heal_network, host, partition, wait }
+import server/scenarios {
+  DiskFault, HostProcess, becomes_true, heal_network, host, partition, wait,
+}
 import ./main
 
 with scenarios
@@ -142,5 +144,49 @@ test "a handset carries on after bad commands, and after its input ends" {
     help = "the commands are roll, leave and join\n"
     expect says(ann, "{help}{help}nothing changed: you have already done that\nroll: 2 besides you")
     expect not says(gail, "MISSING", 40s)
+  })
+}
+
+test "a bad disk causes no false alert, and hides no true one" {
+  with_machines(() => {
+    (gail, _, _) = set_off()
+    fault = each(DiskFault.full, :error, :slow(5m))
+    for name in ["gail", "ann"] { host(name).set_disk_fault(fault) }
+    partition([host("ann")])
+    partition([host("bo")])
+    wait(10s)
+    heal_network()
+    partition([host("bo")])
+    expect says(gail, "MISSING: {label("bo")}", 30s)
+      and not says(gail, "MISSING: {label("ann")}", 30s)
+  })
+}
+
+test "what couldn't be saved is saved once the disk works again" {
+  with_machines(() => {
+    (gail, ann, _) = set_off()
+    host("gail").set_disk_fault(each(DiskFault.full, :error, :slow(3s)))
+    ann.type_text("leave\n")
+    expect says(gail, "signed out: {label("ann")}")
+    host("gail").set_disk_fault(:ok)
+    wait(15s)
+    for name in ["gail", "ann", "bo"] { host(name).power_loss() }
+
+    restarted_gail = switch_on("gail")
+    restarted_gail.type_text("roll\n")
+    expect says(restarted_gail, "roll: signed_out {label("ann")}")
+  })
+}
+
+test "a guest whose disk lost their latest numbers still clears a suspicion" {
+  with_machines(() => {
+    (gail, ann, _) = set_off()
+    host("ann").set_disk_fault(:error)
+    ann.type_text("leave\njoin\nleave\njoin\n")
+    wait(10s)
+    host("ann").power_loss()
+    host("ann").set_disk_fault(:ok)
+    wait(10s)
+    expect says(switch_on("ann"), "you are on the tour") and not says(gail, "MISSING", 40s)
   })
 }
