@@ -180,3 +180,15 @@ test "a guest has to say where to join" {
     expect refused.exit_code == 2 and refused.stderr.contains("--join")
   })
 }
+
+test "whenever the handset crashes, it comes back with its id and a higher number than it gave" {
+  with_handset(() => {
+    before = own_report()
+    answer =
+      simulate(only: [:crash, :power_loss], () => ping(Report { ..before, status: :suspected }))
+    power_loss()
+    start([])
+    after = own_report()
+    expect after.id == before.id and after.incarnation > (answer?.sender else before).incarnation
+  })
+}

@@ -1,4 +1,5 @@
 // These tests run the real main on several simulated machines at once.
+import tasks
 import server/scenarios {
   DiskFault, HostProcess, becomes_true, heal_network, host, partition, wait,
 }
@@ -188,5 +189,20 @@ test "a guest whose disk lost their latest numbers still clears a suspicion" {
     host("ann").set_disk_fault(:ok)
     wait(10s)
     expect says(switch_on("ann"), "you are on the tour") and not says(gail, "MISSING", 40s)
+  })
+}
+
+test "guests who join and sign out at the same moment are all heard" {
+  with_machines(() => {
+    (gail, ann, bo) = set_off()
+    simulate(only: [], () => {
+      _ = tasks.map([ann, bo], guest => guest.type_text("leave\n"))
+      newcomers = tasks.map(["cy", "di"], name => switch_on(name, through: "ann"))
+      for guest in [ann, bo] { expect says(guest, "you are signed out") }
+      for guest in newcomers { expect says(guest, "you are on the tour") }
+    })
+
+    for name in ["ann", "bo"] { expect says(gail, "signed out: {label(name)}") }
+    for name in ["cy", "di"] { expect says(gail, "joined: {label(name)}") }
   })
 }

@@ -1,0 +1,99 @@
+#!/usr/bin/env python3
+"""Takes built handsets on a tour over real sockets: tour.py [SIZE [BEAT_MS]]."""
+import os
+import socket
+import subprocess
+import sys
+import time
+
+SIZE = int(sys.argv[1]) if len(sys.argv) > 1 else 8
+BEAT = int(sys.argv[2]) / 1000 if len(sys.argv) > 2 else 0.1
+PATIENCE = 60 * BEAT
+ENVIRONMENT = {**os.environ, "TOUR_KEY": "the-harbor-walk-at-ten", "BACKUP_SENT": "none"}
+running = {}
+
+
+def free_addresses(count):
+    sockets = [socket.socket(type=socket.SOCK_DGRAM) for _ in range(count)]
+    for each in sockets:
+        each.bind(("127.0.0.1", 0))
+    addresses = [each.getsockname() for each in sockets]
+    for each in sockets:
+        each.close()
+    return addresses
+
+
+ADDRESSES = free_addresses(SIZE)
+
+
+def command(member):
+    """Member 0 is the guide."""
+    part = ["--join", "%s:%d" % ADDRESSES[0]] if member else ["--guide"]
+    return [os.environ["PROGRAM"], "--name", f"member-{member}", "--data", f"data-{member}",
+            "--listen", "%s:%d" % ADDRESSES[member], "--beat", f"{round(BEAT * 1000)}ms", *part]
+
+
+def switch_on(member):
+    with open(f"out-{member}", "w") as out:
+        running[member] = subprocess.Popen(
+            command(member), env=ENVIRONMENT, stdin=subprocess.PIPE, stdout=out, stderr=out, bufsize=0)
+
+
+def output(member):
+    with open(f"out-{member}") as out:
+        return out.read()
+
+
+def wait_for(member, text, limit=30):
+    deadline = time.monotonic() + limit
+    while text not in output(member):
+        assert time.monotonic() < deadline, f"member {member} never said {text}:\n{output(member)}"
+        time.sleep(0.05)
+
+
+def named_in(prefix):
+    lines = output(0).splitlines()
+    return sorted(int(line.split('"')[1].split("-")[1]) for line in lines if line.startswith(prefix))
+
+
+def walk():
+    short_key = subprocess.run(command(0), env={**ENVIRONMENT, "TOUR_KEY": "short"}, capture_output=True)
+    assert short_key.returncode == 2 and b"16 bytes" in short_key.stderr, short_key
+
+    for member in range(SIZE):
+        switch_on(member)
+    for member in range(1, SIZE):
+        wait_for(member, "you are on the tour")
+
+    with socket.socket(type=socket.SOCK_DGRAM) as stranger:
+        for size in [0, 1, 31, 32, 33, 1400, 1401, 65507] * 50:
+            stranger.sendto(os.urandom(size), ADDRESSES[0])
+
+    # One guest signs out and goes home, and the back half of the tour is lost.
+    running[1].stdin.write(b"leave\n")
+    wait_for(1, "you are signed out")
+    lost = list(range(SIZE // 2, SIZE))
+    for member in [1, *lost]:
+        running[member].kill()
+        running[member].wait()
+    for member in lost:
+        wait_for(0, f'MISSING: "member-{member}"', limit=30 + 2 * PATIENCE + 2 * SIZE * BEAT)
+
+    for member in lost:
+        switch_on(member)
+    for member in lost:
+        wait_for(0, f'found: "member-{member}"')
+    time.sleep(1.2 * PATIENCE)
+    assert named_in("MISSING") == named_in("found") == lost, output(0)
+    assert named_in("signed out") == [1], output(0)
+
+    running[0].terminate()
+    assert running[0].wait(10) == 0
+
+
+try:
+    walk()
+finally:
+    for process in running.values():
+        process.kill()
+        process.wait()
