@@ -5,7 +5,7 @@ import ./member { Member, Probe }
 import ./notice { Notice }
 import ./packet { Answer, Body, Call, Message, Packet, Ticket }
 import ./report { Id, Report, Status }
-import ./roll { Roll }
+import ./roll { Roll, moves_forward }
 
 // While a member is sought, each neighbor tries them once in this many beats.
 const sweep_beats = 10
@@ -16,12 +16,21 @@ pub type Handset {
   turns: List<Id> = [],  // who is still to be pinged in this lap of the roll
   rng: random.Rng,
 }
+  // Whatever happens, nobody drops off the roll, and only a newer number clears a suspicion or
+  // undoes a sign-out.
+  claim every method { moves_forward(old @roll, @roll) }
+
+  // The handset's own report never changes without a higher number, and is never a suspicion.
+  claim every method { @me == old @me or @me.incarnation > old @me.incarnation }
+  claim @me.status is not :suspected
 
 // What a handset has to say, to its user and to the other handsets.
 pub data Reaction { notices: List<Notice> = [], messages: List<Message> = [] }
 
 // `known` is what the handset knew of the others when it last ran.
 pub fn Handset.new(me: Report, known: [Report], seed: u64) -> Handset {
+  require me.status is not :suspected
+
   var handset = Handset { me, roll: Roll.new(), rng: random.new(seed) }
   _ = handset.learn(known)
   handset
@@ -47,6 +56,8 @@ pub fn Handset.rejoin(edit self) -> Notice { @announce(:present) }
 
 // The new number puts the announcement ahead of any suspicion that's going round.
 fn Handset.announce(edit self, status: Status) -> Notice {
+  require status is not :suspected
+
   if @me.status == status { return :no_change }
   @me = Report { ..@me, status }.raised_above(@me.incarnation) else return :out_of_numbers
   @roll.start_over()

@@ -25,6 +25,7 @@ pub type Member {
   // Whether this member has shown that they hold this handset's own status.
   pub readonly knows_my_status: Bool = false,
 }
+  claim if @is_missing { @report.status is :suspected }
 
 pub fn Member.new(report: Report) -> Member { Member { report } }
 

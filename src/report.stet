@@ -22,6 +22,14 @@ pub data Report is Bytes {
   status: Status,
 }
 
+// How a belief about a member may change. Without a newer number it can only go from present to
+// suspected, so nothing old can clear a suspicion or undo a sign-out.
+pub spec fn may_become(was: Report, now: Report) -> Bool {
+  now == was
+    or now.incarnation > was.incarnation
+    or (now.incarnation == was.incarnation and was.status is :present and now.status is :suspected)
+}
+
 pub fn Report.is_on_tour(self) -> Bool { @status is not :signed_out }
 
 pub fn Report.is_leading(self) -> Bool { @role is :guide and @is_on_tour() }

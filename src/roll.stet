@@ -3,7 +3,7 @@ import random
 import ./member { Member }
 import ./notice { Notice }
 import ./packet { Ticket, max_news }
-import ./report { Id, Report }
+import ./report { Id, Report, may_become }
 
 // With the handset's own user, that's a tour of 250.
 pub const max_others = 249
@@ -16,6 +16,15 @@ const probe_helpers = 3
 
 // Nobody is ever removed, since an old packet could then bring them back.
 pub type Roll { pub readonly members: Map<Id, Member> = Map() }
+  claim @members.size <= max_others
+  claim every id, member in @members { member.report.id == id }
+  claim every method { moves_forward(old self, self) }
+
+pub spec fn moves_forward(was: Roll, now: Roll) -> Bool {
+  every id, before in was.members {
+    now.members.get(id) is some(after) and may_become(before.report, after.report)
+  }
+}
 
 pub fn Roll.new() -> Roll { Roll {} }
 
