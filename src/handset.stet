@@ -4,8 +4,8 @@ import random
 import ./member { Member, Probe }
 import ./notice { Notice }
 import ./packet { Answer, Body, Call, Message, Packet, Ticket }
-import ./report { Id, Report, Status }
-import ./roll { Roll, moves_forward }
+import ./report { Id, Report, Status, max_incarnation }
+import ./roll { Roll, keeps_waits, max_others, moves_forward }
 
 // While a member is sought, each neighbor tries them once in this many beats.
 const sweep_beats = 10
@@ -74,6 +74,46 @@ pub fn Handset.own_status(self) -> Notice {
 // ## When a packet arrives
 
 pub fn Handset.receive(edit self, packet: Packet) -> Reaction {
+  claim every notice in result.notices { notice is not :missing(_) }
+
+  // The handset makes up nothing about anyone else.
+  claim every id, now in @roll.members {
+    (old @roll).report_on(id) == now.report or packet.reports().has(now.report)
+  }
+
+  // Any newer number is taken, and starts the wait for an alert again. A packet that changes
+  // nothing about a member doesn't put their alert off.
+  claim keeps_waits(old @roll, @roll)
+  claim every heard in packet.reports() {
+    if heard.id != @me.id and (old @roll).members.has(heard.id) {
+      @roll.members[heard.id].report.incarnation >= heard.incarnation
+    }
+  }
+
+  // A suspect who is pinged answers with a number that clears the suspicion.
+  claim if packet.body is :ping(call)
+      and call.callee.id == @me.id
+      and call.callee.status is :suspected
+      and call.callee.incarnation < max_incarnation {
+    result.messages.size == 1
+      and result.messages[0].to == packet.sender.address
+      and result.messages[0].body is :ack(answer)
+      and answer.call.caller.id == call.caller.id
+      and answer.call.callee == @me
+      and @me.incarnation > call.callee.incarnation
+  }
+
+  // A neighbor passes on a call, unless it knows of a sign-out, and passes back the answer.
+  claim if packet.body is :ask(call)
+      and @roll.report_on(call.callee.id) is some(callee)
+      and callee.status is not :signed_out {
+    result.messages == [Message { to: callee.address, body: :ping(call) }]
+  }
+
+  claim if packet.body is :ack(answer) and answer.call.caller.id != @me.id {
+    result.messages == [Message { to: answer.call.caller.address, body: :relay(answer) }]
+  }
+
   // This comes first, so that the reply to a suspicion already has the number that clears it.
   var notices = @learn(packet.reports())
   @roll.note_packet_from(packet.sender.id)
@@ -85,8 +125,16 @@ pub fn Handset.receive(edit self, packet: Packet) -> Reaction {
 }
 
 fn Handset.learn(edit self, reports: [Report]) -> List<Notice> {
+  claim @me.id == old @me.id and keeps_waits(old @roll, @roll)
+  claim every heard in reports { has_taken_in(self, heard) }
+
   var notices = List<Notice>()
-  for report in reports {
+  for at, report in reports {
+    invariant @me.id == old @me.id
+      and keeps_waits(old @roll, @roll)
+      and moves_forward(old @roll, @roll)
+    invariant every heard in reports[..at] { has_taken_in(self, heard) }
+
     if report.id == @me.id {
       @me = @me.correcting(report)
     } else {
@@ -95,6 +143,18 @@ fn Handset.learn(edit self, reports: [Report]) -> List<Notice> {
   }
 
   notices
+}
+
+spec fn has_taken_in(handset: Handset, heard: Report) -> Bool {
+  if heard.id == handset.me.id {
+    heard.status is not :suspected
+      or heard.incarnation == max_incarnation
+      or handset.me.incarnation > heard.incarnation
+  } else if handset.roll.members.get(heard.id) is some(member) {
+    member.report.incarnation >= heard.incarnation
+  } else {
+    handset.roll.members.size == max_others
+  }
 }
 
 fn Handset.take_answer(edit self, answer: Answer, edit notices: List<Notice>) {
@@ -147,11 +207,36 @@ fn Handset.answer(self, call: Call) -> Answer {
 // ## On each beat
 
 pub fn Handset.beat(edit self) -> Reaction {
+  // An alert is only about someone whose suspicion has stood for 60 beats, and so never about
+  // someone who is present or has signed out.
+  claim every notice in result.notices {
+    notice is :missing(guest) and (old @roll).members.get(guest.id) is some(was) and is_overdue(was)
+  }
+
+  // A guide is alerted about everyone who is overdue, and nobody is marked missing in silence.
+  claim every id, was in (old @roll).members {
+    spec is_alerted = @me.role is :guide and @me.status is :present and is_overdue(was)
+    if is_alerted { result.notices.has(:missing(was.report)) }
+      and @roll.members[id].is_missing == (was.is_missing or is_alerted)
+  }
+
+  // A beat raises nobody's number, and adds just one beat to each wait.
+  claim every id, was in (old @roll).members {
+    spec now = @roll.members[id]
+    now.report.incarnation == was.report.incarnation
+      and now.age == if now.report == was.report { was.age + 1 } else { 0 }
+  }
+
   @roll.beat()
   notices: List<Notice> = if @me.is_leading() { @roll.raise_alerts() } else { [] }
   @start_probes()
   ticket = @rng.next()
   Reaction { notices, messages: @calls(ticket) }
+}
+
+// Whether the next beat is at least the 60th of a suspicion that the guide hasn't been told of.
+pub spec fn is_overdue(member: Member) -> Bool {
+  member.report.status is :suspected and member.age + 1 >= 60 and not member.is_missing
 }
 
 fn Handset.calls(self, search_ticket: Ticket) -> List<Message> {

@@ -78,11 +78,15 @@ pub fn Member.beat(edit self) {
   _ = @hear(Report { ..@report, status: :suspected })
 }
 
+pub fn Member.is_alert_due(self) -> Bool {
+  @report.status is :suspected and @age >= patience and not @is_missing
+}
+
 // Returns true, just once, when a suspicion has stood long enough to alert the guide.
 pub fn Member.raise_alert(edit self) -> Bool {
-  is_due = @report.status is :suspected and @age >= patience and not @is_missing
-  if is_due { @is_missing = true }
-  is_due
+  if not @is_alert_due() { return false }
+  @is_missing = true
+  true
 }
 
 // Returns false if it was already known.

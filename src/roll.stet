@@ -26,6 +26,14 @@ pub spec fn moves_forward(was: Roll, now: Roll) -> Bool {
   }
 }
 
+// Whether the wait for an alert has started again for just those whose reports have changed.
+pub spec fn keeps_waits(was: Roll, now: Roll) -> Bool {
+  every id, before in was.members {
+    now.members.get(id) is some(after)
+      and after.age == if after.report == before.report { before.age } else { 0 }
+  }
+}
+
 pub fn Roll.new() -> Roll { Roll {} }
 
 pub fn Roll.report_on(self, id: Id) -> Report? { @members.get(id)?.report }
@@ -76,10 +84,33 @@ pub fn Roll.take_answer(edit self, id: Id, ticket: Ticket) {
 }
 
 pub fn Roll.beat(edit self) {
+  claim every id, now in @members {
+    (old @members).get(id) is some(was)
+      and now.is_missing == was.is_missing
+      and now.report.incarnation == was.report.incarnation
+      and if now.report == was.report {
+        now.age == was.age + 1
+      } else {
+        now.age == 0 and was.report.status is :present
+      }
+  }
+
   for _, edit member in @members { member.beat() }
 }
 
 pub fn Roll.raise_alerts(edit self) -> List<Notice> {
+  claim every notice in result {
+    notice is :missing(guest) and (old @members).get(guest.id) is some(was) and was.is_alert_due()
+  }
+
+  claim every id, was in old @members {
+    spec now = @members[id]
+    now.report == was.report
+      and now.age == was.age
+      and now.is_missing == (was.is_missing or was.is_alert_due())
+      and if was.is_alert_due() { result.has(:missing(was.report)) }
+  }
+
   var alerts = List<Notice>()
   for _, edit member in @members {
     if member.raise_alert() { alerts.push(:missing(member.report)) }
