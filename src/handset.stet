@@ -50,7 +50,11 @@ pub fn Handset.packet(edit self, body: Body) -> Packet {
 
 // ## Signing out, and coming back
 
-pub fn Handset.sign_out(edit self) -> Notice { @announce(:signed_out) }
+pub fn Handset.sign_out(edit self) -> Notice {
+  claim if old @me.incarnation < max_incarnation { @me.status is :signed_out }
+
+  @announce(:signed_out)
+}
 
 pub fn Handset.rejoin(edit self) -> Notice { @announce(:present) }
 

@@ -1,4 +1,6 @@
 // One handset on a walking tour. README.md says how to run it.
+must only panic explicitly
+
 import addr
 import cli
 import net

@@ -27,6 +27,8 @@ pub data Profile { name: Name, role: Role, address: addr.Endpoint }
 // Saves and returns this handset's own report, with a number above the last run's. `new_id` is
 // only used at the first start.
 pub fn begin_run(tour: [u8], profile: Profile, new_id: Id) -> Report {
+  claim if succeeds { result.status is not :suspected }
+
   // Yesterday's guests would be reported missing from today's tour.
   if database.state().tour is some(saved) and saved != tour {
     fail config.invalid("--data", "was used with another TOUR_KEY. Give each tour its own folder")
@@ -36,11 +38,19 @@ pub fn begin_run(tour: [u8], profile: Profile, new_id: Id) -> Report {
 }
 
 fn State.begin_run(edit self, tour: [u8], profile: Profile, new_id: Id) -> Report {
+  claim if succeeds { @own_id == result.id and @reports.get(result.id) == result }
+  claim if succeeds and old @own_id is some(id) and (old @reports).get(id) is some(last) {
+    result.id == id
+      and result.incarnation > last.incarnation
+      and result.is_on_tour() == last.is_on_tour()
+  }
+
   Profile { name, role, address } = profile
   id = @own_id else new_id
   var me = Report { id, name, role, address, incarnation: 0, status: :present }
   if @reports.get(id) is some(last) {
-    me.status = last.status  // Someone who has signed out stays out.
+    // Someone who has signed out stays out.
+    if last.status is :signed_out { me.status = :signed_out }
     me = me.raised_above(last.incarnation) else fail error.other("no incarnation number is left")
   }
 
