@@ -9,6 +9,9 @@ import ./tour_key { TourKey, signature_size }
 // This fits in one frame on Wi-Fi or Ethernet, so a packet is never split into fragments.
 pub const max_datagram_size = 1400
 
+// A flood is taken this much at a time, so that beats still happen.
+const max_queued = 1000
+
 pub type Radio { socket: net.Socket, key: TourKey }
 
 pub fn open(address: net.Address, take key: TourKey) -> Radio {
@@ -22,15 +25,28 @@ pub fn Radio.send(self, to: addr.Endpoint, packet: Packet) {
   _ = Udp.send(@socket, net.any_host("{to.address}"), net.Port(to.port), datagram)
 }
 
-pub type Heard = datagram(List<u8>) | nothing | socket_failed
+pub type Heard = datagrams(List<List<u8>>) | socket_failed
 
+// Waits for a datagram, and returns it with any that are queued behind it. Returns no datagrams if
+// the wait is interrupted.
 pub fn Radio.wait(self) -> Heard {
-  var datagram = List<u8>()
-  match Udp.receive(@socket, edit datagram, max_datagram_size) {
-    :ok(_, _) => :datagram(datagram)
-    :refused | :timed_out | :canceled => :nothing
+  var first = List<u8>()
+  match Udp.receive(@socket, edit first, max_datagram_size) {
+    :ok(_, _) => :datagrams([first] + @queued())
+    :refused | :timed_out | :canceled => :datagrams([])
     :closed | :malformed => :socket_failed
   }
+}
+
+fn Radio.queued(self) -> List<List<u8>> {
+  var datagrams = List<List<u8>>()
+  while datagrams.size < max_queued {
+    var datagram = List<u8>()
+    if Udp.receive_now(@socket, edit datagram, max_datagram_size) is not :ok(_, _) { break }
+    datagrams.push(datagram)
+  }
+
+  datagrams
 }
 
 // Returns none unless the datagram is a packet from this tour.

@@ -46,18 +46,24 @@ fn Station.listen_until(edit self, deadline: MonotonicTime) {
     () => @keyboard.wait(),
   )
   match heard {
-    :datagram(datagram) => @take_datagram(datagram)
-    :nothing => {}
+    :datagrams(datagrams) => @take_datagrams(datagrams)
     :socket_failed => fail error.other("the socket failed")
   }
 
   for command in @keyboard.commands(input) { @obey(command) }
 }
 
-fn Station.take_datagram(edit self, datagram: [u8]) {
-  packet = @radio.read(datagram) else return
-  reaction = @handset.receive(packet)
-  @carry_out(reaction)
+// They share one save, or a sluggish disk would leave the handset further and further behind.
+fn Station.take_datagrams(edit self, datagrams: [List<u8>]) {
+  var all = Reaction {}
+  for datagram in datagrams {
+    packet = @radio.read(datagram) else continue
+    reaction = @handset.receive(packet)
+    all.notices.extend(reaction.notices)
+    all.messages.extend(reaction.messages)
+  }
+
+  @carry_out(all)
 }
 
 fn Station.obey(edit self, command: Command?) {

@@ -206,3 +206,19 @@ test "guests who join and sign out at the same moment are all heard" {
     for name in ["cy", "di"] { expect says(gail, "joined: {label(name)}") }
   })
 }
+
+test "a guide with a sluggish disk keeps up with a crowd that arrives at once" {
+  with_machines(() => {
+    gail = switch_on("gail")
+    expect says(gail, "alerts are on")
+    host("gail").set_disk_fault(:slow(900ms))
+    crowd = List.filled_by(20, i => switch_on("guest{i}"))
+    wait(6s)
+    expect crowd.all(guest => guest.stdout().contains("you are on the tour"))
+
+    for guest in crowd[..15] { guest.type_text("leave\n") }
+    wait(6s)
+    expect crowd[..15].all(guest => guest.stdout().contains("you are signed out"))
+    expect not says(gail, "MISSING", 35s)
+  })
+}
