@@ -16,3 +16,22 @@
 4. If I'm lost, the guide is told, even if the guide's handset restarts meanwhile.
 5. Only my handset raises my number, and it never goes back, even after a restart.
 6. Nobody outside the tour can speak for me.
+
+## Other rules
+- A tour has room for 250 handsets, counting those that have signed out. Each handset says when its
+  roll is full, and a guest who doesn't fit on the guide's is never confirmed.
+- A handset is known by a random id in its data folder, so two guests may share a name. One that
+  loses its folder joins as someone new, and its old self is reported missing.
+- A restart doesn't undo a sign-out. Only `join` does.
+- The guide is alerted once for each disappearance. After a restart, the guide's handset searches for
+  the full 30 seconds and alerts again. A guest who is back before then gets no `found` line.
+- A suspicion with a newer number starts the 30 seconds again, but doesn't take back an alert.
+- Time that the guide's handset spends asleep or signed out doesn't count against a guest.
+- A guide who signs out gets no alerts, and confirms nobody's joining or signing out.
+- A tour may have several guides. Each gets its own alerts, including about the other guides. Guests
+  get no alerts, even about the guide.
+- A slow, full or failing disk doesn't stop a running handset. It waits at most a second for a save,
+  logs a failure and tries again after 10 seconds. A restart meanwhile loses what wasn't saved, so
+  the handset may give a number twice, until it hears what the others remember.
+- A handset keeps running when its standard input ends.
+- Anyone who has the tour's key is trusted, and could speak for any member.
