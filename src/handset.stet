@@ -5,7 +5,7 @@ import ./member { Member, Probe }
 import ./notice { Notice }
 import ./packet { Answer, Body, Call, Message, Packet, Ticket }
 import ./report { Id, Report, Status, max_incarnation }
-import ./roll { Roll, keeps_waits, max_others, moves_forward }
+import ./roll { Roll, hastens_no_alert, keeps_waits, max_others, moves_forward }
 
 // While a member is sought, each neighbor tries them once in this many beats.
 const sweep_beats = 10
@@ -24,12 +24,16 @@ pub type Handset {
   claim every method { @me == old @me or @me.incarnation > old @me.incarnation }
   claim @me.status is not :suspected
 
+  // Nothing but a beat brings an alert closer, or counts one as given.
+  claim every method except [beat] { hastens_no_alert(old @roll, @roll) }
+
 // What a handset has to say, to its user and to the other handsets.
 pub data Reaction { notices: List<Notice> = [], messages: List<Message> = [] }
 
 // `known` is what the handset knew of the others when it last ran.
 pub fn Handset.new(me: Report, known: [Report], seed: u64) -> Handset {
   require me.status is not :suspected
+  claim every _, member in result.roll.members { member.age == 0 and not member.is_missing }
 
   var handset = Handset { me, roll: Roll.new(), rng: random.new(seed) }
   _ = handset.learn(known)

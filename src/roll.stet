@@ -34,6 +34,16 @@ pub spec fn keeps_waits(was: Roll, now: Roll) -> Bool {
   }
 }
 
+pub spec fn hastens_no_alert(was: Roll, now: Roll) -> Bool {
+  every id, after in now.members {
+    if was.members.get(id) is some(before) {
+      after.age <= before.age and (before.is_missing or not after.is_missing)
+    } else {
+      after.age == 0 and not after.is_missing
+    }
+  }
+}
+
 pub fn Roll.new() -> Roll { Roll {} }
 
 pub fn Roll.report_on(self, id: Id) -> Report? { @members.get(id)?.report }
