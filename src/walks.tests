@@ -199,7 +199,11 @@ test "guests who join and sign out at the same moment are all heard" {
       _ = tasks.map([ann, bo], guest => guest.type_text("leave\n"))
       newcomers = tasks.map(["cy", "di"], name => switch_on(name, through: "ann"))
       for guest in [ann, bo] { expect says(guest, "you are signed out") }
-      for guest in newcomers { expect says(guest, "you are on the tour") }
+
+      // The simulation may hold a new process for many seconds before it opens its files.
+      for guest in newcomers {
+        expect says(guest, "listening", 1m) and says(guest, "you are on the tour")
+      }
     })
 
     for name in ["ann", "bo"] { expect says(gail, "signed out: {label(name)}") }
