@@ -11,13 +11,19 @@ fn with_machines(scene: fn()) { scenarios.run(main.main, autostart: false, scene
 
 fn address_of(name: Str) -> Text { "{host(name).address()}:7000" }
 
-fn label(name: Str) -> Text { "\"{name}\" at {address_of(name)}\n" }
+fn label(name: Str) -> Text { label_at(name, machine: name) }
+
+fn label_at(name: Str, machine: Str) -> Text { "\"{name}\" at {address_of(machine)}\n" }
 
 // Starts a handset on the machine of that name. Gail is the guide.
-fn switch_on(name: Str, through: Str = "gail") -> HostProcess {
+fn switch_on(name: Str, through: Str = "gail", folder: Str = "data") -> HostProcess {
   part = if name == "gail" { "--guide" } else { "--join {address_of(through)}" }
-  flags = "--name {name} --listen {address_of(name)} --data data {part}"
-  host(name).start_command("TOUR_KEY=the-harbor-walk-at-ten {flags}")
+  start_on(name, "--name {name} --data {folder} {part}")
+}
+
+fn start_on(machine: Str, flags: Str) -> HostProcess {
+  host(machine)
+    .start_command("TOUR_KEY=the-harbor-walk-at-ten --listen {address_of(machine)} {flags}")
 }
 
 fn says(handset: HostProcess, text: Str, limit: Duration = 5s) -> Bool {
@@ -224,5 +230,134 @@ test "a guide with a sluggish disk keeps up with a crowd that arrives at once" {
     wait(6s)
     expect crowd[..15].all(guest => guest.stdout().contains("you are signed out"))
     expect not says(gail, "MISSING", 35s)
+  })
+}
+
+// Returns what a handset has printed on the lines that begin with a word, in order.
+fn named_in(handset: HostProcess, word: Str) -> List<Text> {
+  handset.stdout().lines().filter_map(line => "{try line.strip_prefix("{word}: ")}\n")
+}
+
+// Gus is a second guide.
+fn add_gus() -> HostProcess {
+  gus = start_on("gus", "--name gus --data data --guide --join {address_of("gail")}")
+  for name in ["gail", "ann", "bo"] { expect says(gus, "joined: {label(name)}") }
+  gus
+}
+
+test "each of two guides is alerted about a lost guest, and told when they're back" {
+  with_machines(() => {
+    (gail, _, bo) = set_off()
+    gus = add_gus()
+    partition([host("ann")])
+    wait(40s)
+    heal_network()
+    wait(40s)
+    for guide in [gail, gus] {
+      expect named_in(guide, "MISSING") == [label("ann")]
+      expect named_in(guide, "found") == [label("ann")]
+    }
+
+    expect named_in(bo, "MISSING").is_empty() and named_in(bo, "found").is_empty()
+  })
+}
+
+test "a guide is alerted about the other guide, and guests aren't" {
+  with_machines(() => {
+    (gail, ann, _) = set_off()
+    gus = add_gus()
+    partition([host("gail")])
+    wait(40s)
+    expect named_in(gus, "MISSING") == [label("gail")]
+    expect named_in(gail, "MISSING").sorted() == [label("ann"), label("bo"), label("gus")]
+    expect named_in(ann, "MISSING").is_empty()
+  })
+}
+
+test "when one guide signs out, just the other gives alerts and confirmations" {
+  with_machines(() => {
+    (gail, _, bo) = set_off()
+    gus = add_gus()
+    gail.type_text("leave\n")
+    expect says(gail, "alerts are off") and says(gus, "signed out: {label("gail")}")
+
+    bo.type_text("leave\n")
+    partition([host("ann")])
+    wait(40s)
+    expect says(bo, "you are signed out, confirmed by {label("gus")}")
+    expect not says(bo, "you are signed out, confirmed by {label("gail")}")
+    expect named_in(gus, "MISSING") == [label("ann")] and named_in(gail, "MISSING").is_empty()
+  })
+}
+
+test "a sign-out that one guide confirmed reaches the other after the guest has switched off" {
+  with_machines(() => {
+    (gail, ann, _) = set_off()
+    gus = add_gus()
+    partition([host("gus")])
+    ann.type_text("leave\n")
+    expect says(ann, "you are signed out, confirmed by {label("gail")}")
+    host("ann").power_loss()
+    wait(20s)
+    heal_network()
+    wait(40s)
+    for guide in [gail, gus] {
+      expect named_in(guide, "signed out") == [label("ann")]
+      expect named_in(guide, "MISSING").is_empty()
+    }
+  })
+}
+
+test "a lost guest isn't hidden by a namesake who answers, restarts or signs out" {
+  with_machines(() => {
+    (gail, _, _) = set_off()
+    flags = "--name ann --data data --join {address_of("gail")}"
+    namesake = start_on("other", flags)
+    expect says(namesake, "you are on the tour")
+    partition([host("ann")])
+    wait(10s)
+
+    action = each("answers", "restarts", "signs out")
+    if action == "signs out" { namesake.type_text("leave\n") }
+    if action == "restarts" {
+      host("other").power_loss()
+      _ = start_on("other", flags)
+    }
+
+    wait(1m)
+    expect named_in(gail, "MISSING") == [label("ann")] and named_in(gail, "found").is_empty()
+    gail.type_text("roll\n")
+    status = if action == "signs out" { "signed_out" } else { "present" }
+    expect says(gail, "roll: missing {label("ann")}")
+    expect says(gail, "roll: {status} {label_at("ann", machine: "other")}")
+  })
+}
+
+test "a guest who loses their folder joins as someone new, and their old self is reported missing" {
+  with_machines(() => {
+    (gail, _, _) = set_off()
+    host("ann").power_loss()
+    expect says(switch_on("ann", folder: "empty"), "you are on the tour")
+    wait(80s)
+    expect named_in(gail, "joined").count(it => it == label("ann")) == 2
+    expect named_in(gail, "MISSING") == [label("ann")] and named_in(gail, "found").is_empty()
+
+    gail.type_text("roll\n")
+    expect says(gail, "roll: 3 besides you")
+    for status in ["missing", "present"] { expect says(gail, "roll: {status} {label("ann")}") }
+  })
+}
+
+test "a guide who loses their folder gets the roll back from the guests" {
+  with_machines(() => {
+    (_, ann, _) = set_off()
+    wait(5s)  // Ann hears of Bo.
+    for name in ["gail", "bo"] { host(name).power_loss() }
+    gail = switch_on("gail", folder: "empty")
+    wait(40s)
+    expect named_in(gail, "MISSING").sorted() == [label("bo"), label("gail")]
+
+    ann.type_text("leave\n")
+    expect says(ann, "you are signed out, confirmed by {label("gail")}")
   })
 }
