@@ -5,7 +5,9 @@ import ./member { Member, Probe }
 import ./notice { Notice }
 import ./packet { Answer, Body, Call, Message, Packet, Ticket }
 import ./report { Id, Report, Status, max_incarnation }
-import ./roll { Roll, hastens_no_alert, keeps_waits, max_others, moves_forward }
+import ./roll {
+  Roll, hastens_no_alert, keeps_confirmations, keeps_waits, max_others, moves_forward,
+}
 
 // While a member is sought, each neighbor tries them once in this many beats.
 const sweep_beats = 10
@@ -23,6 +25,10 @@ pub type Handset {
   // The handset's own report never changes without a higher number, and is never a suspicion.
   claim every method { @me == old @me or @me.incarnation > old @me.incarnation }
   claim @me.status is not :suspected
+
+  // Only the user's own commands sign them out or bring them back.
+  claim every method { @me.id == old @me.id and @me.role == old @me.role }
+  claim every method except [sign_out, rejoin, announce] { @me.status == old @me.status }
 
   // Nothing but a beat brings an alert closer, or counts one as given.
   claim every method except [beat] { hastens_no_alert(old @roll, @roll) }
@@ -57,10 +63,21 @@ pub fn Handset.packet(edit self, body: Body) -> Packet {
 pub fn Handset.sign_out(edit self) -> Notice {
   claim if old @me.incarnation < max_incarnation { @me.status is :signed_out }
 
+  // An earlier confirmation doesn't count for this sign-out, and the command itself confirms
+  // nothing.
+  claim @me == old @me or every _, member in @roll.members { not member.knows_my_status }
+  claim result is :signing_out | :alerts_off | :no_change | :out_of_numbers
+
   @announce(:signed_out)
 }
 
-pub fn Handset.rejoin(edit self) -> Notice { @announce(:present) }
+pub fn Handset.rejoin(edit self) -> Notice {
+  claim if old @me.incarnation < max_incarnation { @me.status is :present }
+  claim @me == old @me or every _, member in @roll.members { not member.knows_my_status }
+  claim result is :joining | :alerts_on | :no_change | :out_of_numbers
+
+  @announce(:present)
+}
 
 // The new number puts the announcement ahead of any suspicion that's going round.
 fn Handset.announce(edit self, status: Status) -> Notice {
@@ -122,19 +139,69 @@ pub fn Handset.receive(edit self, packet: Packet) -> Reaction {
     result.messages == [Message { to: answer.call.caller.address, body: :relay(answer) }]
   }
 
+  // A sign-out or a join is only confirmed by a guide's word that they hold that very report,
+  // number and all. So no confirmation of an earlier one will do.
+  claim every notice in result.notices {
+    match notice {
+      :sign_out_confirmed(guide) => @me.status is :signed_out and is_receipt(packet, self, guide)
+      :join_confirmed(guide) => @me.status is :present and is_receipt(packet, self, guide)
+      else => true
+    }
+  }
+
+  // A handset only gives that word for a report that's on its roll, and a neighbor doesn't alter
+  // it.
+  claim every message in result.messages {
+    match message.body {
+      :ack(answer) => answer.call.callee == @me
+        and (not answer.is_caller_known
+          or @roll.report_on(answer.call.caller.id) == answer.call.caller)
+      :relay(answer) => packet.body == :ack(answer)
+      else => true
+    }
+  }
+
+  // A guide's first word of a sign-out is always shown.
+  claim if packet.body is :ack(answer) | :relay(answer)
+      and @me.status is :signed_out
+      and is_receipt(packet, self, answer.call.callee)
+      and (old @roll).members.get(answer.call.callee.id) is some(guide)
+      and not guide.knows_my_status {
+    result.notices.has(:sign_out_confirmed(answer.call.callee))
+  }
+
+  // A neighbor who knows of a sign-out says so to whoever is looking for that guest.
+  claim if packet.body is :ask(call)
+      and @roll.report_on(call.callee.id) is some(callee)
+      and callee.status is :signed_out {
+    result.messages == [Message { to: call.caller.address, body: :tell(callee) }]
+  }
+
   // This comes first, so that the reply to a suspicion already has the number that clears it.
   var notices = @learn(packet.reports())
   @roll.note_packet_from(packet.sender.id)
   if packet.body is :ack(answer) | :relay(answer) and answer.call.caller.id == @me.id {
-    @take_answer(answer, edit notices)
+    if @take_answer(answer) is some(confirmation) { notices.push(confirmation) }
   }
 
   Reaction { notices, messages: @replies_to(packet) }
 }
 
+// Whether the packet has a guide's word that they hold the handset's own report, as it is now.
+pub spec fn is_receipt(packet: Packet, handset: Handset, guide: Report) -> Bool {
+  packet.body is :ack(answer) | :relay(answer)
+    and answer.is_caller_known
+    and answer.call.caller == handset.me
+    and answer.call.callee == guide
+    and handset.roll.members.get(guide.id) is some(member)
+    and member.report.role is :guide
+    and member.report.status is not :signed_out
+}
+
 fn Handset.learn(edit self, reports: [Report]) -> List<Notice> {
   claim @me.id == old @me.id and keeps_waits(old @roll, @roll)
   claim every heard in reports { has_taken_in(self, heard) }
+  claim keeps_confirmations(old @roll, @roll) and are_about_others(result)
 
   var notices = List<Notice>()
   for at, report in reports {
@@ -142,6 +209,7 @@ fn Handset.learn(edit self, reports: [Report]) -> List<Notice> {
       and keeps_waits(old @roll, @roll)
       and moves_forward(old @roll, @roll)
     invariant every heard in reports[..at] { has_taken_in(self, heard) }
+    invariant keeps_confirmations(old @roll, @roll) and are_about_others(notices)
 
     if report.id == @me.id {
       @me = @me.correcting(report)
@@ -151,6 +219,12 @@ fn Handset.learn(edit self, reports: [Report]) -> List<Notice> {
   }
 
   notices
+}
+
+spec fn are_about_others(notices: [Notice]) -> Bool {
+  every notice in notices {
+    notice is :joined(_) | :signed_out(_) | :found(_) | :roll_is_full
+  }
 }
 
 spec fn has_taken_in(handset: Handset, heard: Report) -> Bool {
@@ -165,14 +239,15 @@ spec fn has_taken_in(handset: Handset, heard: Report) -> Bool {
   }
 }
 
-fn Handset.take_answer(edit self, answer: Answer, edit notices: List<Notice>) {
+// Returns a confirmation, if the answer is a guide's first word of this handset's own status.
+fn Handset.take_answer(edit self, answer: Answer) -> Notice? {
   Call { ticket, caller, callee } = answer.call
   @roll.take_answer(callee.id, ticket)
-  if answer.is_caller_known and caller == @me and @roll.confirm_my_status(callee.id) {
-    notices.push(
-      if @me.is_on_tour() { :join_confirmed(callee) } else { :sign_out_confirmed(callee) }
-    )
+  if not (answer.is_caller_known and caller == @me and @roll.confirm_my_status(callee.id)) {
+    return none
   }
+
+  if @me.is_on_tour() { :join_confirmed(callee) } else { :sign_out_confirmed(callee) }
 }
 
 // A neighbor keeps no record of a call that it passes on, since the call names both of its ends.
@@ -226,6 +301,11 @@ pub fn Handset.beat(edit self) -> Reaction {
     spec is_alerted = @me.role is :guide and @me.status is :present and is_overdue(was)
     if is_alerted { result.notices.has(:missing(was.report)) }
       and @roll.members[id].is_missing == (was.is_missing or is_alerted)
+  }
+
+  // A beat only makes calls, and never answers one.
+  claim every message in result.messages {
+    message.body is :ping(call) | :ask(call) and call.caller == @me
   }
 
   // A beat raises nobody's number, and adds just one beat to each wait.

@@ -34,6 +34,12 @@ pub spec fn keeps_waits(was: Roll, now: Roll) -> Bool {
   }
 }
 
+pub spec fn keeps_confirmations(was: Roll, now: Roll) -> Bool {
+  every id, before in was.members {
+    now.members.get(id) is some(after) and after.knows_my_status == before.knows_my_status
+  }
+}
+
 pub spec fn hastens_no_alert(was: Roll, now: Roll) -> Bool {
   every id, after in now.members {
     if was.members.get(id) is some(before) {

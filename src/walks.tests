@@ -119,6 +119,22 @@ test "a guest who signs out stays out across restarts, until they type join" {
   })
 }
 
+test "whenever the guide's handset crashes, a sign-out that it confirmed is still on its roll" {
+  with_machines(() => {
+    (_, ann, _) = set_off()
+    host("bo").power_loss()  // Nobody is left to remind the guide.
+    is_confirmed = simulate(only: [:crash, :power_loss], () => {
+      ann.type_text("leave\n")
+      says(ann, "you are signed out, confirmed", 2s)
+    })
+
+    for name in ["gail", "ann"] { host(name).power_loss() }
+    gail = switch_on("gail")
+    gail.type_text("roll\n")
+    if is_confirmed { expect says(gail, "roll: signed_out {label("ann")}") }
+  })
+}
+
 test "a handset that shuts down hasn't signed out" {
   with_machines(() => {
     (gail, ann, _) = set_off()

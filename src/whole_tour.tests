@@ -1,4 +1,5 @@
 // The rules in NOTES.md, tried on whole tours in memory.
+import ./notice { Notice }
 import ./samples { sample }
 import ./tours { Tour, under_way }
 
@@ -132,6 +133,36 @@ test "a guest who signs out and walks away isn't reported, even if they were sus
   tour.isolate(4)
   tour.run(100)
   expect tour.notices[0] == [:signed_out(sample(4, :signed_out, 1))]
+}
+
+test "after leave, join and leave, no replayed answer confirms the second sign-out" {
+  var tour = under_way(4)
+  tour.isolate(3, except: [each(0, 1)])  // The answers come straight, or through a neighbor.
+  tour.recording = []
+  tour.sign_out(3)
+  tour.run(3)
+  _ = tour.handsets[3].rejoin()
+  tour.run(3)
+  old_packets = tour.recording.take() else panic("it was recording")
+  confirmed: List<Notice> = [:sign_out_confirmed(sample(0)), :join_confirmed(sample(0))]
+  expect tour.notices[3] == confirmed
+
+  tour.isolate(3)
+  tour.sign_out(3)
+  for _ in 0..3 {
+    for flight in old_packets {
+      if flight.to == 3 { tour.deliver(3, flight.packet) }
+    }
+
+    tour.run(1)
+  }
+
+  expect tour.notices[3] == confirmed and tour.status(of: 3) != :signed_out
+
+  tour.heal()
+  tour.run(1)
+  expect tour.notices[3] == confirmed + [:sign_out_confirmed(sample(0))]
+  expect tour.handsets[0].roll.report_on(3) == tour.handsets[3].me
 }
 
 test "a sign-out is confirmed through a neighbor" {
