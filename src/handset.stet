@@ -6,7 +6,8 @@ import ./notice { Notice }
 import ./packet { Answer, Body, Call, Message, Packet, Ticket }
 import ./report { Id, Report, Status, max_incarnation }
 import ./roll {
-  Roll, hastens_no_alert, keeps_confirmations, keeps_waits, max_others, moves_forward,
+  Roll, hastens_no_alert, keeps_confirmations, keeps_missing, keeps_waits, max_others,
+  moves_forward,
 }
 
 // While a member is sought, each neighbor tries them once in this many beats.
@@ -29,6 +30,9 @@ pub type Handset {
   // Only the user's own commands sign them out or bring them back.
   claim every method { @me.id == old @me.id and @me.role == old @me.role }
   claim every method except [sign_out, rejoin, announce] { @me.status == old @me.status }
+
+  // Someone who is marked missing stays so until a newer number comes.
+  claim every method { keeps_missing(old @roll, @roll) }
 
   // Nothing but a beat brings an alert closer, or counts one as given.
   claim every method except [beat] { hastens_no_alert(old @roll, @roll) }
@@ -115,6 +119,10 @@ pub fn Handset.receive(edit self, packet: Packet) -> Reaction {
     }
   }
 
+  // Nobody is shown as back without a newer number, and no alert is taken back in silence.
+  claim every notice in result.notices { is_true_of_others(notice, old @roll, packet.reports()) }
+  claim tells_of_returns(result.notices, old @roll, @roll)
+
   // A suspect who is pinged answers with a number that clears the suspicion.
   claim if packet.body is :ping(call)
       and call.callee.id == @me.id
@@ -187,6 +195,35 @@ pub fn Handset.receive(edit self, packet: Packet) -> Reaction {
   Reaction { notices, messages: @replies_to(packet) }
 }
 
+// A line that says someone is here repeats a report that was heard. `found` is only about someone
+// who was missing, and neither it nor `joined` is shown for a number that the roll already had.
+pub spec fn is_true_of_others(notice: Notice, was: Roll, heard: [Report]) -> Bool {
+  match notice {
+    :found(guest) => heard.has(guest)
+      and guest.status is :present
+      and was.members.get(guest.id) is some(before)
+      and before.is_missing
+      and guest.incarnation > before.report.incarnation
+    :joined(guest) | :signed_out(guest) => heard.has(guest)
+      and (guest.status is :signed_out) == (notice is :signed_out(_))
+      and if was.members.get(guest.id) is some(before) {
+        guest.incarnation > before.report.incarnation
+      }
+    else => true
+  }
+}
+
+// Whether everyone who is no longer marked missing is shown as found, or as signed out.
+pub spec fn tells_of_returns(notices: [Notice], was: Roll, now: Roll) -> Bool {
+  every id, before in was.members {
+    if before.is_missing and now.members.get(id) is some(after) and not after.is_missing {
+      any notice in notices {
+        notice is :found(guest) | :signed_out(guest) and guest.id == id
+      }
+    }
+  }
+}
+
 // Whether the packet has a guide's word that they hold the handset's own report, as it is now.
 pub spec fn is_receipt(packet: Packet, handset: Handset, guide: Report) -> Bool {
   packet.body is :ack(answer) | :relay(answer)
@@ -202,6 +239,8 @@ fn Handset.learn(edit self, reports: [Report]) -> List<Notice> {
   claim @me.id == old @me.id and keeps_waits(old @roll, @roll)
   claim every heard in reports { has_taken_in(self, heard) }
   claim keeps_confirmations(old @roll, @roll) and are_about_others(result)
+  claim every notice in result { is_true_of_others(notice, old @roll, reports) }
+  claim tells_of_returns(result, old @roll, @roll)
 
   var notices = List<Notice>()
   for at, report in reports {
@@ -210,6 +249,9 @@ fn Handset.learn(edit self, reports: [Report]) -> List<Notice> {
       and moves_forward(old @roll, @roll)
     invariant every heard in reports[..at] { has_taken_in(self, heard) }
     invariant keeps_confirmations(old @roll, @roll) and are_about_others(notices)
+    invariant keeps_missing(old @roll, @roll) and hastens_no_alert(old @roll, @roll)
+    invariant every notice in notices { is_true_of_others(notice, old @roll, reports) }
+    invariant tells_of_returns(notices, old @roll, @roll)
 
     if report.id == @me.id {
       @me = @me.correcting(report)

@@ -28,7 +28,20 @@ pub const max_news = 9
 pub data Packet is Bytes { sender: Report, body: Body, news: List<Report> = [] }
 
 // Returns every report that the packet carries.
-pub fn Packet.reports(self) -> List<Report> { [@sender] + @body.reports() + @news }
+pub fn Packet.reports(self) -> List<Report> {
+  claim every report: Report {
+    result.has(report) == (report == @sender or @news.has(report) or names(@body, report))
+  }
+
+  [@sender] + @body.reports() + @news
+}
+
+spec fn names(body: Body, report: Report) -> Bool {
+  body == :tell(report)
+    or (body is :ask(call) | :ping(call) and (report == call.caller or report == call.callee))
+    or (body is :ack(answer) | :relay(answer)
+      and (report == answer.call.caller or report == answer.call.callee))
+}
 
 fn Body.reports(self) -> List<Report> {
   match self {

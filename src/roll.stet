@@ -34,6 +34,15 @@ pub spec fn keeps_waits(was: Roll, now: Roll) -> Bool {
   }
 }
 
+pub spec fn keeps_missing(was: Roll, now: Roll) -> Bool {
+  every id, before in was.members {
+    now.members.get(id) is some(after)
+      and if before.is_missing {
+        after.is_missing or after.report.incarnation > before.report.incarnation
+      }
+  }
+}
+
 pub spec fn keeps_confirmations(was: Roll, now: Roll) -> Bool {
   every id, before in was.members {
     now.members.get(id) is some(after) and after.knows_my_status == before.knows_my_status
