@@ -26,6 +26,7 @@ pub type Handset {
   // The handset's own report never changes without a higher number, and is never a suspicion.
   claim every method { @me == old @me or @me.incarnation > old @me.incarnation }
   claim @me.status is not :suspected
+  claim not @roll.members.has(@me.id)
 
   // Only the user's own commands sign them out or bring them back.
   claim every method { @me.id == old @me.id and @me.role == old @me.role }
@@ -43,15 +44,36 @@ pub data Reaction { notices: List<Notice> = [], messages: List<Message> = [] }
 // `known` is what the handset knew of the others when it last ran.
 pub fn Handset.new(me: Report, known: [Report], seed: u64) -> Handset {
   require me.status is not :suspected
-  claim every _, member in result.roll.members { member.age == 0 and not member.is_missing }
+  claim every _, member in result.roll.members {
+    member.age == 0 and not member.is_missing and not member.knows_my_status
+  }
+
+  // The roll has just what it was given, so it has every suspicion and sign-out.
+  claim if fits_on_roll(known, me.id) {
+    result.me == me and every report in known { result.roll.report_on(report.id) == report }
+  }
+
+  claim every _, member in result.roll.members { known.has(member.report) }
 
   var handset = Handset { me, roll: Roll.new(), rng: random.new(seed) }
   _ = handset.learn(known)
   handset
 }
 
+// Whether the reports are about different people, who aren't the handset's own user or too many.
+pub spec fn fits_on_roll(reports: [Report], own_id: Id) -> Bool {
+  reports.size <= max_others and every j in 0..reports.size {
+    reports[j].id != own_id and every i in 0..j { reports[i].id != reports[j].id }
+  }
+}
+
 // Returns this handset's report and all the others', which is what it has to save.
-pub fn Handset.reports(self) -> List<Report> { [@me] + @roll.reports() }
+pub fn Handset.reports(self) -> List<Report> {
+  claim result.size >= 1 and result[0] == @me and fits_on_roll(result[1..], @me.id)
+  claim every _, member in @roll.members { result[1..].has(member.report) }
+
+  [@me] + @roll.reports()
+}
 
 // A handset says hello on each beat until a guide has it on the roll.
 pub fn Handset.is_joining(self) -> Bool {
@@ -241,6 +263,15 @@ fn Handset.learn(edit self, reports: [Report]) -> List<Notice> {
   claim keeps_confirmations(old @roll, @roll) and are_about_others(result)
   claim every notice in result { is_true_of_others(notice, old @roll, reports) }
   claim tells_of_returns(result, old @roll, @roll)
+  claim every id, now in @roll.members {
+    (old @roll).report_on(id) == now.report or reports.has(now.report)
+  }
+
+  claim if (old @roll).members.size + reports.size <= max_others {
+    every heard in reports { heard.id == @me.id or @roll.members.has(heard.id) }
+  }
+
+  claim @me == old @me or any heard in reports { heard.id == @me.id }
 
   var notices = List<Notice>()
   for at, report in reports {
@@ -252,6 +283,10 @@ fn Handset.learn(edit self, reports: [Report]) -> List<Notice> {
     invariant keeps_missing(old @roll, @roll) and hastens_no_alert(old @roll, @roll)
     invariant every notice in notices { is_true_of_others(notice, old @roll, reports) }
     invariant tells_of_returns(notices, old @roll, @roll)
+    invariant @roll.members.size <= (old @roll).members.size + at
+    invariant if (old @roll).members.size + reports.size <= max_others {
+      every heard in reports[..at] { heard.id == @me.id or @roll.members.has(heard.id) }
+    }
 
     if report.id == @me.id {
       @me = @me.correcting(report)

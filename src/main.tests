@@ -8,7 +8,7 @@ import server/scenarios {
   udp_listen_at, write_bytes,
 }
 import ./packet { Answer, Body, Call, Packet }
-import ./report { Report }
+import ./report { Report, Status }
 import ./samples { sample }
 
 with scenarios
@@ -171,6 +171,24 @@ test "a suspicion outlasts a power loss, so an old packet can't undo it" {
     power_loss()
     start([])
     expect ping(me)?.body is some(:ack(answer)) and answer.call.caller == sample(1, :suspected)
+  })
+}
+
+test "a full roll outlasts a power loss, with every number, suspicion and sign-out" {
+  with_handset(() => {
+    me = own_report()
+    others = List.filled_by(248, i => sample(u8(i + 2), Status.all[i % 3], incarnation: i))
+    for other in others { _ = send(signed(:tell(other))) }
+    power_loss()
+    start([])
+    expect stored_rows("reports").size == 250
+    for other in others {
+      stale = Report { ..other, status: :present, incarnation: 0 }
+      reply = send(signed(:ping(Call { ticket: 7, caller: stale, callee: me })))
+      expect reply?.body is some(:ack(answer))
+        and answer.is_caller_known
+        and answer.call.caller == other
+    }
   })
 }
 

@@ -44,8 +44,8 @@ pub spec fn keeps_missing(was: Roll, now: Roll) -> Bool {
 }
 
 pub spec fn keeps_confirmations(was: Roll, now: Roll) -> Bool {
-  every id, before in was.members {
-    now.members.get(id) is some(after) and after.knows_my_status == before.knows_my_status
+  every id, after in now.members {
+    after.knows_my_status == (was.members.get(id) is some(before) and before.knows_my_status)
   }
 }
 

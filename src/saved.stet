@@ -61,19 +61,34 @@ fn State.begin_run(edit self, tour: [u8], profile: Profile, new_id: Id) -> Repor
 }
 
 // Returns what was last known of everyone but this handset's own user.
-pub fn others() -> List<Report> {
-  state = database.state()
-  state.reports.all().values().filter(report => report.id != state.own_id)
+pub fn others() -> List<Report> { database.state().others() }
+
+fn State.others(self) -> List<Report> {
+  claim every id: Id {
+    if @reports.get(id) is some(report) and report.id != @own_id { result.has(report) }
+  }
+
+  @reports.all().values().filter(report => report.id != @own_id)
 }
 
 // Returns the reports that differ from what's on disk.
-pub fn unsaved(reports: [Report]) -> List<Report> {
-  state = database.state()
-  reports.filter(report => state.reports.get(report.id) != report)
+pub fn unsaved(reports: [Report]) -> List<Report> { database.state().unsaved(reports) }
+
+fn State.unsaved(self, reports: [Report]) -> List<Report> {
+  claim every report in reports { result.has(report) or @reports.get(report.id) == report }
+
+  reports.filter(report => @reports.get(report.id) != report)
 }
 
 pub fn put(reports: [Report]) {
-  database.change(rules.no_caller(), (state, _) => {
-    for report in reports { state.reports.put(report.id, report) }
-  })
+  database.change(rules.no_caller(), (state, _) => state.put(reports))
+}
+
+fn State.put(edit self, reports: [Report]) {
+  // Each member's last report is saved, and nobody else's is touched.
+  claim every id: Id {
+    @reports.get(id) == (reports.last_where(report => report.id == id) else (old @reports).get(id))
+  }
+
+  for report in reports { @reports.put(report.id, report) }
 }
