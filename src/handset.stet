@@ -6,7 +6,7 @@ import ./notice { Notice }
 import ./packet { Answer, Body, Call, Message, Packet, Ticket }
 import ./report { Id, Report, Status, max_incarnation }
 import ./roll {
-  Roll, hastens_no_alert, keeps_confirmations, keeps_missing, keeps_waits, max_others,
+  Roll, hastens_no_alert, keeps_confirmations, keeps_missing, keeps_probes, keeps_waits, max_others,
   moves_forward,
 }
 
@@ -26,7 +26,7 @@ pub type Handset {
   // The handset's own report never changes without a higher number, and is never a suspicion.
   claim every method { @me == old @me or @me.incarnation > old @me.incarnation }
   claim @me.status is not :suspected
-  claim not @roll.members.has(@me.id)
+  claim not @roll.members.has(@me.id) and @turns.size <= @roll.members.size
 
   // Only the user's own commands sign them out or bring them back.
   claim every method { @me.id == old @me.id and @me.role == old @me.role }
@@ -141,6 +141,13 @@ pub fn Handset.receive(edit self, packet: Packet) -> Reaction {
     }
   }
 
+  // A probe is only called off by its own answer, or by a change in the member's report.
+  claim @turns == old @turns and @roll.members.size >= (old @roll).members.size
+  claim every id, was in (old @roll).members {
+    spec now = @roll.members[id]
+    now.probe == was.probe or now.report != was.report or answers_probe(packet, was)
+  }
+
   // Nobody is shown as back without a newer number, and no alert is taken back in silence.
   claim every notice in result.notices { is_true_of_others(notice, old @roll, packet.reports()) }
   claim tells_of_returns(result.notices, old @roll, @roll)
@@ -246,6 +253,12 @@ pub spec fn tells_of_returns(notices: [Notice], was: Roll, now: Roll) -> Bool {
   }
 }
 
+pub fn answers_probe(packet: Packet, member: Member) -> Bool {
+  packet.body is :ack(answer) | :relay(answer)
+    and answer.call.callee.id == member.report.id
+    and member.probe?.ticket == answer.call.ticket
+}
+
 // Whether the packet has a guide's word that they hold the handset's own report, as it is now.
 pub spec fn is_receipt(packet: Packet, handset: Handset, guide: Report) -> Bool {
   packet.body is :ack(answer) | :relay(answer)
@@ -271,6 +284,8 @@ fn Handset.learn(edit self, reports: [Report]) -> List<Notice> {
     every heard in reports { heard.id == @me.id or @roll.members.has(heard.id) }
   }
 
+  claim @turns == old @turns and keeps_probes(old @roll, @roll)
+  claim @roll.members.size >= (old @roll).members.size
   claim @me == old @me or any heard in reports { heard.id == @me.id }
 
   var notices = List<Notice>()
@@ -282,6 +297,7 @@ fn Handset.learn(edit self, reports: [Report]) -> List<Notice> {
     invariant keeps_confirmations(old @roll, @roll) and are_about_others(notices)
     invariant keeps_missing(old @roll, @roll) and hastens_no_alert(old @roll, @roll)
     invariant every notice in notices { is_true_of_others(notice, old @roll, reports) }
+    invariant keeps_probes(old @roll, @roll)
     invariant tells_of_returns(notices, old @roll, @roll)
     invariant @roll.members.size <= (old @roll).members.size + at
     invariant if (old @roll).members.size + reports.size <= max_others {
@@ -318,6 +334,11 @@ spec fn has_taken_in(handset: Handset, heard: Report) -> Bool {
 
 // Returns a confirmation, if the answer is a guide's first word of this handset's own status.
 fn Handset.take_answer(edit self, answer: Answer) -> Notice? {
+  claim every id, was in (old @roll).members {
+    @roll.members[id].probe == was.probe
+      or (id == answer.call.callee.id and was.probe?.ticket == answer.call.ticket)
+  }
+
   Call { ticket, caller, callee } = answer.call
   @roll.take_answer(callee.id, ticket)
   if not (answer.is_caller_known and caller == @me and @roll.confirm_my_status(callee.id)) {
@@ -380,6 +401,16 @@ pub fn Handset.beat(edit self) -> Reaction {
       and @roll.members[id].is_missing == (was.is_missing or is_alerted)
   }
 
+  // Each beat brings everyone who is held to be present closer to being suspected.
+  claim @me == old @me and @roll.members.size == (old @roll).members.size
+  claim every id, was in (old @roll).members {
+    if @me.status is :present
+        and was.report.status is :present
+        and @roll.members[id].report.status is :present {
+      beats_until_suspected(self, id) < beats_until_suspected(old self, id)
+    }
+  }
+
   // A beat only makes calls, and never answers one.
   claim every message in result.messages {
     message.body is :ping(call) | :ask(call) and call.caller == @me
@@ -404,7 +435,19 @@ pub spec fn is_overdue(member: Member) -> Bool {
   member.report.status is :suspected and member.age + 1 >= 60 and not member.is_missing
 }
 
+// The most beats that can pass before a silent member is suspected. A probe takes 4 beats, and may
+// have to wait for the rest of this lap and all of the next.
+pub spec fn beats_until_suspected(handset: Handset, id: Id) -> Int {
+  if handset.roll.members.get(id)?.probe is some(probe) { return max(4 - probe.age, 1) }
+  next_lap = if handset.turns.has(id) { 0 } else { handset.roll.members.size }
+  handset.turns.size + next_lap + 4
+}
+
 fn Handset.calls(self, search_ticket: Ticket) -> List<Message> {
+  claim every message in result {
+    message.body is :ping(call) | :ask(call) and call.caller == @me
+  }
+
   var messages = List<Message>()
   for _, member in @roll.members {
     if member.probe is some(probe) { messages.append(@probe_messages(member.report, probe)) }
@@ -418,10 +461,33 @@ fn Handset.calls(self, search_ticket: Ticket) -> List<Message> {
 
 // A handset that has signed out takes no turns, but keeps trying the guide until the guide knows.
 fn Handset.start_probes(edit self) {
+  claim @me == old @me and only_starts_probes(old @roll, @roll)
+  claim every id, was in (old @roll).members {
+    if @me.status is :present and was.report.status is :present and was.probe is none {
+      beats_until_suspected(self, id) < beats_until_suspected(old self, id)
+    }
+  }
+
   if @me.is_on_tour() and @next_turn() is some(id) { @roll.start_probe(id, @rng.next()) }
   unaware_guides =
     @roll.reports_where(member => member.report.is_leading() and not member.knows_my_status)
-  for guide in unaware_guides { @roll.start_probe(guide.id, @rng.next()) }
+  spec after_turn = @roll
+  for guide in unaware_guides {
+    invariant only_starts_probes(after_turn, @roll)
+
+    @roll.start_probe(guide.id, @rng.next())
+  }
+}
+
+spec fn only_starts_probes(was: Roll, now: Roll) -> Bool {
+  now.members.size == was.members.size and every id, before in was.members {
+    now.members.get(id) is some(after)
+      and after.report == before.report
+      and after.age == before.age
+      and after.is_missing == before.is_missing
+      and after.knows_my_status == before.knows_my_status
+      and (before.probe is none or after.probe == before.probe)
+  }
 }
 
 fn Handset.probe_messages(self, callee: Report, probe: Probe) -> List<Message> {
@@ -457,6 +523,13 @@ fn ping_and_ask(call: Call, helpers: [Report]) -> List<Message> {
 // Everyone gets one turn in each lap. Each lap has a new order, so that handsets that started
 // together don't all ping the same member.
 fn Handset.next_turn(edit self) -> Id? {
+  claim @me == old @me and identical(@roll, old @roll)
+  claim every id, member in @roll.members {
+    if member.report.status is :present and member.probe is none and result != id {
+      beats_until_suspected(self, id) < beats_until_suspected(old self, id)
+    }
+  }
+
   if @turns.is_empty() {
     @turns = @roll.reports_where(member => member.report.is_on_tour()).map(report => report.id)
     @rng.shuffle(edit @turns)

@@ -43,6 +43,13 @@ pub spec fn keeps_missing(was: Roll, now: Roll) -> Bool {
   }
 }
 
+pub spec fn keeps_probes(was: Roll, now: Roll) -> Bool {
+  every id, before in was.members {
+    now.members.get(id) is some(after)
+      and (after.probe == before.probe or after.report != before.report)
+  }
+}
+
 pub spec fn keeps_confirmations(was: Roll, now: Roll) -> Bool {
   every id, after in now.members {
     after.knows_my_status == (was.members.get(id) is some(before) and before.knows_my_status)
@@ -120,6 +127,23 @@ pub fn Roll.beat(edit self) {
       }
   }
 
+  // A probe ages until its fourth beat, and then the member is suspected.
+  claim @members.size == (old @members).size
+  claim every id, was in old @members {
+    spec now = @members[id]
+    now.knows_my_status == was.knows_my_status and match was.probe {
+      none => now.probe is none and now.report == was.report
+      some(probe) => if probe.age + 1 < 4 {
+        now.report == was.report
+          and now.probe is some(aged)
+          and aged.age == probe.age + 1
+          and aged.ticket == probe.ticket
+      } else {
+        now.probe is none and now.report.status is not :present
+      }
+    }
+  }
+
   for _, edit member in @members { member.beat() }
 }
 
@@ -132,6 +156,8 @@ pub fn Roll.raise_alerts(edit self) -> List<Notice> {
     spec now = @members[id]
     now.report == was.report
       and now.age == was.age
+      and now.probe == was.probe
+      and now.knows_my_status == was.knows_my_status
       and now.is_missing == (was.is_missing or was.is_alert_due())
       and if was.is_alert_due() { result.has(:missing(was.report)) }
   }
