@@ -172,6 +172,12 @@ pub fn Handset.receive(edit self, packet: Packet) -> Reaction {
     result.messages == [Message { to: callee.address, body: :ping(call) }]
   }
 
+  claim if packet.body is :ask(call)
+      and not @roll.members.has(call.callee.id)
+      and call.callee.status is not :signed_out {
+    result.messages == [Message { to: call.callee.address, body: :ping(call) }]
+  }
+
   claim if packet.body is :ack(answer) and answer.call.caller.id != @me.id {
     result.messages == [Message { to: answer.call.caller.address, body: :relay(answer) }]
   }
@@ -411,6 +417,17 @@ pub fn Handset.beat(edit self) -> Reaction {
     }
   }
 
+  claim makes_due_calls(self, result.messages)
+
+  // A handset keeps trying each guide who hasn't confirmed its joining or signing out.
+  claim every _, member in @roll.members {
+    if member.report.role is :guide
+        and member.report.status is not :signed_out
+        and not member.knows_my_status {
+      member.probe is not none
+    }
+  }
+
   // A beat only makes calls, and never answers one.
   claim every message in result.messages {
     message.body is :ping(call) | :ask(call) and call.caller == @me
@@ -443,13 +460,59 @@ pub spec fn beats_until_suspected(handset: Handset, id: Id) -> Int {
   handset.turns.size + next_lap + 4
 }
 
+// Everyone with a probe under way is pinged. A guide also pings each suspect who isn't overdue, and
+// asks each present neighbor whose turn it is.
+pub spec fn makes_due_calls(handset: Handset, messages: [Message]) -> Bool {
+  every _, member in handset.roll.members { makes_calls_due_to(member, handset, messages) }
+}
+
+spec fn makes_calls_due_to(member: Member, handset: Handset, messages: [Message]) -> Bool {
+  is_searched_for = handset.me.role is :guide
+    and handset.me.status is :present
+    and member.report.status is :suspected
+    and member.age < 60
+  (member.probe is none or pings(member, messages))
+    and (not is_searched_for or searches_for(member, handset.roll, messages))
+}
+
+spec fn pings(member: Member, messages: [Message]) -> Bool {
+  any message in messages {
+    message.to == member.report.address
+      and message.body is :ping(call)
+      and call.callee == member.report
+      and member.probe?.ticket == call.ticket
+  }
+}
+
+spec fn searches_for(suspect: Member, roll: Roll, messages: [Message]) -> Bool {
+  (any message in messages {
+    message.to == suspect.report.address
+      and message.body is :ping(call)
+      and call.callee == suspect.report
+  })
+    and every id, neighbor in roll.members {
+      if neighbor.report.status is :present and id % 10 == suspect.age % 10 {
+        any message in messages {
+          message.to == neighbor.report.address
+            and message.body is :ask(call)
+            and call.callee == suspect.report
+        }
+      }
+    }
+}
+
 fn Handset.calls(self, search_ticket: Ticket) -> List<Message> {
+  claim makes_due_calls(self, result)
   claim every message in result {
     message.body is :ping(call) | :ask(call) and call.caller == @me
   }
 
   var messages = List<Message>()
   for _, member in @roll.members {
+    invariant every id, done in @roll.members {
+      _rest.has(id) or makes_calls_due_to(done, self, messages)
+    }
+
     if member.probe is some(probe) { messages.append(@probe_messages(member.report, probe)) }
     if member.is_sought() and @me.is_on_tour() {
       messages.append(@search_messages(member, search_ticket))
@@ -462,6 +525,10 @@ fn Handset.calls(self, search_ticket: Ticket) -> List<Message> {
 // A handset that has signed out takes no turns, but keeps trying the guide until the guide knows.
 fn Handset.start_probes(edit self) {
   claim @me == old @me and only_starts_probes(old @roll, @roll)
+  claim every _, member in @roll.members {
+    if member.report.is_leading() and not member.knows_my_status { member.probe is not none }
+  }
+
   claim every id, was in (old @roll).members {
     if @me.status is :present and was.report.status is :present and was.probe is none {
       beats_until_suspected(self, id) < beats_until_suspected(old self, id)
@@ -472,8 +539,9 @@ fn Handset.start_probes(edit self) {
   unaware_guides =
     @roll.reports_where(member => member.report.is_leading() and not member.knows_my_status)
   spec after_turn = @roll
-  for guide in unaware_guides {
+  for at, guide in unaware_guides {
     invariant only_starts_probes(after_turn, @roll)
+    invariant every done in unaware_guides[..at] { @roll.members.get(done.id)?.probe is not none }
 
     @roll.start_probe(guide.id, @rng.next())
   }
@@ -501,6 +569,8 @@ fn Handset.probe_messages(self, callee: Report, probe: Probe) -> List<Message> {
 // The guide pings on every beat, and asks each present neighbor once in a sweep. A guest pings once
 // in a sweep without being asked, in case the guide can't reach that guest either.
 fn Handset.search_messages(self, suspect: Member, ticket: Ticket) -> List<Message> {
+  claim if @me.role is :guide and @me.status is :present { searches_for(suspect, @roll, result) }
+
   call = Call { ticket, caller: @me, callee: suspect.report }
   if not @me.is_leading() {
     return if is_turn_in_sweep(@me.id, suspect.age) { ping_and_ask(call, []) } else { [] }

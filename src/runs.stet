@@ -3,8 +3,8 @@
 import ./handset { Handset, answers_probe, beats_until_suspected }
 import ./member { Member }
 import ./notice { Notice }
-import ./packet { Packet }
-import ./report { Id }
+import ./packet { Call, Message, Packet, Ticket }
+import ./report { Id, Report, max_incarnation }
 
 pub type Event = beat | packet(Packet)
 
@@ -59,4 +59,78 @@ spec fn beats_until_alert(guide: Handset, id: Id) -> Int {
   } else {
     beats_until_suspected(guide, id) + 60
   }
+}
+
+pub type Search = unfinished | alerted_after_asking | alerted_without_asking
+
+// Plays events until the guide is alerted about a guest, or stops holding a neighbor to be present.
+// It may begin at any time before the last 10 beats of the search.
+pub fn search(edit guide: Handset, lost: Id, neighbor: Id, events: [Event]) -> Search {
+  require guide.me.role is :guide
+    and guide.me.status is :present
+    and guide.roll.members.has(neighbor)
+  require guide.roll.members.get(lost) is some(guest)
+    and (guest.report.status is not :suspected or guest.age < 50)
+
+  // No alert comes before this neighbor has been asked about that very suspicion.
+  claim result is not :alerted_without_asking
+
+  var asked_about: Report? = none
+  for event in events {
+    invariant guide.me.role is :guide
+      and guide.me.status is :present
+      and guide.roll.members.has(neighbor)
+    invariant guide.roll.members.get(lost) is some(guest)
+      and (guest.report.status is not :suspected
+        or guest.age < 50 + neighbor % 10
+        or asked_about == guest.report)
+
+    reaction = match event {
+      :beat => guide.beat()
+      :packet(packet) => guide.receive(packet)
+    }
+
+    (guest, helper) = (guide.roll.members[lost].report, guide.roll.members[neighbor].report)
+    if helper.status is not :present { break }
+    if has_alert(reaction.notices, lost) {
+      return if asked_about == guest { :alerted_after_asking } else { :alerted_without_asking }
+    }
+
+    if has_ask(reaction.messages, helper, about: guest) { asked_about = guest }
+  }
+
+  :unfinished
+}
+
+fn has_ask(messages: [Message], helper: Report, about: Report) -> Bool {
+  messages.any(
+    message => message.to == helper.address and message.body is :ask(call) and call.callee == about
+  )
+}
+
+// Carries a guide's call about a suspect to a neighbor, on to the suspect, and all the way back.
+pub fn try_through(
+  edit guide: Handset,
+  edit neighbor: Handset,
+  edit guest: Handset,
+  ticket: Ticket,
+) {
+  require neighbor.me.id != guide.me.id
+  require guide.roll.members.get(guest.me.id) is some(suspect)
+    and suspect.report.status is :suspected
+    and suspect.report.incarnation < max_incarnation
+
+  // The guide gets a newer number and starts the wait again, unless the neighbor knows of a
+  // sign-out.
+  claim neighbor.roll.report_on(guest.me.id)?.status == :signed_out
+    or (guide.roll.members.get(guest.me.id) is some(now)
+      and now.report.incarnation > (old guide).roll.members[guest.me.id].report.incarnation
+      and now.age == 0)
+
+  call = Call { ticket, caller: guide.me, callee: guide.roll.members[guest.me.id].report }
+  [ping] = neighbor.receive(guide.packet(:ask(call))).messages[..] else return
+  if ping.body is not :ping(_) { return }
+  [ack] = guest.receive(neighbor.packet(ping.body)).messages[..] else return
+  [relay] = neighbor.receive(guest.packet(ack.body)).messages[..] else return
+  _ = guide.receive(neighbor.packet(relay.body))
 }
