@@ -49,6 +49,12 @@ fn random_u64() -> u64 { Random.bytes(8).be64(0) else panic("a u64 is eight byte
 fn wait_for_stop() { _ = Signal.wait_for_term() }
 
 fn serve(options: Options, profile: Profile, take key: TourKey) {
+  // The handset starts from what was saved.
+  claim before Handset.new(me, known, _) {
+    (last saved.begin_run returned own and own == me)
+      and (last saved.others returned others and others == known)
+  }
+
   _serving = serving.begin()
   tour = key.fingerprint()
   link = radio.open(options.listen, key)

@@ -51,6 +51,13 @@ fn Radio.queued(self) -> List<List<u8>> {
 
 // Returns none unless the datagram is a packet from this tour.
 pub fn Radio.read(self, datagram: [u8]) -> Packet? {
+  // All that follows the signature is signed, and the packet is read from just that.
+  claim if succeeds and result is some(packet) {
+    any TourKey.has_signed(_, signed, signature) returned is_signed {
+      is_signed and signature + signed == datagram and bytes.try_decode<Packet>(signed) == packet
+    }
+  }
+
   if datagram.size < signature_size { return none }
   encoded = datagram[signature_size..]
   if not @key.has_signed(encoded, datagram[..signature_size]) { return none }

@@ -20,6 +20,10 @@ pub data Station {
 
 // Runs until it's canceled.
 pub fn Station.run(edit self) {
+  // The handset only hears what the radio has checked, and only speaks through `carry_out`.
+  claim before Handset.receive(_, packet) { last Radio.read returned checked and checked == packet }
+  claim never uses Radio.send except [Station.carry_out]
+
   Console.line(@handset.own_status().text())
   while not tasks.is_canceled() {
     @take_beat()
@@ -32,6 +36,14 @@ pub fn Station.run(edit self) {
 }
 
 fn Station.take_beat(edit self) {
+  // No alert is dropped on its way to the screen.
+  claim Station.carry_out called
+  claim before Station.carry_out(_, given) {
+    last Handset.beat returned made
+      and given.notices == made.notices
+      and made.messages.is_prefix_of(given.messages)
+  }
+
   var reaction = @handset.beat()
   if @handset.is_joining() {
     reaction.messages.append(@contacts.map(to => Message { to, body: :hello }))
@@ -86,6 +98,23 @@ fn print_roll(handset: Handset) {
 }
 
 fn Station.carry_out(edit self, reaction: Reaction) {
+  // The whole roll is offered to the disk before anything is shown or sent.
+  claim before saver.remember(reports) { reports == (old @handset).reports() }
+  claim before Radio.send(_, _, _) { saver.remember called }
+  claim before Console.line(_) { saver.remember called }
+
+  // Each notice is shown, and there's one line for each and one packet for each message.
+  claim if succeeds {
+    every notice in reaction.notices {
+      any Console.line(line) returned _ { line == notice.text() }
+    }
+  }
+
+  claim if succeeds {
+    Console.line.calls.size == reaction.notices.size
+      and Radio.send.calls.size == reaction.messages.size
+  }
+
   // This comes first, so that a restart can't take back what the handset has said.
   saver.remember(@handset.reports())
   for notice in reaction.notices { Console.line(notice.text()) }

@@ -26,6 +26,12 @@ pub fn TourKey.signature(self, message: [u8]) -> List<u8> {
 }
 
 pub fn TourKey.has_signed(self, message: [u8], signature: [u8]) -> Bool {
+  claim if succeeds and result {
+    any keys.verify(key, signed, given) returned verdict {
+      verdict is not none and identical(key, @key) and signed == message and given == signature
+    }
+  }
+
   tasks.uncanceled(5s, () => keys.verify(@key, message, signature)) is not none
 }
 
