@@ -81,6 +81,11 @@ pub fn Handset.is_joining(self) -> Bool {
 }
 
 pub fn Handset.packet(edit self, body: Body) -> Packet {
+  // The news is all from the roll, and sending it changes nothing that the handset believes.
+  claim result.sender == @me and result.body == body
+  claim every report in result.news { @roll.report_on(report.id) == report }
+  claim @me == old @me and @turns == old @turns and identical(@roll, old @roll)
+
   Packet { sender: @me, body, news: @roll.news(edit @rng) }
 }
 
@@ -193,14 +198,18 @@ pub fn Handset.receive(edit self, packet: Packet) -> Reaction {
   }
 
   // A handset only gives that word for a report that's on its roll, and a neighbor doesn't alter
-  // it.
+  // it. No reply makes up a report.
   claim every message in result.messages {
     match message.body {
       :ack(answer) => answer.call.callee == @me
+        and (answer.is_caller_known or packet.reports().has(answer.call.caller))
         and (not answer.is_caller_known
           or @roll.report_on(answer.call.caller.id) == answer.call.caller)
       :relay(answer) => packet.body == :ack(answer)
-      else => true
+      :ping(call) => packet.body == :ask(call)
+      :tell(report) =>
+        report == @me or @roll.report_on(report.id) == report or packet.reports().has(report)
+      :hello | :ask(_) => false
     }
   }
 
@@ -417,6 +426,7 @@ pub fn Handset.beat(edit self) -> Reaction {
     }
   }
 
+  // Each probe pings, and a guide's search reaches every present neighbor in any 10 beats.
   claim makes_due_calls(self, result.messages)
 
   // A handset keeps trying each guide who hasn't confirmed its joining or signing out.
@@ -428,10 +438,8 @@ pub fn Handset.beat(edit self) -> Reaction {
     }
   }
 
-  // A beat only makes calls, and never answers one.
-  claim every message in result.messages {
-    message.body is :ping(call) | :ask(call) and call.caller == @me
-  }
+  // A beat only makes calls, which say what's on the roll, and never answers one.
+  claim every message in result.messages { is_own_call(message, self) }
 
   // A beat raises nobody's number, and adds just one beat to each wait.
   claim every id, was in (old @roll).members {
@@ -458,6 +466,12 @@ pub spec fn beats_until_suspected(handset: Handset, id: Id) -> Int {
   if handset.roll.members.get(id)?.probe is some(probe) { return max(4 - probe.age, 1) }
   next_lap = if handset.turns.has(id) { 0 } else { handset.roll.members.size }
   handset.turns.size + next_lap + 4
+}
+
+pub spec fn is_own_call(message: Message, handset: Handset) -> Bool {
+  message.body is :ping(call) | :ask(call)
+    and call.caller == handset.me
+    and handset.roll.members.get(call.callee.id)?.report == call.callee
 }
 
 // Everyone with a probe under way is pinged. A guide also pings each suspect who isn't overdue, and
@@ -503,9 +517,7 @@ spec fn searches_for(suspect: Member, roll: Roll, messages: [Message]) -> Bool {
 
 fn Handset.calls(self, search_ticket: Ticket) -> List<Message> {
   claim makes_due_calls(self, result)
-  claim every message in result {
-    message.body is :ping(call) | :ask(call) and call.caller == @me
-  }
+  claim every message in result { is_own_call(message, self) }
 
   var messages = List<Message>()
   for _, member in @roll.members {

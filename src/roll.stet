@@ -68,7 +68,11 @@ pub spec fn hastens_no_alert(was: Roll, now: Roll) -> Bool {
 
 pub fn Roll.new() -> Roll { Roll {} }
 
-pub fn Roll.report_on(self, id: Id) -> Report? { @members.get(id)?.report }
+pub fn Roll.report_on(self, id: Id) -> Report? {
+  claim if @members.has(id) { result == @members[id].report } else { result is none }
+
+  @members.get(id)?.report
+}
 
 pub fn Roll.reports(self) -> List<Report> { @members.map((_, member) => member.report) }
 
