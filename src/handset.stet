@@ -146,6 +146,9 @@ pub fn Handset.receive(edit self, packet: Packet) -> Reaction {
     }
   }
 
+  // So is a suspicion of the number that's held, and so is a newcomer, unless the roll is full.
+  claim every heard in packet.reports() { has_taken_in(self, heard) }
+
   // A probe is only called off by its own answer, or by a change in the member's report.
   claim @turns == old @turns and @roll.members.size >= (old @roll).members.size
   claim every id, was in (old @roll).members {
@@ -220,6 +223,15 @@ pub fn Handset.receive(edit self, packet: Packet) -> Reaction {
       and (old @roll).members.get(answer.call.callee.id) is some(guide)
       and not guide.knows_my_status {
     result.notices.has(:sign_out_confirmed(answer.call.callee))
+  }
+
+  // Nothing else stops the handset from trying that guide.
+  claim every id, now in @roll.members {
+    if now.knows_my_status and (old @roll).members.get(id)?.knows_my_status != true {
+      packet.body is :ack(answer) | :relay(answer)
+        and answer.call.callee.id == id
+        and is_receipt(packet, self, answer.call.callee)
+    }
   }
 
   // A neighbor who knows of a sign-out says so to whoever is looking for that guest.
@@ -335,13 +347,15 @@ spec fn are_about_others(notices: [Notice]) -> Bool {
   }
 }
 
-spec fn has_taken_in(handset: Handset, heard: Report) -> Bool {
+pub spec fn has_taken_in(handset: Handset, heard: Report) -> Bool {
   if heard.id == handset.me.id {
     heard.status is not :suspected
       or heard.incarnation == max_incarnation
       or handset.me.incarnation > heard.incarnation
   } else if handset.roll.members.get(heard.id) is some(member) {
-    member.report.incarnation >= heard.incarnation
+    member.report.incarnation > heard.incarnation
+      or (member.report.incarnation == heard.incarnation
+        and not (heard.status is :suspected and member.report.status is :present))
   } else {
     handset.roll.members.size == max_others
   }
@@ -349,6 +363,15 @@ spec fn has_taken_in(handset: Handset, heard: Report) -> Bool {
 
 // Returns a confirmation, if the answer is a guide's first word of this handset's own status.
 fn Handset.take_answer(edit self, answer: Answer) -> Notice? {
+  claim if answer.is_caller_known
+      and answer.call.caller == @me
+      and @me.status is :signed_out
+      and (old @roll).members.get(answer.call.callee.id) is some(guide)
+      and guide.report.is_leading()
+      and not guide.knows_my_status {
+    result == :sign_out_confirmed(answer.call.callee)
+  }
+
   claim every id, was in (old @roll).members {
     @roll.members[id].probe == was.probe
       or (id == answer.call.callee.id and was.probe?.ticket == answer.call.ticket)
@@ -430,6 +453,7 @@ pub fn Handset.beat(edit self) -> Reaction {
   claim makes_due_calls(self, result.messages)
 
   // A handset keeps trying each guide who hasn't confirmed its joining or signing out.
+  claim keeps_confirmations(old @roll, @roll)
   claim every _, member in @roll.members {
     if member.report.role is :guide
         and member.report.status is not :signed_out
