@@ -1,5 +1,6 @@
 // The protocol, as one handset follows it. Nothing here waits or reads a clock, so tests can run a
 // whole tour in memory. Time passes in beats, and the station calls `beat` for each.
+import addr
 import random
 import ./member { Member, Probe }
 import ./notice { Notice }
@@ -78,6 +79,22 @@ pub fn Handset.reports(self) -> List<Report> {
 // A handset says hello on each beat until a guide has it on the roll.
 pub fn Handset.is_joining(self) -> Bool {
   not @roll.members.any((_, member) => member.report.role is :guide and member.knows_my_status)
+}
+
+// Returns this beat's hellos. Nobody pings a guest who has signed out, so with their contacts gone
+// home they would never hear of a guide who has come back. They ask someone on the roll too, who
+// may be held as signed out, since that may be out of date as well.
+pub fn Handset.hellos(edit self, contacts: [addr.Endpoint]) -> List<Message> {
+  claim every message in result { message.body is :hello }
+  claim @me == old @me and @turns == old @turns and identical(@roll, old @roll)
+
+  if not @is_joining() { return [] }
+  var addresses = copy contacts
+  if @me.role is :guest and not @me.is_on_tour() and @rng.choice(@roll.reports()) is some(other) {
+    addresses.push_unique(other.address)
+  }
+
+  addresses.map(to => Message { to, body: :hello })
 }
 
 pub fn Handset.packet(edit self, body: Body) -> Packet {

@@ -6,7 +6,6 @@ import tasks
 import ./handset { Handset, Reaction }
 import ./keyboard { Command, Keyboard }
 import ./notice { label }
-import ./packet { Message }
 import ./radio { Radio }
 import ./saver
 
@@ -45,10 +44,7 @@ fn Station.take_beat(edit self) {
   }
 
   var reaction = @handset.beat()
-  if @handset.is_joining() {
-    reaction.messages.append(@contacts.map(to => Message { to, body: :hello }))
-  }
-
+  reaction.messages.append(@handset.hellos(@contacts))
   @carry_out(reaction)
 }
 

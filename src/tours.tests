@@ -66,7 +66,10 @@ pub fn Tour.run(edit self, beats: Int) {
     for member in 0..@handsets.size {
       reaction = @handsets[member].beat()
       @carry_out(member, reaction)
-      if member > 0 and @handsets[member].is_joining() { @send(member, member - 1, :hello) }
+      if member > 0 {
+        hellos = @handsets[member].hellos([sample(u8(member - 1)).address])
+        @carry_out(member, Reaction { messages: hellos })
+      }
     }
 
     @deliver_due()

@@ -377,3 +377,32 @@ test "a guide who loses their folder gets the roll back from the guests" {
     expect says(ann, "you are signed out, confirmed by {label("gail")}")
   })
 }
+
+test "a sign-out is confirmed by a guide who was away, though the guest's contact has gone home" {
+  with_machines(() => {
+    (gail, _, bo) = set_off()
+    cy = switch_on("cy", through: "bo")
+    expect says(cy, "you are on the tour")
+    bo.type_text("leave\n")
+    expect says(cy, "signed out: {label("bo")}")
+    host("bo").power_loss()
+    gail.type_text("leave\n")
+    expect says(cy, "signed out: {label("gail")}")
+    cy.type_text("leave\n")
+    wait(5s)
+
+    // Gail hears of it from Ann, and so has no reason to ping Cy.
+    partition([host("cy")])
+    keeps_folder = each(true, false)
+    if keeps_folder {
+      gail.type_text("join\n")
+    } else {
+      host("gail").power_loss()
+      _ = start_on("gail", "--name gail --data empty --guide --join {address_of("ann")}")
+    }
+
+    wait(5s)
+    heal_network()
+    expect says(cy, "you are signed out, confirmed by {label("gail")}", 10s)
+  })
+}
