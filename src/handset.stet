@@ -304,11 +304,14 @@ pub fn answers_probe(packet: Packet, member: Member) -> Bool {
 }
 
 // Whether the packet has a guide's word that they hold the handset's own report, as it is now.
+// The guide has to be on the tour, and to have been when they gave it.
 pub spec fn is_receipt(packet: Packet, handset: Handset, guide: Report) -> Bool {
   packet.body is :ack(answer) | :relay(answer)
     and answer.is_caller_known
     and answer.call.caller == handset.me
     and answer.call.callee == guide
+    and guide.role is :guide
+    and guide.status is not :signed_out
     and handset.roll.members.get(guide.id) is some(member)
     and member.report.role is :guide
     and member.report.status is not :signed_out
@@ -382,6 +385,7 @@ pub spec fn has_taken_in(handset: Handset, heard: Report) -> Bool {
 fn Handset.take_answer(edit self, answer: Answer) -> Notice? {
   claim if answer.is_caller_known
       and answer.call.caller == @me
+      and answer.call.callee.is_leading()
       and @me.status is :signed_out
       and (old @roll).members.get(answer.call.callee.id) is some(guide)
       and guide.report.is_leading()
@@ -396,10 +400,8 @@ fn Handset.take_answer(edit self, answer: Answer) -> Notice? {
 
   Call { ticket, caller, callee } = answer.call
   @roll.take_answer(callee.id, ticket)
-  if not (answer.is_caller_known and caller == @me and @roll.confirm_my_status(callee.id)) {
-    return none
-  }
-
+  is_held_by_guide = callee.is_leading() and answer.is_caller_known and caller == @me
+  if not (is_held_by_guide and @roll.confirm_my_status(callee.id)) { return none }
   if @me.is_on_tour() { :join_confirmed(callee) } else { :sign_out_confirmed(callee) }
 }
 

@@ -147,3 +147,12 @@ test "a suspicion with a newer number starts the wait again, but doesn't undo an
   back = sample(2, :present, 3)
   expect guide.receive(ping(back, sample(0))).notices == [:found(back)]
 }
+
+test "an answer that a guide gave while signed out confirms nothing, even once they're back" {
+  (me, guide) = (sample(1, :signed_out, 1), sample(0, :present, 2))
+  var handset = handset_of(me, [guide])
+  late = Call { ticket: 7, caller: me, callee: sample(0, :signed_out, 1) }
+  expect handset.receive(ack(late)).notices.is_empty()
+  expect handset.receive(ack(Call { ..late, callee: guide })).notices
+    == [:sign_out_confirmed(guide)]
+}
