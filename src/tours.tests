@@ -4,7 +4,7 @@ import random
 import ./handset { Handset, Reaction }
 import ./notice { Notice }
 import ./packet { Body, Packet }
-import ./report { Id, Status }
+import ./report { Id, Report, Role, Status }
 import ./samples { sample }
 
 pub data Flight { to: Int, packet: Packet, due: Int }
@@ -57,6 +57,13 @@ pub fn Tour.isolate(edit self, member: Int, except: [Int] = []) {
 }
 
 pub fn Tour.sign_out(edit self, member: Int) { _ = @handsets[member].sign_out() }
+
+// Starts a handset again from what it would have saved.
+pub fn Tour.restart(edit self, member: Int, role: Role) {
+  last = @handsets[member].me
+  me = Report { ..last, role, incarnation: last.incarnation + 1 }
+  @handsets[member] = Handset.new(me, @handsets[member].roll.reports(), @rng.next())
+}
 
 pub fn Tour.heal(edit self) { @cuts.clear() }
 

@@ -213,3 +213,21 @@ test "a guide who signs out gets no alerts, and on coming back gives a suspect t
   tour.run(1)
   expect tour.alerts() == [2]
 }
+
+test "a lost guest whose last announcement arrives very late is found, and then reported again" {
+  var tour = under_way(3)
+  tour.isolate(2)
+  tour.run(80)
+  tour.restart(2, :guest)
+  late = tour.handsets[2].packet(:hello)
+  for _ in 0..2 {
+    tour.deliver(0, late)
+    tour.run(80)
+  }
+
+  expect tour.notices[0] == [
+    :missing(sample(2, :suspected)),
+    :found(sample(2, :present, 1)),
+    :missing(sample(2, :suspected, 1)),
+  ]
+}

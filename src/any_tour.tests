@@ -1,0 +1,112 @@
+// The rules in NOTES.md, tried on generated tours. The proofs are about one handset, and these show
+// that a group of them works together, whatever has happened to it.
+import ./notice { Notice }
+import ./report { Report }
+import ./tours { Tour, under_way }
+
+// Gail and Gus are the guides.
+type Who = gail | gus | ann | bo | cy
+
+type Step =
+  | walk(u8)
+  | cut(Who, Who)
+  | lose(Who)
+  | heal
+  | leave(Who)
+  | join(Who)
+  | restart(Who)
+  | replay
+
+type Steps = List<Step> where it.size <= 16
+
+const size = 5
+const guides = 2
+
+fn after_steps(steps: Steps, seed: u64) -> Tour {
+  var tour = under_way(size, seed)
+  tour.restart(Int(Who.gus), :guide)
+  (tour.loss_percent, tour.repeat_percent, tour.max_delay) = (10, 10, 2)
+  tour.recording = []
+  for step in steps {
+    match step {
+      :walk(beats) => tour.run(Int(beats) % 80)
+      :cut(a, b) => tour.cut(Int(a), Int(b))
+      :lose(who) => tour.isolate(Int(who))
+      :heal => tour.heal()
+      :leave(who) => tour.sign_out(Int(who))
+      :join(who) => _ = tour.handsets[Int(who)].rejoin()
+      :restart(who) => tour.restart(Int(who), tour.handsets[Int(who)].me.role)
+      :replay => replay(edit tour)
+    }
+
+    tour.run(1)
+
+    // Nobody holds a number that its owner hasn't given.
+    for handset in tour.handsets {
+      for id, member in handset.roll.members {
+        expect member.report.incarnation <= tour.handsets[Int(id)].me.incarnation
+      }
+    }
+  }
+
+  tour
+}
+
+// Delivers every packet again, newest first, and leaves out of the recording what that sets off.
+fn replay(edit tour: Tour) {
+  old_packets = tour.recording.take() else panic("it was recording")
+  for flight in reverse old_packets { tour.deliver(flight.to, flight.packet) }
+  tour.recording = old_packets
+}
+
+fn is_leading(tour: Tour, member: Int) -> Bool {
+  member < guides and tour.handsets[member].me.is_on_tour()
+}
+
+test "once the network works, each guide has the truth, and is alerted about just who's lost next" (
+  steps: Steps,
+  lost: Who,
+  seed: u64,
+) {
+  var tour = after_steps(steps, seed)
+  tour.heal()
+  (tour.loss_percent, tour.repeat_percent, tour.max_delay) = (0, 0, 0)
+  tour.run(30)
+  for guide in 0..guides {
+    if not is_leading(tour, guide) { continue }
+    for id, member in tour.handsets[guide].roll.members {
+      handset = tour.handsets[Int(id)]
+      expect member.report == handset.me and not member.is_missing
+
+      // Everyone on the tour is confirmed by each guide, and a guest who has left by at least one.
+      if handset.me.is_on_tour() {
+        expect handset.roll.members[u64(guide)].knows_my_status
+      } else if handset.me.role is :guest {
+        expect not handset.is_joining()
+      }
+    }
+  }
+
+  for edit notices in tour.notices { notices.clear() }
+  gone = tour.handsets[Int(lost)].me
+  tour.isolate(Int(lost))
+  tour.run(40)
+  replay(edit tour)
+  tour.run(40)
+  for member in 0..size {
+    if member == Int(lost) { continue }
+
+    // Nobody pings a handset that has signed out, so the replay may be news to it.
+    if not tour.handsets[member].me.is_on_tour() {
+      tour.notices[member].retain(notice => notice is :missing(_) | :found(_))
+    }
+
+    alerts: List<Notice> = if is_leading(tour, member) and gone.is_on_tour() {
+      [:missing(Report { ..gone, status: :suspected })]
+    } else {
+      []
+    }
+
+    expect tour.notices[member] == alerts
+  }
+}
