@@ -1,5 +1,7 @@
 // The protocol, as one handset follows it. Nothing here waits or reads a clock, so tests can run a
 // whole tour in memory. Time passes in beats, and the station calls `beat` for each.
+part handset_terms
+
 import addr
 import random
 import ./member { Member, Probe }
@@ -59,13 +61,6 @@ pub fn Handset.new(me: Report, known: [Report], seed: u64) -> Handset {
   var handset = Handset { me, roll: Roll.new(), rng: random.new(seed) }
   _ = handset.learn(known)
   handset
-}
-
-// Whether the reports are about different people, who aren't the handset's own user or too many.
-pub spec fn fits_on_roll(reports: [Report], own_id: Id) -> Bool {
-  reports.size <= max_others and every j in 0..reports.size {
-    reports[j].id != own_id and every i in 0..j { reports[i].id != reports[j].id }
-  }
 }
 
 // Returns this handset's report and all the others', which is what it has to save.
@@ -268,55 +263,6 @@ pub fn Handset.receive(edit self, packet: Packet) -> Reaction {
   Reaction { notices, messages: @replies_to(packet) }
 }
 
-// A line that says someone is here repeats a report that was heard. `found` is only about someone
-// who was missing, and neither it nor `joined` is shown for a number that the roll already had.
-pub spec fn is_true_of_others(notice: Notice, was: Roll, heard: [Report]) -> Bool {
-  match notice {
-    :found(guest) => heard.has(guest)
-      and guest.status is :present
-      and was.members.get(guest.id) is some(before)
-      and before.is_missing
-      and guest.incarnation > before.report.incarnation
-    :joined(guest) | :signed_out(guest) => heard.has(guest)
-      and (guest.status is :signed_out) == (notice is :signed_out(_))
-      and if was.members.get(guest.id) is some(before) {
-        guest.incarnation > before.report.incarnation
-      }
-    else => true
-  }
-}
-
-// Whether everyone who is no longer marked missing is shown as found, or as signed out.
-pub spec fn tells_of_returns(notices: [Notice], was: Roll, now: Roll) -> Bool {
-  every id, before in was.members {
-    if before.is_missing and now.members.get(id) is some(after) and not after.is_missing {
-      any notice in notices {
-        notice is :found(guest) | :signed_out(guest) and guest.id == id
-      }
-    }
-  }
-}
-
-pub fn answers_probe(packet: Packet, member: Member) -> Bool {
-  packet.body is :ack(answer) | :relay(answer)
-    and answer.call.callee.id == member.report.id
-    and member.probe?.ticket == answer.call.ticket
-}
-
-// Whether the packet has a guide's word that they hold the handset's own report, as it is now.
-// The guide has to be on the tour, and to have been when they gave it.
-pub spec fn is_receipt(packet: Packet, handset: Handset, guide: Report) -> Bool {
-  packet.body is :ack(answer) | :relay(answer)
-    and answer.is_caller_known
-    and answer.call.caller == handset.me
-    and answer.call.callee == guide
-    and guide.role is :guide
-    and guide.status is not :signed_out
-    and handset.roll.members.get(guide.id) is some(member)
-    and member.report.role is :guide
-    and member.report.status is not :signed_out
-}
-
 fn Handset.learn(edit self, reports: [Report]) -> List<Notice> {
   claim @me.id == old @me.id and keeps_waits(old @roll, @roll)
   claim every heard in reports { has_taken_in(self, heard) }
@@ -359,26 +305,6 @@ fn Handset.learn(edit self, reports: [Report]) -> List<Notice> {
   }
 
   notices
-}
-
-spec fn are_about_others(notices: [Notice]) -> Bool {
-  every notice in notices {
-    notice is :joined(_) | :signed_out(_) | :found(_) | :roll_is_full
-  }
-}
-
-pub spec fn has_taken_in(handset: Handset, heard: Report) -> Bool {
-  if heard.id == handset.me.id {
-    heard.status is not :suspected
-      or heard.incarnation == max_incarnation
-      or handset.me.incarnation > heard.incarnation
-  } else if handset.roll.members.get(heard.id) is some(member) {
-    member.report.incarnation > heard.incarnation
-      or (member.report.incarnation == heard.incarnation
-        and not (heard.status is :suspected and member.report.status is :present))
-  } else {
-    handset.roll.members.size == max_others
-  }
 }
 
 // Returns a confirmation, if the answer is a guide's first word of this handset's own status.
@@ -498,66 +424,6 @@ pub fn Handset.beat(edit self) -> Reaction {
   Reaction { notices, messages: @calls(ticket) }
 }
 
-// Whether the next beat is at least the 60th of a suspicion that the guide hasn't been told of.
-pub spec fn is_overdue(member: Member) -> Bool {
-  member.report.status is :suspected and member.age + 1 >= 60 and not member.is_missing
-}
-
-// The most beats that can pass before a silent member is suspected. A probe takes 4 beats, and may
-// have to wait for the rest of this lap and all of the next.
-pub spec fn beats_until_suspected(handset: Handset, id: Id) -> Int {
-  if handset.roll.members.get(id)?.probe is some(probe) { return max(4 - probe.age, 1) }
-  next_lap = if handset.turns.has(id) { 0 } else { handset.roll.members.size }
-  handset.turns.size + next_lap + 4
-}
-
-pub spec fn is_own_call(message: Message, handset: Handset) -> Bool {
-  message.body is :ping(call) | :ask(call)
-    and call.caller == handset.me
-    and handset.roll.members.get(call.callee.id)?.report == call.callee
-}
-
-// Everyone with a probe under way is pinged. A guide also pings each suspect who isn't overdue, and
-// asks each present neighbor whose turn it is.
-pub spec fn makes_due_calls(handset: Handset, messages: [Message]) -> Bool {
-  every _, member in handset.roll.members { makes_calls_due_to(member, handset, messages) }
-}
-
-spec fn makes_calls_due_to(member: Member, handset: Handset, messages: [Message]) -> Bool {
-  is_searched_for = handset.me.role is :guide
-    and handset.me.status is :present
-    and member.report.status is :suspected
-    and member.age < 60
-  (member.probe is none or pings(member, messages))
-    and (not is_searched_for or searches_for(member, handset.roll, messages))
-}
-
-spec fn pings(member: Member, messages: [Message]) -> Bool {
-  any message in messages {
-    message.to == member.report.address
-      and message.body is :ping(call)
-      and call.callee == member.report
-      and member.probe?.ticket == call.ticket
-  }
-}
-
-spec fn searches_for(suspect: Member, roll: Roll, messages: [Message]) -> Bool {
-  (any message in messages {
-    message.to == suspect.report.address
-      and message.body is :ping(call)
-      and call.callee == suspect.report
-  })
-    and every id, neighbor in roll.members {
-      if neighbor.report.status is :present and id % 10 == suspect.age % 10 {
-        any message in messages {
-          message.to == neighbor.report.address
-            and message.body is :ask(call)
-            and call.callee == suspect.report
-        }
-      }
-    }
-}
-
 fn Handset.calls(self, search_ticket: Ticket) -> List<Message> {
   claim makes_due_calls(self, result)
   claim every message in result { is_own_call(message, self) }
@@ -599,17 +465,6 @@ fn Handset.start_probes(edit self) {
     invariant every done in unaware_guides[..at] { @roll.members.get(done.id)?.probe is not none }
 
     @roll.start_probe(guide.id, @rng.next())
-  }
-}
-
-spec fn only_starts_probes(was: Roll, now: Roll) -> Bool {
-  now.members.size == was.members.size and every id, before in was.members {
-    now.members.get(id) is some(after)
-      and after.report == before.report
-      and after.age == before.age
-      and after.is_missing == before.is_missing
-      and after.knows_my_status == before.knows_my_status
-      and (before.probe is none or after.probe == before.probe)
   }
 }
 
