@@ -67,6 +67,7 @@ pub fn Handset.new(me: Report, known: [Report], seed: u64) -> Handset {
 pub fn Handset.reports(self) -> List<Report> {
   claim result.size >= 1 and result[0] == @me and fits_on_roll(result[1..], @me.id)
   claim every _, member in @roll.members { result[1..].has(member.report) }
+  claim every report in result { report == @me or @roll.report_on(report.id) == report }
 
   [@me] + @roll.reports()
 }
@@ -160,6 +161,7 @@ pub fn Handset.receive(edit self, packet: Packet) -> Reaction {
 
   // So is a suspicion of the number that's held, and so is a newcomer, unless the roll is full.
   claim every heard in packet.reports() { has_taken_in(self, heard) }
+  claim if packet.body is :relay(answer) { has_taken_in(self, answer.call.callee) }
 
   // A probe is only called off by its own answer, or by a change in the member's report.
   claim @turns == old @turns and @roll.members.size >= (old @roll).members.size
@@ -217,13 +219,15 @@ pub fn Handset.receive(edit self, packet: Packet) -> Reaction {
   claim every message in result.messages {
     match message.body {
       :ack(answer) => answer.call.callee == @me
-        and (answer.is_caller_known or packet.reports().has(answer.call.caller))
+        and (answer.is_caller_known
+          or (packet.body is :ping(call) and call.caller == answer.call.caller))
         and (not answer.is_caller_known
           or @roll.report_on(answer.call.caller.id) == answer.call.caller)
       :relay(answer) => packet.body == :ack(answer)
       :ping(call) => packet.body == :ask(call)
-      :tell(report) =>
-        report == @me or @roll.report_on(report.id) == report or packet.reports().has(report)
+      :tell(report) => report == @me
+        or @roll.report_on(report.id) == report
+        or (packet.body is :ask(call) and call.callee == report)
       :hello | :ask(_) => false
     }
   }
