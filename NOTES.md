@@ -6,11 +6,11 @@
   of the guide learning of the suspicion. A guide who can hear nobody is alerted about everybody.
 - **What if a guest signs out where nobody can hear?** That looks the same as getting lost, so the
   guest is reported missing. The handset keeps trying, and says when the guide has heard.
-- **May a late packet clear a suspicion, if its number is newer?** The guide can't tell it from a fresh
-  one, so we say yes, once. The guide may see `found`, and then gets a new alert.
-- **With several guides, may a guest switch off after the first confirmation?** We say yes. The others
-  learn of the sign-out from the group, and one who can reach nobody who knows reports the guest
-  missing.
+- **May a late packet clear a suspicion, if its number is newer?** The guide can't tell it from a
+  fresh one, so we say yes, once. The guide may see `found`, and then gets a new alert.
+- **With several guides, may a guest switch off after the first confirmation?** We say yes. The
+  others learn of the sign-out from the group, and one who can reach nobody who knows reports the
+  guest missing.
 - **Is switching a handset off the same as signing out?** We say no, since a flat battery shuts a
   handset down too. Only the guest's own command signs them out.
 
@@ -27,11 +27,11 @@
   roll is full, and a guest who doesn't fit on the guide's is never confirmed.
 - A handset is known by a random id in its data folder, so two guests may share a name. One that
   loses its folder joins as someone new, and its old self is reported missing.
-- A guide who loses their folder gets the roll back from the guests who ping their address. If they had
-  signed out, nobody does, so they need `--join`.
+- A guide who loses their folder gets the roll back from the guests who ping their address. If they
+  had signed out, nobody does, so they need `--join`.
 - A restart doesn't undo a sign-out. Only `join` does.
-- The guide is alerted once for each disappearance. After a restart, the guide's handset searches for
-  the full 30 seconds and alerts again. A guest who is back before then gets no `found` line.
+- The guide is alerted once for each disappearance. After a restart, the guide's handset searches
+  for the full 30 seconds and alerts again. A guest who is back before then gets no `found` line.
 - A suspicion with a newer number starts the 30 seconds again, but doesn't take back an alert.
 - Time that the guide's handset spends asleep or signed out doesn't count against a guest.
 - A guide who signs out gets no alerts, and confirms nobody's joining or signing out.

@@ -3,7 +3,7 @@ import ./samples { sample }
 
 fn beats(count: Size) -> List<Event> { List.filled(count, Event.beat) }
 
-test "a lone guest who falls silent goes unnoticed for 64 beats, though their packets are repeated" {
+test "a lone silent guest goes unnoticed for 64 beats, though their packets are repeated" {
   var guide = Handset.new(sample(0), [sample(1)], seed: 1)
   events = beats(100).flat_map(beat => [beat, :packet(Packet { sender: sample(1), body: :hello })])
   expect beats_unnoticed(edit guide, 1, events) == 64
