@@ -201,6 +201,24 @@ test "what couldn't be saved is saved once the disk works again" {
   })
 }
 
+test "a guide confirms no join or sign-out that a restart would lose, until the disk works again" {
+  with_machines(() => {
+    (gail, ann, _) = set_off()
+    host("gail").set_disk_fault(each(DiskFault.full, :error, :slow(30s)))
+    ann.type_text("leave\n")
+    cy = switch_on("cy")
+    expect says(gail, "signed out: {label("ann")}") and says(gail, "joined: {label("cy")}")
+    expect not says(ann, "you are signed out", 10s) and not says(cy, "you are on the tour")
+
+    host("gail").set_disk_fault(:ok)
+    expect says(ann, "you are signed out", 30s) and says(cy, "you are on the tour", 30s)
+    for name in ["gail", "ann", "bo", "cy"] { host(name).power_loss() }
+    restarted_gail = switch_on("gail")
+    wait(40s)
+    expect named_in(restarted_gail, "MISSING").sorted() == [label("bo"), label("cy")]
+  })
+}
+
 test "a guest whose disk lost their latest numbers still clears a suspicion" {
   with_machines(() => {
     (gail, ann, _) = set_off()
