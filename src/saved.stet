@@ -71,6 +71,11 @@ fn State.others(self) -> List<Report> {
   @reports.all().values().filter(report => report.id != @own_id)
 }
 
+// Whether a restart would bring back this very report. The store only shows what it has synced.
+pub fn has(report: Report) -> Bool { database.state().has(report) }
+
+fn State.has(self, report: Report) -> Bool { @reports.get(report.id) == report }
+
 // Returns the reports that differ from what's on disk.
 pub fn unsaved(reports: [Report]) -> List<Report> { database.state().unsaved(reports) }
 

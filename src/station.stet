@@ -7,6 +7,7 @@ import ./handset { Handset, Reaction }
 import ./keyboard { Command, Keyboard }
 import ./notice { label }
 import ./radio { Radio }
+import ./saved
 import ./saver
 
 pub data Station {
@@ -98,6 +99,13 @@ fn Station.carry_out(edit self, reaction: Reaction) {
   claim before saver.remember(reports) { reports == (old @handset).reports() }
   claim before Radio.send(_, _, _) { saver.remember called }
   claim before Console.line(_) { saver.remember called }
+
+  // The handset only gives its word that it holds a report if a restart wouldn't take that back.
+  claim before Radio.send(_, _, packet) {
+    if packet.body is :ack(answer) and answer.is_caller_known {
+      saved.has(answer.call.caller) returned true
+    }
+  }
 
   // Each notice is shown, and there's one line for each and one packet for each message.
   claim if succeeds {
