@@ -9,7 +9,8 @@ pub type Ticket = u64
 // One handset's attempt to reach another.
 pub data Call { ticket: Ticket, caller: Report, callee: Report }
 
-// `is_caller_known` is false if the callee's roll had no room for the caller.
+// `is_caller_known` is false if the callee's roll had no room for the caller, or if the callee
+// hasn't been able to save the caller's report yet.
 pub data Answer { call: Call, is_caller_known: Bool }
 
 // A call goes straight there and back as a ping and an ack, or through a neighbor as an ask, a

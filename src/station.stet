@@ -6,6 +6,7 @@ import tasks
 import ./handset { Handset, Reaction }
 import ./keyboard { Command, Keyboard }
 import ./notice { label }
+import ./packet { Answer, Body }
 import ./radio { Radio }
 import ./saved
 import ./saver
@@ -122,5 +123,17 @@ fn Station.carry_out(edit self, reaction: Reaction) {
   // This comes first, so that a restart can't take back what the handset has said.
   saver.remember(@handset.reports())
   for notice in reaction.notices { Console.line(notice.text()) }
-  for message in reaction.messages { @radio.send(message.to, @handset.packet(message.body)) }
+  for message in reaction.messages {
+    @radio.send(message.to, @handset.packet(vouching_only_if_saved(message.body)))
+  }
+}
+
+// A save may be late or may have failed. The answer still goes out, so that nobody is suspected
+// over a disk, but it confirms nothing, and so the caller keeps trying.
+fn vouching_only_if_saved(body: Body) -> Body {
+  claim result == body or (body is :ack(made) and result is :ack(sent) and sent.call == made.call)
+
+  :ack(answer) = body else return body
+  is_saved = saved.has(answer.call.caller)
+  :ack(Answer { ..answer, is_caller_known: answer.is_caller_known and is_saved })
 }
