@@ -424,3 +424,52 @@ test "a sign-out is confirmed by a guide who was away, though the guest's contac
     expect says(cy, "you are signed out, confirmed by {label("gail")}", 10s)
   })
 }
+
+test "a guest and a guide who both come back from signing out find each other again" {
+  with_machines(() => {
+    (gail, bo) = (switch_on("gail"), switch_on("bo"))
+    cy = switch_on("cy", through: "bo")
+    expect says(cy, "you are on the tour")
+    bo.type_text("leave\n")
+    expect says(cy, "signed out: {label("bo")}")
+    host("bo").power_loss()  // Cy's contact has gone home.
+    gail.type_text("leave\n")
+    expect says(cy, "signed out: {label("gail")}")
+    cy.type_text("leave\n")
+    expect says(gail, "signed out: {label("cy")}", 10s)
+
+    for handset in [cy, gail] { handset.type_text("join\n") }
+    wait(10s)
+    expect cy.stdout().count("you are on the tour") == 2
+    partition([host("cy")])
+    expect says(gail, "MISSING: {label("cy")}", 35s)
+  })
+}
+
+test "a guide who takes over again watches a guest who came back while they were signed out" {
+  with_machines(() => {
+    (gail, ann) = (switch_on("gail"), switch_on("ann"))
+    gus = start_on("gus", "--name gus --data data --guide --join {address_of("gail")}")
+    expect says(ann, "confirmed by {label("gus")}") and says(ann, "confirmed by {label("gail")}")
+    ann.type_text("leave\n")
+    expect says(gail, "signed out: {label("ann")}")
+    gail.type_text("leave\n")
+    expect says(gail, "you are signed out, confirmed")
+
+    // Gail is away at lunch while Ann comes back, and Gus goes home.
+    partition([host("gail")])
+    ann.type_text("join\n")
+    wait(10s)
+    expect ann.stdout().count("you are on the tour, confirmed by {label("gus")}") == 2
+    gus.type_text("leave\n")
+    expect says(ann, "signed out: {label("gus")}")
+    host("gus").power_loss()
+
+    heal_network()
+    gail.type_text("join\n")
+    wait(10s)
+    partition([host("ann")])
+    wait(40s)
+    expect named_in(gail, "MISSING") == [label("ann")]
+  })
+}
