@@ -1,7 +1,9 @@
 // The rules in NOTES.md, tried on generated tours. The proofs are about one handset, and these show
 // that a group of them works together, whatever has happened to it.
+import ./handset { Handset }
 import ./notice { Notice }
-import ./report { Report }
+import ./report { Report, Role, Status }
+import ./samples { sample }
 import ./tours { Tour, under_way }
 
 // Gail and Gus are the guides.
@@ -109,4 +111,66 @@ test "once the network works, each guide has the truth, and is alerted about jus
 
     expect tour.notices[member] == alerts
   }
+}
+
+// People who spent a break together have heard each other's latest. All that they know of anyone
+// else is that they signed out for the break.
+type Party = cafe | market | harbor
+type Plan = comes_back | stays_out
+type Person { role: Role, party: Party, plan: Plan }
+type People = List<Person> where it.size <= 6
+
+// Each person's contact is the member before them, who has gone home.
+fn after_break(people: People, seed: u64) -> Tour {
+  var tour = Tour.new(2 * people.size, seed)
+  for at, person in people {
+    tour.isolate(2 * at)
+    var known = List<Report>()
+    for other_at, other in people {
+      has_heard = other.party == person.party
+      known.push(if has_heard { latest(other_at, other) } else { at_break(other_at, other) })
+    }
+
+    tour.handsets[2 * at + 1] = Handset.new(latest(at, person), known, seed +% u64(at))
+  }
+
+  tour
+}
+
+fn at_break(at: Int, person: Person) -> Report {
+  Report { ..sample(u8(2 * at + 1), :signed_out, 1), role: person.role }
+}
+
+fn latest(at: Int, person: Person) -> Report {
+  status: Status = if person.plan is :comes_back { :present } else { :signed_out }
+  Report { ..at_break(at, person), status, incarnation: 3 }
+}
+
+fn expect_reunion(people: People, seed: u64) {
+  var tour = after_break(people, seed)
+  tour.run(100)
+  handsets = List.filled_by(people.size, at => tour.handsets[2 * at + 1])
+  for guide in handsets.filter(handset => handset.me.is_leading()) {
+    for other in handsets.filter(handset => handset.me.id != guide.me.id) {
+      if other.me.is_on_tour() {
+        expect guide.roll.report_on(other.me.id) == other.me
+        expect other.roll.members[guide.me.id].knows_my_status
+      } else {
+        expect guide.roll.report_on(other.me.id)?.status == :signed_out and not other.is_joining()
+      }
+    }
+  }
+}
+
+test "after a break, every guide watches all who came back, whoever they held as signed out" (
+  people: People,
+  seed: u64,
+) {
+  expect_reunion(people, seed)
+}
+
+// Everyone here is confirmed at once, by a guide of their own party.
+test "two parties with two guides each become one tour again" (seed: u64) {
+  parties: List<Party> = [:cafe, :cafe, :market, :market]
+  expect_reunion(parties.map(party => Person { role: :guide, party, plan: :comes_back }), seed)
 }

@@ -1,5 +1,6 @@
 // A whole tour of handsets in memory, on a network that a test can cut, and make lose, delay and
 // repeat packets. Member 0 is the guide, and each of the others joins through the one before.
+import addr
 import random
 import ./handset { Handset, Reaction }
 import ./notice { Notice }
@@ -73,10 +74,9 @@ pub fn Tour.run(edit self, beats: Int) {
     for member in 0..@handsets.size {
       reaction = @handsets[member].beat()
       @carry_out(member, reaction)
-      if member > 0 {
-        hellos = @handsets[member].hellos([sample(u8(member - 1)).address])
-        @carry_out(member, Reaction { messages: hellos })
-      }
+      contacts: List<addr.Endpoint> = if member > 0 { [sample(u8(member - 1)).address] } else { [] }
+      hellos = @handsets[member].hellos(contacts)
+      @carry_out(member, Reaction { messages: hellos })
     }
 
     @deliver_due()
