@@ -28,7 +28,9 @@
 - A handset is known by a random id in its data folder, so two guests may share a name. One that
   loses its folder joins as someone new, and its old self is reported missing.
 - A guide who loses their folder gets the roll back from the guests who ping their address. If they
-  had signed out, nobody does, so they need `--join`.
+  had signed out, the guests don't, so they need `--join`.
+- A guide and a guest who have each come back without the other hearing find each other by chance.
+  That takes about one beat for each member who has signed out.
 - A restart doesn't undo a sign-out. Only `join` does.
 - The guide is alerted once for each disappearance. After a restart, the guide's handset searches
   for the full 30 seconds and alerts again. A guest who is back before then gets no `found` line.

@@ -77,17 +77,17 @@ pub fn Handset.is_joining(self) -> Bool {
   not @roll.members.any((_, member) => member.report.role is :guide and member.knows_my_status)
 }
 
-// Returns this beat's hellos. Nobody pings a guest who has signed out, so with their contacts gone
-// home they would never hear of a guide who has come back. They ask someone on the roll too, who
-// may be held as signed out, since that may be out of date as well.
+// Returns this beat's hellos. No turn is taken between two handsets if either is held as signed
+// out, and that may be out of date on both sides. So a guide, and anyone who is waiting for one,
+// greets one of the members that their turns leave out.
 pub fn Handset.hellos(edit self, contacts: [addr.Endpoint]) -> List<Message> {
   claim every message in result { message.body is :hello }
   claim @me == old @me and @turns == old @turns and identical(@roll, old @roll)
 
-  if not @is_joining() { return [] }
-  var addresses = copy contacts
-  if @me.role is :guest and not @me.is_on_tour() and @rng.choice(@roll.reports()) is some(other) {
-    addresses.push_unique(other.address)
+  var addresses: List<addr.Endpoint> = if @is_joining() { copy contacts } else { [] }
+  if @is_joining() or @me.is_leading() {
+    left_out = @roll.reports_where(member => not (@me.is_on_tour() and member.report.is_on_tour()))
+    if @rng.choice(left_out) is some(other) { addresses.push_unique(other.address) }
   }
 
   addresses.map(to => Message { to, body: :hello })
