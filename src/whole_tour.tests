@@ -71,6 +71,28 @@ test "a tour that's strung out in single file sets off no alert" {
   expect tour.alerts().is_empty()
 }
 
+test "thirty in single file set off no alert" {
+  set_time_limit(120s)
+  var tour = under_way(30, seed: 1)
+  for member in 0..30 { tour.isolate(member, except: [member - 1, member + 1]) }
+  tour.run(150)
+  expect tour.alerts().is_empty()
+}
+
+test "seventy in two rooms, with one pair in touch at the door, are alerted about just who's lost" {
+  set_time_limit(120s)
+  var tour = under_way(70)
+  for near in 0..35 {
+    for far in 35..70 {
+      if (near, far) != (34, 35) { tour.cut(near, far) }
+    }
+  }
+
+  tour.isolate(69)
+  tour.run(200)
+  expect tour.alerts() == [69]
+}
+
 test "when a tour splits, the guide is alerted about just the other half" {
   var tour = under_way(12)
   for member in 0..6 { tour.isolate(member, except: [0, 1, 2, 3, 4, 5]) }
