@@ -9,8 +9,8 @@ import ./notice { Notice }
 import ./packet { Answer, Body, Call, Message, Packet, Ticket }
 import ./report { Id, Report, Status, max_incarnation }
 import ./roll {
-  Roll, hastens_no_alert, keeps_confirmations, keeps_missing, keeps_probes, keeps_waits, max_others,
-  moves_forward,
+  Roll, can_help, hastens_no_alert, keeps_confirmations, keeps_missing, keeps_probes, keeps_waits,
+  max_others, moves_forward,
 }
 
 // While a member is sought, each neighbor tries them once in this many beats.
@@ -250,6 +250,13 @@ pub fn Handset.receive(edit self, packet: Packet) -> Reaction {
     }
   }
 
+  // A neighbor who has a newer number than the one that it's asked about gives it to the caller.
+  claim if packet.body is :ask(call)
+      and @roll.report_on(call.callee.id) is some(callee)
+      and callee.incarnation > call.callee.incarnation {
+    result.messages.has(Message { to: call.caller.address, body: :tell(callee) })
+  }
+
   // A neighbor who knows of a sign-out says so to whoever is looking for that guest.
   claim if packet.body is :ask(call)
       and @roll.report_on(call.callee.id) is some(callee)
@@ -398,7 +405,8 @@ pub fn Handset.beat(edit self) -> Reaction {
     }
   }
 
-  // Each probe pings, and a guide's search reaches every present neighbor in any 10 beats.
+  // Each probe pings, and a guide's search reaches every present neighbor in any 10 beats. A
+  // guest's search reaches one, so that a suspicion gets beyond the guide's range.
   claim makes_due_calls(self, result.messages)
 
   // A handset keeps trying each guide who hasn't confirmed its joining or signing out.
@@ -484,6 +492,7 @@ fn Handset.probe_messages(self, callee: Report, probe: Probe) -> List<Message> {
 // in a sweep without being asked, in case the guide can't reach that guest either.
 fn Handset.search_messages(self, suspect: Member, ticket: Ticket) -> List<Message> {
   claim if @me.role is :guide and @me.status is :present { searches_for(suspect, @roll, result) }
+  claim if is_guests_turn(self, suspect) { asks_a_neighbor(suspect, @roll, result) }
 
   call = Call { ticket, caller: @me, callee: suspect.report }
   if not @me.is_leading() {

@@ -115,7 +115,7 @@ pub spec fn is_own_call(message: Message, handset: Handset) -> Bool {
 }
 
 // Everyone with a probe under way is pinged. A guide also pings each suspect who isn't overdue, and
-// asks each present neighbor whose turn it is.
+// asks each present neighbor whose turn it is. A guest passes the search on, once in any 10 beats.
 pub spec fn makes_due_calls(handset: Handset, messages: [Message]) -> Bool {
   every _, member in handset.roll.members { makes_calls_due_to(member, handset, messages) }
 }
@@ -127,6 +127,27 @@ spec fn makes_calls_due_to(member: Member, handset: Handset, messages: [Message]
     and member.age < 60
   (member.probe is none or pings(member, messages))
     and (not is_searched_for or searches_for(member, handset.roll, messages))
+    and (not is_guests_turn(handset, member) or asks_a_neighbor(member, handset.roll, messages))
+}
+
+spec fn is_guests_turn(handset: Handset, member: Member) -> Bool {
+  handset.me.role is :guest
+    and handset.me.status is :present
+    and member.report.status is :suspected
+    and member.age < 60
+    and handset.me.id % 10 == member.age % 10
+}
+
+// Whether someone else on the tour is asked to try the suspect, if there is anyone else.
+spec fn asks_a_neighbor(suspect: Member, roll: Roll, messages: [Message]) -> Bool {
+  (every _, member in roll.members { not can_help(member.report, suspect.report.id) })
+    or any message in messages {
+      message.body is :ask(call)
+        and call.callee == suspect.report
+        and any _, member in roll.members {
+          can_help(member.report, suspect.report.id) and message.to == member.report.address
+        }
+    }
 }
 
 spec fn pings(member: Member, messages: [Message]) -> Bool {

@@ -66,6 +66,10 @@ pub spec fn hastens_no_alert(was: Roll, now: Roll) -> Bool {
   }
 }
 
+pub spec fn can_help(neighbor: Report, callee: Id) -> Bool {
+  neighbor.id != callee and neighbor.status is not :signed_out
+}
+
 pub fn Roll.new() -> Roll { Roll {} }
 
 pub fn Roll.report_on(self, id: Id) -> Report? {
@@ -88,6 +92,11 @@ pub fn Roll.news(self, edit rng: random.Rng) -> List<Report> {
 
 // Picks neighbors to try a member. Those who were heard last are the likeliest to be in range.
 pub fn Roll.helpers_for(self, callee: Id) -> List<Report> {
+  claim every helper in result { can_help(helper, callee) and @report_on(helper.id) == helper }
+  claim every _, member in @members {
+    if can_help(member.report, callee) { result.size > 0 }
+  }
+
   var others =
     @members.values().filter(member => member.report.id != callee and member.report.is_on_tour())
   others.sort_by(member => (member.report.status is :suspected, member.silence))
