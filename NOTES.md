@@ -4,6 +4,11 @@
 - **What does "reaches in time" mean when the neighbor's word is lost?** The guide can only act on
   what arrives. We take it to mean that the guest's answer gets back to the guide within 30 seconds
   of the guide learning of the suspicion. A guide who can hear nobody is alerted about everybody.
+- **How far may a tour be strung out?** News is passed from handset to handset, and past about 25
+  of them it can take over 30 seconds, so the far end sets off false alerts. In simulation there
+  were none for 30 in single file, or for 250 in two rooms with one pair in touch. There were some
+  for 40 in single file, and for 250 who each reach 10 either way. We accept that. The cure would be
+  a longer wait for every alert, or routing.
 - **What if a guest signs out where nobody can hear?** That looks the same as getting lost, so the
   guest is reported missing. The handset keeps trying, and says when the guide has heard.
 - **May a late packet clear a suspicion, if its number is newer?** The guide can't tell it from a

@@ -191,7 +191,8 @@ pub fn Handset.receive(edit self, packet: Packet) -> Reaction {
   claim if packet.body is :ask(call)
       and @roll.report_on(call.callee.id) is some(callee)
       and callee.status is not :signed_out {
-    result.messages == [Message { to: callee.address, body: :ping(call) }]
+    result.messages.first() == Message { to: callee.address, body: :ping(call) }
+      and result.messages.size == if callee.incarnation > call.callee.incarnation { 2 } else { 1 }
   }
 
   claim if packet.body is :ask(call)
@@ -347,7 +348,7 @@ fn Handset.replies_to(self, packet: Packet) -> List<Message> {
   sender = packet.sender.address
   match packet.body {
     :hello => @guides().map(guide => Message { to: sender, body: :tell(guide) })
-    :ask(call) => [@help_with(call)]
+    :ask(call) => @help_with(call)
 
     // A ping for someone else may be for the last handset that had this address.
     :ping(call) if call.callee.id == @me.id => [Message { to: sender, body: :ack(@answer(call)) }]
@@ -358,14 +359,14 @@ fn Handset.replies_to(self, packet: Packet) -> List<Message> {
   }
 }
 
-// The callee may have signed out, or moved to a new address, since the caller last heard of them.
-fn Handset.help_with(self, call: Call) -> Message {
+// The callee may have signed out, moved to a new address or answered someone else since the caller
+// last heard of them.
+fn Handset.help_with(self, call: Call) -> List<Message> {
   latest = @roll.report_on(call.callee.id) else call.callee
-  if latest.is_on_tour() {
-    Message { to: latest.address, body: :ping(call) }
-  } else {
-    Message { to: call.caller.address, body: :tell(latest) }
-  }
+  ping = Message { to: latest.address, body: :ping(call) }
+  tell = Message { to: call.caller.address, body: :tell(latest) }
+  if not latest.is_on_tour() { return [tell] }
+  if latest.incarnation > call.callee.incarnation { [ping, tell] } else { [ping] }
 }
 
 fn Handset.guides(self) -> List<Report> { @reports().filter(report => report.is_leading()) }
@@ -488,15 +489,17 @@ fn Handset.probe_messages(self, callee: Report, probe: Probe) -> List<Message> {
 // A probe's few neighbors may be the wrong ones, so before an alert everyone tries. Each call tells
 // the suspect of the suspicion, so any answer has the number that clears it.
 //
-// The guide pings on every beat, and asks each present neighbor once in a sweep. A guest pings once
-// in a sweep without being asked, in case the guide can't reach that guest either.
+// The guide pings on every beat, and asks each present neighbor once in a sweep. The guide may not
+// reach those who are near the suspect, so once in a sweep each guest pings and asks its own few
+// neighbors too. That takes the suspicion a step further, and brings a newer number a step back.
 fn Handset.search_messages(self, suspect: Member, ticket: Ticket) -> List<Message> {
   claim if @me.role is :guide and @me.status is :present { searches_for(suspect, @roll, result) }
   claim if is_guests_turn(self, suspect) { asks_a_neighbor(suspect, @roll, result) }
 
   call = Call { ticket, caller: @me, callee: suspect.report }
   if not @me.is_leading() {
-    return if is_turn_in_sweep(@me.id, suspect.age) { ping_and_ask(call, []) } else { [] }
+    if not is_turn_in_sweep(@me.id, suspect.age) { return [] }
+    return ping_and_ask(call, @roll.helpers_for(suspect.report.id))
   }
 
   helpers = @roll.reports_where(

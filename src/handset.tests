@@ -112,12 +112,14 @@ test "a probe that began before a restart says nothing against the new number" {
   expect handset.roll.report_on(1) == sample(1, :present, 1)
 }
 
-test "a neighbor pings the newest address that it knows" {
+test "a neighbor pings the newest address that it knows, and tells the caller of it" {
   moved = Report { ..sample(2, :present, 1), address: sample(9).address }
   call = Call { ticket: 7, caller: sample(0), callee: sample(2) }
   var neighbor = handset_of(sample(1), [moved])
-  expect neighbor.receive(Packet { sender: sample(0), body: :ask(call) }).messages
-    == [Message { to: moved.address, body: :ping(call) }]
+  expect neighbor.receive(Packet { sender: sample(0), body: :ask(call) }).messages == [
+    Message { to: moved.address, body: :ping(call) },
+    Message { to: sample(0).address, body: :tell(moved) },
+  ]
 }
 
 test "the guide is alerted once, 60 beats after hearing of a suspicion, and a guest never is" {

@@ -128,7 +128,7 @@ pub fn try_through(
       and now.age == 0)
 
   call = Call { ticket, caller: guide.me, callee: guide.roll.members[guest.me.id].report }
-  [ping] = neighbor.receive(guide.packet(:ask(call))).messages[..] else return
+  [ping, ..] = neighbor.receive(guide.packet(:ask(call))).messages[..] else return
   if ping.body is not :ping(_) { return }
   [ack] = guest.receive(neighbor.packet(ping.body)).messages[..] else return
   [relay] = neighbor.receive(guest.packet(ack.body)).messages[..] else return
