@@ -16,6 +16,18 @@
 - **With several guides, may a guest switch off after the first confirmation?** We say yes. The
   others learn of the sign-out from the group, and one who can reach nobody who knows reports the
   guest missing.
+- **Must a confirmation reach a guest at any distance?** It only comes straight from a guide, or
+  through one neighbor. A guest who is further off is kept waiting until they're nearer, even if the
+  guide has heard of their joining or signing out.
+- **Should a guide who signs out be told to wait, as a guest is?** We say "you are signed out" at
+  once, since there may be no other guide to confirm it. If there is one, and nobody has heard
+  before the handset is switched off, that guide reports them missing.
+- **Should a guest be told that their own disk lost a sign-out?** It's only logged. If they switch
+  on again near the tour they're back on it, and are reported missing when they go.
+- **Should a copied data folder be noticed?** Two handsets with copies of one folder are one member.
+  Both are confirmed, and while either answers, nobody is told that the other is lost.
+- **Should an alert outlast the guide's restart?** It doesn't. `roll` shows the guest as `suspected`
+  until the alert comes again, and one who is back before then gets no `found` line.
 - **Is switching a handset off the same as signing out?** We say no, since a flat battery shuts a
   handset down too. Only the guest's own command signs them out.
 
@@ -38,7 +50,7 @@
   That takes about one beat for each member who has signed out.
 - A restart doesn't undo a sign-out. Only `join` does.
 - The guide is alerted once for each disappearance. After a restart, the guide's handset searches
-  for the full 30 seconds and alerts again. A guest who is back before then gets no `found` line.
+  for the full 30 seconds and alerts again.
 - A suspicion with a newer number starts the 30 seconds again, but doesn't take back an alert.
 - Time that the guide's handset spends asleep or signed out doesn't count against a guest.
 - A guide who signs out gets no alerts, and confirms nobody's joining or signing out.
