@@ -473,3 +473,127 @@ test "a guide who takes over again watches a guest who came back while they were
     expect named_in(gail, "MISSING") == [label("ann")]
   })
 }
+
+// ## A guide who signs out
+
+const handing_over =
+  "you are signing out: alerts are off, but keep this handset on until another guide confirms it"
+
+const alerts_off = "you are signed out: alerts are off until you type join"
+
+// Starts two guides and two guests, and returns Gail, Gus and Bo once everyone is confirmed.
+fn set_off_with_gus() -> (HostProcess, HostProcess, HostProcess) {
+  (gail, ann, bo) = set_off()
+  gus = add_gus()
+  for handset in [gail, ann, bo] { expect says(handset, "confirmed by {label("gus")}") }
+  expect says(gus, "confirmed by {label("gail")}")
+  (gail, gus, bo)
+}
+
+fn restart_gus() -> HostProcess {
+  host("gus").power_loss()
+  start_on("gus", "--name gus --data data --guide --join {address_of("gail")}")
+}
+
+// Returns the lines in which a handset has said that it's signing out, or has signed out.
+fn sign_out_lines(handset: HostProcess) -> List<Text> {
+  handset.stdout().lines().filter(line => line.starts_with("you are sign")).map(line => copy line)
+}
+
+fn signed_out_by(guide: Str) -> Text { "you are signed out, confirmed by {label(guide).trim()}" }
+
+// Returns within a millisecond of the text being printed, where `says` may take most of a beat.
+fn wait_until_said(handset: HostProcess, text: Str) {
+  for _ in 0..5000 {
+    if handset.stdout().contains(text) { break }
+    wait(1ms)
+  }
+
+  expect handset.stdout().contains(text)
+}
+
+test "a guide who signs out out of range is kept waiting, across a restart, until it's confirmed" {
+  with_machines(() => {
+    (_, gus, _) = set_off_with_gus()
+    partition([host("gus")])
+    gus.type_text("leave\n")
+    wait(50s)
+    expect sign_out_lines(gus) == [handing_over] and named_in(gus, "MISSING").is_empty()
+
+    restarted = restart_gus()
+    wait(5s)
+    expect sign_out_lines(restarted) == [handing_over]
+    heal_network()
+    wait(5s)
+    expect sign_out_lines(restarted) == [handing_over, signed_out_by("gail")]
+  })
+}
+
+test "a guide who switches off as soon as they're signed out isn't reported missing" {
+  with_machines(() => {
+    (gail, gus, _) = set_off_with_gus()
+    gus.type_text("leave\n")
+    wait_until_said(gus, "you are signed out")
+    host("gus").power_loss()
+    wait(100s)
+    expect named_in(gail, "signed out") == [label("gus")] and named_in(gail, "MISSING").is_empty()
+  })
+}
+
+test "two guides who sign out apart stop waiting when they hear of each other" {
+  with_machines(() => {
+    (gail, gus, _) = set_off_with_gus()
+    for name in ["gail", "gus"] { partition([host(name)]) }
+    for guide in [gail, gus] { guide.type_text("leave\n") }
+    wait(10s)
+    for guide in [gail, gus] { expect sign_out_lines(guide) == [handing_over] }
+
+    heal_network()
+    wait(20s)
+    for guide in [gail, gus] { expect sign_out_lines(guide) == [handing_over, alerts_off] }
+  })
+}
+
+test "the last guide to sign out doesn't wait, and the first isn't told again" {
+  with_machines(() => {
+    (gail, gus, _) = set_off_with_gus()
+    gus.type_text("leave\n")
+    expect says(gus, signed_out_by("gail"))
+    gail.type_text("leave\n")
+    wait(10ms)
+    expect sign_out_lines(gail) == [alerts_off]
+
+    expect says(gus, "signed out: {label("gail")}", 10s)
+    expect sign_out_lines(gail) == [alerts_off]
+    expect sign_out_lines(gus) == [handing_over, signed_out_by("gail")]
+  })
+}
+
+test "a tour's only guide is signed out at once, and again at a restart" {
+  with_machines(() => {
+    (gail, _, _) = set_off()
+    gail.type_text("leave\n")
+    wait(10ms)
+    expect sign_out_lines(gail) == [alerts_off]
+
+    host("gail").power_loss()
+    restarted = switch_on("gail")
+    wait(5s)
+    expect sign_out_lines(restarted) == [alerts_off]
+  })
+}
+
+test "a guide waits for one who is suspected or missing, until they type join" {
+  with_machines(() => {
+    (gail, gus, _) = set_off_with_gus()
+    partition([host("gus")])
+    wait(each(10s, 40s))
+    for guide in [gail, gus] { guide.type_text("leave\n") }
+    gus.type_text("join\n")
+    expect says(gus, "{handing_over}\nyou are guiding: alerts are on")
+
+    heal_network()
+    expect says(gus, "signed out: {label("gail")}") and says(gail, signed_out_by("gus"))
+    expect sign_out_lines(gus) == [handing_over]
+  })
+}
