@@ -36,7 +36,7 @@ fn after_steps(steps: Steps, seed: u64) -> Tour {
       :lose(who) => tour.isolate(Int(who))
       :heal => tour.heal()
       :leave(who) => tour.sign_out(Int(who))
-      :join(who) => _ = tour.handsets[Int(who)].rejoin()
+      :join(who) => tour.rejoin(Int(who))
       :restart(who) => tour.restart(Int(who), tour.handsets[Int(who)].me.role)
       :replay => replay(edit tour)
     }
@@ -110,6 +110,21 @@ test "once the network works, each guide has the truth, and is alerted about jus
     }
 
     expect tour.notices[member] == alerts
+  }
+}
+
+test "once the network works, no guide who has signed out is left waiting" (
+  steps: Steps,
+  seed: u64,
+) {
+  var tour = after_steps(steps, seed)
+  tour.sign_out(Int(Who.gus))
+  tour.heal()
+  (tour.loss_percent, tour.repeat_percent, tour.max_delay) = (0, 0, 0)
+  tour.run(10)
+  for guide in 0..guides {
+    if is_leading(tour, guide) { continue }
+    expect tour.own_lines[guide] is :alerts_off | :sign_out_confirmed(_)
   }
 }
 

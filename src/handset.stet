@@ -111,6 +111,8 @@ pub fn Handset.sign_out(edit self) -> Notice {
   // nothing.
   claim @me == old @me or every _, member in @roll.members { not member.knows_my_status }
   claim result is :signing_out | :alerts_off | :no_change | :out_of_numbers
+  claim if @me != old @me { (result is :alerts_off) == is_last_guide_out(self) }
+  claim if @me == old @me { result is :no_change | :out_of_numbers }
 
   @announce(:signed_out)
 }
@@ -134,6 +136,9 @@ fn Handset.announce(edit self, status: Status) -> Notice {
 }
 
 pub fn Handset.own_status(self) -> Notice {
+  claim result is not :sign_out_confirmed(_)
+  claim (result is :alerts_off) == is_last_guide_out(self)
+
   match @me.role {
     :guide => if @me.is_on_tour() { :alerts_on } else { :alerts_off }
     :guest => if @me.is_on_tour() { :joining } else { :signing_out }
@@ -211,6 +216,7 @@ pub fn Handset.receive(edit self, packet: Packet) -> Reaction {
     match notice {
       :sign_out_confirmed(guide) => @me.status is :signed_out and is_receipt(packet, self, guide)
       :join_confirmed(guide) => @me.status is :present and is_receipt(packet, self, guide)
+      :alerts_off => is_last_guide_out(self)
       else => true
     }
   }

@@ -11,6 +11,18 @@ pub spec fn fits_on_roll(reports: [Report], own_id: Id) -> Bool {
   }
 }
 
+// ## Signing out
+
+// Whether the user is a guide who has signed out, and knows of no other who is still on the tour.
+// Nobody else may be told that they're signed out without a confirmation.
+pub spec fn is_last_guide_out(handset: Handset) -> Bool {
+  handset.me.role is :guide
+    and handset.me.status is :signed_out
+    and every _, member in handset.roll.members {
+      member.report.role is :guest or member.report.status is :signed_out
+    }
+}
+
 // ## When a packet arrives
 
 pub spec fn has_taken_in(handset: Handset, heard: Report) -> Bool {

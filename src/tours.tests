@@ -13,6 +13,7 @@ pub data Flight { to: Int, packet: Packet, due: Int }
 pub type Tour {
   pub handsets: List<Handset>,
   pub notices: List<List<Notice>>,  // what each handset has told its user
+  pub own_lines: Map<Int, Notice> = Map(),  // the last that each has said about its own user
   pub loss_percent: Int = 0,
   pub repeat_percent: Int = 0,
   pub max_delay: Int = 0,               // in beats
@@ -57,13 +58,38 @@ pub fn Tour.isolate(edit self, member: Int, except: [Int] = []) {
   }
 }
 
-pub fn Tour.sign_out(edit self, member: Int) { _ = @handsets[member].sign_out() }
+pub fn Tour.sign_out(edit self, member: Int) {
+  notice = @handsets[member].sign_out()
+  @note_own_line(member, notice)
+}
+
+pub fn Tour.rejoin(edit self, member: Int) {
+  notice = @handsets[member].rejoin()
+  @note_own_line(member, notice)
+}
+
+// In every tour, it has to be safe to switch off on reading "you are signed out".
+fn Tour.note_own_line(edit self, member: Int, notice: Notice) {
+  line = "{notice.text()}"
+  if not line.starts_with("you are") { return }
+  @own_lines[member] = notice
+  if not line.starts_with("you are signed out") { return }
+
+  me = @handsets[member].me
+  if notice is :sign_out_confirmed(guide) {
+    expect @handsets[Int(guide.id)].roll.members[me.id].report.incarnation >= me.incarnation
+  } else {
+    expect me.role is :guide
+    expect not @handsets[member].roll.reports().any(other => other.is_leading())
+  }
+}
 
 // Starts a handset again from what it would have saved.
 pub fn Tour.restart(edit self, member: Int, role: Role) {
   last = @handsets[member].me
   me = Report { ..last, role, incarnation: last.incarnation + 1 }
   @handsets[member] = Handset.new(me, @handsets[member].roll.reports(), @rng.next())
+  @note_own_line(member, @handsets[member].own_status())
 }
 
 pub fn Tour.heal(edit self) { @cuts.clear() }
@@ -98,6 +124,7 @@ fn Tour.deliver_due(edit self) {
 
 fn Tour.carry_out(edit self, member: Int, reaction: Reaction) {
   @notices[member].extend(reaction.notices)
+  for notice in reaction.notices { @note_own_line(member, notice) }
   for message in reaction.messages { @send(member, Int(message.to.port) - 9000, message.body) }
 }
 
