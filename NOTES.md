@@ -19,9 +19,6 @@
 - **Must a confirmation reach a guest at any distance?** It only comes straight from a guide, or
   through one neighbor. A guest who is further off is kept waiting until they're nearer, even if the
   guide has heard of their joining or signing out.
-- **Should a guide who signs out be told to wait, as a guest is?** We say "you are signed out" at
-  once, since there may be no other guide to confirm it. If there is one, and nobody has heard
-  before the handset is switched off, that guide reports them missing.
 - **Should a guest be told that their own disk lost a sign-out?** It's only logged. If they switch
   on again near the tour they're back on it, and are reported missing when they go.
 - **Should a copied data folder be noticed?** Two handsets with copies of one folder are one member.
@@ -38,6 +35,8 @@
 4. If I'm lost, the guide is told, even if the guide's handset restarts meanwhile.
 5. Only my handset raises my number, and it never goes back, even after a restart.
 6. Nobody outside the tour can speak for me.
+7. Guide or guest, my handset only says "you are signed out" once a guide has confirmed it, unless
+   I'm a guide and know of no other who is still on the tour.
 
 ## Other rules
 - A tour has room for 250 handsets, counting those that have signed out. Each handset says when its
@@ -54,6 +53,8 @@
 - A suspicion with a newer number starts the 30 seconds again, but doesn't take back an alert.
 - Time that the guide's handset spends asleep or signed out doesn't count against a guest.
 - A guide who signs out gets no alerts, and confirms nobody's joining or signing out.
+- A guide's wait to be signed out ends once. If another guide comes back after that, it doesn't
+  begin again until a restart, though that guide's confirmation is shown.
 - A tour may have several guides. Each gets its own alerts, including about the other guides. Guests
   get no alerts, even about the guide.
 - A slow, full or failing disk doesn't stop a running handset. It waits at most a second for a save,

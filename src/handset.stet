@@ -19,6 +19,9 @@ const sweep_beats = 10
 pub type Handset {
   pub readonly me: Report,
   pub readonly roll: Roll,
+
+  // Whether the user is a guide who has been told to wait for another to confirm their sign-out.
+  pub readonly is_handing_over: Bool = false,
   turns: List<Id> = [],  // who is still to be pinged in this lap of the roll
   rng: random.Rng,
 }
@@ -30,10 +33,16 @@ pub type Handset {
   claim every method { @me == old @me or @me.incarnation > old @me.incarnation }
   claim @me.status is not :suspected
   claim not @roll.members.has(@me.id) and @turns.size <= @roll.members.size
+  claim if @is_handing_over { @me.role is :guide and @me.status is :signed_out }
 
   // Only the user's own commands sign them out or bring them back.
   claim every method { @me.id == old @me.id and @me.role == old @me.role }
   claim every method except [sign_out, rejoin, announce] { @me.status == old @me.status }
+
+  // Only a command or a packet ends a guide's wait.
+  claim every method except [sign_out, rejoin, announce, receive, end_handover] {
+    @is_handing_over == old @is_handing_over
+  }
 
   // Someone who is marked missing stays so until a newer number comes.
   claim every method { keeps_missing(old @roll, @roll) }
@@ -57,9 +66,11 @@ pub fn Handset.new(me: Report, known: [Report], seed: u64) -> Handset {
   }
 
   claim every _, member in result.roll.members { known.has(member.report) }
+  claim result.is_handing_over == has_to_hand_over(result)
 
   var handset = Handset { me, roll: Roll.new(), rng: random.new(seed) }
   _ = handset.learn(known)
+  handset.is_handing_over = handset.own_status() is :handing_over
   handset
 }
 
@@ -110,9 +121,14 @@ pub fn Handset.sign_out(edit self) -> Notice {
   // An earlier confirmation doesn't count for this sign-out, and the command itself confirms
   // nothing.
   claim @me == old @me or every _, member in @roll.members { not member.knows_my_status }
-  claim result is :signing_out | :alerts_off | :no_change | :out_of_numbers
-  claim if @me != old @me { (result is :alerts_off) == is_last_guide_out(self) }
-  claim if @me == old @me { result is :no_change | :out_of_numbers }
+  claim result is :signing_out | :handing_over | :alerts_off | :no_change | :out_of_numbers
+  claim if @me == old @me {
+    result is :no_change | :out_of_numbers and @is_handing_over == old @is_handing_over
+  } else {
+    (result is :alerts_off) == is_last_guide_out(self)
+      and (result is :handing_over) == has_to_hand_over(self)
+      and @is_handing_over == has_to_hand_over(self)
+  }
 
   @announce(:signed_out)
 }
@@ -131,16 +147,21 @@ fn Handset.announce(edit self, status: Status) -> Notice {
 
   if @me.status == status { return :no_change }
   @me = Report { ..@me, status }.raised_above(@me.incarnation) else return :out_of_numbers
+  @is_handing_over = false
   @roll.start_over()
-  @own_status()
+  notice = @own_status()
+  @is_handing_over = notice is :handing_over
+  notice
 }
 
 pub fn Handset.own_status(self) -> Notice {
   claim result is not :sign_out_confirmed(_)
   claim (result is :alerts_off) == is_last_guide_out(self)
+  claim (result is :handing_over) == has_to_hand_over(self)
 
   match @me.role {
-    :guide => if @me.is_on_tour() { :alerts_on } else { :alerts_off }
+    :guide if @me.is_on_tour() => :alerts_on
+    :guide => if @roll.has_guide_on_tour() { :handing_over } else { :alerts_off }
     :guest => if @me.is_on_tour() { :joining } else { :signing_out }
   }
 }
@@ -257,6 +278,12 @@ pub fn Handset.receive(edit self, packet: Packet) -> Reaction {
     }
   }
 
+  // A guide's wait lasts until they're told that it's over, which is as soon as no other guide is
+  // left. They aren't told that twice.
+  claim @is_handing_over == (old @is_handing_over and not says_signed_out(result.notices))
+  claim if @is_handing_over { not is_last_guide_out(self) }
+  claim if result.notices.has(:alerts_off) { old @is_handing_over }
+
   // A neighbor who has a newer number than the one that it's asked about gives it to the caller.
   claim if packet.body is :ask(call)
       and @roll.report_on(call.callee.id) is some(callee)
@@ -278,7 +305,18 @@ pub fn Handset.receive(edit self, packet: Packet) -> Reaction {
     if @take_answer(answer) is some(confirmation) { notices.push(confirmation) }
   }
 
+  if @is_handing_over { @end_handover(edit notices) }
   Reaction { notices, messages: @replies_to(packet) }
+}
+
+// Ends a guide's wait if a packet's notices confirm the sign-out, or if nobody is left who could.
+fn Handset.end_handover(edit self, edit notices: List<Notice>) {
+  if notices.any(notice => notice is :sign_out_confirmed(_)) {
+    @is_handing_over = false
+  } else if not @roll.has_guide_on_tour() {
+    @is_handing_over = false
+    notices.push(:alerts_off)
+  }
 }
 
 fn Handset.learn(edit self, reports: [Report]) -> List<Notice> {

@@ -158,3 +158,36 @@ test "an answer that a guide gave while signed out confirms nothing, even once t
   expect handset.receive(ack(Call { ..late, callee: guide })).notices
     == [:sign_out_confirmed(guide)]
 }
+
+fn other_guide(number: u8, status: Status, incarnation: u8) -> Report {
+  Report { ..sample(number, status, incarnation), role: :guide }
+}
+
+fn notices_of(edit handset: Handset, news: Report) -> List<Notice> {
+  handset.receive(Packet { sender: news, body: :hello }).notices
+}
+
+test "a guide waits until the last of the other guides has signed out, and is told so once" {
+  var guide = handset_of(sample(0), [other_guide(1, :present, 0), other_guide(2, :suspected, 0)])
+  expect guide.sign_out() is :handing_over
+  (first, last) = (other_guide(1, :signed_out, 1), other_guide(2, :signed_out, 1))
+  expect notices_of(edit guide, first) == [:signed_out(first)]
+  expect notices_of(edit guide, last) == [:signed_out(last), :alerts_off]
+
+  (back, out_again) = (other_guide(2, :present, 2), other_guide(2, :signed_out, 3))
+  expect notices_of(edit guide, back) == [:joined(back)]
+  expect notices_of(edit guide, out_again) == [:signed_out(out_again)]
+}
+
+test "a guide stops waiting for one who has started again as a guest" {
+  var guide = handset_of(sample(0, :signed_out), [other_guide(1, :present, 0)])
+  expect guide.own_status() is :handing_over
+  expect notices_of(edit guide, sample(1, :present, 1)) == [:alerts_off]
+}
+
+test "a guest is kept waiting even when every guide has signed out" {
+  var guest = handset_of(sample(1), [sample(0)])
+  expect guest.sign_out() is :signing_out
+  expect notices_of(edit guest, sample(0, :signed_out, 1))
+    == [:signed_out(sample(0, :signed_out, 1))]
+}

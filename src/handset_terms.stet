@@ -23,6 +23,14 @@ pub spec fn is_last_guide_out(handset: Handset) -> Bool {
     }
 }
 
+pub spec fn has_to_hand_over(handset: Handset) -> Bool {
+  handset.me.role is :guide and handset.me.status is :signed_out and not is_last_guide_out(handset)
+}
+
+pub spec fn says_signed_out(notices: [Notice]) -> Bool {
+  any notice in notices { notice is :sign_out_confirmed(_) | :alerts_off }
+}
+
 // ## When a packet arrives
 
 pub spec fn has_taken_in(handset: Handset, heard: Report) -> Bool {

@@ -13,6 +13,7 @@ pub type Notice =
   | joining
   | join_confirmed(guide: Report)
   | signing_out
+  | handing_over
   | sign_out_confirmed(guide: Report)
   | alerts_on
   | alerts_off
@@ -30,6 +31,7 @@ pub Notice is Shown {
       :joining => "you are joining: wait for the guide to confirm it"
       :join_confirmed(guide) => "you are on the tour, confirmed by {label(guide)}"
       :signing_out => "you are signing out: keep this handset on until the guide confirms it"
+      :handing_over => "you are signing out: alerts are off, but keep this handset on until another guide confirms it"
       :sign_out_confirmed(guide) => "you are signed out, confirmed by {label(guide)}"
       :alerts_on => "you are guiding: alerts are on"
       :alerts_off => "you are signed out: alerts are off until you type join"

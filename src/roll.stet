@@ -84,6 +84,10 @@ pub fn Roll.reports_where(self, test: fn(Member) -> Bool) -> List<Report> {
   @members.filter_map((_, member) => if test(member) { member.report } else { none })
 }
 
+pub fn Roll.has_guide_on_tour(self) -> Bool {
+  @members.any((_, member) => member.report.is_leading())
+}
+
 // Picks the reports that ride along on a packet.
 pub fn Roll.news(self, edit rng: random.Rng) -> List<Report> {
   fresh = rng.sample(@reports_where(member => member.is_news()), max_fresh_news)

@@ -12,7 +12,7 @@ pub data Flight { to: Int, packet: Packet, due: Int }
 
 pub type Tour {
   pub handsets: List<Handset>,
-  pub notices: List<List<Notice>>,  // what each handset has told its user
+  pub notices: List<List<Notice>>,          // what each handset has told its user
   pub own_lines: Map<Int, Notice> = Map(),  // the last that each has said about its own user
   pub loss_percent: Int = 0,
   pub repeat_percent: Int = 0,
