@@ -597,3 +597,90 @@ test "a guide waits for one who is suspected or missing, until they type join" {
     expect sign_out_lines(gus) == [handing_over]
   })
 }
+
+// ## An alert and a restart
+
+// Cuts some guests off, and returns once Gail has been alerted about them.
+fn lose(gail: HostProcess, names: [Str]) {
+  for name in names { partition([host(name)]) }
+  for name in names { expect says(gail, "MISSING: {label(name)}", 40s) }
+}
+
+fn restart_gail() -> HostProcess {
+  host("gail").power_loss()
+  switch_on("gail")
+}
+
+// Types `roll`, and returns the word that it gives for one member.
+fn standing(handset: HostProcess, name: Str) -> Text? {
+  handset.type_text("roll\n")
+  wait(100ms)
+  named_in(handset, "roll").filter_map(line => copy try line.strip_suffix(" {label(name)}")).last()
+}
+
+test "a guest who was missing before the guide's restart is found after it, once" {
+  with_machines(() => {
+    (gail, _, _) = set_off_with_gus()
+    lose(gail, ["ann"])
+    second = restart_gail()
+    expect standing(second, "ann") == "missing"
+    wait(10s)
+    heal_network()
+    wait(40s)
+    expect named_in(second, "found") == [label("ann")] and named_in(second, "MISSING").is_empty()
+
+    third = restart_gail()
+    expect standing(third, "ann") == "present"
+    wait(40s)
+    expect named_in(third, "found").is_empty() and named_in(third, "MISSING").is_empty()
+  })
+}
+
+test "a guide is told of missing guests who came back or signed out while the handset was off" {
+  with_machines(() => {
+    (gail, _, bo) = set_off_with_gus()
+    lose(gail, ["ann", "bo"])
+    host("gail").power_loss()
+    heal_network()
+    bo.type_text("leave\n")
+    expect says(bo, signed_out_by("gus"))
+    wait(5s)
+
+    restarted = switch_on("gail")
+    wait(40s)
+    expect named_in(restarted, "found") == [label("ann")]
+    expect named_in(restarted, "signed out") == [label("bo")]
+    expect named_in(restarted, "MISSING").is_empty()
+  })
+}
+
+test "a guest who stays away is missing throughout a restart, and the alert is repeated once" {
+  with_machines(() => {
+    (gail, _, _) = set_off_with_gus()
+    lose(gail, ["ann"])
+    restarted = restart_gail()
+    for second in 0..80 {
+      expect standing(restarted, "ann") == "missing"
+
+      // The first beat is at the start, so the 60th is 29.5 seconds in.
+      expect named_in(restarted, "MISSING").size == if second < 30 { 0 } else { 1 }
+      wait(900ms)
+    }
+
+    expect named_in(restarted, "MISSING") == [label("ann")]
+  })
+}
+
+test "a guest who was only suspected at the guide's restart is neither missing nor found" {
+  with_machines(() => {
+    _ = set_off_with_gus()
+    partition([host("ann")])
+    wait(10s)
+    restarted = restart_gail()
+    expect standing(restarted, "ann") == "suspected"
+    wait(10s)
+    heal_network()
+    wait(40s)
+    expect named_in(restarted, "MISSING").is_empty() and named_in(restarted, "found").is_empty()
+  })
+}
