@@ -2,7 +2,7 @@
 // that a group of them works together, whatever has happened to it.
 import ./handset { Handset }
 import ./notice { Notice }
-import ./report { Report, Role, Status }
+import ./report { Id, Report, Role, Status }
 import ./samples { sample }
 import ./tours { Tour, under_way }
 
@@ -24,7 +24,7 @@ type Steps = List<Step> where it.size <= 16
 const size = 5
 const guides = 2
 
-fn after_steps(steps: Steps, seed: u64) -> Tour {
+fn after_steps(steps: [Step], seed: u64) -> Tour {
   var tour = under_way(size, seed)
   tour.restart(Int(Who.gus), :guide)
   (tour.loss_percent, tour.repeat_percent, tour.max_delay) = (10, 10, 2)
@@ -49,9 +49,23 @@ fn after_steps(steps: Steps, seed: u64) -> Tour {
         expect member.report.incarnation <= tour.handsets[Int(id)].me.incarnation
       }
     }
+
+    // Each roll marks just those whom its user has been left searching for.
+    for at, handset in tour.handsets {
+      for id, member in handset.roll.members {
+        expect member.is_missing == is_searching(tour.notices[at], id)
+      }
+    }
   }
 
   tour
+}
+
+fn is_searching(notices: [Notice], id: Id) -> Bool {
+  latest = notices.last_where(
+    notice => notice is :missing(guest) | :found(guest) | :signed_out(guest) and guest.id == id
+  )
+  latest is some(:missing(_))
 }
 
 // Delivers every packet again, newest first, and leaves out of the recording what that sets off.
@@ -126,6 +140,11 @@ test "once the network works, no guide who has signed out is left waiting" (
     if is_leading(tour, guide) { continue }
     expect tour.own_lines[guide] is :alerts_off | :sign_out_confirmed(_)
   }
+}
+
+test "whatever follows an alert, only a line that says so takes it back" (steps: Steps, seed: u64) {
+  alert: List<Step> = [:lose(:ann), :walk(79)]
+  _ = after_steps(alert + steps, seed)
 }
 
 // People who spent a break together have heard each other's latest. All that they know of anyone

@@ -684,3 +684,63 @@ test "a guest who was only suspected at the guide's restart is neither missing n
     expect named_in(restarted, "MISSING").is_empty() and named_in(restarted, "found").is_empty()
   })
 }
+
+// Whether the last that a guide has read about Ann, over several runs, is that she's missing.
+fn is_searching_for_ann(runs: [HostProcess]) -> Bool {
+  lines = runs
+    .map(run => run.stdout())
+    .join("")
+    .lines()
+    .filter(line => line.contains("\"ann\"") and not line.starts_with("roll"))
+    .map(line => line.starts_with("MISSING"))
+  lines.last() == true
+}
+
+// Starts Gail's handset again with nobody in range, and then brings Ann back.
+fn expect_alert_outlasts_restart(gail: HostProcess) {
+  partition([host("gail")])
+  restarted = restart_gail()
+  word = standing(restarted, "ann")
+  if is_searching_for_ann([gail, restarted]) { expect word == "missing" }
+
+  heal_network()
+  wait(5s)
+  expect not is_searching_for_ann([gail, restarted]) and standing(restarted, "ann") != "missing"
+}
+
+test "whenever the guide's handset crashes, a guest is missing until the guide is told otherwise" {
+  set_time_limit(120s)
+  with_machines(() => {
+    (gail, ann) = (switch_on("gail"), switch_on("ann"))
+    expect says(ann, "you are on the tour")
+    partition([host("ann")])
+    wait(30s)
+    if each(false, true) { ann.type_text("leave\n") }
+    simulate(only: [:crash, :power_loss], () => {
+      wait(4s)
+      heal_network()
+      wait(2s)
+    })
+
+    if ann.exit_code() is not none { _ = switch_on("ann") }
+    expect_alert_outlasts_restart(gail)
+  })
+}
+
+// A save takes most of a second here, so the handset is stopped before, during and after each one.
+test "on a sluggish disk too, a guest is missing until the guide is told otherwise" {
+  set_time_limit(120s)
+  with_machines(() => {
+    (gail, ann) = (switch_on("gail"), switch_on("ann"))
+    expect says(ann, "you are on the tour")
+    host("gail").set_disk_fault(:slow(800ms))
+    partition([host("ann")])
+    wait(30s)
+    wait_until_said(gail, "MISSING")
+    heal_network()
+    wait(300ms * each(0..8))
+    if each(false, true) { host("gail").kill() } else { host("gail").power_loss() }
+    host("gail").set_disk_fault(:ok)
+    expect_alert_outlasts_restart(gail)
+  })
+}
