@@ -23,8 +23,6 @@
   on again near the tour they're back on it, and are reported missing when they go.
 - **Should a copied data folder be noticed?** Two handsets with copies of one folder are one member.
   Both are confirmed, and while either answers, nobody is told that the other is lost.
-- **Should an alert outlast the guide's restart?** It doesn't. `roll` shows the guest as `suspected`
-  until the alert comes again, and one who is back before then gets no `found` line.
 - **Is switching a handset off the same as signing out?** We say no, since a flat battery shuts a
   handset down too. Only the guest's own command signs them out.
 
@@ -37,6 +35,8 @@
 6. Nobody outside the tour can speak for me.
 7. Guide or guest, my handset only says "you are signed out" once a guide has confirmed it, unless
    I'm a guide and know of no other who is still on the tour.
+8. Once I've been told that someone is missing, they stay missing on my roll until I'm told that
+   they're found or signed out, even if my handset restarts on a working disk.
 
 ## Other rules
 - A tour has room for 250 handsets, counting those that have signed out. Each handset says when its
@@ -49,7 +49,11 @@
   That takes about one beat for each member who has signed out.
 - A restart doesn't undo a sign-out. Only `join` does.
 - The guide is alerted once for each disappearance. After a restart, the guide's handset searches
-  for the full 30 seconds and alerts again.
+  for the full 30 seconds and alerts once more.
+- A handset that dies just as it shows a missing guest's `found` or `signed out` shows it when it
+  starts again, so that line may come twice. One that dies just before an alert may start with the
+  guest `missing`.
+- Whoever is missing stays so on a handset that signs out, or starts again without `--guide`.
 - A suspicion with a newer number starts the 30 seconds again, but doesn't take back an alert.
 - Time that the guide's handset spends asleep or signed out doesn't count against a guest.
 - A guide who signs out gets no alerts, and confirms nobody's joining or signing out.

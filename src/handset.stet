@@ -53,11 +53,15 @@ pub type Handset {
 // What a handset has to say, to its user and to the other handsets.
 pub data Reaction { notices: List<Notice> = [], messages: List<Message> = [] }
 
-// `known` is what the handset knew of the others when it last ran.
-pub fn Handset.new(me: Report, known: [Report], seed: u64) -> Handset {
+// `known` is what the handset knew of the others when it last ran, and `missing` is whom its user
+// was searching for.
+pub fn Handset.new(me: Report, known: [Report], seed: u64, missing: Set<Id> = Set()) -> Handset {
   require me.status is not :suspected
-  claim every _, member in result.roll.members {
-    member.age == 0 and not member.is_missing and not member.knows_my_status
+  claim every id, member in result.roll.members {
+    member.age == 0
+      and not member.is_alerted
+      and not member.knows_my_status
+      and member.is_missing == (missing.has(id) and member.report.status is :suspected)
   }
 
   // The roll has just what it was given, so it has every suspicion and sign-out.
@@ -70,8 +74,32 @@ pub fn Handset.new(me: Report, known: [Report], seed: u64) -> Handset {
 
   var handset = Handset { me, roll: Roll.new(), rng: random.new(seed) }
   _ = handset.learn(known)
+  handset.roll.recall_alerts(missing)
   handset.is_handing_over = handset.own_status() is :handing_over
   handset
+}
+
+// Returns a notice for each of `missing` who is back or has signed out. A handset that stopped just
+// after it saved such news may not have shown it.
+pub fn Handset.returns_among(self, missing: Set<Id>) -> List<Notice> {
+  claim every id, member in @roll.members {
+    if missing.has(id) and member.report.status is not :suspected {
+      result.has(:found(member.report)) or result.has(:signed_out(member.report))
+    }
+  }
+
+  claim every notice in result {
+    notice is :found(guest) | :signed_out(guest)
+      and missing.has(guest.id)
+      and @roll.report_on(guest.id) == guest
+      and guest.status == if notice is :found(_) { :present } else { :signed_out }
+  }
+
+  @roll
+    .reports_where(
+      member => missing.has(member.report.id) and member.report.status is not :suspected
+    )
+    .map(guest => if guest.is_on_tour() { Notice.found(guest) } else { Notice.signed_out(guest) })
 }
 
 // Returns this handset's report and all the others', which is what it has to save.
@@ -435,9 +463,10 @@ pub fn Handset.beat(edit self) -> Reaction {
 
   // A guide is alerted about everyone who is overdue, and nobody is marked missing in silence.
   claim every id, was in (old @roll).members {
-    spec is_alerted = @me.role is :guide and @me.status is :present and is_overdue(was)
-    if is_alerted { result.notices.has(:missing(was.report)) }
-      and @roll.members[id].is_missing == (was.is_missing or is_alerted)
+    spec is_due = @me.role is :guide and @me.status is :present and is_overdue(was)
+    if is_due { result.notices.has(:missing(was.report)) }
+      and @roll.members[id].is_missing == (was.is_missing or is_due)
+      and @roll.members[id].is_alerted == (was.is_alerted or is_due)
   }
 
   // Each beat brings everyone who is held to be present closer to being suspected.

@@ -104,9 +104,9 @@ pub spec fn is_receipt(packet: Packet, handset: Handset, guide: Report) -> Bool 
 
 // ## On each beat
 
-// Whether the next beat is at least the 60th of a suspicion that the guide hasn't been told of.
+// Whether the next beat is at least the 60th of a suspicion that this run hasn't alerted about.
 pub spec fn is_overdue(member: Member) -> Bool {
-  member.report.status is :suspected and member.age + 1 >= 60 and not member.is_missing
+  member.report.status is :suspected and member.age + 1 >= 60 and not member.is_alerted
 }
 
 // The most beats that can pass before a silent member is suspected. A probe takes 4 beats, and may
@@ -123,6 +123,7 @@ spec fn only_starts_probes(was: Roll, now: Roll) -> Bool {
       and after.report == before.report
       and after.age == before.age
       and after.is_missing == before.is_missing
+      and after.is_alerted == before.is_alerted
       and after.knows_my_status == before.knows_my_status
       and (before.probe is none or after.probe == before.probe)
   }

@@ -50,20 +50,23 @@ fn wait_for_stop() { _ = Signal.wait_for_term() }
 
 fn serve(options: Options, profile: Profile, take key: TourKey) {
   // The handset starts from what was saved.
-  claim before Handset.new(me, known, _) {
+  claim before Handset.new(me, known, _, missing) {
     (last saved.begin_run returned own and own == me)
       and (last saved.others returned others and others == known)
+      and (last saved.missing returned marked and marked == missing)
   }
 
   _serving = serving.begin()
   tour = key.fingerprint()
   link = radio.open(options.listen, key)
   me = saved.begin_run(tour, profile, new_id: random_u64())
+  missing = saved.missing()
   var running = Station {
-    handset: Handset.new(me, saved.others(), seed: random_u64()),
+    handset: Handset.new(me, saved.others(), seed: random_u64(), missing: missing),
     radio: link,
     beat: options.beat,
     contacts: options.join,
+    shown_missing: missing,
   }
 
   Console.line("listening on {options.listen}")

@@ -20,12 +20,16 @@ pub type Member {
   pub readonly age: Size = 0,      // beats since the report changed
   pub readonly silence: Size = 0,  // beats since a packet came straight from the member
   pub readonly probe: Probe? = none,
-  pub readonly is_missing: Bool = false,  // whether the guide has been alerted
+
+  // Whether the guide has been alerted, and whether that was since the handset last started.
+  pub readonly is_missing: Bool = false,
+  pub readonly is_alerted: Bool = false,
 
   // Whether this member has shown that they hold this handset's own status.
   pub readonly knows_my_status: Bool = false,
 }
   claim if @is_missing { @report.status is :suspected }
+  claim if @is_alerted { @is_missing }
 
 pub fn Member.new(report: Report) -> Member { Member { report } }
 
@@ -43,6 +47,7 @@ pub fn Member.hear(edit self, report: Report) -> Notice? {
   @age = 0
   @probe = none  // Its silence would say nothing against a newer number.
   @is_missing = @is_missing and report.status is :suspected
+  @is_alerted = @is_alerted and @is_missing
   notice
 }
 
@@ -79,14 +84,20 @@ pub fn Member.beat(edit self) {
 }
 
 pub fn Member.is_alert_due(self) -> Bool {
-  @report.status is :suspected and @age >= patience and not @is_missing
+  @report.status is :suspected and @age >= patience and not @is_alerted
 }
 
 // Returns true, just once, when a suspicion has stood long enough to alert the guide.
 pub fn Member.raise_alert(edit self) -> Bool {
   if not @is_alert_due() { return false }
   @is_missing = true
+  @is_alerted = true
   true
+}
+
+// Brings back an alert from before a restart. It will be given once more if the suspicion stands.
+pub fn Member.recall_alert(edit self) {
+  if @report.status is :suspected { @is_missing = true }
 }
 
 // Returns false if it was already known.

@@ -37,9 +37,9 @@ pub spec fn keeps_waits(was: Roll, now: Roll) -> Bool {
 pub spec fn keeps_missing(was: Roll, now: Roll) -> Bool {
   every id, before in was.members {
     now.members.get(id) is some(after)
-      and if before.is_missing {
-        after.is_missing or after.report.incarnation > before.report.incarnation
-      }
+      and (after.report.incarnation > before.report.incarnation
+        or ((after.is_missing or not before.is_missing)
+          and (after.is_alerted or not before.is_alerted)))
   }
 }
 
@@ -59,7 +59,9 @@ pub spec fn keeps_confirmations(was: Roll, now: Roll) -> Bool {
 pub spec fn hastens_no_alert(was: Roll, now: Roll) -> Bool {
   every id, after in now.members {
     if was.members.get(id) is some(before) {
-      after.age <= before.age and (before.is_missing or not after.is_missing)
+      after.age <= before.age
+        and (before.is_missing or not after.is_missing)
+        and (before.is_alerted or not after.is_alerted)
     } else {
       after.age == 0 and not after.is_missing
     }
@@ -82,6 +84,12 @@ pub fn Roll.reports(self) -> List<Report> { @members.map((_, member) => member.r
 
 pub fn Roll.reports_where(self, test: fn(Member) -> Bool) -> List<Report> {
   @members.filter_map((_, member) => if test(member) { member.report } else { none })
+}
+
+pub fn Roll.missing(self) -> Set<Id> {
+  claim every id: Id { result.has(id) == (@members.get(id)?.is_missing == true) }
+
+  Set.of(@reports_where(member => member.is_missing).map(report => report.id))
 }
 
 pub fn Roll.has_guide_on_tour(self) -> Bool {
@@ -136,6 +144,7 @@ pub fn Roll.beat(edit self) {
   claim every id, now in @members {
     (old @members).get(id) is some(was)
       and now.is_missing == was.is_missing
+      and now.is_alerted == was.is_alerted
       and now.report.incarnation == was.report.incarnation
       and if now.report == was.report {
         now.age == was.age + 1
@@ -176,6 +185,7 @@ pub fn Roll.raise_alerts(edit self) -> List<Notice> {
       and now.probe == was.probe
       and now.knows_my_status == was.knows_my_status
       and now.is_missing == (was.is_missing or was.is_alert_due())
+      and now.is_alerted == (was.is_alerted or was.is_alert_due())
       and if was.is_alert_due() { result.has(:missing(was.report)) }
   }
 
@@ -185,6 +195,30 @@ pub fn Roll.raise_alerts(edit self) -> List<Notice> {
   }
 
   alerts
+}
+
+pub fn Roll.recall_alerts(edit self, missing: Set<Id>) {
+  claim @members.size == (old @members).size
+  claim every id, now in @members {
+    (old @members).get(id) is some(was)
+      and now.report == was.report
+      and now.age == was.age
+      and now.is_alerted == was.is_alerted
+      and now.knows_my_status == was.knows_my_status
+      and now.is_missing
+        == (was.is_missing or (missing.has(id) and was.report.status is :suspected))
+  }
+
+  for id, edit member in @members {
+    invariant every other, now in @members {
+      (old @members).get(other) is some(was)
+        and now.is_missing
+          == (was.is_missing
+            or (not _rest.has(other) and missing.has(other) and was.report.status is :suspected))
+    }
+
+    if missing.has(id) { member.recall_alert() }
+  }
 }
 
 // Notes that a guide holds this handset's own status, and returns false if that's nothing new.

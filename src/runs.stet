@@ -39,7 +39,7 @@ pub fn beats_unnoticed(edit guide: Handset, lost: Id, events: [Event]) -> Int {
 }
 
 fn is_watched(guest: Member) -> Bool {
-  guest.report.status is not :signed_out and not guest.is_missing
+  guest.report.status is not :signed_out and not guest.is_alerted
 }
 
 fn has_alert(notices: [Notice], id: Id) -> Bool {

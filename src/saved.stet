@@ -11,6 +11,7 @@ pub type State {
   tour: List<u8>? = none,  // the fingerprint of the tour's key
   own_id: Id? = none,
   reports: store.Table<Id, Report> = store.Table(),
+  missing: Set<Id> = Set(),  // whom the user is searching for
 }
 
 pub State is store.Tables
@@ -71,6 +72,8 @@ fn State.others(self) -> List<Report> {
   @reports.all().values().filter(report => report.id != @own_id)
 }
 
+pub fn missing() -> Set<Id> { database.state().missing }
+
 // Whether a restart would bring back this very report. The store only shows what it has synced.
 pub fn has(report: Report) -> Bool { database.state().has(report) }
 
@@ -85,15 +88,18 @@ fn State.unsaved(self, reports: [Report]) -> List<Report> {
   reports.filter(report => @reports.get(report.id) != report)
 }
 
-pub fn put(reports: [Report]) {
-  database.change(rules.no_caller(), (state, _) => state.put(reports))
+pub fn put(reports: [Report], missing: Set<Id>) {
+  database.change(rules.no_caller(), (state, _) => state.put(reports, missing))
 }
 
-fn State.put(edit self, reports: [Report]) {
+fn State.put(edit self, reports: [Report], missing: Set<Id>) {
+  claim if succeeds { @missing == missing }
+
   // Each member's last report is saved, and nobody else's is touched.
   claim every id: Id {
     @reports.get(id) == (reports.last_where(report => report.id == id) else (old @reports).get(id))
   }
 
   for report in reports { @reports.put(report.id, report) }
+  @missing = missing
 }

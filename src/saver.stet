@@ -1,7 +1,7 @@
-// Saves reports from a task of its own. A sync can't be interrupted, and a bad disk mustn't silence
-// a handset, or a guest would be reported missing and a guide would get no alerts.
+// Saves the roll from a task of its own. A sync can't be interrupted, and a bad disk mustn't
+// silence a handset, or a guest would be reported missing and a guide would get no alerts.
 import tasks
-import ./report { Report }
+import ./report { Id, Report }
 import ./saved
 
 // How long a save may hold up the handset.
@@ -12,35 +12,38 @@ const desk_changed = tasks.Notify.new()
 
 pub shared port Desk = Stage { offer, job, set, is_saving }
 
-pub type Stage = idle | saving(List<Report>) | waiting_to_retry
+pub data Job { changed: List<Report>, missing: Set<Id> }
 
-fn Stage.offer(edit self, take reports: List<Report>) -> Bool {
+pub type Stage = idle | saving(Job) | waiting_to_retry
+
+fn Stage.offer(edit self, take job: Job) -> Bool {
   if self is not :idle { return false }
-  self = :saving(reports)
+  self = :saving(job)
   true
 }
 
-fn Stage.job(self) -> List<Report>? {
-  if self is :saving(reports) { reports } else { none }
+fn Stage.job(self) -> Job? {
+  if self is :saving(job) { job } else { none }
 }
 
 fn Stage.set(edit self, take stage: Stage) { self = stage }
 
 fn Stage.is_saving(self) -> Bool { self is :saving(_) }
 
-// Saves the reports that have changed, and returns once they're on a healthy disk. If the disk is
-// slow or failing it returns sooner, and a later call picks up what was left.
-pub fn remember(reports: [Report]) {
+// Saves the reports that have changed and who is missing, and returns once they're on a healthy
+// disk. If the disk is slow or failing it returns sooner, and a later call picks up what was left.
+pub fn remember(reports: [Report], missing: Set<Id>) {
   changed = saved.unsaved(reports)
-  if changed.is_empty() or not Desk.offer(changed) { return }
+  if changed.is_empty() and missing == saved.missing() { return }
+  if not Desk.offer(Job { changed, missing }) { return }
   desk_changed.wake_all()
   _ = desk_changed.wait_until(wait_limit, () => not Desk.is_saving())
 }
 
 // Does the saves that `remember` asks for, until it's canceled.
 pub fn run() {
-  while desk_changed.wait_for_item(() => Desk.job()) is :ok(reports) {
-    tasks.uncanceled(forever, () => saved.put(reports)) catch e {
+  while desk_changed.wait_for_item(() => Desk.job()) is :ok(job) {
+    tasks.uncanceled(forever, () => saved.put(job.changed, job.missing)) catch e {
       Log.line("couldn't save the roll, and will try again: {e}")
       move_to(:waiting_to_retry)
       _ = tasks.sleep(retry_delay)

@@ -8,6 +8,7 @@ import ./keyboard { Command, Keyboard }
 import ./notice { label }
 import ./packet { Answer, Body }
 import ./radio { Radio }
+import ./report { Id }
 import ./saved
 import ./saver
 
@@ -17,6 +18,7 @@ pub data Station {
   keyboard: Keyboard = Keyboard.new(),
   beat: Duration,
   contacts: List<addr.Endpoint>,  // who to say hello to
+  shown_missing: Set<Id>,         // whom the lines shown so far leave the user searching for
 }
 
 // Runs until it's canceled.
@@ -26,6 +28,7 @@ pub fn Station.run(edit self) {
   claim never uses Radio.send except [Station.carry_out]
 
   Console.line(@handset.own_status().text())
+  @carry_out(Reaction { notices: @handset.returns_among(@shown_missing) })
   while not tasks.is_canceled() {
     @take_beat()
 
@@ -97,9 +100,17 @@ fn print_roll(handset: Handset) {
 
 fn Station.carry_out(edit self, reaction: Reaction) {
   // The whole roll is offered to the disk before anything is shown or sent.
-  claim before saver.remember(reports) { reports == (old @handset).reports() }
+  claim before saver.remember(reports, _) { reports == (old @handset).reports() }
   claim before Radio.send(_, _, _) { saver.remember called }
   claim before Console.line(_) { saver.remember called }
+
+  // So is everyone who is missing, and nobody's mark is left out until every notice has been shown.
+  claim before saver.remember(_, marked) {
+    marked.has_all((old @handset).roll.missing())
+      and (marked.has_all(old @shown_missing) or Console.line.calls.size == reaction.notices.size)
+  }
+
+  claim if succeeds { @shown_missing == (old @handset).roll.missing() }
 
   // The handset only gives its word that it holds a report if a restart wouldn't take that back.
   claim before Radio.send(_, _, packet) {
@@ -121,8 +132,14 @@ fn Station.carry_out(edit self, reaction: Reaction) {
   }
 
   // This comes first, so that a restart can't take back what the handset has said.
-  saver.remember(@handset.reports())
+  missing = @handset.roll.missing()
+  marked = missing.union(@shown_missing)
+  saver.remember(@handset.reports(), marked)
   for notice in reaction.notices { Console.line(notice.text()) }
+
+  // A mark stays on the disk until its `found` has been shown, or a crash could swallow that line.
+  if marked != missing { saver.remember(@handset.reports(), missing) }
+  @shown_missing = missing
   for message in reaction.messages {
     @radio.send(message.to, @handset.packet(vouching_only_if_saved(message.body)))
   }

@@ -88,7 +88,8 @@ fn Tour.note_own_line(edit self, member: Int, notice: Notice) {
 pub fn Tour.restart(edit self, member: Int, role: Role) {
   last = @handsets[member].me
   me = Report { ..last, role, incarnation: last.incarnation + 1 }
-  @handsets[member] = Handset.new(me, @handsets[member].roll.reports(), @rng.next())
+  roll = @handsets[member].roll
+  @handsets[member] = Handset.new(me, roll.reports(), @rng.next(), roll.missing())
   @note_own_line(member, @handsets[member].own_status())
 }
 

@@ -699,7 +699,8 @@ fn is_searching_for_ann(runs: [HostProcess]) -> Bool {
 // Starts Gail's handset again with nobody in range, and then brings Ann back.
 fn expect_alert_outlasts_restart(gail: HostProcess) {
   partition([host("gail")])
-  restarted = restart_gail()
+  host("gail").kill()
+  restarted = switch_on("gail")
   word = standing(restarted, "ann")
   if is_searching_for_ann([gail, restarted]) { expect word == "missing" }
 

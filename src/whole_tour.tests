@@ -1,5 +1,6 @@
 // The rules in NOTES.md, tried on whole tours in memory.
 import ./notice { Notice }
+import ./report { Id }
 import ./samples { sample }
 import ./tours { Tour, under_way }
 
@@ -252,4 +253,30 @@ test "a lost guest whose last announcement arrives very late is found, and then 
     :found(sample(2, :present, 1)),
     :missing(sample(2, :suspected, 1)),
   ]
+}
+
+test "after the guide's restart, old packets don't find a missing guest, and their return does" {
+  var tour = under_way(4, seed: u64(each(0..5)))
+  tour.restart(1, :guide)
+  tour.recording = []
+  tour.run(20)
+  tour.isolate(3)
+  tour.run(80)
+  old_packets = tour.recording.take() else panic("it was recording")
+  expect tour.alerts() == [3]
+
+  tour.restart(0, :guide)
+  for _ in 0..20 {
+    for flight in old_packets {
+      if flight.to == 0 { tour.deliver(0, flight.packet) }
+    }
+
+    tour.run(1)
+    expect tour.handsets[0].roll.missing() == Set.of([Id(3)])
+  }
+
+  tour.heal()
+  tour.run(100)
+  expect tour.notices[0].filter(notice => notice is :missing(_) | :found(_))
+    == [:missing(sample(3, :suspected)), :found(sample(3, :present, 1))]
 }
