@@ -10,14 +10,14 @@ const retry_delay = 10s
 
 const desk_changed = tasks.Notify.new()
 
-pub shared port Desk = Stage { offer, job, set, is_saving }
+pub shared port Desk = Stage { offer, job, set, is_saving, was_slow }
 
 pub data Job { changed: List<Report>, missing: Set<Id> }
 
-pub type Stage = idle | saving(Job) | waiting_to_retry
+pub type Stage = idle | idle_after_slow_save | saving(Job) | waiting_to_retry
 
 fn Stage.offer(edit self, take job: Job) -> Bool {
-  if self is not :idle { return false }
+  if self is not :idle | :idle_after_slow_save { return false }
   self = :saving(job)
   true
 }
@@ -30,26 +30,35 @@ fn Stage.set(edit self, take stage: Stage) { self = stage }
 
 fn Stage.is_saving(self) -> Bool { self is :saving(_) }
 
+fn Stage.was_slow(self) -> Bool { self is :idle_after_slow_save }
+
 // Saves the reports that have changed and who is missing, and returns once they're on a healthy
 // disk. If the disk is slow or failing it returns sooner, and a later call picks up what was left.
 pub fn remember(reports: [Report], missing: Set<Id>) {
   changed = saved.unsaved(reports)
   if changed.is_empty() and missing == saved.missing() { return }
+
+  // Each wait also puts off the next beat. So marks alone aren't waited for on a disk that's known
+  // to be too slow, or every alert would hold up all those after it.
+  is_worth_waiting = not (changed.is_empty() and Desk.was_slow())
   if not Desk.offer(Job { changed, missing }) { return }
   desk_changed.wake_all()
-  _ = desk_changed.wait_until(wait_limit, () => not Desk.is_saving())
+  if is_worth_waiting {
+    _ = desk_changed.wait_until(wait_limit, () => not Desk.is_saving())
+  }
 }
 
 // Does the saves that `remember` asks for, until it's canceled.
 pub fn run() {
   while desk_changed.wait_for_item(() => Desk.job()) is :ok(job) {
+    due = Clock.monotonic() + wait_limit
     tasks.uncanceled(forever, () => saved.put(job.changed, job.missing)) catch e {
       Log.line("couldn't save the roll, and will try again: {e}")
       move_to(:waiting_to_retry)
       _ = tasks.sleep(retry_delay)
     }
 
-    move_to(:idle)
+    move_to(if Clock.monotonic() > due { :idle_after_slow_save } else { :idle })
   }
 }
 

@@ -745,3 +745,53 @@ test "on a sluggish disk too, a guest is missing until the guide is told otherwi
     expect_alert_outlasts_restart(gail)
   })
 }
+
+// Loses four guests in turn, and returns how long the last alert takes once all are suspected.
+fn time_to_last_alert(fault: DiskFault) -> Duration {
+  var taken = 0s
+  with_machines(() => {
+    gail = switch_on("gail")
+    names: List<Str> = ["ann", "bo", "cy", "di"]
+    for name in names { expect says(switch_on(name), "you are on the tour") }
+    for name in names {
+      partition([host(name)])
+      expect becomes_true(10s, () => standing(gail, name) == "suspected")
+    }
+
+    host("gail").set_disk_fault(fault)
+    while named_in(gail, "MISSING").size < names.size and taken < 1m {
+      wait(100ms)
+      taken += 100ms
+    }
+
+    heal_network()
+    wait(10s)
+    for word in ["MISSING", "found"] {
+      expect named_in(gail, word).sorted() == names.map(name => label(name))
+    }
+  })
+
+  taken
+}
+
+test "a disk that goes bad holds up a run of alerts by a second in all, and hides no return" {
+  fault = each(DiskFault.full, :error, :slow(1500ms), :slow(5m))
+  expect time_to_last_alert(fault) <= time_to_last_alert(:ok) + 1s
+}
+
+test "an alert and a return that couldn't be saved are saved once the disk works again" {
+  with_machines(() => {
+    (gail, _, _) = set_off()
+    lose(gail, ["bo"])
+    host("gail").set_disk_fault(each(DiskFault.full, :error, :slow(3s)))
+    heal_network()
+    lose(gail, ["ann"])
+    expect named_in(gail, "found") == [label("bo")]
+    host("gail").set_disk_fault(:ok)
+    wait(15s)
+
+    restarted = restart_gail()
+    expect standing(restarted, "ann") == "missing" and standing(restarted, "bo") == "present"
+    expect named_in(restarted, "found").is_empty()
+  })
+}
