@@ -39,14 +39,20 @@ def switch_on(member):
             command(member), env=ENVIRONMENT, stdin=subprocess.PIPE, stdout=out, stderr=out, bufsize=0)
 
 
+def switch_off(members):
+    for member in members:
+        running[member].kill()
+        running[member].wait()
+
+
 def output(member):
     with open(f"out-{member}") as out:
         return out.read()
 
 
-def wait_for(member, text, limit=30):
+def wait_for(member, text, limit=30, times=1):
     deadline = time.monotonic() + limit
-    while text not in output(member):
+    while output(member).count(text) < times:
         assert time.monotonic() < deadline, f"member {member} never said {text}:\n{output(member)}"
         time.sleep(0.05)
 
@@ -73,11 +79,10 @@ def walk():
     running[1].stdin.write(b"leave\n")
     wait_for(1, "you are signed out")
     lost = list(range(SIZE // 2, SIZE))
-    for member in [1, *lost]:
-        running[member].kill()
-        running[member].wait()
+    switch_off([1, *lost])
+    alert_limit = 30 + 2 * PATIENCE + 2 * SIZE * BEAT
     for member in lost:
-        wait_for(0, f'MISSING: "member-{member}"', limit=30 + 2 * PATIENCE + 2 * SIZE * BEAT)
+        wait_for(0, f'MISSING: "member-{member}"', limit=alert_limit)
 
     for member in lost:
         switch_on(member)
@@ -86,6 +91,22 @@ def walk():
     time.sleep(1.2 * PATIENCE)
     assert named_in("MISSING") == named_in("found") == lost, output(0)
     assert named_in("signed out") == [1], output(0)
+
+    # They're lost again, and the guide's handset restarts before they're back.
+    switch_off(lost)
+    for member in lost:
+        wait_for(0, f'MISSING: "member-{member}"', limit=alert_limit, times=2)
+    switch_off([0])
+    switch_on(0)
+    running[0].stdin.write(b"roll\n")
+    wait_for(0, "roll: ", times=SIZE)
+    assert named_in("roll: missing") == lost, output(0)
+
+    for member in lost:
+        switch_on(member)
+    for member in lost:
+        wait_for(0, f'found: "member-{member}"')
+    assert named_in("found") == lost, output(0)
 
     running[0].terminate()
     assert running[0].wait(10) == 0
