@@ -1,30 +1,7 @@
 # Notes
 
 ## Open questions
-- **What does "reaches in time" mean when the neighbor's word is lost?** The guide can only act on
-  what arrives. We take it to mean that the guest's answer gets back to the guide within 30 seconds
-  of the guide learning of the suspicion. A guide who can hear nobody is alerted about everybody.
-- **How far may a tour be strung out?** News is passed from handset to handset, and past about 25
-  of them it can take over 30 seconds, so the far end sets off false alerts. In simulation there
-  were none for 30 in single file, or for 250 in two rooms with one pair in touch. There were some
-  for 40 in single file, and for 250 who each reach 10 either way. We accept that. The cure would be
-  a longer wait for every alert, or routing.
-- **What if a guest signs out where nobody can hear?** That looks the same as getting lost, so the
-  guest is reported missing. The handset keeps trying, and says when the guide has heard.
-- **May a late packet clear a suspicion, if its number is newer?** The guide can't tell it from a
-  fresh one, so we say yes, once. The guide may see `found`, and then gets a new alert.
-- **With several guides, may a guest switch off after the first confirmation?** We say yes. The
-  others learn of the sign-out from the group, and one who can reach nobody who knows reports the
-  guest missing.
-- **Must a confirmation reach a guest at any distance?** It only comes straight from a guide, or
-  through one neighbor. A guest who is further off is kept waiting until they're nearer, even if the
-  guide has heard of their joining or signing out.
-- **Should a guest be told that their own disk lost a sign-out?** It's only logged. If they switch
-  on again near the tour they're back on it, and are reported missing when they go.
-- **Should a copied data folder be noticed?** Two handsets with copies of one folder are one member.
-  Both are confirmed, and while either answers, nobody is told that the other is lost.
-- **Is switching a handset off the same as signing out?** We say no, since a flat battery shuts a
-  handset down too. Only the guest's own command signs them out.
+None.
 
 ## Rules that must always hold
 1. If I answer the guide, or a neighbor who tries me for the guide, I don't set off an alert.
@@ -39,6 +16,22 @@
    they're found or signed out, even if my handset restarts on a working disk.
 
 ## Other rules
+- A neighbor reaches a guest "in time" if the answer gets back to the guide within 30 seconds of the
+  guide learning of the suspicion. A guide who can hear nobody is alerted about everybody.
+- Past about 25 handsets in a line, news can take longer than that, and the far end sets off false
+  alerts.
+- Someone who signs out where nobody can hear is reported missing. Their handset keeps trying, and
+  says when a guide has heard.
+- A late packet with a newer number clears a suspicion, once. The guide may see `found`, and then
+  gets a new alert.
+- With several guides, one's confirmation is enough to switch off. The others learn of the sign-out
+  from the group, and one who can reach nobody who knows gets an alert.
+- A confirmation only comes straight from a guide, or through one neighbor. Anyone further off is
+  kept waiting until they're nearer, even if the guide has heard of their joining or signing out.
+- A sign-out that the guest's own disk lost is only logged. If they switch on again near the tour
+  they're back on it, and are reported missing when they go.
+- Two handsets with copies of one data folder are one member, and both are confirmed.
+- Switching a handset off isn't signing out, since a flat battery does that too. Only `leave` is.
 - A tour has room for 250 handsets, counting those that have signed out. Each handset says when its
   roll is full, and a guest who doesn't fit on the guide's is never confirmed.
 - A handset is known by a random id in its data folder, so two guests may share a name. One that
