@@ -1,7 +1,13 @@
 # Notes
 
 ## Open questions
-None.
+1. A handset that missed both a `free` and the `gather` after it can't tell a late packet with that
+   `free` from news. It follows it until it hears of the `gather`, and never past the end that was
+   given. Is that within rule 10? Asking the sender again would narrow the gap, but not close it.
+2. A guide may only hear that free time was extended after its first end has passed. I took "keeps
+   the same people excused" to apply, so whoever was `away` is excused again, unless they've been
+   reported missing or the handset has restarted since it showed the ending. Or should they count as
+   "already suspected", and set off alerts?
 
 ## Rules that must always hold
 1. If I answer the guide, or a neighbor who tries me for the guide, I don't set off an alert.
@@ -14,6 +20,11 @@ None.
    I'm a guide and know of no other who is still on the tour.
 8. Once I've been told that someone is missing, they stay missing on my roll until I'm told that
    they're found or signed out, even if my handset restarts on a working disk.
+9. Free time only puts an alert off. While I'm excused I set off none, and if I don't come back the
+   guide is told, whatever restarts.
+10. No late or repeated packet stretches a free time past the end that a guide gave, or brings back
+    one that has ended or been replaced.
+11. I'm only counted as here if I answered after that count began.
 
 ## Other rules
 - A neighbor reaches a guest "in time" if the answer gets back to the guide within 30 seconds of the
@@ -63,3 +74,21 @@ None.
   they still see it and get alerts, but the guest is kept waiting.
 - A handset keeps running when its standard input ends.
 - Anyone who has the tour's key is trusted, and could speak for any member.
+
+### Free time
+- Of two orders, the one that was given later by the clock wins, whether it's `free` or `gather`. A
+  tie goes to the higher id. If the winner's time is already up, it ends the other's free time.
+- A guide excuses all but those whom they held as suspected or missing before they heard of it. A
+  suspicion that comes in the same packet is excused, and so is anyone first heard of later.
+- A suspicion with a newer number doesn't clear anyone, so it doesn't excuse them either.
+- A `free` after the end is a new free time, so it doesn't excuse those who are still being sought.
+- The 60 beats of search after free time are whole ones, so the alert comes on the 61st.
+- Only a guide on the tour sees `away`. Everyone else's `roll` still says `suspected`.
+- A signed-out handset keeps and passes on orders in silence. Each `join` during free time shows the
+  time left.
+- A handset that dies just as it shows the ending shows it again when it starts.
+
+### Head count
+- Only an answer to the count's own call makes someone here. Not answering it makes nobody a suspect.
+- The 20 beats are whole ones. Someone who joins meanwhile is called too.
+- `free` doesn't drop a count, and the count at the end of free time replaces one under way.
