@@ -3,32 +3,12 @@ import tasks
 import server/scenarios {
   DiskFault, HostProcess, becomes_true, heal_network, host, partition, wait,
 }
-import ./main
+import ./machines {
+  address_of, label, label_at, named_in, restart_gail, says, standing, start_on, switch_on,
+  wait_until_said, with_machines,
+}
 
 with scenarios
-
-fn with_machines(scene: fn()) { scenarios.run(main.main, autostart: false, scene) }
-
-fn address_of(name: Str) -> Text { "{host(name).address()}:7000" }
-
-fn label(name: Str) -> Text { label_at(name, machine: name) }
-
-fn label_at(name: Str, machine: Str) -> Text { "\"{name}\" at {address_of(machine)}\n" }
-
-// Starts a handset on the machine of that name. Gail is the guide.
-fn switch_on(name: Str, through: Str = "gail", folder: Str = "data") -> HostProcess {
-  part = if name == "gail" { "--guide" } else { "--join {address_of(through)}" }
-  start_on(name, "--name {name} --data {folder} {part}")
-}
-
-fn start_on(machine: Str, flags: Str) -> HostProcess {
-  host(machine)
-    .start_command("TOUR_KEY=the-harbor-walk-at-ten --listen {address_of(machine)} {flags}")
-}
-
-fn says(handset: HostProcess, text: Str, limit: Duration = 5s) -> Bool {
-  becomes_true(limit, () => handset.stdout().contains(text))
-}
 
 test "guests join through anyone, even before the guide has started" {
   with_machines(() => {
@@ -267,11 +247,6 @@ test "a guide with a sluggish disk keeps up with a crowd that arrives at once" {
   })
 }
 
-// Returns what a handset has printed on the lines that begin with a word, in order.
-fn named_in(handset: HostProcess, word: Str) -> List<Text> {
-  handset.stdout().lines().filter_map(line => "{try line.strip_prefix("{word}: ")}\n")
-}
-
 // Gus is a second guide.
 fn add_gus() -> HostProcess {
   gus = start_on("gus", "--name gus --data data --guide --join {address_of("gail")}")
@@ -502,16 +477,6 @@ fn sign_out_lines(handset: HostProcess) -> List<Text> {
 
 fn signed_out_by(guide: Str) -> Text { "you are signed out, confirmed by {label(guide).trim()}" }
 
-// Returns within a millisecond of the text being printed, where `says` may take most of a beat.
-fn wait_until_said(handset: HostProcess, text: Str) {
-  for _ in 0..5000 {
-    if handset.stdout().contains(text) { break }
-    wait(1ms)
-  }
-
-  expect handset.stdout().contains(text)
-}
-
 test "a guide who signs out out of range is kept waiting, across a restart, until it's confirmed" {
   with_machines(() => {
     (_, gus, _) = set_off_with_gus()
@@ -604,18 +569,6 @@ test "a guide waits for one who is suspected or missing, until they type join" {
 fn lose(gail: HostProcess, names: [Str]) {
   for name in names { partition([host(name)]) }
   for name in names { expect says(gail, "MISSING: {label(name)}", 40s) }
-}
-
-fn restart_gail() -> HostProcess {
-  host("gail").power_loss()
-  switch_on("gail")
-}
-
-// Types `roll`, and returns the word that it gives for one member.
-fn standing(handset: HostProcess, name: Str) -> Text? {
-  handset.type_text("roll\n")
-  wait(100ms)
-  named_in(handset, "roll").filter_map(line => copy try line.strip_suffix(" {label(name)}")).last()
 }
 
 test "a guest who was missing before the guide's restart is found after it, once" {

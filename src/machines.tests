@@ -1,0 +1,53 @@
+// Helpers for tests that run the real main on several simulated machines at once.
+import server/scenarios { HostProcess, becomes_true, host, wait }
+import ./main
+
+pub fn with_machines(scene: fn()) { scenarios.run(main.main, autostart: false, scene) }
+
+pub fn address_of(name: Str) -> Text { "{host(name).address()}:7000" }
+
+pub fn label(name: Str) -> Text { label_at(name, machine: name) }
+
+pub fn label_at(name: Str, machine: Str) -> Text { "\"{name}\" at {address_of(machine)}\n" }
+
+// Starts a handset on the machine of that name. Gail is the guide.
+pub fn switch_on(name: Str, through: Str = "gail", folder: Str = "data") -> HostProcess {
+  part = if name == "gail" { "--guide" } else { "--join {address_of(through)}" }
+  start_on(name, "--name {name} --data {folder} {part}")
+}
+
+pub fn start_on(machine: Str, flags: Str) -> HostProcess {
+  host(machine)
+    .start_command("TOUR_KEY=the-harbor-walk-at-ten --listen {address_of(machine)} {flags}")
+}
+
+pub fn says(handset: HostProcess, text: Str, limit: Duration = 5s) -> Bool {
+  becomes_true(limit, () => handset.stdout().contains(text))
+}
+
+// Returns what a handset has printed on the lines that begin with a word, in order.
+pub fn named_in(handset: HostProcess, word: Str) -> List<Text> {
+  handset.stdout().lines().filter_map(line => "{try line.strip_prefix("{word}: ")}\n")
+}
+
+// Returns within a millisecond of the text being printed, where `says` may take most of a beat.
+pub fn wait_until_said(handset: HostProcess, text: Str) {
+  for _ in 0..5000 {
+    if handset.stdout().contains(text) { break }
+    wait(1ms)
+  }
+
+  expect handset.stdout().contains(text)
+}
+
+pub fn restart_gail() -> HostProcess {
+  host("gail").power_loss()
+  switch_on("gail")
+}
+
+// Types `roll`, and returns the word that it gives for one member.
+pub fn standing(handset: HostProcess, name: Str) -> Text? {
+  handset.type_text("roll\n")
+  wait(100ms)
+  named_in(handset, "roll").filter_map(line => copy try line.strip_suffix(" {label(name)}")).last()
+}
