@@ -1,9 +1,10 @@
 // The protocol, as one handset follows it. Nothing here waits or reads a clock, so tests can run a
 // whole tour in memory. Time passes in beats, and the station calls `beat` for each.
-part handset_terms
+part handset_count, handset_terms
 
 import addr
 import random
+import ./head_count { HeadCount }
 import ./member { Member, Probe }
 import ./notice { Notice }
 import ./packet { Answer, Body, Call, Message, Packet, Ticket }
@@ -22,6 +23,7 @@ pub type Handset {
 
   // Whether the user is a guide who has been told to wait for another to confirm their sign-out.
   pub readonly is_handing_over: Bool = false,
+  pub readonly count: HeadCount? = none,
   turns: List<Id> = [],  // who is still to be pinged in this lap of the roll
   rng: random.Rng,
 }
@@ -176,6 +178,7 @@ fn Handset.announce(edit self, status: Status) -> Notice {
   if @me.status == status { return :no_change }
   @me = Report { ..@me, status }.raised_above(@me.incarnation) else return :out_of_numbers
   @is_handing_over = false
+  @count = none
   @roll.start_over()
   notice = @own_status()
   @is_handing_over = notice is :handing_over
@@ -331,9 +334,11 @@ pub fn Handset.receive(edit self, packet: Packet) -> Reaction {
   @roll.note_packet_from(packet.sender.id)
   if packet.body is :ack(answer) | :relay(answer) and answer.call.caller.id == @me.id {
     if @take_answer(answer) is some(confirmation) { notices.push(confirmation) }
+    if edit @count is some(count) { count.take_answer(answer.call) }
   }
 
   if @is_handing_over { @end_handover(edit notices) }
+  notices.append(@finish_count())
   Reaction { notices, messages: @replies_to(packet) }
 }
 
@@ -458,7 +463,10 @@ pub fn Handset.beat(edit self) -> Reaction {
   // An alert is only about someone whose suspicion has stood for 60 beats, and so never about
   // someone who is present or has signed out.
   claim every notice in result.notices {
-    notice is :missing(guest) and (old @roll).members.get(guest.id) is some(was) and is_overdue(was)
+    notice is :counted(_, _) | :not_here(_)
+      or (notice is :missing(guest)
+        and (old @roll).members.get(guest.id) is some(was)
+        and is_overdue(was))
   }
 
   // A guide is alerted about everyone who is overdue, and nobody is marked missing in silence.
@@ -504,10 +512,12 @@ pub fn Handset.beat(edit self) -> Reaction {
   }
 
   @roll.beat()
-  notices: List<Notice> = if @me.is_leading() { @roll.raise_alerts() } else { [] }
+  alerts: List<Notice> = if @me.is_leading() { @roll.raise_alerts() } else { [] }
   @start_probes()
   ticket = @rng.next()
-  Reaction { notices, messages: @calls(ticket) }
+  if edit @count is some(count) { count.beat() }
+  notices = alerts + @finish_count()
+  Reaction { notices, messages: @calls(ticket) + @count_messages() }
 }
 
 fn Handset.calls(self, search_ticket: Ticket) -> List<Message> {

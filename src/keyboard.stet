@@ -5,7 +5,7 @@ import tasks
 
 const max_line_size = 256
 
-pub type Command = leave | join | roll
+pub type Command = leave | join | roll | count
 
 pub type Keyboard { lines: streams.LineReader, has_ended: Bool = false }
 

@@ -19,6 +19,12 @@ pub type Notice =
   | alerts_off
   | no_change
   | out_of_numbers
+  | guides_only
+
+  // These are about a head count.
+  | counting
+  | counted(here: Int, total: Int)
+  | not_here(Report)
 
 pub Notice is Shown {
   fn text(self) -> LogLine {
@@ -37,6 +43,10 @@ pub Notice is Shown {
       :alerts_off => "you are signed out: alerts are off until you type join"
       :no_change => "nothing changed: you have already done that"
       :out_of_numbers => "nothing changed: no incarnation number is left"
+      :guides_only => "nothing changed: only a guide on the tour can do that"
+      :counting => "counting heads"
+      :counted(here, total) => "count: {here} of {total} here"
+      :not_here(member) => "count: not here {label(member)}"
     }
   }
 }

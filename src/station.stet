@@ -5,7 +5,7 @@ import error
 import tasks
 import ./handset { Handset, Reaction }
 import ./keyboard { Command, Keyboard }
-import ./notice { label }
+import ./notice { Notice, label }
 import ./packet { Answer, Body }
 import ./radio { Radio }
 import ./report { Id }
@@ -80,14 +80,15 @@ fn Station.take_datagrams(edit self, datagrams: [List<u8>]) {
 }
 
 fn Station.obey(edit self, command: Command?) {
-  notice = match command {
-    some(:leave) => @handset.sign_out()
-    some(:join) => @handset.rejoin()
+  notices: List<Notice> = match command {
+    some(:leave) => [@handset.sign_out()]
+    some(:join) => [@handset.rejoin()]
+    some(:count) => @handset.count_heads()
     some(:roll) => return print_roll(@handset)
-    none => return Console.line("the commands are roll, leave and join")
+    none => return Console.line("the commands are roll, leave, join and count")
   }
 
-  @carry_out(Reaction { notices: [notice] })
+  @carry_out(Reaction { notices })
 }
 
 fn print_roll(handset: Handset) {

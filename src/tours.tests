@@ -18,6 +18,7 @@ pub type Tour {
   pub repeat_percent: Int = 0,
   pub max_delay: Int = 0,               // in beats
   pub recording: List<Flight>? = none,  // If it's set, it gets every packet that's sent.
+  pub held_back: Int? = none,           // This member's packets only get as far as the recording.
   cuts: Set<(Int, Int)> = Set(),
   in_flight: List<Flight> = [],
   now: Int = 0,
@@ -66,6 +67,11 @@ pub fn Tour.sign_out(edit self, member: Int) {
 pub fn Tour.rejoin(edit self, member: Int) {
   notice = @handsets[member].rejoin()
   @note_own_line(member, notice)
+}
+
+pub fn Tour.count_heads(edit self, member: Int) {
+  notices = @handsets[member].count_heads()
+  @carry_out(member, Reaction { notices })
 }
 
 // In every tour, it has to be safe to switch off on reading "you are signed out".
@@ -133,6 +139,7 @@ fn Tour.send(edit self, from: Int, to: Int, body: Body) {
   if @cuts.has((from, to)) or @rng.below(100) < @loss_percent { return }
   sent = @handsets[from].packet(body)
   if edit @recording is some(flights) { flights.push(Flight { to, packet: sent, due: @now }) }
+  if @held_back == from { return }
   copies = if @rng.below(100) < @repeat_percent { 2 } else { 1 }
   for _ in 0..copies {
     @in_flight.push(Flight { to, packet: sent, due: @now + @rng.below(@max_delay + 1) })
