@@ -1,9 +1,11 @@
 // The protocol, as one handset follows it. Nothing here waits or reads a clock, so tests can run a
-// whole tour in memory. Time passes in beats, and the station calls `beat` for each.
-part handset_count, handset_terms
+// whole tour in memory. Time passes in beats, and the station calls `beat` for each. Only free time
+// goes by the clock, which the station reads for it.
+part handset_count, handset_free_time, handset_terms
 
 import addr
 import random
+import ./free_time { FreeTime, Length, Order }
 import ./head_count { HeadCount }
 import ./member { Member, Probe }
 import ./notice { Notice }
@@ -23,6 +25,7 @@ pub type Handset {
 
   // Whether the user is a guide who has been told to wait for another to confirm their sign-out.
   pub readonly is_handing_over: Bool = false,
+  pub readonly free_time: FreeTime = FreeTime.new(),
   pub readonly count: HeadCount? = none,
   turns: List<Id> = [],  // who is still to be pinged in this lap of the roll
   rng: random.Rng,
@@ -140,7 +143,7 @@ pub fn Handset.packet(edit self, body: Body) -> Packet {
   claim every report in result.news { @roll.report_on(report.id) == report }
   claim @me == old @me and @turns == old @turns and identical(@roll, old @roll)
 
-  Packet { sender: @me, body, news: @roll.news(edit @rng) }
+  Packet { sender: @me, body, news: @roll.news(edit @rng), order: @free_time.order }
 }
 
 // ## Signing out, and coming back
@@ -329,8 +332,11 @@ pub fn Handset.receive(edit self, packet: Packet) -> Reaction {
     result.messages == [Message { to: call.caller.address, body: :tell(callee) }]
   }
 
-  // This comes first, so that the reply to a suspicion already has the number that clears it.
-  var notices = @learn(packet.reports())
+  var notices: List<Notice> = if packet.order is some(order) { @follow(order) } else { [] }
+
+  // This comes before the replies, so that one to a suspicion already has the number that clears
+  // it.
+  notices.append(@learn(packet.reports()))
   @roll.note_packet_from(packet.sender.id)
   if packet.body is :ack(answer) | :relay(answer) and answer.call.caller.id == @me.id {
     if @take_answer(answer) is some(confirmation) { notices.push(confirmation) }

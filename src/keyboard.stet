@@ -2,10 +2,12 @@
 import streams
 import system
 import tasks
+import ./free_time { Length }
 
 const max_line_size = 256
 
-pub type Command = leave | join | roll | count
+// A `free` with a bad length is still a command, since a guest is refused for another reason first.
+pub type Command = leave | join | roll | free(Length?) | gather | count
 
 pub type Keyboard { lines: streams.LineReader, has_ended: Bool = false }
 
@@ -36,7 +38,26 @@ pub fn Keyboard.commands(edit self, take input: Stdin.read) -> List<Command?> {
     }
 
     if not has_line { return commands }
-    word = @lines.line().trim().lower_ascii().utf8_lossy()
-    if not word.is_empty() { commands.push(Command.from_name(word)) }
+    line = @lines.line().trim().lower_ascii().utf8_lossy()
+    if not line.is_empty() { commands.push(parse_command(line)) }
   }
+}
+
+fn parse_command(line: Str) -> Command? {
+  match line.words().list() {
+    ["leave"] => :leave
+    ["join"] => :join
+    ["roll"] => :roll
+    ["free", length] => :free(parse_length(length))
+    ["free", ..] => :free(none)
+    ["gather"] => :gather
+    ["count"] => :count
+    else => none
+  }
+}
+
+fn parse_length(word: Str) -> Length? {
+  (suffix, unit) = if word.ends_with("m") { ("m", 1m) } else { ("s", 1s) }
+  digits = try word.strip_suffix(suffix)
+  Length.of(unit * (try digits.parse_digits(10)))
 }

@@ -1,9 +1,12 @@
 // Free time and head counts, with the real main on several simulated machines.
+import tasks
 import server/scenarios { HostProcess, host, partition, wait }
 import ./machines { address_of, label, says, start_on, switch_on, with_machines }
 
 with scenarios
 
+const over = "free time is over"
+const go_back = "free time is over: go back to the guide"
 const counting = "counting heads"
 const guides_only = "nothing changed: only a guide on the tour can do that"
 
@@ -35,6 +38,10 @@ fn story(handset: HostProcess) -> List<Text> {
 }
 
 fn about(words: Str, name: Str) -> Text { "{words} {label(name).trim()}" }
+
+fn time_left(time: Str, giver: Str = "gail") -> Text {
+  about("free time: {time} left, given by", giver)
+}
 
 test "a count finds a guest through a neighbor, names those who have gone, and is one guide's own" {
   with_machines(() => {
@@ -68,6 +75,66 @@ test "a guest or a guide who has signed out is refused" {
     (_, hal, ann, _) = set_off()
     hal.type_text("leave\n")
     wait(5s)
-    for handset in [ann, hal] { expect reply(handset, "count") == guides_only }
+    for handset in [ann, hal] {
+      for command in ["free 0s", "free 5m", "gather", "count"] {
+        expect reply(handset, command) == guides_only
+      }
+    }
+  })
+}
+
+test "a guide has to give a length from 1s to 240m, and can only gather during free time" {
+  with_machines(() => {
+    (gail, _, _, _) = set_off()
+    for length in ["", "45", "0s", "-5m", "1.5m", "241m", "14401s"] {
+      expect reply(gail, "free {length}")
+        == "nothing changed: give a time from 1s to 240m, as in free 45m"
+    }
+
+    no_free_time = "nothing changed: there is no free time"
+    expect reply(gail, "gather") == no_free_time
+    expect reply(gail, "free 14400s") == time_left("240m 0s")
+    expect reply(gail, "free 90s") == time_left("1m 30s")
+    expect reply(gail, "gather").starts_with("{over}\n{counting}")
+    expect says(gail, "count: 3 of 3 here") and reply(gail, "gather") == no_free_time
+  })
+}
+
+test "free time begins and ends on time, however slow the beat" {
+  with_machines(() => {
+    gail = start_on("gail", "--name gail --data data --guide --beat 1m")
+    expect says(gail, "alerts are on")
+    ann = start_on("ann", "--name ann --data data --join {address_of("gail")} --beat 1m")
+    expect says(gail, "joined") and reply(gail, "free 2s") == time_left("0m 2s")
+    wait(1700ms)
+    expect reply(ann, "roll").ends_with("{label("gail")}{time_left("0m 1s")}")
+    wait(250ms)
+    expect story(ann) == [time_left("0m 2s"), time_left("0m 1s"), go_back]
+  })
+}
+
+test "free time runs on while a handset sleeps, and one that sleeps through it shows nothing" {
+  with_machines(() => {
+    (gail, _, ann, bo) = set_off()
+    host("bo").pause(20s)
+    _ = reply(gail, "free 10s")
+    host("ann").pause(20s)
+    wait(21s)
+    expect story(ann) == [time_left("0m 10s"), go_back] and story(bo).is_empty()
+  })
+}
+
+test "when two guides give orders at the same moment, everyone settles on one" {
+  with_machines(() => {
+    (gail, hal, ann, bo) = set_off()
+    simulate(only: [], () => {
+      _ = tasks.map([gail, hal], guide => guide.type_text("free 5m\n"))
+      wait(3s)
+    })
+
+    givers = [gail, hal, ann, bo].map(
+      handset => copy (reply(handset, "roll").cut_text("given by").1 else panic("no free time"))
+    )
+    expect Set.of(givers).size == 1
   })
 }

@@ -21,6 +21,13 @@ pub type Notice =
   | out_of_numbers
   | guides_only
 
+  // These are about free time.
+  | time_left(Duration, giver: Report)
+  | free_time_over
+  | go_back
+  | bad_length
+  | no_free_time
+
   // These are about a head count.
   | counting
   | counted(here: Int, total: Int)
@@ -44,11 +51,22 @@ pub Notice is Shown {
       :no_change => "nothing changed: you have already done that"
       :out_of_numbers => "nothing changed: no incarnation number is left"
       :guides_only => "nothing changed: only a guide on the tour can do that"
+      :time_left(left, giver) =>
+        "free time: {minutes_and_seconds(left)} left, given by {label(giver)}"
+      :free_time_over => "free time is over"
+      :go_back => "free time is over: go back to the guide"
+      :bad_length => "nothing changed: give a time from 1s to 240m, as in free 45m"
+      :no_free_time => "nothing changed: there is no free time"
       :counting => "counting heads"
       :counted(here, total) => "count: {here} of {total} here"
       :not_here(member) => "count: not here {label(member)}"
     }
   }
+}
+
+fn minutes_and_seconds(time: Duration) -> LogLine {
+  seconds = time.round_up(1s).seconds()
+  "{seconds / 60}m {seconds % 60}s"
 }
 
 // Two guests may share a name, so the address goes with it.

@@ -1,6 +1,7 @@
 // What handsets say to one another. Each packet is one datagram.
 import addr
 import bytes { Bytes }
+import ./free_time { Order }
 import ./report { Report }
 
 // An answer repeats the ticket of the call that it answers.
@@ -23,10 +24,16 @@ pub type Body =
   | ack(Answer)    // I am.
   | relay(Answer)  // They answered me.
 
-// With this much news, the largest packet still fits in a datagram.
+// With this much news, the largest packet that has no order still fits in a datagram.
 pub const max_news = 9
 
-pub data Packet is Bytes { sender: Report, body: Body, news: List<Report> = [] }
+// `order` is the latest that the sender knows of.
+pub data Packet is Bytes {
+  sender: Report,
+  body: Body,
+  news: List<Report> = [],
+  order: Order? = none,
+}
 
 // Returns every report that the packet carries.
 pub fn Packet.reports(self) -> List<Report> {

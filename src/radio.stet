@@ -3,7 +3,7 @@
 import addr
 import bytes
 import net
-import ./packet { Packet }
+import ./packet { Packet, max_news }
 import ./tour_key { TourKey, signature_size }
 
 // This fits in one frame on Wi-Fi or Ethernet, so a packet is never split into fragments.
@@ -20,9 +20,16 @@ pub fn open(address: net.Address, take key: TourKey) -> Radio {
 
 // A send that fails is one more lost packet, which the protocol already allows for.
 pub fn Radio.send(self, to: addr.Endpoint, packet: Packet) {
-  encoded = bytes.encode(packet)
+  encoded = encode_to_fit(packet)
   datagram = @key.signature(encoded) + encoded
   _ = Udp.send(@socket, net.any_host("{to.address}"), net.Port(to.port), datagram)
+}
+
+// With the longest names and addresses, an order takes the room of the last two items of news.
+fn encode_to_fit(packet: Packet) -> List<u8> {
+  encoded = bytes.encode(packet)
+  if signature_size + encoded.size <= max_datagram_size { return encoded }
+  bytes.encode(Packet { ..packet, news: packet.news.first_items(max_news - 2) })
 }
 
 pub type Heard = datagrams(List<List<u8>>) | socket_failed

@@ -1,3 +1,4 @@
+import ./free_time { Order }
 import ./packet { Answer, Body, Call, max_news }
 import ./report { Report, max_incarnation }
 
@@ -14,6 +15,14 @@ test "the largest packet fits in a datagram" {
 
   call = Call { ticket: ones, caller: largest, callee: largest }
   body = Body.ack(Answer { call, is_caller_known: true })
-  encoded = bytes.encode(Packet { sender: largest, body, news: List.filled(max_news, largest) })
-  expect signature_size + encoded.size <= max_datagram_size
+  latest = Moment.checked_from_micros(1 << 59) else panic("that's the last moment")
+  order = Order { giver: largest, given_at: latest, ends_at: latest }
+  packet = Packet { sender: largest, body, news: List.filled(max_news, largest) }
+  expect bytes.try_decode<Packet>(encode_to_fit(packet)) == packet
+  expect signature_size + encode_to_fit(packet).size <= max_datagram_size
+
+  with_order = encode_to_fit(Packet { ..packet, order })
+  expect bytes.try_decode<Packet>(with_order)
+    == Packet { ..packet, order, news: List.filled(7, largest) }
+  expect signature_size + with_order.size <= max_datagram_size
 }

@@ -30,12 +30,22 @@ pub fn Station.run(edit self) {
   Console.line(@handset.own_status().text())
   @carry_out(Reaction { notices: @handset.returns_among(@shown_missing) })
   while not tasks.is_canceled() {
+    @keep_time()
     @take_beat()
 
     // Beats that were missed, as while the handset slept, aren't made up. So the others always get
     // their full time to answer.
     next_beat = Clock.monotonic() + @beat
     while Clock.monotonic() < next_beat and not tasks.is_canceled() { @listen_until(next_beat) }
+  }
+}
+
+// Tells the handset the time. Showing an ending may wait for the disk, so then it's told again.
+fn Station.keep_time(edit self) {
+  loop {
+    notices = @handset.set_time(Clock.now())
+    if notices.is_empty() { return }
+    @carry_out(Reaction { notices })
   }
 }
 
@@ -54,10 +64,11 @@ fn Station.take_beat(edit self) {
 }
 
 fn Station.listen_until(edit self, deadline: MonotonicTime) {
-  (heard, input) = tasks.race(
-    () => tasks.limit_waits(deadline - Clock.monotonic(), () => @radio.wait()),
-    () => @keyboard.wait(),
-  )
+  // Free time may end between two beats.
+  limit = min(deadline - Clock.monotonic(), @handset.free_time.time_left() else forever)
+  (heard, input) =
+    tasks.race(() => tasks.limit_waits(limit, () => @radio.wait()), () => @keyboard.wait())
+  @keep_time()
   match heard {
     :datagrams(datagrams) => @take_datagrams(datagrams)
     :socket_failed => fail error.other("the socket failed")
@@ -80,15 +91,23 @@ fn Station.take_datagrams(edit self, datagrams: [List<u8>]) {
 }
 
 fn Station.obey(edit self, command: Command?) {
+  @keep_time()
+  last_order = @handset.free_time.order
   notices: List<Notice> = match command {
     some(:leave) => [@handset.sign_out()]
-    some(:join) => [@handset.rejoin()]
+    some(:join) => [@handset.rejoin()] + @handset.time_left()
+    some(:free(length)) => @handset.give_free_time(length)
+    some(:gather) => @handset.gather()
     some(:count) => @handset.count_heads()
     some(:roll) => return print_roll(@handset)
-    none => return Console.line("the commands are roll, leave, join and count")
+    none => return Console.line("the commands are roll, leave, join, free, gather and count")
   }
 
-  @carry_out(Reaction { notices })
+  is_new_order = @handset.free_time.order != last_order
+  @carry_out(Reaction {
+    notices,
+    messages: if is_new_order { @handset.tell_everyone() } else { [] },
+  })
 }
 
 fn print_roll(handset: Handset) {
@@ -97,6 +116,8 @@ fn print_roll(handset: Handset) {
     status = if member.is_missing { "missing" } else { member.report.status.name }
     Console.line("roll: {status} {label(member.report)}")
   }
+
+  for notice in handset.time_left() { Console.line(notice.text()) }
 }
 
 fn Station.carry_out(edit self, reaction: Reaction) {

@@ -2,6 +2,7 @@
 // repeat packets. Member 0 is the guide, and each of the others joins through the one before.
 import addr
 import random
+import ./free_time { Length }
 import ./handset { Handset, Reaction }
 import ./notice { Notice }
 import ./packet { Body, Packet }
@@ -67,6 +68,17 @@ pub fn Tour.sign_out(edit self, member: Int) {
 pub fn Tour.rejoin(edit self, member: Int) {
   notice = @handsets[member].rejoin()
   @note_own_line(member, notice)
+  @notices[member].append(@handsets[member].time_left())
+}
+
+pub fn Tour.give_free_time(edit self, member: Int, length: Length) {
+  notices = @handsets[member].give_free_time(length)
+  @carry_out(member, Reaction { notices, messages: @handsets[member].tell_everyone() })
+}
+
+pub fn Tour.gather(edit self, member: Int) {
+  notices = @handsets[member].gather()
+  @carry_out(member, Reaction { notices, messages: @handsets[member].tell_everyone() })
 }
 
 pub fn Tour.count_heads(edit self, member: Int) {
@@ -97,14 +109,24 @@ pub fn Tour.restart(edit self, member: Int, role: Role) {
   roll = @handsets[member].roll
   @handsets[member] = Handset.new(me, roll.reports(), @rng.next(), roll.missing())
   @note_own_line(member, @handsets[member].own_status())
+  @keep_time(member)
 }
 
 pub fn Tour.heal(edit self) { @cuts.clear() }
+
+// Each beat takes the usual half second.
+pub fn Tour.time(self) -> Moment { Moment.epoch() + 500ms * @now }
+
+fn Tour.keep_time(edit self, member: Int) {
+  notices = @handsets[member].set_time(@time())
+  @carry_out(member, Reaction { notices })
+}
 
 pub fn Tour.run(edit self, beats: Int) {
   for _ in 0..beats {
     @now += 1
     for member in 0..@handsets.size {
+      @keep_time(member)
       reaction = @handsets[member].beat()
       @carry_out(member, reaction)
       contacts: List<addr.Endpoint> = if member > 0 { [sample(u8(member - 1)).address] } else { [] }

@@ -1,0 +1,52 @@
+// The guides' orders, and whether they make it free time.
+import bytes { Bytes }
+import ./report { Report }
+
+pub type Length = Duration where 1s <= it <= 240m
+
+// A guide's `free`, or with no end, their `gather`. The end is a time of day and not a length, so a
+// packet that's late can't move it.
+pub data Order is Bytes { giver: Report, given_at: Moment, ends_at: Moment? }
+
+// Every handset ranks orders this way, so all settle on the same one.
+pub fn Order.supersedes(self, held: Order?) -> Bool {
+  other = held else return true
+  if @given_at != other.given_at { @given_at > other.given_at } else { @giver.id > other.giver.id }
+}
+
+fn Order.gives_time_at(self, now: Moment) -> Bool { @ends_at is some(end) and now < end }
+
+// The latest order is kept after its end, so that no earlier one can be taken for news.
+pub type FreeTime {
+  pub readonly order: Order? = none,
+  pub readonly is_on: Bool = false,
+  pub readonly now: Moment = Moment.epoch(),  // the time that the handset was last told
+}
+
+pub fn FreeTime.new() -> FreeTime { FreeTime {} }
+
+// What has ended stays so, even if the clock is set back.
+pub fn FreeTime.set_time(edit self, now: Moment) {
+  @now = now
+  @is_on = @is_on and @order is some(order) and order.gives_time_at(now)
+}
+
+// Takes in an order, or returns false if it's a repeat or is out of date.
+pub fn FreeTime.hear(edit self, order: Order) -> Bool {
+  if not order.supersedes(@order) { return false }
+  @order = order
+  @is_on = order.gives_time_at(@now)
+  true
+}
+
+// Returns a guide's new order. It's dated after the one that they hold, even if their clock is a
+// little behind its giver's.
+pub fn FreeTime.next_order(self, giver: Report, length: Length?) -> Order {
+  given_at = if @order is some(held) { max(@now, held.given_at + 1us) } else { @now }
+  Order { giver, given_at, ends_at: length.map(it => @now + it) }
+}
+
+pub fn FreeTime.time_left(self) -> Duration? {
+  if not @is_on { return none }
+  (try @order?.ends_at) - @now
+}

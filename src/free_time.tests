@@ -1,0 +1,75 @@
+// Free time on whole tours in memory.
+import ./samples { sample }
+import ./tours { Tour, under_way }
+
+test "guides who give orders apart settle on the later, even if it's the shorter or is over" {
+  var tour = under_way(4)
+  tour.restart(1, :guide)
+  for member in [0, 2] { tour.isolate(member, except: [0, 2]) }
+  tour.give_free_time(0, 60m)
+  tour.run(each(0, 1))  // In a tie, the higher id wins.
+  tour.give_free_time(1, 10s)
+  is_over = each(false, true)
+  tour.run(if is_over { 20 } else { 0 })
+  tour.heal()
+  tour.run(6)
+  for handset in tour.handsets {
+    expect handset.free_time.order?.giver.id == 1 and handset.free_time.is_on != is_over
+  }
+
+  for guest in [2, 3] { expect tour.notices[guest].has(:go_back) == is_over }
+}
+
+test "a guide's order replaces the one that they hold, even if their clock is behind" {
+  var tour = under_way(2)
+  tour.give_free_time(0, 5m)
+  _ = tour.handsets[0].set_time(tour.time() - 1s)
+  tour.gather(0)
+  tour.run(1)
+  expect tour.notices[1].last() == :go_back
+}
+
+test "a clock that's set back doesn't bring back a free time that has ended" {
+  var tour = under_way(2)
+  tour.give_free_time(0, 2s)
+  (start, old_packet) = (tour.time(), tour.handsets[0].packet(:hello))
+  tour.run(4)
+  expect tour.handsets[1].set_time(start).is_empty()
+  tour.deliver(1, old_packet)
+  expect tour.notices[1] == [:time_left(1500ms, sample(0)), :go_back]
+}
+
+test "a late packet gives just the time that's left, and after the end it shows nothing" {
+  var tour = under_way(3)
+  for guest in [1, 2] { tour.isolate(guest) }
+  tour.give_free_time(0, 10s)
+  late = tour.handsets[0].packet(:hello)
+  tour.run(19)
+  tour.deliver(1, late)
+  tour.run(1)
+  for guest in [1, 2] { tour.deliver(guest, late) }
+  expect tour.notices[1] == [:time_left(500ms, sample(0)), :go_back] and tour.notices[2].is_empty()
+}
+
+test "free time spreads along a tour in single file, and each handset shows it once" (seed: u64) {
+  var tour = under_way(8, seed)
+  for member in 0..8 { tour.isolate(member, except: [member - 1, member + 1]) }
+  tour.give_free_time(0, 5m)
+  tour.run(30)
+  for notices in tour.notices { expect notices is [:time_left(_, _)] }
+}
+
+test "a signed-out guest is shown nothing until they join, and then only if there's time left" {
+  var tour = under_way(3)
+  for guest in [1, 2] { tour.sign_out(guest) }
+  tour.give_free_time(0, 10s)
+  tour.run(10)
+  for edit notices in tour.notices { notices.retain(it => it is :time_left(_, _)) }
+  expect tour.notices[1].is_empty()
+  tour.rejoin(1)
+  expect tour.notices[1] == [:time_left(5s, sample(0))]
+  tour.run(10)
+  tour.rejoin(2)
+  tour.run(5)
+  expect not tour.notices[2].any(it => it is :time_left(_, _) | :go_back)
+}

@@ -1,0 +1,52 @@
+// How a handset gives and follows orders about free time. It follows them whoever carries it, since
+// they may yet join or guide. Only what it shows depends on that.
+part of handset
+
+// The station tells the handset the time before each beat, packet and command.
+pub fn Handset.set_time(edit self, now: Moment) -> List<Notice> {
+  was_on = @free_time.is_on
+  @free_time.set_time(now)
+  if was_on and not @free_time.is_on { @end_free_time() } else { [] }
+}
+
+// `length` is none if the user typed a bad one, or none at all.
+pub fn Handset.give_free_time(edit self, length: Length?) -> List<Notice> {
+  if not @me.is_leading() { return [:guides_only] }
+  if length is none { return [:bad_length] }
+  @follow(@free_time.next_order(@me, length))
+}
+
+pub fn Handset.gather(edit self) -> List<Notice> {
+  if not @me.is_leading() { return [:guides_only] }
+  if not @free_time.is_on { return [:no_free_time] }
+  @follow(@free_time.next_order(@me, length: none))
+}
+
+// Returns a message for everyone on the tour. Any packet carries the latest order, but people
+// wander off sooner than it would get round by itself.
+pub fn Handset.tell_everyone(self) -> List<Message> {
+  @roll
+    .reports_where(member => member.report.is_on_tour())
+    .map(member => Message { to: member.address, body: :tell(@me) })
+}
+
+// Returns the line about the time that's left, or no line if the user has no free time.
+pub fn Handset.time_left(self) -> List<Notice> {
+  (some(left), some(order)) = (@free_time.time_left(), @free_time.order) else return []
+  if @me.is_on_tour() { [:time_left(left, order.giver)] } else { [] }
+}
+
+fn Handset.follow(edit self, order: Order) -> List<Notice> {
+  was_on = @free_time.is_on
+  if not @free_time.hear(order) { return [] }
+  if was_on and not @free_time.is_on { return @end_free_time() }
+  @time_left()
+}
+
+fn Handset.end_free_time(edit self) -> List<Notice> {
+  if not @me.is_on_tour() { return [] }
+  match @me.role {
+    :guest => [:go_back]
+    :guide => [Notice.free_time_over] + @count_heads()
+  }
+}
