@@ -14,6 +14,11 @@ pub fn Order.supersedes(self, held: Order?) -> Bool {
   if @given_at != other.given_at { @given_at > other.given_at } else { @giver.id > other.giver.id }
 }
 
+// Whether this order was given before another's time was up.
+pub fn Order.extends(self, earlier: Order?) -> Bool {
+  earlier?.ends_at is some(end) and @given_at < end
+}
+
 fn Order.gives_time_at(self, now: Moment) -> Bool { @ends_at is some(end) and now < end }
 
 // The latest order is kept after its end, so that no earlier one can be taken for news.

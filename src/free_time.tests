@@ -1,4 +1,6 @@
 // Free time on whole tours in memory.
+import ./packet { Packet }
+import ./report { Status }
 import ./samples { sample }
 import ./tours { Tour, under_way }
 
@@ -72,4 +74,94 @@ test "a signed-out guest is shown nothing until they join, and then only if ther
   tour.rejoin(2)
   tour.run(5)
   expect not tour.notices[2].any(it => it is :time_left(_, _) | :go_back)
+}
+
+// ## Who is excused
+
+test "an excused guest gets 60 whole beats of search, however free time ends" {
+  var tour = under_way(3)
+  tour.give_free_time(0, 49750ms)  // That's between the 99th beat and the next.
+  tour.isolate(2)
+  tour.run(99)
+  if each(false, true) { tour.gather(0) }
+  tour.run(60)
+  expect tour.alerts().is_empty()
+  tour.run(1)
+  expect tour.alerts() == [2]
+}
+
+test "no beginning, replacement or end of free time moves the alert for an earlier suspect" {
+  var tour = under_way(3)
+  tour.isolate(2)
+  while tour.status(of: 2) != :suspected { tour.run(1) }
+  for _ in 0..2 {
+    tour.run(20)
+    tour.give_free_time(0, each(5s, 5m))
+  }
+
+  tour.run(19)
+  expect tour.alerts().is_empty()
+  tour.run(1)
+  expect tour.alerts() == [2]
+}
+
+test "a suspect is excused once cleared, however briefly, but not by a newer suspicion" {
+  var tour = under_way(3)
+  tour.isolate(2)
+  tour.run(10)
+  tour.give_free_time(0, 5m)
+  first = sample(2, each(Status.present, :suspected), 1)
+  tour.deliver(0, Packet {
+    sender: sample(1),
+    body: :hello,
+    news: [first, sample(2, :suspected, 1)],
+  })
+
+  tour.run(100)
+  expect tour.alerts().is_empty() == (first.status is :present)
+}
+
+test "a guide who joins during free time excuses those who are already away" (seed: u64) {
+  var tour = Tour.new(4, seed)
+  tour.isolate(0)
+  tour.restart(1, :guide)
+  tour.run(10)
+  tour.give_free_time(1, 1m)
+  tour.isolate(3)
+  tour.run(20)
+  tour.heal()
+  tour.isolate(3)
+  tour.deliver(1, Packet { sender: sample(0), body: :hello })
+  tour.run(100 + 59)  // The time is up on the 100th.
+  expect tour.alerts().is_empty()
+  tour.run(1)
+  expect tour.alerts() == [3]
+}
+
+test "an extension that's heard late keeps people excused, but a new free time doesn't" {
+  var tour = under_way(3)
+  tour.restart(1, :guide)
+  tour.give_free_time(1, 10s)
+  tour.run(1)
+  for member in [0, 2] { tour.isolate(member) }
+  is_extension = each(true, false)
+  tour.run(if is_extension { 18 } else { 19 })
+  tour.give_free_time(1, 5m)
+  tour.run(20)
+  tour.heal()
+  tour.isolate(2)
+  tour.run(100)
+  expect tour.alerts() == if is_extension { [] } else { [2] }
+}
+
+test "a tour that comes back from free time in single file sets off no alert" {
+  var tour = under_way(12, seed: u64(each(0..5)))
+  tour.give_free_time(0, 50s)
+  tour.run(1)
+  for member in 0..12 { tour.isolate(member) }
+  tour.run(99)
+  tour.heal()
+  for member in 0..12 { tour.isolate(member, except: [member - 1, member + 1]) }
+  tour.run(100)
+  expect tour.alerts().is_empty()
 }

@@ -332,6 +332,7 @@ pub fn Handset.receive(edit self, packet: Packet) -> Reaction {
     result.messages == [Message { to: call.caller.address, body: :tell(callee) }]
   }
 
+  // The order comes first, since a suspicion that arrives with it may be its doing.
   var notices: List<Notice> = if packet.order is some(order) { @follow(order) } else { [] }
 
   // This comes before the replies, so that one to a suspicion already has the number that clears
@@ -518,7 +519,7 @@ pub fn Handset.beat(edit self) -> Reaction {
   }
 
   @roll.beat()
-  alerts: List<Notice> = if @me.is_leading() { @roll.raise_alerts() } else { [] }
+  alerts: List<Notice> = if @me.is_leading() { @roll.raise_alerts(@free_time.is_on) } else { [] }
   @start_probes()
   ticket = @rng.next()
   if edit @count is some(count) { count.beat() }

@@ -36,14 +36,24 @@ pub fn Handset.time_left(self) -> List<Notice> {
   if @me.is_on_tour() { [:time_left(left, order.giver)] } else { [] }
 }
 
+// Whether the user's roll shows a member as away.
+pub fn Handset.is_away(self, member: Member) -> Bool {
+  @me.is_leading()
+    and @free_time.is_on
+    and member.is_excusable()
+    and member.report.status is :suspected
+}
+
 fn Handset.follow(edit self, order: Order) -> List<Notice> {
-  was_on = @free_time.is_on
+  (was_on, is_extension) = (@free_time.is_on, order.extends(@free_time.order))
   if not @free_time.hear(order) { return [] }
   if was_on and not @free_time.is_on { return @end_free_time() }
+  if @free_time.is_on and not was_on { @roll.begin_free_time(is_extension) }
   @time_left()
 }
 
 fn Handset.end_free_time(edit self) -> List<Notice> {
+  @roll.end_free_time()
   if not @me.is_on_tour() { return [] }
   match @me.role {
     :guest => [:go_back]

@@ -1,7 +1,7 @@
 // Free time and head counts, with the real main on several simulated machines.
 import tasks
-import server/scenarios { HostProcess, host, partition, wait }
-import ./machines { address_of, label, says, start_on, switch_on, with_machines }
+import server/scenarios { HostProcess, heal_network, host, partition, wait }
+import ./machines { address_of, label, says, standing, start_on, switch_on, with_machines }
 
 with scenarios
 
@@ -136,5 +136,79 @@ test "when two guides give orders at the same moment, everyone settles on one" {
       handset => copy (reply(handset, "roll").cut_text("given by").1 else panic("no free time"))
     )
     expect Set.of(givers).size == 1
+  })
+}
+
+// ## Who is excused
+
+fn cut_off(names: [Str]) {
+  for name in names { partition([host(name)]) }
+}
+
+test "a tour that scatters and is back in time sets off no alert, and is all counted" {
+  with_machines(() => {
+    (gail, hal, ann, bo) = set_off()
+    expect reply(gail, "free 5m") == time_left("5m 0s")
+    cut_off(["gail", "hal", "ann", "bo"])
+    wait(2m)
+    away = ["ann", "bo", "hal"].map(name => "roll: away {label(name)}").join("")
+    expect reply(gail, "roll") == "roll: 3 besides you\n{away}{time_left("3m 0s")}"
+    wait(2m)
+    heal_network()
+    wait(2m)
+    ending: List<Text> = [over, counting, "count: 3 of 3 here"]
+    expect story(gail) == [time_left("5m 0s"), time_left("3m 0s")] + ending
+    expect story(hal) == [time_left("5m 0s")] + ending
+    for guest in [ann, bo] { expect story(guest) == [time_left("5m 0s"), go_back] }
+  })
+}
+
+test "a guest who is late is named in the count, and one who stays away is reported missing" {
+  with_machines(() => {
+    (gail, hal, ann, bo) = set_off()
+    _ = reply(gail, "free 5m")
+    cut_off(["ann", "bo"])
+    wait(5m)
+    for guest in [ann, bo] { expect story(guest) == [time_left("5m 0s"), go_back] }
+    wait(15s)
+    heal_network()
+    cut_off(["ann"])
+    wait(14950ms)
+    counted: List<Text> = [
+      time_left("5m 0s"),
+      over,
+      counting,
+      "count: 1 of 3 here",
+      about("count: not here", "ann"),
+      about("count: not here", "bo"),
+    ]
+    for guide in [gail, hal] { expect story(guide) == counted }
+    for guide in [gail, hal] { expect says(guide, "MISSING") }
+    heal_network()
+    wait(40s)
+    for guide in [gail, hal] {
+      expect story(guide) == counted + [about("MISSING:", "ann"), about("found:", "ann")]
+    }
+  })
+}
+
+test "free time covers a newcomer, outlasts its giver, and isn't shown to those who have left" {
+  with_machines(() => {
+    (gail, hal, _, bo) = set_off()
+    _ = reply(gail, "free 5m")
+    bo.type_text("leave\n")
+    expect says(bo, "you are signed out")
+    cy = switch_on("cy")
+    expect says(cy, "you are on the tour")
+    gail.type_text("leave\n")
+    expect says(gail, "you are signed out")
+    cut_off(["cy"])
+    wait(2m)
+    expect standing(hal, "cy") == "away" and standing(gail, "cy") == "suspected"
+    heal_network()
+    wait(4m)
+    expect story(hal)[2..] == [over, counting, "count: 2 of 2 here"]
+    expect story(cy) is [first, last] and first.starts_with("free time: ") and last == go_back
+    for gone in [gail, bo] { expect story(gone) == [time_left("5m 0s")] }
   })
 }

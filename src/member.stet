@@ -25,6 +25,12 @@ pub type Member {
   pub readonly is_missing: Bool = false,
   pub readonly is_alerted: Bool = false,
 
+  // Whether the member was already suspected when free time began, and hasn't been cleared since.
+  pub readonly may_be_lost: Bool = false,
+
+  // Whether the member was an excused suspect when free time ended, and hasn't been cleared since.
+  pub readonly was_away: Bool = false,
+
   // Whether this member has shown that they hold this handset's own status.
   pub readonly knows_my_status: Bool = false,
 }
@@ -36,7 +42,16 @@ pub fn Member.new(report: Report) -> Member { Member { report } }
 pub fn Member.is_news(self) -> Bool { @age < news_beats }
 
 // Whether the member is suspected, and still has time to answer before the guide is alerted.
-pub fn Member.is_sought(self) -> Bool { @report.status is :suspected and @age < patience }
+pub fn Member.is_sought(self) -> Bool { @report.status is :suspected and @age < @search_beats() }
+
+// Free time ends between two beats, and the part of a beat that's left mustn't count as a whole
+// one.
+fn Member.search_beats(self) -> Int {
+  if @was_away { patience + 1 } else { patience }
+}
+
+// Whether free time, while it lasts, excuses the member.
+pub fn Member.is_excusable(self) -> Bool { not @may_be_lost and not @is_missing }
 
 // Takes in a report about this member, unless it's a repeat or is out of date. A suspicion with a
 // newer number starts the wait again, since the member must have answered someone in between.
@@ -48,6 +63,8 @@ pub fn Member.hear(edit self, report: Report) -> Notice? {
   @probe = none  // Its silence would say nothing against a newer number.
   @is_missing = @is_missing and report.status is :suspected
   @is_alerted = @is_alerted and @is_missing
+  @may_be_lost = @may_be_lost and report.status is :suspected
+  @was_away = @was_away and report.status is :suspected
   notice
 }
 
@@ -83,13 +100,16 @@ pub fn Member.beat(edit self) {
   _ = @hear(Report { ..@report, status: :suspected })
 }
 
-pub fn Member.is_alert_due(self) -> Bool {
-  @report.status is :suspected and @age >= patience and not @is_alerted
+pub fn Member.is_alert_due(self, is_free_time: Bool) -> Bool {
+  @report.status is :suspected
+    and @age >= @search_beats()
+    and not @is_alerted
+    and not (is_free_time and @is_excusable())
 }
 
 // Returns true, just once, when a suspicion has stood long enough to alert the guide.
-pub fn Member.raise_alert(edit self) -> Bool {
-  if not @is_alert_due() { return false }
+pub fn Member.raise_alert(edit self, is_free_time: Bool) -> Bool {
+  if not @is_alert_due(is_free_time) { return false }
   @is_missing = true
   @is_alerted = true
   true
@@ -98,6 +118,19 @@ pub fn Member.raise_alert(edit self) -> Bool {
 // Brings back an alert from before a restart. It will be given once more if the suspicion stands.
 pub fn Member.recall_alert(edit self) {
   if @report.status is :suspected { @is_missing = true }
+}
+
+// A handset may only hear that free time was extended after the first end has passed. Whoever was
+// away then still has leave to be.
+pub fn Member.begin_free_time(edit self, is_extension: Bool) {
+  @may_be_lost = @report.status is :suspected and not (is_extension and @was_away)
+}
+
+pub fn Member.end_free_time(edit self) {
+  if @report.status is :suspected and @is_excusable() {
+    @was_away = true
+    @age = 0
+  }
 }
 
 // Returns false if it was already known.

@@ -173,9 +173,11 @@ pub fn Roll.beat(edit self) {
   for _, edit member in @members { member.beat() }
 }
 
-pub fn Roll.raise_alerts(edit self) -> List<Notice> {
+pub fn Roll.raise_alerts(edit self, is_free_time: Bool) -> List<Notice> {
   claim every notice in result {
-    notice is :missing(guest) and (old @members).get(guest.id) is some(was) and was.is_alert_due()
+    notice is :missing(guest)
+      and (old @members).get(guest.id) is some(was)
+      and was.is_alert_due(is_free_time)
   }
 
   claim every id, was in old @members {
@@ -184,14 +186,14 @@ pub fn Roll.raise_alerts(edit self) -> List<Notice> {
       and now.age == was.age
       and now.probe == was.probe
       and now.knows_my_status == was.knows_my_status
-      and now.is_missing == (was.is_missing or was.is_alert_due())
-      and now.is_alerted == (was.is_alerted or was.is_alert_due())
-      and if was.is_alert_due() { result.has(:missing(was.report)) }
+      and now.is_missing == (was.is_missing or was.is_alert_due(is_free_time))
+      and now.is_alerted == (was.is_alerted or was.is_alert_due(is_free_time))
+      and if was.is_alert_due(is_free_time) { result.has(:missing(was.report)) }
   }
 
   var alerts = List<Notice>()
   for _, edit member in @members {
-    if member.raise_alert() { alerts.push(:missing(member.report)) }
+    if member.raise_alert(is_free_time) { alerts.push(:missing(member.report)) }
   }
 
   alerts
@@ -219,6 +221,14 @@ pub fn Roll.recall_alerts(edit self, missing: Set<Id>) {
 
     if missing.has(id) { member.recall_alert() }
   }
+}
+
+pub fn Roll.begin_free_time(edit self, is_extension: Bool) {
+  for _, edit member in @members { member.begin_free_time(is_extension) }
+}
+
+pub fn Roll.end_free_time(edit self) {
+  for _, edit member in @members { member.end_free_time() }
 }
 
 // Notes that a guide holds this handset's own status, and returns false if that's nothing new.

@@ -113,7 +113,14 @@ fn Station.obey(edit self, command: Command?) {
 fn print_roll(handset: Handset) {
   Console.line("roll: {handset.roll.members.size} besides you")
   for member in handset.roll.members.values().sorted_by(member => member.report.name[..]) {
-    status = if member.is_missing { "missing" } else { member.report.status.name }
+    status = if member.is_missing {
+      "missing"
+    } else if handset.is_away(member) {
+      "away"
+    } else {
+      member.report.status.name
+    }
+
     Console.line("roll: {status} {label(member.report)}")
   }
 
