@@ -1,6 +1,6 @@
 // The guides' orders, and whether they make it free time.
 import bytes { Bytes }
-import ./report { Report }
+import ./report { Id, Report }
 
 pub type Length = Duration where 1s <= it <= 240m
 
@@ -21,14 +21,23 @@ pub fn Order.extends(self, earlier: Order?) -> Bool {
 
 fn Order.gives_time_at(self, now: Moment) -> Bool { @ends_at is some(end) and now < end }
 
+// What a restart keeps. `is_on` stays true on the disk until the ending has been shown.
+pub data SavedFreeTime is Bytes {
+  order: Order? = none,
+  is_on: Bool = false,
+  may_be_lost: Set<Id> = Set(),  // the suspects whom it doesn't excuse
+}
+
 // The latest order is kept after its end, so that no earlier one can be taken for news.
 pub type FreeTime {
-  pub readonly order: Order? = none,
-  pub readonly is_on: Bool = false,
+  pub readonly order: Order?,
+  pub readonly is_on: Bool,
   pub readonly now: Moment = Moment.epoch(),  // the time that the handset was last told
 }
 
-pub fn FreeTime.new() -> FreeTime { FreeTime {} }
+pub fn FreeTime.new(saved: SavedFreeTime) -> FreeTime {
+  FreeTime { order: saved.order, is_on: saved.is_on }
+}
 
 // What has ended stays so, even if the clock is set back.
 pub fn FreeTime.set_time(edit self, now: Moment) {

@@ -165,3 +165,42 @@ test "a tour that comes back from free time in single file sets off no alert" {
   tour.run(100)
   expect tour.alerts().is_empty()
 }
+
+// ## Restarts
+
+test "no replay brings back a free time that was replaced and then ended, even after a restart" {
+  (gail, hal, ann, bo) = (0, 1, 2, 3)
+  var tour = under_way(4)
+  tour.restart(hal, :guide)
+  tour.run(2)
+  for edit notices in tour.notices { notices.clear() }
+  tour.recording = []
+  tour.give_free_time(gail, 1m)
+  tour.run(1)
+  tour.isolate(ann)
+  tour.run(59)
+  tour.give_free_time(hal, 10m)
+  tour.run(300)
+  expect tour.notices[ann] is [:time_left(_, _), :go_back]
+  for member in [gail, hal, bo] {
+    expect tour.notices[member] is [:time_left(_, _), :time_left(_, giver)] and giver.id == hal
+  }
+
+  for edit notices in tour.notices { notices.clear() }
+  tour.gather(gail)
+  tour.run(22)
+  old_packets = tour.recording.take() else panic("it was recording")
+  for has_restarted in [false, true] {
+    if has_restarted { tour.restart(gail, :guide) }
+    for flight in old_packets { tour.deliver(flight.to, flight.packet) }
+  }
+
+  tour.run(60)
+  expect tour.notices[bo] == [:go_back] and tour.notices[ann].is_empty()
+  lost = sample(2, :suspected)
+  for guide in [gail, hal] {
+    tour.notices[guide].retain(notice => notice is not :join_confirmed(_))
+    expect tour.notices[guide]
+      == [:free_time_over, :counting, :counted(2, 3), :not_here(lost), :missing(lost)]
+  }
+}

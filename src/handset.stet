@@ -5,7 +5,7 @@ part handset_count, handset_free_time, handset_terms
 
 import addr
 import random
-import ./free_time { FreeTime, Length, Order }
+import ./free_time { FreeTime, Length, Order, SavedFreeTime }
 import ./head_count { HeadCount }
 import ./member { Member, Probe }
 import ./notice { Notice }
@@ -25,7 +25,7 @@ pub type Handset {
 
   // Whether the user is a guide who has been told to wait for another to confirm their sign-out.
   pub readonly is_handing_over: Bool = false,
-  pub readonly free_time: FreeTime = FreeTime.new(),
+  pub readonly free_time: FreeTime,
   pub readonly count: HeadCount? = none,
   turns: List<Id> = [],  // who is still to be pinged in this lap of the roll
   rng: random.Rng,
@@ -60,7 +60,13 @@ pub data Reaction { notices: List<Notice> = [], messages: List<Message> = [] }
 
 // `known` is what the handset knew of the others when it last ran, and `missing` is whom its user
 // was searching for.
-pub fn Handset.new(me: Report, known: [Report], seed: u64, missing: Set<Id> = Set()) -> Handset {
+pub fn Handset.new(
+  me: Report,
+  known: [Report],
+  seed: u64,
+  missing: Set<Id> = Set(),
+  kept: SavedFreeTime = SavedFreeTime {},
+) -> Handset {
   require me.status is not :suspected
   claim every id, member in result.roll.members {
     member.age == 0
@@ -77,9 +83,16 @@ pub fn Handset.new(me: Report, known: [Report], seed: u64, missing: Set<Id> = Se
   claim every _, member in result.roll.members { known.has(member.report) }
   claim result.is_handing_over == has_to_hand_over(result)
 
-  var handset = Handset { me, roll: Roll.new(), rng: random.new(seed) }
+  var handset = Handset {
+    me,
+    roll: Roll.new(),
+    free_time: FreeTime.new(kept),
+    rng: random.new(seed),
+  }
+
   _ = handset.learn(known)
   handset.roll.recall_alerts(missing)
+  handset.roll.recall_may_be_lost(kept.may_be_lost)
   handset.is_handing_over = handset.own_status() is :handing_over
   handset
 }

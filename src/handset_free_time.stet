@@ -44,6 +44,14 @@ pub fn Handset.is_away(self, member: Member) -> Bool {
     and member.report.status is :suspected
 }
 
+pub fn Handset.free_time_to_save(self) -> SavedFreeTime {
+  SavedFreeTime {
+    order: @free_time.order,
+    is_on: @free_time.is_on,
+    may_be_lost: @roll.may_be_lost(),
+  }
+}
+
 fn Handset.follow(edit self, order: Order) -> List<Notice> {
   (was_on, is_extension) = (@free_time.is_on, order.extends(@free_time.order))
   if not @free_time.hear(order) { return [] }

@@ -1,7 +1,11 @@
 // Free time and head counts, with the real main on several simulated machines.
 import tasks
-import server/scenarios { HostProcess, heal_network, host, partition, wait }
-import ./machines { address_of, label, says, standing, start_on, switch_on, with_machines }
+import server/scenarios {
+  DiskFault, HostProcess, becomes_true, heal_network, host, partition, wait,
+}
+import ./machines {
+  address_of, label, restart_gail, says, standing, start_on, switch_on, with_machines,
+}
 
 with scenarios
 
@@ -210,5 +214,122 @@ test "free time covers a newcomer, outlasts its giver, and isn't shown to those 
     expect story(hal)[2..] == [over, counting, "count: 2 of 2 here"]
     expect story(cy) is [first, last] and first.starts_with("free time: ") and last == go_back
     for gone in [gail, bo] { expect story(gone) == [time_left("5m 0s")] }
+  })
+}
+
+// ## Restarts
+
+test "a guest who was already suspected isn't excused until they're found, even by a restart" {
+  with_machines(() => {
+    (gail, _, _, _) = set_off()
+    cut_off(["ann"])
+    expect becomes_true(10s, () => standing(gail, "ann") == "suspected")
+    _ = reply(gail, "free 10m")
+    cut_off(["bo"])
+    is_alerted = each(true, false)
+    if is_alerted {
+      expect not says(gail, "MISSING", 28s) and says(gail, about("MISSING:", "ann"), 3s)
+    } else {
+      wait(10s)
+    }
+
+    restarted = restart_gail()
+    expect says(restarted, "free time: 9m ")
+    expect standing(restarted, "ann") == if is_alerted { "missing" } else { "suspected" }
+    expect standing(restarted, "bo") == "away"
+    wait(40s)
+    heal_network()
+    cut_off(["bo"])
+    expect says(restarted, "found")
+    cut_off(["ann"])
+    wait(8m)
+    expect says(restarted, over, 2m)
+    expect story(restarted)[3..]
+      == [about("MISSING:", "ann"), about("found:", "ann"), over, counting]
+  })
+}
+
+test "a guide whose handset was off at the end is shown it once, and counts and searches" {
+  with_machines(() => {
+    (gail, _, _, _) = set_off()
+    _ = reply(gail, "free 2m")
+    cut_off(["ann"])
+    wait(1m)
+    host("gail").power_loss()
+    wait(4m)
+    second = switch_on("gail")
+    wait(30s)
+    expect story(second) == [over, counting, "count: 2 of 3 here", about("count: not here", "ann")]
+    expect says(second, about("MISSING:", "ann"), 2s)
+
+    third = restart_gail()
+    wait(40s)
+    expect story(third) == [about("MISSING:", "ann")]
+  })
+}
+
+test "a guest who restarts out of range is shown the time left, or the ending that they missed" {
+  with_machines(() => {
+    (gail, _, _, _) = set_off()
+    _ = reply(gail, "free 1m")
+    cut_off(["ann"])
+    for expected in [time_left("0m 20s"), go_back, ""] {
+      host("ann").power_loss()
+      wait(40s)
+      ann = switch_on("ann")
+      wait(1s)
+      expect story(ann).join("\n") == expected
+    }
+  })
+}
+
+test "whenever the guide's handset crashes, a free time that it showed ends, and then it alerts" {
+  set_time_limit(120s)
+  with_machines(() => {
+    (gail, ann) = (switch_on("gail"), switch_on("ann"))
+    expect says(ann, "you are on the tour")
+    host("ann").power_loss()
+    commands = each(["free 2s", "roll"], ["free 20s", "gather"])
+    simulate(only: [:crash, :power_loss], () => {
+      for command in commands {
+        gail.type_text("{command}\n")
+        wait(1500ms)
+      }
+    })
+
+    restarted = restart_gail()
+    wait(55s)
+    lines = story(gail) + story(restarted)
+    if lines.find_last_where(line => line.starts_with("free time: ")) is some(last_shown) {
+      expect lines.find(over) is some(first_ending) and first_ending > last_shown
+    }
+
+    expect lines.last() == about("MISSING:", "ann")
+  })
+}
+
+test "a free time that's given as the handset shuts down is saved before it's shown" {
+  with_machines(() => {
+    (gail, _, _, _) = set_off()
+    cut_off(["gail"])
+    wait(100ms)
+    gail.type_text("free 5m\nfree 9m\n")
+    gail.signal(:term)
+    expect gail.wait_for_exit(1s) == 0 and story(gail).last() == time_left("9m 0s")
+    expect says(switch_on("gail"), time_left("9m 0s"))
+  })
+}
+
+test "free time works on a bad disk, and is saved once the disk works again" {
+  with_machines(() => {
+    (gail, _, ann, _) = set_off()
+    host("gail").set_disk_fault(each(DiskFault.full, :error, :slow(3s)))
+    gail.type_text("free 5m\n")
+    expect says(ann, "free time: ", 2s)
+    cut_off(["gail"])
+    expect not says(gail, "MISSING", 40s)
+    host("gail").set_disk_fault(:ok)
+    wait(15s)
+    expect standing(restart_gail(), "ann") == "away"
   })
 }

@@ -50,28 +50,31 @@ fn wait_for_stop() { _ = Signal.wait_for_term() }
 
 fn serve(options: Options, profile: Profile, take key: TourKey) {
   // The handset starts from what was saved.
-  claim before Handset.new(me, known, _, missing) {
+  claim before Handset.new(me, known, _, missing, kept) {
     (last saved.begin_run returned own and own == me)
       and (last saved.others returned others and others == known)
       and (last saved.missing returned marked and marked == missing)
+      and (last saved.free_time returned stored and stored == kept)
   }
 
   _serving = serving.begin()
   tour = key.fingerprint()
   link = radio.open(options.listen, key)
   me = saved.begin_run(tour, profile, new_id: random_u64())
-  missing = saved.missing()
+  (missing, kept) = (saved.missing(), saved.free_time())
   var running = Station {
-    handset: Handset.new(me, saved.others(), seed: random_u64(), missing: missing),
+    handset: Handset.new(me, saved.others(), seed: random_u64(), missing: missing, kept: kept),
     radio: link,
     beat: options.beat,
     contacts: options.join,
     shown_missing: missing,
+    owes_ending: kept.is_on,
   }
 
   Console.line("listening on {options.listen}")
   with Desk = saver.Stage.idle {
-    tasks.cancel_when(() => running.run(), () => tasks.cancel_when(saver.run, wait_for_stop))
+    // The saver outlasts the station, whose last step may have something to save.
+    tasks.cancel_when(() => tasks.cancel_when(() => running.run(), wait_for_stop), saver.run)
   }
 }
 

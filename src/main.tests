@@ -7,6 +7,7 @@ import server/scenarios {
   checkpoint, power_loss, run_command, send_sigterm, start, stored_rows, udp_connect_to,
   udp_listen_at, write_bytes,
 }
+import ./free_time { Order }
 import ./packet { Answer, Body, Call, Packet }
 import ./report { Report, Status }
 import ./samples { sample }
@@ -38,8 +39,8 @@ fn with_handset(scene: fn()) {
   })
 }
 
-fn signed(body: Body, key: Str = secret) -> List<u8> {
-  encoded = bytes.encode(Packet { sender: sample(1), body })
+fn signed(body: Body, key: Str = secret, order: Order? = none) -> List<u8> {
+  encoded = bytes.encode(Packet { sender: sample(1), body, order })
   concat([sha256.hmac_bytes(key, encoded), encoded])
 }
 
@@ -171,6 +172,20 @@ test "a suspicion outlasts a power loss, so an old packet can't undo it" {
     power_loss()
     start([])
     expect ping(me)?.body is some(:ack(answer)) and answer.call.caller == sample(1, :suspected)
+  })
+}
+
+test "a gather outlasts a power loss, so an old packet can't bring back free time" {
+  with_handset(() => {
+    since = checkpoint()
+    now = Moment.from_ms(since.at)
+    free = Order { giver: sample(0), given_at: now, ends_at: now + 5m }
+    gather = Order { ..free, given_at: now + 1ms, ends_at: none }
+    for order in [free, gather] { _ = send(signed(:hello, order: order)) }
+    power_loss()
+    start([])
+    _ = send(signed(:hello, order: free))
+    expect since.output().count("free time: ") == 1 and since.output().count("is over") == 1
   })
 }
 

@@ -120,6 +120,8 @@ pub fn Member.recall_alert(edit self) {
   if @report.status is :suspected { @is_missing = true }
 }
 
+pub fn Member.recall_may_be_lost(edit self) { @may_be_lost = @report.status is :suspected }
+
 // A handset may only hear that free time was extended after the first end has passed. Whoever was
 // away then still has leave to be.
 pub fn Member.begin_free_time(edit self, is_extension: Bool) {

@@ -92,6 +92,10 @@ pub fn Roll.missing(self) -> Set<Id> {
   Set.of(@reports_where(member => member.is_missing).map(report => report.id))
 }
 
+pub fn Roll.may_be_lost(self) -> Set<Id> {
+  Set.of(@reports_where(member => member.may_be_lost).map(report => report.id))
+}
+
 pub fn Roll.has_guide_on_tour(self) -> Bool {
   @members.any((_, member) => member.report.is_leading())
 }
@@ -220,6 +224,12 @@ pub fn Roll.recall_alerts(edit self, missing: Set<Id>) {
     }
 
     if missing.has(id) { member.recall_alert() }
+  }
+}
+
+pub fn Roll.recall_may_be_lost(edit self, suspects: Set<Id>) {
+  for id, edit member in @members {
+    if suspects.has(id) { member.recall_may_be_lost() }
   }
 }
 

@@ -5,6 +5,7 @@ import server/config
 import server/rules
 import server/saved_state
 import server/store
+import ./free_time { SavedFreeTime }
 import ./report { Id, Name, Report, Role }
 
 pub type State {
@@ -12,6 +13,7 @@ pub type State {
   own_id: Id? = none,
   reports: store.Table<Id, Report> = store.Table(),
   missing: Set<Id> = Set(),  // whom the user is searching for
+  free_time: SavedFreeTime = SavedFreeTime {},
 }
 
 pub State is store.Tables
@@ -74,6 +76,8 @@ fn State.others(self) -> List<Report> {
 
 pub fn missing() -> Set<Id> { database.state().missing }
 
+pub fn free_time() -> SavedFreeTime { database.state().free_time }
+
 // Whether a restart would bring back this very report. The store only shows what it has synced.
 pub fn has(report: Report) -> Bool { database.state().has(report) }
 
@@ -88,12 +92,12 @@ fn State.unsaved(self, reports: [Report]) -> List<Report> {
   reports.filter(report => @reports.get(report.id) != report)
 }
 
-pub fn put(reports: [Report], missing: Set<Id>) {
-  database.change(rules.no_caller(), (state, _) => state.put(reports, missing))
+pub fn put(reports: [Report], missing: Set<Id>, kept: SavedFreeTime) {
+  database.change(rules.no_caller(), (state, _) => state.put(reports, missing, kept))
 }
 
-fn State.put(edit self, reports: [Report], missing: Set<Id>) {
-  claim if succeeds { @missing == missing }
+fn State.put(edit self, reports: [Report], missing: Set<Id>, kept: SavedFreeTime) {
+  claim if succeeds { @missing == missing and @free_time == kept }
 
   // Each member's last report is saved, and nobody else's is touched.
   claim every id: Id {
@@ -102,4 +106,5 @@ fn State.put(edit self, reports: [Report], missing: Set<Id>) {
 
   for report in reports { @reports.put(report.id, report) }
   @missing = missing
+  @free_time = kept
 }

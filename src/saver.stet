@@ -1,6 +1,7 @@
 // Saves the roll from a task of its own. A sync can't be interrupted, and a bad disk mustn't
 // silence a handset, or a guest would be reported missing and a guide would get no alerts.
 import tasks
+import ./free_time { SavedFreeTime }
 import ./report { Id, Report }
 import ./saved
 
@@ -12,7 +13,7 @@ const desk_changed = tasks.Notify.new()
 
 pub shared port Desk = Stage { offer, job, set, is_saving, was_slow }
 
-pub data Job { changed: List<Report>, missing: Set<Id> }
+pub data Job { changed: List<Report>, missing: Set<Id>, kept: SavedFreeTime }
 
 pub type Stage = idle | idle_after_slow_save | saving(Job) | waiting_to_retry
 
@@ -32,19 +33,24 @@ fn Stage.is_saving(self) -> Bool { self is :saving(_) }
 
 fn Stage.was_slow(self) -> Bool { self is :idle_after_slow_save }
 
-// Saves the reports that have changed and who is missing, and returns once they're on a healthy
-// disk. If the disk is slow or failing it returns sooner, and a later call picks up what was left.
-pub fn remember(reports: [Report], missing: Set<Id>) {
+// Saves the reports that have changed, who is missing and the free time, and returns once they're
+// on a healthy disk. If the disk is slow or failing it returns sooner, and a later call picks up
+// what was left.
+pub fn remember(reports: [Report], missing: Set<Id>, kept: SavedFreeTime) {
   changed = saved.unsaved(reports)
-  if changed.is_empty() and missing == saved.missing() { return }
+  if changed.is_empty() and missing == saved.missing() and kept == saved.free_time() { return }
 
   // Each wait also puts off the next beat. So marks alone aren't waited for on a disk that's known
   // to be too slow, or every alert would hold up all those after it.
-  is_worth_waiting = not (changed.is_empty() and Desk.was_slow())
-  if not Desk.offer(Job { changed, missing }) { return }
+  is_only_marks = changed.is_empty() and kept.order == saved.free_time().order
+  is_worth_waiting = not (is_only_marks and Desk.was_slow())
+  if not Desk.offer(Job { changed, missing, kept }) { return }
   desk_changed.wake_all()
   if is_worth_waiting {
-    _ = desk_changed.wait_until(wait_limit, () => not Desk.is_saving())
+    _ = tasks.uncanceled(
+      wait_limit,
+      () => desk_changed.wait_until(wait_limit, () => not Desk.is_saving()),
+    )
   }
 }
 
@@ -52,7 +58,7 @@ pub fn remember(reports: [Report], missing: Set<Id>) {
 pub fn run() {
   while desk_changed.wait_for_item(() => Desk.job()) is :ok(job) {
     due = Clock.monotonic() + wait_limit
-    tasks.uncanceled(forever, () => saved.put(job.changed, job.missing)) catch e {
+    tasks.uncanceled(forever, () => saved.put(job.changed, job.missing, job.kept)) catch e {
       Log.line("couldn't save the roll, and will try again: {e}")
       move_to(:waiting_to_retry)
       _ = tasks.sleep(retry_delay)

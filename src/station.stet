@@ -3,6 +3,7 @@
 import addr
 import error
 import tasks
+import ./free_time { SavedFreeTime }
 import ./handset { Handset, Reaction }
 import ./keyboard { Command, Keyboard }
 import ./notice { Notice, label }
@@ -19,6 +20,7 @@ pub data Station {
   beat: Duration,
   contacts: List<addr.Endpoint>,  // who to say hello to
   shown_missing: Set<Id>,         // whom the lines shown so far leave the user searching for
+  owes_ending: Bool,              // whether free time was on when those lines were shown
 }
 
 // Runs until it's canceled.
@@ -29,6 +31,8 @@ pub fn Station.run(edit self) {
 
   Console.line(@handset.own_status().text())
   @carry_out(Reaction { notices: @handset.returns_among(@shown_missing) })
+  @keep_time()
+  @carry_out(Reaction { notices: @handset.time_left() })
   while not tasks.is_canceled() {
     @keep_time()
     @take_beat()
@@ -129,12 +133,12 @@ fn print_roll(handset: Handset) {
 
 fn Station.carry_out(edit self, reaction: Reaction) {
   // The whole roll is offered to the disk before anything is shown or sent.
-  claim before saver.remember(reports, _) { reports == (old @handset).reports() }
+  claim before saver.remember(reports, _, _) { reports == (old @handset).reports() }
   claim before Radio.send(_, _, _) { saver.remember called }
   claim before Console.line(_) { saver.remember called }
 
   // So is everyone who is missing, and nobody's mark is left out until every notice has been shown.
-  claim before saver.remember(_, marked) {
+  claim before saver.remember(_, marked, _) {
     marked.has_all((old @handset).roll.missing())
       and (marked.has_all(old @shown_missing) or Console.line.calls.size == reaction.notices.size)
   }
@@ -163,12 +167,16 @@ fn Station.carry_out(edit self, reaction: Reaction) {
   // This comes first, so that a restart can't take back what the handset has said.
   missing = @handset.roll.missing()
   marked = missing.union(@shown_missing)
-  saver.remember(@handset.reports(), marked)
+  kept = @handset.free_time_to_save()
+  until_shown = SavedFreeTime { ..kept, is_on: kept.is_on or @owes_ending }
+  saver.remember(@handset.reports(), marked, until_shown)
   for notice in reaction.notices { Console.line(notice.text()) }
 
   // A mark stays on the disk until its `found` has been shown, or a crash could swallow that line.
-  if marked != missing { saver.remember(@handset.reports(), missing) }
+  // So does free time, until its ending has.
+  if marked != missing or until_shown != kept { saver.remember(@handset.reports(), missing, kept) }
   @shown_missing = missing
+  @owes_ending = kept.is_on
   for message in reaction.messages {
     @radio.send(message.to, @handset.packet(vouching_only_if_saved(message.body)))
   }

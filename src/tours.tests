@@ -106,10 +106,11 @@ fn Tour.note_own_line(edit self, member: Int, notice: Notice) {
 pub fn Tour.restart(edit self, member: Int, role: Role) {
   last = @handsets[member].me
   me = Report { ..last, role, incarnation: last.incarnation + 1 }
-  roll = @handsets[member].roll
-  @handsets[member] = Handset.new(me, roll.reports(), @rng.next(), roll.missing())
+  (roll, kept) = (@handsets[member].roll, @handsets[member].free_time_to_save())
+  @handsets[member] = Handset.new(me, roll.reports(), @rng.next(), roll.missing(), kept)
   @note_own_line(member, @handsets[member].own_status())
   @keep_time(member)
+  @notices[member].append(@handsets[member].time_left())
 }
 
 pub fn Tour.heal(edit self) { @cuts.clear() }
