@@ -1,5 +1,5 @@
 #!/bin/sh
-# Takes the largest tour, of 250 built handsets, at the usual beat. It takes a little over two minutes.
+# Takes the largest tour, of 250 built handsets, at the usual beat. It takes about four minutes.
 # Run it with the program's absolute path in PROGRAM.
 set -e
 script="$(cd "$(dirname "$0")/../test" && pwd)/tour.py"

@@ -38,7 +38,7 @@ fn after_steps(steps: [Step], seed: u64) -> Tour {
       :leave(who) => tour.sign_out(Int(who))
       :join(who) => tour.rejoin(Int(who))
       :restart(who) => tour.restart(Int(who), tour.handsets[Int(who)].me.role)
-      :replay => replay(edit tour)
+      :replay => tour.replay()
     }
 
     tour.run(1)
@@ -66,13 +66,6 @@ fn is_searching(notices: [Notice], id: Id) -> Bool {
     notice => notice is :missing(guest) | :found(guest) | :signed_out(guest) and guest.id == id
   )
   latest is some(:missing(_))
-}
-
-// Delivers every packet again, newest first, and leaves out of the recording what that sets off.
-fn replay(edit tour: Tour) {
-  old_packets = tour.recording.take() else panic("it was recording")
-  for flight in reverse old_packets { tour.deliver(flight.to, flight.packet) }
-  tour.recording = old_packets
 }
 
 fn is_leading(tour: Tour, member: Int) -> Bool {
@@ -107,7 +100,7 @@ test "once the network works, each guide has the truth, and is alerted about jus
   gone = tour.handsets[Int(lost)].me
   tour.isolate(Int(lost))
   tour.run(40)
-  replay(edit tour)
+  tour.replay()
   tour.run(40)
   for member in 0..size {
     if member == Int(lost) { continue }

@@ -144,6 +144,13 @@ pub fn Tour.deliver(edit self, to: Int, packet: Packet) {
   @carry_out(to, reaction)
 }
 
+// Delivers every packet again, newest first, and leaves out of the recording what that sets off.
+pub fn Tour.replay(edit self) {
+  old_packets = @recording.take() else panic("it was recording")
+  for flight in reverse old_packets { @deliver(flight.to, flight.packet) }
+  @recording = old_packets
+}
+
 fn Tour.deliver_due(edit self) {
   while @in_flight.any(flight => flight.due <= @now) {
     for flight in replace(edit @in_flight, []) {

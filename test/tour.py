@@ -62,6 +62,37 @@ def named_in(prefix):
     return sorted(int(line.split('"')[1].split("-")[1]) for line in lines if line.startswith(prefix))
 
 
+def take_free_time(wanderers):
+    """They're away for longer than an alert takes, and every other one comes back."""
+    on_tour = SIZE - 2
+    running[0].stdin.write(b"count\n")
+    wait_for(0, f"count: {on_tour} of {on_tour} here")
+    running[0].stdin.write(b"free 45m\n")
+    for member in range(2, SIZE):
+        wait_for(member, "free time: ")
+    switch_off([0, *wanderers])
+    switch_on(0)
+    time.sleep(1.5 * PATIENCE)
+    running[0].stdin.write(b"roll\n")
+    wait_for(0, "free time: ", times=2)
+    assert set(wanderers) <= set(named_in("roll: away")) and not named_in("MISSING"), output(0)
+
+    back, lost = wanderers[::2], wanderers[1::2]
+    for member in back:
+        switch_on(member)
+    for member in back:
+        wait_for(member, "free time: ")
+    gathered = time.monotonic()
+    running[0].stdin.write(b"gather\n")
+    for member in set(range(2, SIZE)) - set(lost):
+        wait_for(member, "free time is over: go back to the guide")
+    wait_for(0, f"count: {on_tour - len(lost)} of {on_tour} here")
+    wait_for(0, "MISSING", limit=30 + 2 * PATIENCE)
+    assert time.monotonic() - gathered >= PATIENCE
+    wait_for(0, "MISSING", times=len(lost))
+    assert named_in("count: not here") == named_in("MISSING") == lost, output(0)
+
+
 def walk():
     short_key = subprocess.run(command(0), env={**ENVIRONMENT, "TOUR_KEY": "short"}, capture_output=True)
     assert short_key.returncode == 2 and b"16 bytes" in short_key.stderr, short_key
@@ -108,6 +139,7 @@ def walk():
         wait_for(0, f'found: "member-{member}"')
     assert named_in("found") == lost, output(0)
 
+    take_free_time(lost)
     running[0].terminate()
     assert running[0].wait(10) == 0
 
