@@ -12,8 +12,8 @@ import ./notice { Notice }
 import ./packet { Answer, Body, Call, Message, Packet, Ticket }
 import ./report { Id, Report, Status, max_incarnation }
 import ./roll {
-  Roll, can_help, hastens_no_alert, keeps_confirmations, keeps_missing, keeps_probes, keeps_waits,
-  max_others, moves_forward,
+  Roll, can_help, hastens_no_alert, is_believed_as_before, keeps_confirmations, keeps_missing,
+  keeps_probes, keeps_waits, max_others, moves_forward,
 }
 
 // While a member is sought, each neighbor tries them once in this many beats.
@@ -224,8 +224,9 @@ pub fn Handset.receive(edit self, packet: Packet) -> Reaction {
   }
 
   // Any newer number is taken, and starts the wait for an alert again. A packet that changes
-  // nothing about a member doesn't put their alert off.
-  claim keeps_waits(old @roll, @roll)
+  // nothing about a member doesn't put their alert off, unless it ends a free time that excused
+  // them.
+  claim restarts_due_waits(old self, self)
   claim every heard in packet.reports() {
     if heard.id != @me.id and (old @roll).members.has(heard.id) {
       @roll.members[heard.id].report.incarnation >= heard.incarnation
@@ -317,13 +318,7 @@ pub fn Handset.receive(edit self, packet: Packet) -> Reaction {
   }
 
   // Nothing else stops the handset from trying that guide.
-  claim every id, now in @roll.members {
-    if now.knows_my_status and (old @roll).members.get(id)?.knows_my_status != true {
-      packet.body is :ack(answer) | :relay(answer)
-        and answer.call.callee.id == id
-        and is_receipt(packet, self, answer.call.callee)
-    }
-  }
+  claim is_only_confirmed_by(packet, old @roll, self)
 
   // A guide's wait lasts until they're told that it's over, which is as soon as no other guide is
   // left. They aren't told that twice.
@@ -347,18 +342,20 @@ pub fn Handset.receive(edit self, packet: Packet) -> Reaction {
 
   // The order comes first, since a suspicion that arrives with it may be its doing.
   var notices: List<Notice> = if packet.order is some(order) { @follow(order) } else { [] }
+  prove keeps_confirmations(old @roll, @roll) and keeps_beliefs(old self, self)
 
   // This comes before the replies, so that one to a suspicion already has the number that clears
   // it.
   notices.append(@learn(packet.reports()))
   @roll.note_packet_from(packet.sender.id)
+  prove keeps_confirmations(old @roll, @roll) and keeps_missing(old @roll, @roll)
   if packet.body is :ack(answer) | :relay(answer) and answer.call.caller.id == @me.id {
     if @take_answer(answer) is some(confirmation) { notices.push(confirmation) }
-    if edit @count is some(count) { count.take_answer(answer.call) }
   }
 
+  prove is_only_confirmed_by(packet, old @roll, self) and keeps_missing(old @roll, @roll)
   if @is_handing_over { @end_handover(edit notices) }
-  notices.append(@finish_count())
+  notices.append(@add_to_count(packet))
   Reaction { notices, messages: @replies_to(packet) }
 }
 
@@ -486,12 +483,12 @@ pub fn Handset.beat(edit self) -> Reaction {
     notice is :counted(_, _) | :not_here(_)
       or (notice is :missing(guest)
         and (old @roll).members.get(guest.id) is some(was)
-        and is_overdue(was))
+        and is_overdue(was, old self))
   }
 
   // A guide is alerted about everyone who is overdue, and nobody is marked missing in silence.
   claim every id, was in (old @roll).members {
-    spec is_due = @me.role is :guide and @me.status is :present and is_overdue(was)
+    spec is_due = @me.role is :guide and @me.status is :present and is_overdue(was, old self)
     if is_due { result.notices.has(:missing(was.report)) }
       and @roll.members[id].is_missing == (was.is_missing or is_due)
       and @roll.members[id].is_alerted == (was.is_alerted or is_due)
@@ -529,6 +526,7 @@ pub fn Handset.beat(edit self) -> Reaction {
     spec now = @roll.members[id]
     now.report.incarnation == was.report.incarnation
       and now.age == if now.report == was.report { was.age + 1 } else { 0 }
+      and now.was_away == was.was_away
   }
 
   @roll.beat()

@@ -7,8 +7,24 @@ pub fn Handset.count_heads(edit self) -> List<Notice> {
   [Notice.counting] + @finish_count()
 }
 
+// A packet that answers nothing can still end the count, with news of a sign-out.
+fn Handset.add_to_count(edit self, packet: Packet) -> List<Notice> {
+  claim every notice in result { notice is :counted(_, _) | :not_here(_) }
+  claim @me == old @me and @turns == old @turns and identical(@roll, old @roll)
+
+  edit count = @count else return []
+  if packet.body is :ack(answer) | :relay(answer) and answer.call.caller.id == @me.id {
+    count.take_answer(answer.call)
+  }
+
+  @finish_count()
+}
+
 // Ends the count and returns its lines, if everyone has answered or its time is up.
 fn Handset.finish_count(edit self) -> List<Notice> {
+  claim every notice in result { notice is :counted(_, _) | :not_here(_) }
+  claim @me == old @me and @turns == old @turns and identical(@roll, old @roll)
+
   count = @count else return []
   if not count.is_over(@roll) { return [] }
   notices = count.outcome(@roll)
@@ -19,6 +35,8 @@ fn Handset.finish_count(edit self) -> List<Notice> {
 // Whoever hasn't answered is pinged, and tried through the neighbors who were heard last. Those may
 // be the wrong ones, so everyone who is here tries too, once in a sweep.
 fn Handset.count_messages(self) -> List<Message> {
+  claim every message in result { is_own_call(message, self) }
+
   count = @count else return []
   calls = @roll
     .reports_where(member => count.awaits(member.report))

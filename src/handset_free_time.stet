@@ -4,6 +4,9 @@ part of handset
 
 // The station tells the handset the time before each beat, packet and command.
 pub fn Handset.set_time(edit self, now: Moment) -> List<Notice> {
+  claim keeps_beliefs(old self, self) and restarts_due_waits(old self, self)
+  claim are_about_free_time_or_counts(result)
+
   was_on = @free_time.is_on
   @free_time.set_time(now)
   if was_on and not @free_time.is_on { @end_free_time() } else { [] }
@@ -53,6 +56,9 @@ pub fn Handset.free_time_to_save(self) -> SavedFreeTime {
 }
 
 fn Handset.follow(edit self, order: Order) -> List<Notice> {
+  claim keeps_beliefs(old self, self) and restarts_due_waits(old self, self)
+  claim are_about_free_time_or_counts(result)
+
   (was_on, is_extension) = (@free_time.is_on, order.extends(@free_time.order))
   if not @free_time.hear(order) { return [] }
   if was_on and not @free_time.is_on { return @end_free_time() }

@@ -31,6 +31,47 @@ pub spec fn says_signed_out(notices: [Notice]) -> Bool {
   any notice in notices { notice is :sign_out_confirmed(_) | :alerts_off }
 }
 
+// ## Free time
+
+pub spec fn is_excused(member: Member, handset: Handset) -> Bool {
+  handset.free_time.is_on and not member.may_be_lost and not member.is_missing
+}
+
+// Whether the wait for an alert has started again for just those whose reports have changed, and
+// the excused suspects if free time has ended.
+pub spec fn restarts_due_waits(was: Handset, now: Handset) -> Bool {
+  every id, before in was.roll.members {
+    is_called_back =
+      before.report.status is :suspected and is_excused(before, was) and not now.free_time.is_on
+    now.roll.members.get(id) is some(after)
+      and after.age
+        == (if after.report == before.report and not is_called_back { before.age } else { 0 })
+      and (after.report != before.report or after.was_away == (before.was_away or is_called_back))
+  }
+}
+
+// Whether all that's believed about each member is as it was, apart from excuses and waits.
+pub spec fn keeps_beliefs(was: Handset, now: Handset) -> Bool {
+  now.me == was.me
+    and now.turns == was.turns
+    and now.roll.members.size == was.roll.members.size
+    and (every id, _ in now.roll.members { was.roll.members.has(id) })
+    and every id, before in was.roll.members {
+      now.roll.members.get(id) is some(after) and is_believed_as_before(before, after)
+    }
+}
+
+pub spec fn are_about_free_time_or_counts(notices: [Notice]) -> Bool {
+  every notice in notices {
+    notice is :time_left(_, _)
+      | :free_time_over
+      | :go_back
+      | :counting
+      | :counted(_, _)
+      | :not_here(_)
+  }
+}
+
 // ## When a packet arrives
 
 pub spec fn has_taken_in(handset: Handset, heard: Report) -> Bool {
@@ -102,11 +143,25 @@ pub spec fn is_receipt(packet: Packet, handset: Handset, guide: Report) -> Bool 
     and member.report.status is not :signed_out
 }
 
+pub spec fn is_only_confirmed_by(packet: Packet, was: Roll, handset: Handset) -> Bool {
+  every id, now in handset.roll.members {
+    if now.knows_my_status and was.members.get(id)?.knows_my_status != true {
+      packet.body is :ack(answer) | :relay(answer)
+        and answer.call.callee.id == id
+        and is_receipt(packet, handset, answer.call.callee)
+    }
+  }
+}
+
 // ## On each beat
 
-// Whether the next beat is at least the 60th of a suspicion that this run hasn't alerted about.
-pub spec fn is_overdue(member: Member) -> Bool {
-  member.report.status is :suspected and member.age + 1 >= 60 and not member.is_alerted
+// Whether the next beat is at least the 60th of a suspicion that this run hasn't alerted about, and
+// that free time doesn't excuse. For someone who was away, it has to be the 61st since that ended.
+pub spec fn is_overdue(member: Member, handset: Handset) -> Bool {
+  member.report.status is :suspected
+    and member.age + 1 >= (if member.was_away { 61 } else { 60 })
+    and not member.is_alerted
+    and not is_excused(member, handset)
 }
 
 // The most beats that can pass before a silent member is suspected. A probe takes 4 beats, and may
@@ -122,6 +177,8 @@ spec fn only_starts_probes(was: Roll, now: Roll) -> Bool {
     now.members.get(id) is some(after)
       and after.report == before.report
       and after.age == before.age
+      and after.may_be_lost == before.may_be_lost
+      and after.was_away == before.was_away
       and after.is_missing == before.is_missing
       and after.is_alerted == before.is_alerted
       and after.knows_my_status == before.knows_my_status

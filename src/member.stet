@@ -34,7 +34,7 @@ pub type Member {
   // Whether this member has shown that they hold this handset's own status.
   pub readonly knows_my_status: Bool = false,
 }
-  claim if @is_missing { @report.status is :suspected }
+  claim if @is_missing or @may_be_lost or @was_away { @report.status is :suspected }
   claim if @is_alerted { @is_missing }
 
 pub fn Member.new(report: Report) -> Member { Member { report } }

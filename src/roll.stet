@@ -31,6 +31,7 @@ pub spec fn keeps_waits(was: Roll, now: Roll) -> Bool {
   every id, before in was.members {
     now.members.get(id) is some(after)
       and after.age == if after.report == before.report { before.age } else { 0 }
+      and (after.report != before.report or after.was_away == before.was_away)
   }
 }
 
@@ -66,6 +67,15 @@ pub spec fn hastens_no_alert(was: Roll, now: Roll) -> Bool {
       after.age == 0 and not after.is_missing
     }
   }
+}
+
+// Whether a member is as they were, apart from their excuse and their wait for an alert.
+pub spec fn is_believed_as_before(was: Member, now: Member) -> Bool {
+  now.report == was.report
+    and now.probe == was.probe
+    and now.is_missing == was.is_missing
+    and now.is_alerted == was.is_alerted
+    and now.knows_my_status == was.knows_my_status
 }
 
 pub spec fn can_help(neighbor: Report, callee: Id) -> Bool {
@@ -149,6 +159,8 @@ pub fn Roll.beat(edit self) {
     (old @members).get(id) is some(was)
       and now.is_missing == was.is_missing
       and now.is_alerted == was.is_alerted
+      and now.may_be_lost == was.may_be_lost
+      and now.was_away == was.was_away
       and now.report.incarnation == was.report.incarnation
       and if now.report == was.report {
         now.age == was.age + 1
@@ -189,6 +201,8 @@ pub fn Roll.raise_alerts(edit self, is_free_time: Bool) -> List<Notice> {
     now.report == was.report
       and now.age == was.age
       and now.probe == was.probe
+      and now.may_be_lost == was.may_be_lost
+      and now.was_away == was.was_away
       and now.knows_my_status == was.knows_my_status
       and now.is_missing == (was.is_missing or was.is_alert_due(is_free_time))
       and now.is_alerted == (was.is_alerted or was.is_alert_due(is_free_time))
@@ -234,10 +248,32 @@ pub fn Roll.recall_may_be_lost(edit self, suspects: Set<Id>) {
 }
 
 pub fn Roll.begin_free_time(edit self, is_extension: Bool) {
+  claim @members.size == (old @members).size
+  claim every id, now in @members {
+    (old @members).get(id) is some(was)
+      and is_believed_as_before(was, now)
+      and now.age == was.age
+      and now.was_away == was.was_away
+      and now.may_be_lost
+        == (was.report.status is :suspected and not (is_extension and was.was_away))
+  }
+
   for _, edit member in @members { member.begin_free_time(is_extension) }
 }
 
 pub fn Roll.end_free_time(edit self) {
+  claim @members.size == (old @members).size
+  claim every id, now in @members {
+    (old @members).get(id) is some(was)
+      and is_believed_as_before(was, now)
+      and now.may_be_lost == was.may_be_lost
+      and if was.report.status is :suspected and was.is_excusable() {
+        now.age == 0 and now.was_away
+      } else {
+        now.age == was.age and now.was_away == was.was_away
+      }
+  }
+
   for _, edit member in @members { member.end_free_time() }
 }
 

@@ -1,14 +1,15 @@
 // Rules that take many steps, proved for every run of beats and packets. Each function here plays a
 // run on a real handset, and its claim says how that ends. The program doesn't call them.
-import ./handset { Handset, answers_probe, beats_until_suspected }
+import ./handset { Handset, Reaction, answers_probe, beats_until_suspected }
 import ./member { Member }
 import ./notice { Notice }
 import ./packet { Call, Message, Packet, Ticket }
 import ./report { Id, Report, max_incarnation }
 
-pub type Event = beat | packet(Packet)
+pub type Event = beat | packet(Packet) | time(Moment)
 
-// Returns how many beats pass with no alert about a guest and no sign of life from them.
+// Returns how many beats pass with no alert about a guest and no sign of life from them, since
+// they were last excused.
 pub fn beats_unnoticed(edit guide: Handset, lost: Id, events: [Event]) -> Int {
   require guide.me.role is :guide and guide.me.status is :present
   require guide.roll.members.get(lost) is some(guest) and is_watched(guest)
@@ -23,6 +24,7 @@ pub fn beats_unnoticed(edit guide: Handset, lost: Id, events: [Event]) -> Int {
     invariant guide.roll.members.get(lost) is some(guest) and is_watched(guest)
     invariant beats + beats_until_alert(guide, lost) <= 2 * guide.roll.members.size + 64
 
+    was_excused = guide.free_time.is_on and guide.roll.members[lost].is_excusable()
     match event {
       :beat => {
         if has_alert(guide.beat().notices, lost) { break }
@@ -32,7 +34,10 @@ pub fn beats_unnoticed(edit guide: Handset, lost: Id, events: [Event]) -> Int {
         if is_sign_of_life(packet, guide.roll.members[lost]) { break }
         _ = guide.receive(packet)
       }
+      :time(now) => { _ = guide.set_time(now) }
     }
+
+    if was_excused { beats = 0 }
   }
 
   beats
@@ -55,7 +60,7 @@ fn is_sign_of_life(packet: Packet, guest: Member) -> Bool {
 
 spec fn beats_until_alert(guide: Handset, id: Id) -> Int {
   if guide.roll.members.get(id) is some(guest) and guest.report.status is :suspected {
-    max(60 - guest.age, 1)
+    max((if guest.was_away { 61 } else { 60 }) - guest.age, 1)
   } else {
     beats_until_suspected(guide, id) + 60
   }
@@ -88,6 +93,7 @@ pub fn search(edit guide: Handset, lost: Id, neighbor: Id, events: [Event]) -> S
     reaction = match event {
       :beat => guide.beat()
       :packet(packet) => guide.receive(packet)
+      :time(now) => Reaction { notices: guide.set_time(now) }
     }
 
     (guest, helper) = (guide.roll.members[lost].report, guide.roll.members[neighbor].report)

@@ -31,3 +31,11 @@ test "a call through a neighbor clears a suspicion, even if the neighbor's roll 
   try_through(edit guide, edit neighbor, edit guest, ticket: 7)
   expect guide.roll.report_on(2) == sample(2, :present, 1)
 }
+
+test "a guest who stays away goes unnoticed for 60 beats after free time" {
+  var guide = Handset.new(sample(0), [sample(1)], seed: 1)
+  _ = guide.give_free_time(5m)
+  events = beats(100) + [Event.time(Moment.epoch() + 5m)] + beats(100)
+  expect beats_unnoticed(edit guide, 1, events) == 60
+  expect guide.roll.members[1].is_missing
+}
