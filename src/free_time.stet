@@ -35,6 +35,32 @@ pub type FreeTime {
   pub readonly now: Moment = Moment.epoch(),  // the time that the handset was last told
 }
 
+pub spec fn is_later(order: Order, held: Order?) -> Bool {
+  other = held else return true
+  order.given_at > other.given_at
+    or (order.given_at == other.given_at and order.giver.id > other.giver.id)
+}
+
+// Without a later order, the end stays where it is, and what has ended stays so.
+pub spec fn never_goes_back(was: FreeTime, now: FreeTime) -> Bool {
+  (now.order == was.order and (was.is_on or not now.is_on))
+    or (now.order is some(order) and is_later(order, was.order))
+}
+
+// A later order is taken as it was given, and any other changes nothing.
+pub spec fn has_heard(heard: Order?, was: FreeTime, now: FreeTime) -> Bool {
+  if heard is some(order) and is_later(order, was.order) {
+    now.order == order and now.is_on == (order.ends_at is some(end) and was.now < end)
+  } else {
+    now == was
+  }
+}
+
+// Of any two guides' orders, exactly one wins.
+pub proof fn one_order_wins(a: Order, b: Order) {
+  claim if a.giver.id != b.giver.id { a.supersedes(b) != b.supersedes(a) }
+}
+
 pub fn FreeTime.new(saved: SavedFreeTime) -> FreeTime {
   FreeTime { order: saved.order, is_on: saved.is_on }
 }

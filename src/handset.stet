@@ -5,15 +5,15 @@ part handset_count, handset_free_time, handset_terms
 
 import addr
 import random
-import ./free_time { FreeTime, Length, Order, SavedFreeTime }
+import ./free_time { FreeTime, Length, Order, SavedFreeTime, has_heard, never_goes_back }
 import ./head_count { HeadCount }
 import ./member { Member, Probe }
 import ./notice { Notice }
 import ./packet { Answer, Body, Call, Message, Packet, Ticket }
 import ./report { Id, Report, Status, max_incarnation }
 import ./roll {
-  Roll, can_help, hastens_no_alert, is_believed_as_before, keeps_confirmations, keeps_missing,
-  keeps_probes, keeps_waits, max_others, moves_forward,
+  Roll, can_help, hastens_no_alert, is_believed_as_before, keeps_confirmations, keeps_may_be_lost,
+  keeps_missing, keeps_probes, keeps_waits, max_others, moves_forward,
 }
 
 // While a member is sought, each neighbor tries them once in this many beats.
@@ -55,6 +55,10 @@ pub type Handset {
   // Nothing but a beat brings an alert closer, or counts one as given.
   claim every method except [beat] { hastens_no_alert(old @roll, @roll) }
 
+  // Nothing stretches a free time or brings it back but a later order.
+  claim every method { never_goes_back(old @free_time, @free_time) }
+  claim every method { leaves_out_earlier_suspects(old self, self) }
+
 // What a handset has to say, to its user and to the other handsets.
 pub data Reaction { notices: List<Notice> = [], messages: List<Message> = [] }
 
@@ -82,6 +86,12 @@ pub fn Handset.new(
 
   claim every _, member in result.roll.members { known.has(member.report) }
   claim result.is_handing_over == has_to_hand_over(result)
+
+  // A restart keeps the end of free time, and who is excused.
+  claim result.free_time.order == kept.order and result.free_time.is_on == kept.is_on
+  claim every id, member in result.roll.members {
+    member.may_be_lost == (kept.may_be_lost.has(id) and member.report.status is :suspected)
+  }
 
   var handset = Handset {
     me,
@@ -152,7 +162,7 @@ pub fn Handset.hellos(edit self, contacts: [addr.Endpoint]) -> List<Message> {
 
 pub fn Handset.packet(edit self, body: Body) -> Packet {
   // The news is all from the roll, and sending it changes nothing that the handset believes.
-  claim result.sender == @me and result.body == body
+  claim result.sender == @me and result.body == body and result.order == @free_time.order
   claim every report in result.news { @roll.report_on(report.id) == report }
   claim @me == old @me and @turns == old @turns and identical(@roll, old @roll)
 
@@ -217,6 +227,9 @@ pub fn Handset.own_status(self) -> Notice {
 
 pub fn Handset.receive(edit self, packet: Packet) -> Reaction {
   claim every notice in result.notices { notice is not :missing(_) }
+
+  claim has_heard(packet.order, old @free_time, @free_time)
+  claim tells_of_ending(result.notices, old @free_time, self)
 
   // The handset makes up nothing about anyone else.
   claim every id, now in @roll.members {
@@ -372,6 +385,7 @@ fn Handset.end_handover(edit self, edit notices: List<Notice>) {
 fn Handset.learn(edit self, reports: [Report]) -> List<Notice> {
   claim @me.id == old @me.id and keeps_waits(old @roll, @roll)
   claim every heard in reports { has_taken_in(self, heard) }
+  claim keeps_may_be_lost(old @roll, @roll)
   claim keeps_confirmations(old @roll, @roll) and are_about_others(result)
   claim every notice in result { is_true_of_others(notice, old @roll, reports) }
   claim tells_of_returns(result, old @roll, @roll)
@@ -396,7 +410,7 @@ fn Handset.learn(edit self, reports: [Report]) -> List<Notice> {
     invariant keeps_confirmations(old @roll, @roll) and are_about_others(notices)
     invariant keeps_missing(old @roll, @roll) and hastens_no_alert(old @roll, @roll)
     invariant every notice in notices { is_true_of_others(notice, old @roll, reports) }
-    invariant keeps_probes(old @roll, @roll)
+    invariant keeps_probes(old @roll, @roll) and keeps_may_be_lost(old @roll, @roll)
     invariant tells_of_returns(notices, old @roll, @roll)
     invariant @roll.members.size <= (old @roll).members.size + at
     invariant if (old @roll).members.size + reports.size <= max_others {

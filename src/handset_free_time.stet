@@ -7,6 +7,12 @@ pub fn Handset.set_time(edit self, now: Moment) -> List<Notice> {
   claim keeps_beliefs(old self, self) and restarts_due_waits(old self, self)
   claim are_about_free_time_or_counts(result)
 
+  // Free time lasts until its end, and no longer.
+  claim @free_time.is_on
+    == (old @free_time.is_on and @free_time.order?.ends_at is some(end) and now < end)
+  claim @free_time.order == old @free_time.order and @free_time.now == now
+  claim tells_of_ending(result, old @free_time, self)
+
   was_on = @free_time.is_on
   @free_time.set_time(now)
   if was_on and not @free_time.is_on { @end_free_time() } else { [] }
@@ -14,12 +20,21 @@ pub fn Handset.set_time(edit self, now: Moment) -> List<Notice> {
 
 // `length` is none if the user typed a bad one, or none at all.
 pub fn Handset.give_free_time(edit self, length: Length?) -> List<Notice> {
+  claim @free_time == old @free_time
+    or (@me.role is :guide
+      and @me.status is :present
+      and length is some(given)
+      and @free_time.order?.ends_at == (old @free_time).now + given)
+
   if not @me.is_leading() { return [:guides_only] }
   if length is none { return [:bad_length] }
   @follow(@free_time.next_order(@me, length))
 }
 
 pub fn Handset.gather(edit self) -> List<Notice> {
+  claim @free_time == old @free_time
+    or (@me.role is :guide and @me.status is :present and not @free_time.is_on)
+
   if not @me.is_leading() { return [:guides_only] }
   if not @free_time.is_on { return [:no_free_time] }
   @follow(@free_time.next_order(@me, length: none))
@@ -58,6 +73,8 @@ pub fn Handset.free_time_to_save(self) -> SavedFreeTime {
 fn Handset.follow(edit self, order: Order) -> List<Notice> {
   claim keeps_beliefs(old self, self) and restarts_due_waits(old self, self)
   claim are_about_free_time_or_counts(result)
+  claim has_heard(order, old @free_time, @free_time)
+  claim tells_of_ending(result, old @free_time, self)
 
   (was_on, is_extension) = (@free_time.is_on, order.extends(@free_time.order))
   if not @free_time.hear(order) { return [] }

@@ -37,6 +37,27 @@ pub spec fn is_excused(member: Member, handset: Handset) -> Bool {
   handset.free_time.is_on and not member.may_be_lost and not member.is_missing
 }
 
+// When free time begins, it leaves out just those who were already suspected, though it may take
+// back one whom the last free time excused. At no other time is anyone left out.
+pub spec fn leaves_out_earlier_suspects(was: Handset, now: Handset) -> Bool {
+  if was.free_time.is_on or not now.free_time.is_on { return keeps_may_be_lost(was.roll, now.roll) }
+  every id, after in now.roll.members {
+    if was.roll.members.get(id) is some(before) and before.report.status is :suspected {
+      after.may_be_lost or before.was_away or after.report.incarnation > before.report.incarnation
+    } else {
+      not after.may_be_lost
+    }
+  }
+}
+
+// Whether an ending is shown just when free time has ended for someone on the tour.
+pub spec fn tells_of_ending(notices: [Notice], was: FreeTime, now: Handset) -> Bool {
+  is_due = was.is_on and not now.free_time.is_on and now.me.status is :present
+  notices.has(:go_back) == (is_due and now.me.role is :guest)
+    and notices.has(:free_time_over) == (is_due and now.me.role is :guide)
+    and notices.has(:counting) == (is_due and now.me.role is :guide)
+}
+
 // Whether the wait for an alert has started again for just those whose reports have changed, and
 // the excused suspects if free time has ended.
 pub spec fn restarts_due_waits(was: Handset, now: Handset) -> Bool {

@@ -44,6 +44,17 @@ pub spec fn keeps_missing(was: Roll, now: Roll) -> Bool {
   }
 }
 
+// Only a newer number takes away the mark `may_be_lost`, and nobody gains it.
+pub spec fn keeps_may_be_lost(was: Roll, now: Roll) -> Bool {
+  every id, after in now.members {
+    if was.members.get(id) is some(before) and before.may_be_lost {
+      after.may_be_lost or after.report.incarnation > before.report.incarnation
+    } else {
+      not after.may_be_lost
+    }
+  }
+}
+
 pub spec fn keeps_probes(was: Roll, now: Roll) -> Bool {
   every id, before in was.members {
     now.members.get(id) is some(after)
@@ -103,6 +114,8 @@ pub fn Roll.missing(self) -> Set<Id> {
 }
 
 pub fn Roll.may_be_lost(self) -> Set<Id> {
+  claim every id: Id { result.has(id) == (@members.get(id)?.may_be_lost == true) }
+
   Set.of(@reports_where(member => member.may_be_lost).map(report => report.id))
 }
 
@@ -224,6 +237,7 @@ pub fn Roll.recall_alerts(edit self, missing: Set<Id>) {
       and now.report == was.report
       and now.age == was.age
       and now.is_alerted == was.is_alerted
+      and now.may_be_lost == was.may_be_lost
       and now.knows_my_status == was.knows_my_status
       and now.is_missing
         == (was.is_missing or (missing.has(id) and was.report.status is :suspected))
@@ -242,7 +256,23 @@ pub fn Roll.recall_alerts(edit self, missing: Set<Id>) {
 }
 
 pub fn Roll.recall_may_be_lost(edit self, suspects: Set<Id>) {
+  claim @members.size == (old @members).size
+  claim every id, now in @members {
+    (old @members).get(id) is some(was)
+      and is_believed_as_before(was, now)
+      and now.age == was.age
+      and now.may_be_lost
+        == (was.may_be_lost or (suspects.has(id) and was.report.status is :suspected))
+  }
+
   for id, edit member in @members {
+    invariant every other, now in @members {
+      (old @members).get(other) is some(was)
+        and now.may_be_lost
+          == (was.may_be_lost
+            or (not _rest.has(other) and suspects.has(other) and was.report.status is :suspected))
+    }
+
     if suspects.has(id) { member.recall_may_be_lost() }
   }
 }

@@ -1,5 +1,6 @@
 // Rules that take many steps, proved for every run of beats and packets. Each function here plays a
 // run on a real handset, and its claim says how that ends. The program doesn't call them.
+import ./free_time { never_goes_back }
 import ./handset { Handset, Reaction, answers_probe, beats_until_suspected }
 import ./member { Member }
 import ./notice { Notice }
@@ -66,6 +67,25 @@ spec fn beats_until_alert(guide: Handset, id: Id) -> Int {
   }
 }
 
+// Plays any events, such as old packets in any order with a clock that jumps about.
+pub fn play(edit handset: Handset, events: [Event]) {
+  claim never_goes_back(old handset.free_time, handset.free_time)
+
+  for event in events {
+    invariant never_goes_back(old handset.free_time, handset.free_time)
+
+    _ = react(edit handset, event)
+  }
+}
+
+fn react(edit handset: Handset, event: Event) -> Reaction {
+  match event {
+    :beat => handset.beat()
+    :packet(packet) => handset.receive(packet)
+    :time(now) => Reaction { notices: handset.set_time(now) }
+  }
+}
+
 pub type Search = unfinished | alerted_after_asking | alerted_without_asking
 
 // Plays events until the guide is alerted about a guest, or stops holding a neighbor to be present.
@@ -90,12 +110,7 @@ pub fn search(edit guide: Handset, lost: Id, neighbor: Id, events: [Event]) -> S
         or guest.age < 50 + neighbor % 10
         or asked_about == guest.report)
 
-    reaction = match event {
-      :beat => guide.beat()
-      :packet(packet) => guide.receive(packet)
-      :time(now) => Reaction { notices: guide.set_time(now) }
-    }
-
+    reaction = react(edit guide, event)
     (guest, helper) = (guide.roll.members[lost].report, guide.roll.members[neighbor].report)
     if helper.status is not :present { break }
     if has_alert(reaction.notices, lost) {

@@ -145,6 +145,17 @@ fn Station.carry_out(edit self, reaction: Reaction) {
 
   claim if succeeds { @shown_missing == (old @handset).roll.missing() }
 
+  // So is free time, which isn't saved as over until every notice has been shown.
+  claim before saver.remember(_, _, offered) {
+    offered.order == (old @handset).free_time.order
+      and offered.may_be_lost == (old @handset).roll.may_be_lost()
+      and (offered.is_on == ((old @handset).free_time.is_on or old @owes_ending)
+        or (offered.is_on == (old @handset).free_time.is_on
+          and Console.line.calls.size == reaction.notices.size))
+  }
+
+  claim if succeeds { @owes_ending == (old @handset).free_time.is_on }
+
   // The handset only gives its word that it holds a report if a restart wouldn't take that back.
   claim before Radio.send(_, _, packet) {
     if packet.body is :ack(answer) and answer.is_caller_known {
