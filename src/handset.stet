@@ -59,6 +59,10 @@ pub type Handset {
   claim every method { never_goes_back(old @free_time, @free_time) }
   claim every method { leaves_out_earlier_suspects(old self, self) }
 
+  // Only a guide on the tour has a count, and only a packet adds to it.
+  claim @count is none or (@me.role is :guide and @me.status is :present)
+  claim every method except [receive, add_to_count] { holds_only_answers(old @count, none, @count) }
+
 // What a handset has to say, to its user and to the other handsets.
 pub data Reaction { notices: List<Notice> = [], messages: List<Message> = [] }
 
@@ -101,6 +105,7 @@ pub fn Handset.new(
   }
 
   _ = handset.learn(known)
+  prove every _, member in handset.roll.members { not member.is_alerted }
   handset.roll.recall_alerts(missing)
   handset.roll.recall_may_be_lost(kept.may_be_lost)
   handset.is_handing_over = handset.own_status() is :handing_over
@@ -228,6 +233,11 @@ pub fn Handset.own_status(self) -> Notice {
 pub fn Handset.receive(edit self, packet: Packet) -> Reaction {
   claim every notice in result.notices { notice is not :missing(_) }
 
+  // A lone guide's count of nobody is over before the packet's news puts anyone on the roll.
+  claim holds_only_answers(old @count, packet, @count)
+  claim names_the_rest(result.notices, old @count, packet, @roll)
+    or result.notices.has(:counted(0, 0))
+
   claim has_heard(packet.order, old @free_time, @free_time)
   claim tells_of_ending(result.notices, old @free_time, self)
 
@@ -353,7 +363,10 @@ pub fn Handset.receive(edit self, packet: Packet) -> Reaction {
     result.messages == [Message { to: call.caller.address, body: :tell(callee) }]
   }
 
-  // The order comes first, since a suspicion that arrives with it may be its doing.
+  // This comes first, so that a packet which begins a count is never an answer to it.
+  @add_to_count(packet)
+
+  // The order comes before the news, since a suspicion that arrives with it may be its doing.
   var notices: List<Notice> = if packet.order is some(order) { @follow(order) } else { [] }
   prove keeps_confirmations(old @roll, @roll) and keeps_beliefs(old self, self)
 
@@ -368,7 +381,7 @@ pub fn Handset.receive(edit self, packet: Packet) -> Reaction {
 
   prove is_only_confirmed_by(packet, old @roll, self) and keeps_missing(old @roll, @roll)
   if @is_handing_over { @end_handover(edit notices) }
-  notices.append(@add_to_count(packet))
+  notices.append(@finish_count())
   Reaction { notices, messages: @replies_to(packet) }
 }
 
@@ -499,6 +512,8 @@ pub fn Handset.beat(edit self) -> Reaction {
         and (old @roll).members.get(guest.id) is some(was)
         and is_overdue(was, old self))
   }
+
+  claim names_the_rest(result.notices, old @count, none, @roll)
 
   // A guide is alerted about everyone who is overdue, and nobody is marked missing in silence.
   claim every id, was in (old @roll).members {

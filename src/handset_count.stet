@@ -2,28 +2,31 @@
 part of handset
 
 pub fn Handset.count_heads(edit self) -> List<Notice> {
+  claim holds_only_answers(none, none, @count) and names_the_rest(result, none, none, @roll)
+  claim every notice in result {
+    if notice is :counted(here, total) { here == 0 and total == 0 }
+  }
+
   if not @me.is_leading() { return [:guides_only] }
   @count = HeadCount.new(@rng.next())
   [Notice.counting] + @finish_count()
 }
 
-// A packet that answers nothing can still end the count, with news of a sign-out.
-fn Handset.add_to_count(edit self, packet: Packet) -> List<Notice> {
-  claim every notice in result { notice is :counted(_, _) | :not_here(_) }
+fn Handset.add_to_count(edit self, packet: Packet) {
   claim @me == old @me and @turns == old @turns and identical(@roll, old @roll)
+  claim holds_only_answers(old @count, packet, @count)
 
-  edit count = @count else return []
+  edit count = @count else return
   if packet.body is :ack(answer) | :relay(answer) and answer.call.caller.id == @me.id {
     count.take_answer(answer.call)
   }
-
-  @finish_count()
 }
 
 // Ends the count and returns its lines, if everyone has answered or its time is up.
 fn Handset.finish_count(edit self) -> List<Notice> {
   claim every notice in result { notice is :counted(_, _) | :not_here(_) }
   claim @me == old @me and @turns == old @turns and identical(@roll, old @roll)
+  claim names_the_rest(result, old @count, none, @roll)
 
   count = @count else return []
   if not count.is_over(@roll) { return [] }

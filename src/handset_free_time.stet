@@ -73,6 +73,10 @@ pub fn Handset.free_time_to_save(self) -> SavedFreeTime {
 fn Handset.follow(edit self, order: Order) -> List<Notice> {
   claim keeps_beliefs(old self, self) and restarts_due_waits(old self, self)
   claim are_about_free_time_or_counts(result)
+  claim every notice in result {
+    if notice is :counted(here, total) { here == 0 and total == 0 }
+  }
+
   claim has_heard(order, old @free_time, @free_time)
   claim tells_of_ending(result, old @free_time, self)
 

@@ -93,6 +93,40 @@ pub spec fn are_about_free_time_or_counts(notices: [Notice]) -> Bool {
   }
 }
 
+// ## Counting heads
+
+// Whether a member has answered with a count's ticket, in this packet or before it.
+spec fn has_answered(id: Id, under_way: HeadCount?, packet: Packet?) -> Bool {
+  count = under_way else return false
+  count.here.has(id)
+    or (packet is some(heard)
+      and heard.body is :ack(answer) | :relay(answer)
+      and answer.call.callee.id == id
+      and answer.call.ticket == count.ticket)
+}
+
+// Whether all who are held to be here have answered this very count.
+pub spec fn holds_only_answers(was: HeadCount?, packet: Packet?, now: HeadCount?) -> Bool {
+  count = now else return true
+  every id in count.here {
+    was?.ticket == count.ticket and has_answered(id, was, packet)
+  }
+}
+
+// Whether a total comes with a line for everyone on the tour who hasn't answered.
+pub spec fn names_the_rest(
+  notices: [Notice],
+  was: HeadCount?,
+  packet: Packet?,
+  roll: Roll,
+) -> Bool {
+  (every notice in notices { notice is not :counted(_, _) }) or every id, member in roll.members {
+    member.report.status is :signed_out
+      or has_answered(id, was, packet)
+      or notices.has(:not_here(member.report))
+  }
+}
+
 // ## When a packet arrives
 
 pub spec fn has_taken_in(handset: Handset, heard: Report) -> Bool {

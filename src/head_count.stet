@@ -33,7 +33,25 @@ pub fn HeadCount.is_over(self, roll: Roll) -> Bool {
 
 // Returns the total, and then those who haven't answered, by name.
 pub fn HeadCount.outcome(self, roll: Roll) -> List<Notice> {
+  claim result.first() is some(:counted(here, total))
+    and total == roll.reports_where(member => member.report.is_on_tour()).size
+    and here == total - (result.size - 1)
+  claim every notice in result {
+    if notice is :counted(here, total) {
+      (here == 0 and total == 0) or any _, member in roll.members { member.report.is_on_tour() }
+    }
+  }
+
+  claim every id, member in roll.members {
+    result.has(:not_here(member.report))
+      == (member.report.status is not :signed_out and not @here.has(id))
+  }
+
   everyone = roll.reports_where(member => member.report.is_on_tour())
+  prove if everyone.size > 0 {
+    roll.report_on(everyone[0].id) == everyone[0] and everyone[0].is_on_tour()
+  }
+
   absent = everyone.filter(member => @awaits(member)).sorted_by(member => member.name[..])
   [Notice.counted(everyone.size - absent.size, everyone.size)]
     + absent.map(member => Notice.not_here(member))
