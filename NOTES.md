@@ -28,7 +28,8 @@
 
 ## Other rules
 - A neighbor reaches a guest "in time" if the answer gets back to the guide within 30 seconds of the
-  guide learning of the suspicion. A guide who can hear nobody is alerted about everybody.
+  guide learning of the suspicion. A guide who can hear nobody is alerted about everybody who
+  isn't excused.
 - Past about 25 handsets in a line, news can take longer than that, and the far end sets off false
   alerts.
 - Someone who signs out where nobody can hear is reported missing. Their handset keeps trying, and
@@ -89,6 +90,6 @@
 - A handset that dies just as it shows the ending shows it again when it starts.
 
 ### Head count
-- Only an answer to the count's own call makes someone here. Not answering it makes nobody a suspect.
+- Only an answer to the count's own call makes someone here. Missing it makes nobody a suspect.
 - The 20 beats are whole ones. Someone who joins meanwhile is called too.
 - `free` doesn't drop a count, and the count at the end of free time replaces one under way.
