@@ -53,6 +53,11 @@ pub fn HeadCount.outcome(self, roll: Roll) -> List<Notice> {
   }
 
   absent = everyone.filter(member => @awaits(member)).sorted_by(member => member.name[..])
-  [Notice.counted(everyone.size - absent.size, everyone.size)]
-    + absent.map(member => Notice.not_here(member))
+  prove every _, member in roll.members {
+    if @awaits(member.report) { absent.has(member.report) }
+  }
+
+  names = absent.map(member => Notice.not_here(member))
+  prove every member in absent { names.has(:not_here(member)) }
+  [Notice.counted(everyone.size - absent.size, everyone.size)] + names
 }
