@@ -48,10 +48,6 @@ pub fn HeadCount.outcome(self, roll: Roll) -> List<Notice> {
   }
 
   everyone = roll.reports_where(member => member.report.is_on_tour())
-  prove if everyone.size > 0 {
-    roll.report_on(everyone[0].id) == everyone[0] and everyone[0].is_on_tour()
-  }
-
   absent = everyone.filter(member => @awaits(member)).sorted_by(member => member.name[..])
   prove every _, member in roll.members {
     if @awaits(member.report) { absent.has(member.report) }

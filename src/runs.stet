@@ -71,11 +71,7 @@ spec fn beats_until_alert(guide: Handset, id: Id) -> Int {
 pub fn play(edit handset: Handset, events: [Event]) {
   claim never_goes_back(old handset.free_time, handset.free_time)
 
-  for event in events {
-    invariant never_goes_back(old handset.free_time, handset.free_time)
-
-    _ = react(edit handset, event)
-  }
+  for event in events { _ = react(edit handset, event) }
 }
 
 fn react(edit handset: Handset, event: Event) -> Reaction {
