@@ -1,19 +1,20 @@
 # Notes
 
 ## Open questions
-1. A handset that missed both a `free` and the `gather` after it can't tell a late packet with that
-   `free` from news. It follows it until it hears of the `gather`, and never past the end that was
-   given. Is that within rule 10? Asking the sender again would narrow the gap, but not close it.
-2. A guide may only hear that free time was extended after its first end has passed. I took "keeps
-   the same people excused" to apply, so whoever was `away` is excused again, unless they've been
-   reported missing or the handset has restarted since it showed the ending. Or should they count as
-   "already suspected", and set off alerts?
+1. What if a dismissed handset isn't dead? Its user never typed `leave`, and believes that they're
+   being watched. So for rule 4, it comes back by itself once it's in range, and the others see
+   `joined`. Or should it stay out until its user types `join`?
+2. A handset may give a newer number just before it dies, which the guide only hears after dismissing
+   it. That can't be told from a return, so the guide sees `joined`, is alerted again and has to
+   dismiss it again. Is that acceptable?
 
 ## Rules that must always hold
 1. If I answer the guide, or a neighbor who tries me for the guide, I don't set off an alert.
 2. Once I'm suspected, only a newer incarnation number clears me. No late or repeated packet does.
-3. Once I've signed out, I'm not reported missing.
-4. If I'm lost, the guide is told, even if the guide's handset restarts meanwhile.
+   A guide's dismissal ends the search, but never makes me look present.
+3. Once I've signed out or been dismissed, I'm not reported missing.
+4. If I'm lost, the guide is told, even if the guide's handset restarts meanwhile, unless a guide
+   has dismissed me.
 5. Only my handset raises my number, and it never goes back, even after a restart.
 6. Nobody outside the tour can speak for me.
 7. Guide or guest, my handset only says "you are signed out" once a guide has confirmed it, unless
@@ -21,10 +22,12 @@
 8. Once I've been told that someone is missing, they stay missing on my roll until I'm told that
    they're found or signed out, even if my handset restarts on a working disk.
 9. Free time only puts an alert off. While I'm excused I set off none, and if I don't come back the
-   guide is told, whatever restarts.
+   guide is told as in rule 4, whatever restarts.
 10. No late or repeated packet stretches a free time past the end that a guide gave, or brings back
-    one that has ended or been replaced.
+    one that has ended or been replaced on my handset.
 11. I'm only counted as here if I answered after that count began.
+12. Only a guide on the tour can dismiss anyone, and only those whom they named.
+13. A dismissal that I've been shown outlasts a restart of my handset, on a working disk.
 
 ## Other rules
 - A neighbor reaches a guest "in time" if the answer gets back to the guide within 30 seconds of the
@@ -44,10 +47,10 @@
   they're back on it, and are reported missing when they go.
 - Two handsets with copies of one data folder are one member, and both are confirmed.
 - Switching a handset off isn't signing out, since a flat battery does that too. Only `leave` is.
-- A tour has room for 250 handsets, counting those that have signed out. Each handset says when its
-  roll is full, and a guest who doesn't fit on the guide's is never confirmed.
+- A tour has room for 250 handsets, counting those that have signed out or been dismissed. Each
+  handset says when its roll is full, and a guest who doesn't fit on the guide's is never confirmed.
 - A handset is known by a random id in its data folder, so two guests may share a name. One that
-  loses its folder joins as someone new, and its old self is reported missing.
+  loses its folder joins as someone new, and its old self is reported missing unless dismissed.
 - A guide who loses their folder gets the roll back from the guests who ping their address. If they
   had signed out, the guests don't, so they need `--join`.
 - A guide and a guest who have each come back without the other hearing find each other by chance.
@@ -79,9 +82,13 @@
 ### Free time
 - Of two orders, the one that was given later by the clock wins, whether it's `free` or `gather`. A
   tie goes to the higher id. If the winner's time is already up, it ends the other's free time.
+- A handset that missed both a `free` and the `gather` after it follows a late packet with that
+  `free` until it hears of the `gather`, and never past the end that was given.
 - A guide excuses all but those whom they held as suspected or missing before they heard of it. A
   suspicion that comes in the same packet is excused, and so is anyone first heard of later.
 - A suspicion with a newer number doesn't clear anyone, so it doesn't excuse them either.
+- A guide who only hears of an extension after the first end excuses again whoever was `away`,
+  unless they've been reported missing or the handset has restarted since it showed the ending.
 - A `free` after the end is a new free time, so it doesn't excuse those who are still being sought.
 - The 60 beats of search after free time are whole ones, so the alert comes on the 61st.
 - Only a guide on the tour sees `away`. Everyone else's `roll` still says `suspected`.
@@ -93,3 +100,11 @@
 - Only an answer to the count's own call makes someone here. Missing it makes nobody a suspect.
 - The 20 beats are whole ones. Someone who joins meanwhile is called too.
 - `free` doesn't drop a count, and the count at the end of free time replaces one under way.
+
+### Dismissal
+- A dismissal is of the number that the guide holds. Only a newer number undoes it, and a dismissed
+  handset gives one when it restarts or hears of the dismissal. It shows its user nothing about it.
+- Whoever hears of a dismissal takes it, even if they hold that member to be present.
+- A handset that first hears of a member after their dismissal lists them, but shows no line.
+- Spaces around the name are dropped, so a name that begins or ends with one needs its address.
+- If what's typed is one member's name and another's name and address, those are matches that differ.
