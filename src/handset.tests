@@ -207,3 +207,23 @@ test "a guest stays missing on a handset that starts again signed out, or as a g
   expect notices_of(edit handset, sample(2, :suspected, 1)).is_empty()
   expect notices_of(edit handset, sample(2, :present, 2)) == [:found(sample(2, :present, 2))]
 }
+
+fn hear_of(edit handset: Handset, news: Report) -> List<Notice> {
+  handset.receive(Packet { sender: sample(9, :signed_out), body: :tell(news) }).notices
+}
+
+test "news of a dismissal is shown once and ends the search, and only a newer number undoes it" {
+  var guide = handset_of(sample(0), [sample(1)])
+  for _ in 0..each(0, 2, 10, 100) { _ = guide.beat() }
+  expect hear_of(edit guide, sample(1, :dismissed)) == [:signed_out(sample(1, :dismissed))]
+  for status in Status.all { expect hear_of(edit guide, sample(1, status)).is_empty() }
+  for _ in 0..100 { expect guide.beat() == Reaction {} }
+  expect hear_of(edit guide, sample(1, :present, 1)) == [:joined(sample(1, :present, 1))]
+}
+
+// A handset whose disk lost a sign-out starts again with that sign-out's number.
+test "a late sign-out with a suspect's number doesn't pass for a dismissal" {
+  var guide = handset_of(sample(0), [sample(1, :suspected, 1)])
+  expect hear_of(edit guide, sample(1, :signed_out, 1)).is_empty()
+  expect guide.roll.report_on(1) == sample(1, :suspected, 1)
+}

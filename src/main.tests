@@ -192,7 +192,7 @@ test "a gather outlasts a power loss, so an old packet can't bring back free tim
 test "a full roll outlasts a power loss, with every number, suspicion and sign-out" {
   with_handset(() => {
     me = own_report()
-    others = List.filled_by(248, i => sample(u8(i + 2), Status.all[i % 3], incarnation: i))
+    others = List.filled_by(248, i => sample(u8(i + 2), Status.all[i % 4], incarnation: i))
     for other in others { _ = send(signed(:tell(other))) }
     power_loss()
     start([])

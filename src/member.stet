@@ -70,10 +70,10 @@ pub fn Member.hear(edit self, report: Report) -> Notice? {
 
 fn Member.notice_of(self, change: Report) -> Notice? {
   match (@report.is_on_tour(), change.status) {
-    (true, :signed_out) => :signed_out(change)
+    (true, :signed_out | :dismissed) => :signed_out(change)
     (false, :present | :suspected) => :joined(change)
     (true, :present) if @is_missing => :found(change)
-    (true, :present | :suspected) | (false, :signed_out) => none
+    (true, :present | :suspected) | (false, :signed_out | :dismissed) => none
   }
 }
 

@@ -11,7 +11,10 @@ pub type Id = u64
 pub type Name = Text where 1 <= it.size <= 32, "must be 1 to 32 bytes"
 pub type Incarnation = Int where 0 <= it <= max_incarnation
 pub type Role = guest | guide
-pub type Status = present | suspected | signed_out
+
+// A guide can't raise a member's number, so a dismissal has to win without one. It's kept apart
+// from the member's own sign-out, since a late packet with that mustn't end a search.
+pub type Status = present | suspected | signed_out | dismissed
 
 pub data Report is Bytes {
   id: Id,
@@ -30,7 +33,7 @@ pub spec fn may_become(was: Report, now: Report) -> Bool {
     or (now.incarnation == was.incarnation and was.status is :present and now.status is :suspected)
 }
 
-pub fn Report.is_on_tour(self) -> Bool { @status is not :signed_out }
+pub fn Report.is_on_tour(self) -> Bool { @status is :present | :suspected }
 
 pub fn Report.is_leading(self) -> Bool { @role is :guide and @is_on_tour() }
 
@@ -40,14 +43,16 @@ pub fn Report.raised_above(self, number: Incarnation) -> Report? {
 }
 
 // Whether this report replaces another about the same member. A higher number always does. With the
-// same number, the only change is from present to suspected.
+// same number, the only changes are from present to suspected, and from either to dismissed.
 pub fn Report.supersedes(self, held: Report) -> Bool {
   if @incarnation != held.incarnation { return @incarnation > held.incarnation }
-  @status is :suspected and held.status is :present
+  (@status is :suspected and held.status is :present)
+    or (@status is :dismissed and held.is_on_tour())
 }
 
 // Returns a handset's own report once it has heard a rumor about itself. It outbids any rumor that
-// is wrong and not yet out of date: a suspicion, or a number that it announced and failed to save.
+// is wrong and not yet out of date: a suspicion, a dismissal, or a number that it announced and
+// failed to save.
 pub fn Report.correcting(self, rumor: Report) -> Report {
   if rumor == self or rumor.incarnation < @incarnation { return self }
   @raised_above(rumor.incarnation) else self

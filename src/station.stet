@@ -121,6 +121,8 @@ fn print_roll(handset: Handset) {
       "missing"
     } else if handset.is_away(member) {
       "away"
+    } else if member.report.status is :dismissed {
+      "signed_out"
     } else {
       member.report.status.name
     }
