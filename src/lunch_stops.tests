@@ -1,10 +1,9 @@
 // Free time and head counts, with the real main on several simulated machines.
 import tasks
-import server/scenarios {
-  DiskFault, HostProcess, becomes_true, heal_network, host, partition, wait,
-}
+import server/scenarios { DiskFault, HostProcess, becomes_true, heal_network, host, wait }
 import ./machines {
-  address_of, label, restart_gail, says, standing, start_on, switch_on, with_machines,
+  about, address_of, cut_off, guides_only, label, reply, restart_gail, says, set_off, standing,
+  start_on, switch_on, with_machines,
 }
 
 with scenarios
@@ -12,25 +11,6 @@ with scenarios
 const over = "free time is over"
 const go_back = "free time is over: go back to the guide"
 const counting = "counting heads"
-const guides_only = "nothing changed: only a guide on the tour can do that"
-
-// Starts the guides Gail and Hal, and the guests Ann and Bo, and returns them once all are
-// confirmed.
-fn set_off() -> (HostProcess, HostProcess, HostProcess, HostProcess) {
-  (gail, bo, ann) = (switch_on("gail"), switch_on("bo"), switch_on("ann"))
-  hal = start_on("hal", "--name hal --data data --guide --join {address_of("gail")}")
-  for handset in [gail, ann, bo] { expect says(handset, "confirmed by {label("hal")}") }
-  for handset in [hal, ann, bo] { expect says(handset, "confirmed by {label("gail")}") }
-  (gail, hal, ann, bo)
-}
-
-// Types a command, and returns what the handset prints at once.
-fn reply(handset: HostProcess, command: Str) -> Text {
-  before = handset.stdout().size
-  handset.type_text("{command}\n")
-  wait(50ms)
-  handset.stdout()[before..].trim()
-}
 
 // Returns a handset's lines about free time, counts and alerts.
 fn story(handset: HostProcess) -> List<Text> {
@@ -40,8 +20,6 @@ fn story(handset: HostProcess) -> List<Text> {
     .filter(line => words.any(word => line.starts_with(word)))
     .map(line => copy line)
 }
-
-fn about(words: Str, name: Str) -> Text { "{words} {label(name).trim()}" }
 
 fn time_left(time: Str, giver: Str = "gail") -> Text {
   about("free time: {time} left, given by", giver)
@@ -144,10 +122,6 @@ test "when two guides give orders at the same moment, everyone settles on one" {
 }
 
 // ## Who is excused
-
-fn cut_off(names: [Str]) {
-  for name in names { partition([host(name)]) }
-}
 
 test "a tour that scatters and is back in time sets off no alert, and is all counted" {
   with_machines(() => {

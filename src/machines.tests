@@ -1,6 +1,8 @@
 // Helpers for tests that run the real main on several simulated machines at once.
-import server/scenarios { HostProcess, becomes_true, host, wait }
+import server/scenarios { HostProcess, becomes_true, host, partition, wait }
 import ./main
+
+pub const guides_only = "nothing changed: only a guide on the tour can do that"
 
 pub fn with_machines(scene: fn()) { scenarios.run(main.main, autostart: false, scene) }
 
@@ -50,4 +52,28 @@ pub fn standing(handset: HostProcess, name: Str) -> Text? {
   handset.type_text("roll\n")
   wait(100ms)
   named_in(handset, "roll").filter_map(line => copy try line.strip_suffix(" {label(name)}")).last()
+}
+
+// Starts the guides Gail and Hal, and the guests Ann and Bo, and returns them once all are
+// confirmed.
+pub fn set_off() -> (HostProcess, HostProcess, HostProcess, HostProcess) {
+  (gail, bo, ann) = (switch_on("gail"), switch_on("bo"), switch_on("ann"))
+  hal = start_on("hal", "--name hal --data data --guide --join {address_of("gail")}")
+  for handset in [gail, ann, bo] { expect says(handset, "confirmed by {label("hal")}") }
+  for handset in [hal, ann, bo] { expect says(handset, "confirmed by {label("gail")}") }
+  (gail, hal, ann, bo)
+}
+
+// Types a command, and returns what the handset prints at once.
+pub fn reply(handset: HostProcess, command: Str) -> Text {
+  before = handset.stdout().size
+  handset.type_text("{command}\n")
+  wait(50ms)
+  handset.stdout()[before..].trim()
+}
+
+pub fn about(words: Str, name: Str) -> Text { "{words} {label(name).trim()}" }
+
+pub fn cut_off(names: [Str]) {
+  for name in names { partition([host(name)]) }
 }
