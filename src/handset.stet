@@ -1,14 +1,14 @@
 // The protocol, as one handset follows it. Nothing here waits or reads a clock, so tests can run a
 // whole tour in memory. Time passes in beats, and the station calls `beat` for each. Only free time
 // goes by the clock, which the station reads for it.
-part handset_count, handset_free_time, handset_terms
+part handset_count, handset_dismissal, handset_free_time, handset_terms
 
 import addr
 import random
 import ./free_time { FreeTime, Length, Order, SavedFreeTime, has_heard, never_goes_back }
 import ./head_count { HeadCount }
 import ./member { Member, Probe }
-import ./notice { Notice }
+import ./notice { Notice, is_named }
 import ./packet { Answer, Body, Call, Message, Packet, Ticket }
 import ./report { Id, Report, Status, max_incarnation }
 import ./roll {

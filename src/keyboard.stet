@@ -7,7 +7,8 @@ import ./free_time { Length }
 const max_line_size = 256
 
 // A `free` with a bad length is still a command, since a guest is refused for another reason first.
-pub type Command = leave | join | roll | free(Length?) | gather | count
+// So is a `dismiss` with no name.
+pub type Command = leave | join | roll | free(Length?) | gather | count | dismiss(who: Text)
 
 pub type Keyboard { lines: streams.LineReader, has_ended: Bool = false }
 
@@ -38,13 +39,13 @@ pub fn Keyboard.commands(edit self, take input: Stdin.read) -> List<Command?> {
     }
 
     if not has_line { return commands }
-    line = @lines.line().trim().lower_ascii().utf8_lossy()
+    line = @lines.line().trim().utf8_lossy()
     if not line.is_empty() { commands.push(parse_command(line)) }
   }
 }
 
 fn parse_command(line: Str) -> Command? {
-  match line.words().list() {
+  match line.lower_ascii().words().list() {
     ["leave"] => :leave
     ["join"] => :join
     ["roll"] => :roll
@@ -52,8 +53,14 @@ fn parse_command(line: Str) -> Command? {
     ["free", ..] => :free(none)
     ["gather"] => :gather
     ["count"] => :count
+    ["dismiss", ..] => :dismiss(after_first_word(line))
     else => none
   }
+}
+
+fn after_first_word(line: Str) -> Str {
+  word = line.words().first() else return ""
+  line.trim_start().trim_prefix(word).trim()
 }
 
 fn parse_length(word: Str) -> Length? {

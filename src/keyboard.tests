@@ -9,6 +9,13 @@ test parse_command {
   "free 14400s"  => :free(240m)
 }
 
+test "a name keeps its capitals and inner spaces" {
+  expect parse_command("DISMISS \t Mary  Lou") == :dismiss("Mary  Lou")
+  expect parse_command("dismiss dismiss") == :dismiss("dismiss")
+  expect parse_command("dismiss") == :dismiss("") and parse_command("dismissAnn") is none
+  expect parse_command("FREE 5M") == :free(5m)
+}
+
 test "a length is one whole number and its unit" {
   length = each("m", "+5m", "5 m", "5ms", "1h", "1m30s", "5m 5m", "1_0s", "５m", "5é")
   expect parse_command("free {length}") == :free(none)

@@ -33,6 +33,11 @@ pub type Notice =
   | counted(here: Int, total: Int)
   | not_here(Report)
 
+  // These refuse a dismissal.
+  | no_name
+  | no_match
+  | several_matches
+
 pub Notice is Shown {
   fn text(self) -> LogLine {
     match self {
@@ -60,6 +65,9 @@ pub Notice is Shown {
       :counting => "counting heads"
       :counted(here, total) => "count: {here} of {total} here"
       :not_here(member) => "count: not here {label(member)}"
+      :no_name => "nothing changed: give a name, as in dismiss Ann"
+      :no_match => "nothing changed: nobody by that name is suspected, away or missing"
+      :several_matches => "nothing changed: give the name and address as roll shows them"
     }
   }
 }
@@ -71,3 +79,5 @@ fn minutes_and_seconds(time: Duration) -> LogLine {
 
 // Two guests may share a name, so the address goes with it.
 pub fn label(member: Report) -> LogLine { "{member.name} at {member.address}" }
+
+pub fn is_named(member: Report, who: Str) -> Bool { who == member.name or who == "{label(member)}" }

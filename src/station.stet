@@ -103,8 +103,10 @@ fn Station.obey(edit self, command: Command?) {
     some(:free(length)) => @handset.give_free_time(length)
     some(:gather) => @handset.gather()
     some(:count) => @handset.count_heads()
+    some(:dismiss(who)) => @handset.dismiss(who)
     some(:roll) => return print_roll(@handset)
-    none => return Console.line("the commands are roll, leave, join, free, gather and count")
+    none =>
+      return Console.line("the commands are roll, leave, join, free, gather, count and dismiss")
   }
 
   is_new_order = @handset.free_time.order != last_order

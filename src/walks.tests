@@ -144,7 +144,7 @@ test "a handset carries on after bad commands, and after its input ends" {
     wait(1s)
     ann.type_text("LL")
     ann.close_input()
-    help = "the commands are roll, leave, join, free, gather and count\n"
+    help = "the commands are roll, leave, join, free, gather, count and dismiss\n"
     expect says(ann, "{help}{help}nothing changed: you have already done that\nroll: 2 besides you")
     expect not says(gail, "MISSING", 40s)
   })

@@ -1,0 +1,189 @@
+// Dismissing a dead handset, with the real main on several simulated machines.
+import server/scenarios { HostProcess, becomes_true, host, wait }
+import ./machines {
+  about, address_of, cut_off, guides_only, label, label_at, named_in, reply, restart_gail, says,
+  set_off, standing, start_on, switch_on, with_machines,
+}
+
+with scenarios
+
+const no_match = "nothing changed: nobody by that name is suspected, away or missing"
+const several_matches = "nothing changed: give the name and address as roll shows them"
+
+// Returns once the guides have been alerted.
+fn lose_ann(guides: [HostProcess]) {
+  host("ann").power_loss()
+  for guide in guides { expect says(guide, about("MISSING:", "ann"), 40s) }
+}
+
+fn switch_on_hal() -> HostProcess {
+  start_on("hal", "--name hal --data data --guide --join {address_of("gail")}")
+}
+
+fn join_as(name: Str, machine: Str) {
+  guest = start_on(machine, "--name '{name}' --data data --join {address_of("gail")}")
+  expect says(guest, "confirmed by {label("gail")}")
+}
+
+// Types `roll`, and returns the words that it gives for all who have Ann's name and address,
+// sorted.
+fn standings_of_ann(handset: HostProcess) -> Text {
+  reply(handset, "roll")
+    .lines()
+    .filter_map(line => copy try line.trim_prefix("roll: ").strip_suffix(about("", "ann")))
+    .sorted()
+    .join(" ")
+}
+
+test "a dismissed guest is signed out for everyone, isn't counted, and stays out across a restart" {
+  with_machines(() => {
+    (gail, hal, _, bo) = set_off()
+    lose_ann([gail, hal])
+    expect reply(gail, "dismiss ann") == about("signed out:", "ann")
+    wait(5s)
+    for handset in [gail, hal, bo] {
+      expect named_in(handset, "signed out") == [label("ann")]
+      expect standing(handset, "ann") == "signed_out"
+    }
+
+    hal.type_text("count\n")
+    expect says(hal, "count: 2 of 2 here", 1s)
+
+    cut_off(["gail"])
+    restarted = restart_gail()
+    expect standing(restarted, "ann") == "signed_out"
+    expect not says(restarted, about("MISSING:", "ann"), 40s)
+  })
+}
+
+test "dead handsets with one name and address are dismissed together, and their spare isn't" {
+  with_machines(() => {
+    (gail, _, _, _) = set_off()
+    dead = each(1, 2)
+    for spare in 0..dead {
+      host("ann").power_loss()
+      expect says(switch_on("ann", folder: "spare{spare}"), "confirmed by {label("gail")}")
+    }
+
+    expect becomes_true(40s, () => named_in(gail, "MISSING").size == dead)
+    gail.type_text("count\n")
+    expect says(gail, "count: 3 of {3 + dead} here", 12s)
+
+    _ = reply(gail, "dismiss ann")
+    expect named_in(gail, "signed out") == List.filled(dead, label("ann"))
+    expect standings_of_ann(gail) == "present{" signed_out".repeat(dead)}"
+    gail.type_text("count\n")
+    expect says(gail, "count: 3 of 3 here", 1s) and reply(gail, "dismiss ann") == no_match
+  })
+}
+
+test "a guest who is dismissed while away is left out at the end of free time" {
+  with_machines(() => {
+    (gail, hal, _, bo) = set_off()
+    _ = reply(gail, "free 5m")
+    host("ann").power_loss()
+    expect becomes_true(10s, () => standing(gail, "ann") == "away")
+    expect reply(gail, "dismiss ann") == about("signed out:", "ann")
+    wait(4m)
+    for guide in [gail, hal] { expect reply(guide, "roll").contains("free time: 0m ") }
+    wait(2m)
+    for guide in [gail, hal] { expect named_in(guide, "count") == ["2 of 2 here\n"] }
+    for handset in [gail, hal, bo] { expect named_in(handset, "MISSING").is_empty() }
+  })
+}
+
+test "a dismissal ends each count that was only waiting for that guest" {
+  with_machines(() => {
+    (gail, hal, _, _) = set_off()
+    lose_ann([gail, hal])
+    for guide in [gail, hal] { guide.type_text("count\n") }
+    wait(2500ms)
+    ending = "signed out: {label("ann")}count: 2 of 2 here"
+    expect reply(gail, "dismiss ann") == ending and says(hal, ending, 1s)
+  })
+}
+
+test "namesakes are told apart by address, and a name has to be whole and have its capitals" {
+  with_machines(() => {
+    (gail, _, _, _) = set_off()
+    for machine in ["one", "two"] { join_as("Mary Lou", machine) }
+    for machine in ["one", "two"] { host(machine).power_loss() }
+    expect becomes_true(40s, () => named_in(gail, "MISSING").size == 2)
+
+    (one, two) = (label_at("Mary Lou", "one"), label_at("Mary Lou", "two"))
+    expect reply(gail, "dismiss Mary Lou") == several_matches
+    for who in ["Mary", "mary lou", "Mary  Lou", `"Mary Lou"`] {
+      expect reply(gail, "dismiss {who}") == no_match
+    }
+
+    expect reply(gail, "dismiss Mary Lou at {address_of("two")}") == no_match
+    expect reply(gail, "dismiss {two.trim()}") == "signed out: {two.trim()}"
+    gail.type_text("roll\n")
+    expect says(gail, "roll: missing {one}") and says(gail, "roll: signed_out {two}")
+    expect reply(gail, "DISMISS Mary Lou") == "signed out: {one.trim()}"
+  })
+}
+
+test "any name and address can be typed back as the roll shows them" {
+  with_machines(() => {
+    gail = switch_on("gail")
+    names: List<Text> = [" Ann ", `A "B" \ C`, "Zoë at 李", "a\tb", "\u{1b}".repeat(32)]
+    for at, name in names {
+      join_as(name, "guest{at}")
+      host("guest{at}").power_loss()
+    }
+
+    wait(10s)
+    _ = reply(gail, "roll")
+    shown = named_in(gail, "roll").filter_map(line => copy try line.strip_prefix("suspected "))
+    for who in shown { _ = reply(gail, "dismiss {who}") }
+    expect shown.size == names.size and named_in(gail, "signed out") == shown
+  })
+}
+
+test "a guide whose handset was off hears of a dismissal from a guest, and isn't alerted again" {
+  with_machines(() => {
+    (gail, hal, _, _) = set_off()
+    lose_ann([gail, hal])
+    host("hal").power_loss()
+    _ = reply(gail, "dismiss ann")
+    wait(2m)
+    host("gail").block_traffic_to(host("hal"))
+    host("hal").block_traffic_to(host("gail"))
+    restarted = switch_on_hal()
+    wait(40s)
+    expect named_in(restarted, "signed out") == [label("ann")]
+    expect named_in(restarted, "MISSING").is_empty()
+  })
+}
+
+test "a guide who is dismissed while suspected sets off no alert, and isn't waited for" {
+  with_machines(() => {
+    (gail, _, _, _) = set_off()
+    host("hal").power_loss()
+    expect becomes_true(10s, () => standing(gail, "hal") == "suspected")
+    expect reply(gail, "dismiss hal") == about("signed out:", "hal")
+    expect not says(gail, "MISSING", 1m)
+    expect reply(gail, "leave") == "you are signed out: alerts are off until you type join"
+  })
+}
+
+test "only a guide on the tour can dismiss, and only a suspect whom they name" {
+  with_machines(() => {
+    (gail, hal, _, bo) = set_off()
+    expect reply(gail, "dismiss") == "nothing changed: give a name, as in dismiss Ann"
+    for name in ["zed", "bo", "gail"] { expect reply(gail, "dismiss {name}") == no_match }
+
+    lose_ann([gail, hal])
+    hal.type_text("leave\n")
+    expect says(hal, "you are signed out")
+    for handset in [bo, hal] {
+      for command in ["dismiss", "dismiss ann"] { expect reply(handset, command) == guides_only }
+    }
+
+    wait(5s)
+    expect standing(gail, "ann") == "missing"
+    expect reply(gail, "dismissed")
+      == "the commands are roll, leave, join, free, gather, count and dismiss"
+  })
+}
