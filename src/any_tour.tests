@@ -18,6 +18,7 @@ type Step =
   | join(Who)
   | restart(Who)
   | replay
+  | dismiss(Who, Who)
 
 type Steps = List<Step> where it.size <= 16
 
@@ -39,6 +40,7 @@ fn after_steps(steps: [Step], seed: u64) -> Tour {
       :join(who) => tour.rejoin(Int(who))
       :restart(who) => tour.restart(Int(who), tour.handsets[Int(who)].me.role)
       :replay => tour.replay()
+      :dismiss(who, other) => tour.dismiss(Int(who), Int(other))
     }
 
     tour.run(1)
@@ -77,6 +79,28 @@ test "once the network works, each guide has the truth, and is alerted about jus
   lost: Who,
   seed: u64,
 ) {
+  expect_recovery(steps, lost, seed)
+}
+
+test "so it is after dismissals of handsets that weren't dead, even of both guides' by each other" (
+  steps: Steps,
+  lost: Who,
+  seed: u64,
+) {
+  mistakes: List<Step> = [
+    :lose(:ann),
+    :lose(:gus),
+    :walk(20),
+    :dismiss(:gail, :ann),
+    :dismiss(:gail, :gus),
+    :dismiss(:gus, :gail),
+    :dismiss(:gus, :bo),
+  ]
+  expect after_steps(mistakes, seed).status(Int(Who.ann)) == :dismissed
+  expect_recovery(mistakes + steps, lost, seed)
+}
+
+fn expect_recovery(steps: [Step], lost: Who, seed: u64) {
   var tour = after_steps(steps, seed)
   tour.heal()
   (tour.loss_percent, tour.repeat_percent, tour.max_delay) = (0, 0, 0)
@@ -200,4 +224,22 @@ test "after a break, every guide watches all who came back, whoever they held as
 test "two parties with two guides each become one tour again" (seed: u64) {
   parties: List<Party> = [:cafe, :cafe, :market, :market]
   expect_reunion(parties.map(party => Person { role: :guide, party, plan: :comes_back }), seed)
+}
+
+// Neither pings the other, and the news on a packet is nearly all about those who have gone home.
+test "a hello brings back two guides who have dismissed each other" (seed: u64) {
+  var tour = Tour.new(guides, seed)
+  (gail, gus) = (sample(0), Report { ..sample(1), role: :guide })
+  gone = List.filled_by(248, i => sample(u8(i + 2), :signed_out))
+  tour.handsets = [
+    Handset.new(gail, gone + [Report { ..gus, status: :dismissed }], seed),
+    Handset.new(gus, gone + [Report { ..gail, status: :dismissed }], seed),
+  ]
+  for guide in 0..guides {
+    for guest in gone { tour.cut(guide, Int(guest.id)) }
+  }
+
+  // Each in turn takes a beat to hear of their dismissal, and another to announce a new number.
+  tour.run(4)
+  expect tour.status(1, seen_by: 0) == :present and tour.status(0, seen_by: 1) == :present
 }

@@ -1,5 +1,5 @@
 // Dismissing a dead handset, with the real main on several simulated machines.
-import server/scenarios { HostProcess, becomes_true, host, wait }
+import server/scenarios { HostProcess, becomes_true, heal_network, host, wait }
 import ./machines {
   about, address_of, cut_off, guides_only, label, label_at, named_in, reply, restart_gail, says,
   set_off, standing, start_on, switch_on, with_machines,
@@ -185,5 +185,26 @@ test "only a guide on the tour can dismiss, and only a suspect whom they name" {
     expect standing(gail, "ann") == "missing"
     expect reply(gail, "dismissed")
       == "the commands are roll, leave, join, free, gather, count and dismiss"
+  })
+}
+
+test "a dismissed handset that was only out of range, or off, comes back and is watched again" {
+  with_machines(() => {
+    (gail, hal, _, _) = set_off()
+    cut_off(["ann"])
+    wait(10s)
+    expect reply(gail, "dismiss ann") == about("signed out:", "ann") and says(hal, "signed out")
+    if each(false, true) {
+      host("ann").power_loss()
+      _ = switch_on("ann")
+    }
+
+    heal_network()
+    wait(5s)
+    for guide in [gail, hal] {
+      expect named_in(guide, "joined").count(it => it == label("ann")) == 2
+    }
+
+    lose_ann([gail, hal])
   })
 }

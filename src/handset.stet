@@ -468,7 +468,8 @@ fn Handset.take_answer(edit self, answer: Answer) -> Notice? {
 fn Handset.replies_to(self, packet: Packet) -> List<Message> {
   sender = packet.sender.address
   match packet.body {
-    :hello => @guides().map(guide => Message { to: sender, body: :tell(guide) })
+    :hello =>
+      @greeting_for(packet.sender.id).map(report => Message { to: sender, body: :tell(report) })
     :ask(call) => @help_with(call)
 
     // A ping for someone else may be for the last handset that had this address.
@@ -490,7 +491,12 @@ fn Handset.help_with(self, call: Call) -> List<Message> {
   if latest.incarnation > call.callee.incarnation { [ping, tell] } else { [ping] }
 }
 
-fn Handset.guides(self) -> List<Report> { @reports().filter(report => report.is_leading()) }
+// A hello is answered with the guides, and with any dismissal of its sender. Two guides who have
+// dismissed each other exchange nothing else.
+fn Handset.greeting_for(self, sender: Id) -> List<Report> {
+  @reports()
+    .filter(report => report.is_leading() or (report.id == sender and report.status is :dismissed))
+}
 
 // The caller is told what's believed of them, in case they're suspected and don't know it.
 fn Handset.answer(self, call: Call) -> Answer {

@@ -86,6 +86,11 @@ pub fn Tour.count_heads(edit self, member: Int) {
   @carry_out(member, Reaction { notices })
 }
 
+pub fn Tour.dismiss(edit self, member: Int, other: Int) {
+  notices = @handsets[member].dismiss(sample(u8(other)).name)
+  @carry_out(member, Reaction { notices })
+}
+
 // In every tour, it has to be safe to switch off on reading "you are signed out".
 fn Tour.note_own_line(edit self, member: Int, notice: Notice) {
   line = "{notice.text()}"
