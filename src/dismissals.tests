@@ -1,8 +1,9 @@
 // Dismissing a dead handset, with the real main on several simulated machines.
-import server/scenarios { HostProcess, becomes_true, heal_network, host, wait }
+import tasks
+import server/scenarios { DiskFault, HostProcess, becomes_true, heal_network, host, wait }
 import ./machines {
   about, address_of, cut_off, guides_only, label, label_at, named_in, reply, restart_gail, says,
-  set_off, standing, start_on, switch_on, with_machines,
+  set_off, standing, start_on, switch_on, wait_until_said, with_machines,
 }
 
 with scenarios
@@ -206,5 +207,68 @@ test "a dismissed handset that was only out of range, or off, comes back and is 
     }
 
     lose_ann([gail, hal])
+  })
+}
+
+test "when two guides dismiss a guest at the same moment, everyone is shown it once" {
+  with_machines(() => {
+    (gail, hal, _, bo) = set_off()
+    host("ann").power_loss()
+    wait(10s)
+    simulate(only: [], () => {
+      _ = tasks.map([gail, hal], guide => guide.type_text("dismiss ann\n"))
+      wait(3s)
+    })
+
+    for handset in [gail, hal, bo] { expect named_in(handset, "signed out") == [label("ann")] }
+  })
+}
+
+// ## Restarts
+
+test "a dismissal is on a guide's or a guest's disk by the time it's shown, even a sluggish one" {
+  with_machines(() => {
+    (gail, _, _, bo) = set_off()
+    lose_ann([gail])
+    name = each("gail", "bo")
+    host(name).set_disk_fault(each(DiskFault.ok, :slow(800ms)))
+    gail.type_text("dismiss ann\n")
+    wait_until_said(if name == "gail" { gail } else { bo }, "signed out")
+    host(name).power_loss()
+    host(name).set_disk_fault(:ok)
+    cut_off([name])
+    expect standing(switch_on(name), "ann") == "signed_out"
+  })
+}
+
+test "whenever the guide's handset crashes, a guest is either shown as dismissed or still missing" {
+  set_time_limit(120s)
+  with_machines(() => {
+    (gail, ann) = (switch_on("gail"), switch_on("ann"))
+    expect says(ann, "you are on the tour")
+    lose_ann([gail])
+    simulate(only: [:crash, :power_loss], () => {
+      gail.type_text("dismiss ann\n")
+      wait(1s)
+    })
+
+    restarted = restart_gail()
+    word = standing(restarted, "ann")
+    was_shown = [gail, restarted].any(run => named_in(run, "signed out").has(label("ann")))
+    expect word == if was_shown { "signed_out" } else { "missing" }
+  })
+}
+
+test "a dismissal works on a bad disk, and is saved once the disk works again" {
+  with_machines(() => {
+    (gail, hal, _, _) = set_off()
+    lose_ann([gail])
+    host("gail").set_disk_fault(each(DiskFault.full, :error, :slow(3s)))
+    gail.type_text("dismiss ann\n")
+    for guide in [gail, hal] { expect says(guide, about("signed out:", "ann"), 3s) }
+    host("gail").set_disk_fault(:ok)
+    wait(15s)
+    cut_off(["gail"])
+    expect standing(restart_gail(), "ann") == "signed_out"
   })
 }

@@ -63,7 +63,7 @@ def named_in(prefix):
 
 
 def take_free_time(wanderers):
-    """They're away for longer than an alert takes, and every other one comes back."""
+    """They're away for longer than an alert takes, and every other one comes back. Returns the rest."""
     on_tour = SIZE - 2
     running[0].stdin.write(b"count\n")
     wait_for(0, f"count: {on_tour} of {on_tour} here")
@@ -91,6 +91,23 @@ def take_free_time(wanderers):
     assert time.monotonic() - gathered >= PATIENCE
     wait_for(0, "MISSING", times=len(lost))
     assert named_in("count: not here") == named_in("MISSING") == lost, output(0)
+    return lost
+
+
+def dismiss(dead):
+    """Everyone on the tour hears of it, and the guide's handset remembers it."""
+    here = set(range(2, SIZE)) - set(dead)
+    running[0].stdin.write(f"dismiss member-{dead[0]}\n".encode())
+    for member in dead[1:]:
+        running[0].stdin.write(('dismiss "member-%d" at %s:%d\n' % (member, *ADDRESSES[member])).encode())
+    for member in [0, *here]:
+        for gone in dead:
+            wait_for(member, f'signed out: "member-{gone}"', limit=30 + 2 * SIZE * BEAT)
+    switch_off([0])
+    switch_on(0)
+    running[0].stdin.write(b"roll\ncount\n")
+    wait_for(0, f"count: {len(here)} of {len(here)} here")
+    assert named_in("roll: signed_out") == [1, *dead], output(0)
 
 
 def walk():
@@ -139,7 +156,7 @@ def walk():
         wait_for(0, f'found: "member-{member}"')
     assert named_in("found") == lost, output(0)
 
-    take_free_time(lost)
+    dismiss(take_free_time(lost))
     running[0].terminate()
     assert running[0].wait(10) == 0
 
