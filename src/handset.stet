@@ -10,10 +10,10 @@ import ./head_count { HeadCount }
 import ./member { Member, Probe }
 import ./notice { Notice, is_named }
 import ./packet { Answer, Body, Call, Message, Packet, Ticket }
-import ./report { Id, Report, Status, max_incarnation }
+import ./report { Id, Report, Status, is_out, max_incarnation }
 import ./roll {
   Roll, can_help, hastens_no_alert, is_believed_as_before, keeps_confirmations, keeps_may_be_lost,
-  keeps_missing, keeps_probes, keeps_waits, max_others, moves_forward,
+  keeps_missing, keeps_probes, keeps_waits, max_others, may_end_search, moves_forward,
 }
 
 // While a member is sought, each neighbor tries them once in this many beats.
@@ -31,12 +31,13 @@ pub type Handset {
   rng: random.Rng,
 }
   // Whatever happens, nobody drops off the roll, and only a newer number clears a suspicion or
-  // undoes a sign-out.
+  // undoes a sign-out or a dismissal.
   claim every method { moves_forward(old @roll, @roll) }
 
-  // The handset's own report never changes without a higher number, and is never a suspicion.
+  // The handset's own report never changes without a higher number, and is never a suspicion or a
+  // dismissal.
   claim every method { @me == old @me or @me.incarnation > old @me.incarnation }
-  claim @me.status is not :suspected
+  claim @me.status is :present | :signed_out
   claim not @roll.members.has(@me.id) and @turns.size <= @roll.members.size
   claim if @is_handing_over { @me.role is :guide and @me.status is :signed_out }
 
@@ -49,7 +50,7 @@ pub type Handset {
     @is_handing_over == old @is_handing_over
   }
 
-  // Someone who is marked missing stays so until a newer number comes.
+  // Someone who is marked missing stays so until a newer number or a dismissal comes.
   claim every method { keeps_missing(old @roll, @roll) }
 
   // Nothing but a beat brings an alert closer, or counts one as given.
@@ -75,7 +76,7 @@ pub fn Handset.new(
   missing: Set<Id> = Set(),
   kept: SavedFreeTime = SavedFreeTime {},
 ) -> Handset {
-  require me.status is not :suspected
+  require me.status is :present | :signed_out
   claim every id, member in result.roll.members {
     member.age == 0
       and not member.is_alerted
@@ -125,7 +126,7 @@ pub fn Handset.returns_among(self, missing: Set<Id>) -> List<Notice> {
     notice is :found(guest) | :signed_out(guest)
       and missing.has(guest.id)
       and @roll.report_on(guest.id) == guest
-      and guest.status == if notice is :found(_) { :present } else { :signed_out }
+      and if notice is :found(_) { guest.status is :present } else { is_out(guest) }
   }
 
   @roll
@@ -204,7 +205,7 @@ pub fn Handset.rejoin(edit self) -> Notice {
 
 // The new number puts the announcement ahead of any suspicion that's going round.
 fn Handset.announce(edit self, status: Status) -> Notice {
-  require status is not :suspected
+  require status is :present | :signed_out
 
   if @me.status == status { return :no_change }
   @me = Report { ..@me, status }.raised_above(@me.incarnation) else return :out_of_numbers
@@ -287,14 +288,14 @@ pub fn Handset.receive(edit self, packet: Packet) -> Reaction {
   // A neighbor passes on a call, unless it knows of a sign-out, and passes back the answer.
   claim if packet.body is :ask(call)
       and @roll.report_on(call.callee.id) is some(callee)
-      and callee.status is not :signed_out {
+      and not is_out(callee) {
     result.messages.first() == Message { to: callee.address, body: :ping(call) }
       and result.messages.size == if callee.incarnation > call.callee.incarnation { 2 } else { 1 }
   }
 
   claim if packet.body is :ask(call)
       and not @roll.members.has(call.callee.id)
-      and call.callee.status is not :signed_out {
+      and not is_out(call.callee) {
     result.messages == [Message { to: call.callee.address, body: :ping(call) }]
   }
 
@@ -359,7 +360,7 @@ pub fn Handset.receive(edit self, packet: Packet) -> Reaction {
   // A neighbor who knows of a sign-out says so to whoever is looking for that guest.
   claim if packet.body is :ask(call)
       and @roll.report_on(call.callee.id) is some(callee)
-      and callee.status is :signed_out {
+      and is_out(callee) {
     result.messages == [Message { to: call.caller.address, body: :tell(callee) }]
   }
 
@@ -369,12 +370,15 @@ pub fn Handset.receive(edit self, packet: Packet) -> Reaction {
   // The order comes before the news, since a suspicion that arrives with it may be its doing.
   var notices: List<Notice> = if packet.order is some(order) { @follow(order) } else { [] }
   prove keeps_confirmations(old @roll, @roll) and keeps_beliefs(old self, self)
+  prove leaves_out_earlier_suspects(old self, self)
 
   // This comes before the replies, so that one to a suspicion already has the number that clears
   // it.
   notices.append(@learn(packet.reports()))
   @roll.note_packet_from(packet.sender.id)
   prove keeps_confirmations(old @roll, @roll) and keeps_missing(old @roll, @roll)
+  prove keeps_probes(old @roll, @roll) and leaves_out_earlier_suspects(old self, self)
+  prove every notice in notices { is_true_of_others(notice, old @roll, packet.reports()) }
   if packet.body is :ack(answer) | :relay(answer) and answer.call.caller.id == @me.id {
     if @take_answer(answer) is some(confirmation) { notices.push(confirmation) }
   }
@@ -546,9 +550,7 @@ pub fn Handset.beat(edit self) -> Reaction {
   // A handset keeps trying each guide who hasn't confirmed its joining or signing out.
   claim keeps_confirmations(old @roll, @roll)
   claim every _, member in @roll.members {
-    if member.report.role is :guide
-        and member.report.status is not :signed_out
-        and not member.knows_my_status {
+    if member.report.role is :guide and not is_out(member.report) and not member.knows_my_status {
       member.probe is not none
     }
   }
@@ -556,10 +558,11 @@ pub fn Handset.beat(edit self) -> Reaction {
   // A beat only makes calls, which say what's on the roll, and never answers one.
   claim every message in result.messages { is_own_call(message, self) }
 
-  // A beat raises nobody's number, and adds just one beat to each wait.
+  // A beat raises nobody's number, dismisses nobody, and adds just one beat to each wait.
   claim every id, was in (old @roll).members {
     spec now = @roll.members[id]
     now.report.incarnation == was.report.incarnation
+      and (now.report == was.report or now.report.status is :suspected)
       and now.age == if now.report == was.report { was.age + 1 } else { 0 }
       and now.was_away == was.was_away
   }

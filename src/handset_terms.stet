@@ -19,7 +19,7 @@ pub spec fn is_last_guide_out(handset: Handset) -> Bool {
   handset.me.role is :guide
     and handset.me.status is :signed_out
     and every _, member in handset.roll.members {
-      member.report.role is :guest or member.report.status is :signed_out
+      member.report.role is :guest or is_out(member.report)
     }
 }
 
@@ -43,7 +43,7 @@ pub spec fn leaves_out_earlier_suspects(was: Handset, now: Handset) -> Bool {
   if was.free_time.is_on or not now.free_time.is_on { return keeps_may_be_lost(was.roll, now.roll) }
   every id, after in now.roll.members {
     if was.roll.members.get(id) is some(before) and before.report.status is :suspected {
-      after.may_be_lost or before.was_away or after.report.incarnation > before.report.incarnation
+      after.may_be_lost or before.was_away or may_end_search(before.report, after.report)
     } else {
       not after.may_be_lost
     }
@@ -121,9 +121,7 @@ pub spec fn names_the_rest(
   roll: Roll,
 ) -> Bool {
   (every notice in notices { notice is not :counted(_, _) }) or every id, member in roll.members {
-    member.report.status is :signed_out
-      or has_answered(id, was, packet)
-      or notices.has(:not_here(member.report))
+    is_out(member.report) or has_answered(id, was, packet) or notices.has(:not_here(member.report))
   }
 }
 
@@ -159,9 +157,12 @@ pub spec fn is_true_of_others(notice: Notice, was: Roll, heard: [Report]) -> Boo
       and before.is_missing
       and guest.incarnation > before.report.incarnation
     :joined(guest) | :signed_out(guest) => heard.has(guest)
-      and (guest.status is :signed_out) == (notice is :signed_out(_))
+      and is_out(guest) == (notice is :signed_out(_))
       and if was.members.get(guest.id) is some(before) {
         guest.incarnation > before.report.incarnation
+          or (guest.incarnation == before.report.incarnation
+            and guest.status is :dismissed
+            and not is_out(before.report))
       }
     else => true
   }
@@ -192,10 +193,10 @@ pub spec fn is_receipt(packet: Packet, handset: Handset, guide: Report) -> Bool 
     and answer.call.caller == handset.me
     and answer.call.callee == guide
     and guide.role is :guide
-    and guide.status is not :signed_out
+    and not is_out(guide)
     and handset.roll.members.get(guide.id) is some(member)
     and member.report.role is :guide
-    and member.report.status is not :signed_out
+    and not is_out(member.report)
 }
 
 pub spec fn is_only_confirmed_by(packet: Packet, was: Roll, handset: Handset) -> Bool {

@@ -2,7 +2,7 @@
 // until it's their turn to be pinged.
 import ./notice { Notice }
 import ./packet { Call, Ticket }
-import ./report { Id, Report }
+import ./report { Id, Report, is_out }
 import ./roll { Roll }
 
 // A count calls on this many beats, and gives its total on the next.
@@ -43,8 +43,7 @@ pub fn HeadCount.outcome(self, roll: Roll) -> List<Notice> {
   }
 
   claim every id, member in roll.members {
-    result.has(:not_here(member.report))
-      == (member.report.status is not :signed_out and not @here.has(id))
+    result.has(:not_here(member.report)) == (not is_out(member.report) and not @here.has(id))
   }
 
   everyone = roll.reports_where(member => member.report.is_on_tour())

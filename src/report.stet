@@ -25,12 +25,16 @@ pub data Report is Bytes {
   status: Status,
 }
 
+pub spec fn is_out(report: Report) -> Bool { report.status is :signed_out | :dismissed }
+
 // How a belief about a member may change. Without a newer number it can only go from present to
-// suspected, so nothing old can clear a suspicion or undo a sign-out.
+// suspected, or from either to dismissed. So nothing old can make a suspect look present, or undo a
+// sign-out or a dismissal.
 pub spec fn may_become(was: Report, now: Report) -> Bool {
   now == was
     or now.incarnation > was.incarnation
     or (now.incarnation == was.incarnation and was.status is :present and now.status is :suspected)
+    or (now.incarnation == was.incarnation and not is_out(was) and now.status is :dismissed)
 }
 
 pub fn Report.is_on_tour(self) -> Bool { @status is :present | :suspected }

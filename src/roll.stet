@@ -3,7 +3,7 @@ import random
 import ./member { Member }
 import ./notice { Notice }
 import ./packet { Ticket, max_news }
-import ./report { Id, Report, may_become }
+import ./report { Id, Report, is_out, may_become }
 
 // With the handset's own user, that's a tour of 250.
 pub const max_others = 249
@@ -35,20 +35,24 @@ pub spec fn keeps_waits(was: Roll, now: Roll) -> Bool {
   }
 }
 
+pub spec fn may_end_search(was: Report, now: Report) -> Bool {
+  now.incarnation > was.incarnation or now.status is :dismissed
+}
+
 pub spec fn keeps_missing(was: Roll, now: Roll) -> Bool {
   every id, before in was.members {
     now.members.get(id) is some(after)
-      and (after.report.incarnation > before.report.incarnation
+      and (may_end_search(before.report, after.report)
         or ((after.is_missing or not before.is_missing)
           and (after.is_alerted or not before.is_alerted)))
   }
 }
 
-// Only a newer number takes away the mark `may_be_lost`, and nobody gains it.
+// Only a newer number or a dismissal takes away the mark `may_be_lost`, and nobody gains it.
 pub spec fn keeps_may_be_lost(was: Roll, now: Roll) -> Bool {
   every id, after in now.members {
     if was.members.get(id) is some(before) and before.may_be_lost {
-      after.may_be_lost or after.report.incarnation > before.report.incarnation
+      after.may_be_lost or may_end_search(before.report, after.report)
     } else {
       not after.may_be_lost
     }
@@ -90,7 +94,7 @@ pub spec fn is_believed_as_before(was: Member, now: Member) -> Bool {
 }
 
 pub spec fn can_help(neighbor: Report, callee: Id) -> Bool {
-  neighbor.id != callee and neighbor.status is not :signed_out
+  neighbor.id != callee and not is_out(neighbor)
 }
 
 pub fn Roll.new() -> Roll { Roll {} }
@@ -178,7 +182,7 @@ pub fn Roll.beat(edit self) {
       and if now.report == was.report {
         now.age == was.age + 1
       } else {
-        now.age == 0 and was.report.status is :present
+        now.age == 0 and was.report.status is :present and now.report.status is :suspected
       }
   }
 

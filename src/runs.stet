@@ -9,8 +9,8 @@ import ./report { Id, Report, max_incarnation }
 
 pub type Event = beat | packet(Packet) | time(Moment)
 
-// Returns how many beats pass with no alert about a guest and no sign of life from them, since
-// they were last excused.
+// Returns how many beats pass with no alert about a guest, no sign of life from them and no
+// dismissal, since they were last excused.
 pub fn beats_unnoticed(edit guide: Handset, lost: Id, events: [Event]) -> Int {
   require guide.me.role is :guide and guide.me.status is :present
   require guide.roll.members.get(lost) is some(guest) and is_watched(guest)
@@ -33,6 +33,7 @@ pub fn beats_unnoticed(edit guide: Handset, lost: Id, events: [Event]) -> Int {
       }
       :packet(packet) => {
         if is_sign_of_life(packet, guide.roll.members[lost]) { break }
+        if has_dismissal(packet, guide.roll.members[lost].report) { break }
         _ = guide.receive(packet)
       }
       :time(now) => { _ = guide.set_time(now) }
@@ -45,7 +46,7 @@ pub fn beats_unnoticed(edit guide: Handset, lost: Id, events: [Event]) -> Int {
 }
 
 fn is_watched(guest: Member) -> Bool {
-  guest.report.status is not :signed_out and not guest.is_alerted
+  guest.report.status is :present | :suspected and not guest.is_alerted
 }
 
 fn has_alert(notices: [Notice], id: Id) -> Bool {
@@ -57,6 +58,15 @@ fn is_sign_of_life(packet: Packet, guest: Member) -> Bool {
   answers_probe(packet, guest)
     or packet.reports()
       .any(heard => heard.id == guest.report.id and heard.incarnation > guest.report.incarnation)
+}
+
+// The dismissal of an earlier number doesn't count.
+fn has_dismissal(packet: Packet, guest: Report) -> Bool {
+  packet.reports().any(
+    heard => heard.id == guest.id
+      and heard.incarnation == guest.incarnation
+      and heard.status is :dismissed
+  )
 }
 
 spec fn beats_until_alert(guide: Handset, id: Id) -> Int {
@@ -138,8 +148,8 @@ pub fn try_through(
     and suspect.report.incarnation < max_incarnation
 
   // The guide gets a newer number and starts the wait again, unless the neighbor knows of a
-  // sign-out.
-  claim neighbor.roll.report_on(guest.me.id)?.status == :signed_out
+  // sign-out or a dismissal.
+  claim neighbor.roll.report_on(guest.me.id)?.status is some(:signed_out | :dismissed)
     or (guide.roll.members.get(guest.me.id) is some(now)
       and now.report.incarnation > (old guide).roll.members[guest.me.id].report.incarnation
       and now.age == 0)

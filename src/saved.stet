@@ -30,7 +30,7 @@ pub data Profile { name: Name, role: Role, address: addr.Endpoint }
 // Saves and returns this handset's own report, with a number above the last run's. `new_id` is
 // only used at the first start.
 pub fn begin_run(tour: [u8], profile: Profile, new_id: Id) -> Report {
-  claim if succeeds { result.status is not :suspected }
+  claim if succeeds { result.status is :present | :signed_out }
 
   // Yesterday's guests would be reported missing from today's tour.
   if database.state().tour is some(saved) and saved != tour {
@@ -53,7 +53,7 @@ fn State.begin_run(edit self, tour: [u8], profile: Profile, new_id: Id) -> Repor
   var me = Report { id, name, role, address, incarnation: 0, status: :present }
   if @reports.get(id) is some(last) {
     // Someone who has signed out stays out.
-    if last.status is :signed_out { me.status = :signed_out }
+    if not last.is_on_tour() { me.status = :signed_out }
     me = me.raised_above(last.incarnation) else fail error.other("no incarnation number is left")
   }
 
