@@ -12,8 +12,9 @@ import ./notice { Notice, is_named }
 import ./packet { Answer, Body, Call, Message, Packet, Ticket }
 import ./report { Id, Report, Status, is_out, max_incarnation }
 import ./roll {
-  Roll, can_help, hastens_no_alert, is_believed_as_before, keeps_confirmations, keeps_may_be_lost,
-  keeps_missing, keeps_probes, keeps_waits, max_others, may_end_search, moves_forward,
+  Roll, can_help, dismisses_nobody, hastens_no_alert, is_believed_as_before, keeps_confirmations,
+  keeps_may_be_lost, keeps_missing, keeps_probes, keeps_waits, max_others, may_end_search,
+  moves_forward,
 }
 
 // While a member is sought, each neighbor tries them once in this many beats.
@@ -52,6 +53,9 @@ pub type Handset {
 
   // Someone who is marked missing stays so until a newer number or a dismissal comes.
   claim every method { keeps_missing(old @roll, @roll) }
+
+  // Only the command dismisses anyone, or a packet that brings the news.
+  claim every method except [dismiss, receive, learn] { dismisses_nobody(old @roll, @roll) }
 
   // Nothing but a beat brings an alert closer, or counts one as given.
   claim every method except [beat] { hastens_no_alert(old @roll, @roll) }

@@ -125,17 +125,34 @@ pub spec fn names_the_rest(
   }
 }
 
+// ## Dismissals
+
+pub spec fn is_match(member: Report, who: Str) -> Bool {
+  member.status is :suspected and is_named(member, who)
+}
+
+pub spec fn is_unambiguous(who: Str, roll: Roll) -> Bool {
+  every _, a in roll.members {
+    every _, b in roll.members {
+      if is_match(a.report, who) and is_match(b.report, who) {
+        a.report.name == b.report.name and a.report.address == b.report.address
+      }
+    }
+  }
+}
+
 // ## When a packet arrives
 
 pub spec fn has_taken_in(handset: Handset, heard: Report) -> Bool {
   if heard.id == handset.me.id {
-    heard.status is not :suspected
+    heard.status is not :suspected | :dismissed
       or heard.incarnation == max_incarnation
       or handset.me.incarnation > heard.incarnation
   } else if handset.roll.members.get(heard.id) is some(member) {
     member.report.incarnation > heard.incarnation
       or (member.report.incarnation == heard.incarnation
-        and not (heard.status is :suspected and member.report.status is :present))
+        and not (heard.status is :suspected and member.report.status is :present)
+        and (heard.status is not :dismissed or is_out(member.report)))
   } else {
     handset.roll.members.size == max_others
   }

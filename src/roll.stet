@@ -59,6 +59,13 @@ pub spec fn keeps_may_be_lost(was: Roll, now: Roll) -> Bool {
   }
 }
 
+pub spec fn dismisses_nobody(was: Roll, now: Roll) -> Bool {
+  every id, before in was.members {
+    now.members.get(id) is some(after)
+      and (after.report == before.report or after.report.status is not :dismissed)
+  }
+}
+
 pub spec fn keeps_probes(was: Roll, now: Roll) -> Bool {
   every id, before in was.members {
     now.members.get(id) is some(after)
@@ -157,6 +164,33 @@ pub fn Roll.hear(edit self, report: Report, edit notices: List<Notice>) {
   @members[report.id] = Member.new(report)
   if report.is_on_tour() { notices.push(:joined(report)) }
   if @members.size == max_others { notices.push(:roll_is_full) }
+}
+
+pub fn Roll.dismiss(edit self, suspects: [Report]) -> List<Notice> {
+  claim @members.size == (old @members).size
+  claim every id, now in @members {
+    (old @members).get(id) is some(was)
+      and if suspects.has(was.report) and not is_out(was.report) {
+        now.report == Report { ..was.report, status: :dismissed }
+          and now.age == 0
+          and result.has(:signed_out(now.report))
+      } else {
+        now == was
+      }
+  }
+
+  claim every notice in result {
+    notice is :signed_out(member) and @report_on(member.id) == member and is_out(member)
+  }
+
+  var notices = List<Notice>()
+  for _, edit member in @members {
+    if not suspects.has(member.report) { continue }
+    dismissal = Report { ..member.report, status: :dismissed }
+    if member.hear(dismissal) is some(notice) { notices.push(notice) }
+  }
+
+  notices
 }
 
 pub fn Roll.note_packet_from(edit self, id: Id) {
