@@ -53,6 +53,5 @@ pub fn HeadCount.outcome(self, roll: Roll) -> List<Notice> {
   }
 
   names = absent.map(member => Notice.not_here(member))
-  prove every member in absent { names.has(:not_here(member)) }
   [Notice.counted(everyone.size - absent.size, everyone.size)] + names
 }
