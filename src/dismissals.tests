@@ -217,6 +217,9 @@ test "when two guides dismiss a guest at the same moment, everyone is shown it o
     wait(10s)
     simulate(only: [], () => {
       _ = tasks.map([gail, hal], guide => guide.type_text("dismiss ann\n"))
+
+      // The simulation may hold a handset for many seconds.
+      for handset in [gail, hal, bo] { expect says(handset, "signed out", 1m) }
       wait(3s)
     })
 
