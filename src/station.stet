@@ -3,6 +3,7 @@
 import addr
 import error
 import tasks
+import server/saved_state
 import ./free_time { SavedFreeTime }
 import ./handset { Handset, Reaction }
 import ./keyboard { Command, Keyboard }
@@ -28,6 +29,10 @@ pub fn Station.run(edit self) {
   // The handset only hears what the radio has checked, and only speaks through `carry_out`.
   claim before Handset.receive(_, packet) { last Radio.read returned checked and checked == packet }
   claim never uses Radio.send except [Station.carry_out]
+
+  // No disk can hold up the handset. Even a read of the store waits for a write that's under way.
+  claim never uses files
+  claim never uses saved_state.Store
 
   Console.line(@handset.own_status().text())
   @carry_out(Reaction { notices: @handset.returns_among(@shown_missing) })
