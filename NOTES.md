@@ -69,9 +69,10 @@
   begin again until a restart, though that guide's confirmation is shown.
 - A tour may have several guides. Each gets its own alerts, including about the other guides. Guests
   get no alerts, even about the guide.
-- A slow, full or failing disk doesn't stop a running handset. It waits at most a second for a save,
-  logs a failure and tries again after 10 seconds. A restart meanwhile loses what wasn't saved, so
-  the handset may give a number twice, until it hears what the others remember.
+- A slow, full or failing disk doesn't stop a running handset, whether it's the writes or the syncs
+  that are slow. It waits at most a second for a save, logs a failure and tries again after 10
+  seconds. A restart meanwhile loses what wasn't saved, so the handset may give a number twice,
+  until it hears what the others remember.
 - A working disk is one that saves within that second. Alerts wait for it, so a sluggish one puts
   off later alerts too. After a save that failed or took longer, alerts don't wait for their own.
 - A guide confirms a join or a sign-out only once it's on their disk. While that disk is failing

@@ -3,6 +3,7 @@ must only panic explicitly
 
 import addr
 import cli
+import cores
 import net
 import serving
 import system
@@ -48,33 +49,47 @@ fn random_u64() -> u64 { Random.bytes(8).be64(0) else panic("a u64 is eight byte
 
 fn wait_for_stop() { _ = Signal.wait_for_term() }
 
-fn serve(options: Options, profile: Profile, take key: TourKey) {
+fn restore(tour: [u8], profile: Profile) -> Handset {
   // The handset starts from what was saved.
   claim before Handset.new(me, known, _, missing, kept) {
     (last saved.begin_run returned own and own == me)
-      and (last saved.others returned others and others == known)
-      and (last saved.missing returned marked and marked == missing)
-      and (last saved.free_time returned stored and stored == kept)
+      and (last saved.state returned stored
+        and known == stored.others()
+        and missing == stored.missing
+        and kept == stored.free_time)
   }
 
-  _serving = serving.begin()
-  tour = key.fingerprint()
-  link = radio.open(options.listen, key)
   me = saved.begin_run(tour, profile, new_id: random_u64())
-  (missing, kept) = (saved.missing(), saved.free_time())
+  stored = saved.state()
+  Handset.new(me, stored.others(), random_u64(), missing: stored.missing, kept: stored.free_time)
+}
+
+fn run_station(options: Options, take key: TourKey, take handset: Handset) {
+  stored = Desk.on_disk()
   var running = Station {
-    handset: Handset.new(me, saved.others(), seed: random_u64(), missing: missing, kept: kept),
-    radio: link,
+    handset,
+    radio: radio.open(options.listen, key),
     beat: options.beat,
     contacts: options.join,
-    shown_missing: missing,
-    owes_ending: kept.is_on,
+    shown_missing: stored.missing,
+    owes_ending: stored.free_time.is_on,
   }
 
   Console.line("listening on {options.listen}")
-  with Desk = saver.Stage.idle {
-    // The saver outlasts the station, whose last step may have something to save.
-    tasks.cancel_when(() => tasks.cancel_when(() => running.run(), wait_for_stop), saver.run)
+  tasks.cancel_when(() => running.run(), wait_for_stop)
+}
+
+// A write holds up its whole thread, and anyone who reads the store meanwhile. So the store has a
+// thread to itself, and the station only reaches it through the desk.
+fn serve(options: Options, profile: Profile, key: TourKey) {
+  _serving = serving.begin()
+  restored = restore(key.fingerprint(), profile)
+  with Desk = saver.Tray.new(saved.state()) {
+    cores.each(2, core => {
+      if core == 1 { return database.upkeep().run(saver.run) }
+      run_station(options, key, restored)
+      saver.stop()  // Until now, the station's last step might have had something to save.
+    })
   }
 }
 
@@ -85,7 +100,5 @@ fn main() {
   options = cli.read<Options>("rollcall")
   profile = options.profile()
   key = tour_key.from_environment()
-  with saved_state.Store = database.open_in(options.data.path()) {
-    database.upkeep().run(() => serve(options, profile, key))
-  }
+  with saved_state.Store = database.open_in(options.data.path()) { serve(options, profile, key) }
 }

@@ -12,8 +12,8 @@ pub type State {
   tour: List<u8>? = none,  // the fingerprint of the tour's key
   own_id: Id? = none,
   reports: store.Table<Id, Report> = store.Table(),
-  missing: Set<Id> = Set(),  // whom the user is searching for
-  free_time: SavedFreeTime = SavedFreeTime {},
+  pub readonly missing: Set<Id> = Set(),  // whom the user is searching for
+  pub readonly free_time: SavedFreeTime = SavedFreeTime {},
 }
 
 pub State is store.Tables
@@ -37,7 +37,7 @@ pub fn begin_run(tour: [u8], profile: Profile, new_id: Id) -> Report {
     fail config.invalid("--data", "was used with another TOUR_KEY. Give each tour its own folder")
   }
 
-  database.change(rules.no_caller(), (state, _) => state.begin_run(tour, profile, new_id))
+  database.change(rules.no_caller(), (draft, _) => draft.begin_run(tour, profile, new_id))
 }
 
 fn State.begin_run(edit self, tour: [u8], profile: Profile, new_id: Id) -> Report {
@@ -63,10 +63,11 @@ fn State.begin_run(edit self, tour: [u8], profile: Profile, new_id: Id) -> Repor
   me
 }
 
-// Returns what was last known of everyone but this handset's own user.
-pub fn others() -> List<Report> { database.state().others() }
+// The store only shows what it has synced. This waits for any write that's under way.
+pub fn state() -> Frozen<State> { database.state() }
 
-fn State.others(self) -> List<Report> {
+// Returns what was last known of everyone but this handset's own user.
+pub fn State.others(self) -> List<Report> {
   claim every id: Id {
     if @reports.get(id) is some(report) and report.id != @own_id { result.has(report) }
   }
@@ -74,26 +75,18 @@ fn State.others(self) -> List<Report> {
   @reports.all().values().filter(report => report.id != @own_id)
 }
 
-pub fn missing() -> Set<Id> { database.state().missing }
-
-pub fn free_time() -> SavedFreeTime { database.state().free_time }
-
-// Whether a restart would bring back this very report. The store only shows what it has synced.
-pub fn has(report: Report) -> Bool { database.state().has(report) }
-
-fn State.has(self, report: Report) -> Bool { @reports.get(report.id) == report }
+// Whether a restart would bring back this very report.
+pub fn State.has(self, report: Report) -> Bool { @reports.get(report.id) == report }
 
 // Returns the reports that differ from what's on disk.
-pub fn unsaved(reports: [Report]) -> List<Report> { database.state().unsaved(reports) }
-
-fn State.unsaved(self, reports: [Report]) -> List<Report> {
+pub fn State.unsaved(self, reports: [Report]) -> List<Report> {
   claim every report in reports { result.has(report) or @reports.get(report.id) == report }
 
   reports.filter(report => @reports.get(report.id) != report)
 }
 
 pub fn put(reports: [Report], missing: Set<Id>, kept: SavedFreeTime) {
-  database.change(rules.no_caller(), (state, _) => state.put(reports, missing, kept))
+  database.change(rules.no_caller(), (draft, _) => draft.put(reports, missing, kept))
 }
 
 fn State.put(edit self, reports: [Report], missing: Set<Id>, kept: SavedFreeTime) {

@@ -1,5 +1,5 @@
-// Saves the roll from a task of its own. A sync can't be interrupted, and a bad disk mustn't
-// silence a handset, or a guest would be reported missing and a guide would get no alerts.
+// Saves the roll from a thread of its own. A write or a sync can't be interrupted, and a bad disk
+// mustn't silence a handset, or a guest would be reported missing and a guide would get no alerts.
 import tasks
 import ./free_time { SavedFreeTime }
 import ./report { Id, Report }
@@ -11,38 +11,56 @@ const retry_delay = 10s
 
 const desk_changed = tasks.Notify.new()
 
-pub shared port Desk = Stage { offer, job, set, is_saving, was_slow }
+pub locked port Desk = Tray { offer, job, set, on_disk, is_saving, was_slow, close, is_closed }
 
 pub data Job { changed: List<Report>, missing: Set<Id>, kept: SavedFreeTime }
 
 pub type Stage = idle | idle_after_slow_save | saving(Job) | waiting_to_retry
 
-fn Stage.offer(edit self, take job: Job) -> Bool {
-  if self is not :idle | :idle_after_slow_save { return false }
-  self = :saving(job)
+// `stored` is what the store held when the saver last looked, which can be read during a write.
+pub type Tray { stored: Frozen<saved.State>, stage: Stage = :idle, has_closed: Bool = false }
+
+pub fn Tray.new(take stored: Frozen<saved.State>) -> Tray { Tray { stored } }
+
+fn Tray.offer(edit self, take job: Job) -> Bool {
+  if @stage is not :idle | :idle_after_slow_save { return false }
+  @stage = :saving(job)
   true
 }
 
-fn Stage.job(self) -> Job? {
-  if self is :saving(job) { job } else { none }
+fn Tray.job(self) -> Job? {
+  if @stage is :saving(job) { job } else { none }
 }
 
-fn Stage.set(edit self, take stage: Stage) { self = stage }
+fn Tray.set(edit self, take stage: Stage, take stored: Frozen<saved.State>) {
+  @stage = stage
+  @stored = stored
+}
 
-fn Stage.is_saving(self) -> Bool { self is :saving(_) }
+fn Tray.on_disk(self) -> Frozen<saved.State> { @stored }
 
-fn Stage.was_slow(self) -> Bool { self is :idle_after_slow_save }
+fn Tray.is_saving(self) -> Bool { @stage is :saving(_) }
+
+fn Tray.was_slow(self) -> Bool { @stage is :idle_after_slow_save }
+
+fn Tray.close(edit self) { @has_closed = true }
+
+fn Tray.is_closed(self) -> Bool { @has_closed }
+
+// Whether a restart would bring back this very report.
+pub fn has_saved(report: Report) -> Bool { Desk.on_disk().has(report) }
 
 // Saves the reports that have changed, who is missing and the free time, and returns once they're
 // on a healthy disk. If the disk is slow or failing it returns sooner, and a later call picks up
 // what was left.
 pub fn remember(reports: [Report], missing: Set<Id>, kept: SavedFreeTime) {
-  changed = saved.unsaved(reports)
-  if changed.is_empty() and missing == saved.missing() and kept == saved.free_time() { return }
+  stored = Desk.on_disk()
+  changed = stored.unsaved(reports)
+  if changed.is_empty() and missing == stored.missing and kept == stored.free_time { return }
 
   // Each wait also puts off the next beat. So marks alone aren't waited for on a disk that's known
   // to be too slow, or every alert would hold up all those after it.
-  is_only_marks = changed.is_empty() and kept.order == saved.free_time().order
+  is_only_marks = changed.is_empty() and kept.order == stored.free_time.order
   is_worth_waiting = not (is_only_marks and Desk.was_slow())
   if not Desk.offer(Job { changed, missing, kept }) { return }
   desk_changed.wake_all()
@@ -54,8 +72,17 @@ pub fn remember(reports: [Report], missing: Set<Id>, kept: SavedFreeTime) {
   }
 }
 
-// Does the saves that `remember` asks for, until it's canceled.
+// Does the saves that `remember` asks for, until `stop` is called. One that has begun is finished.
 pub fn run() {
+  tasks.cancel_when(do_jobs, () => { _ = desk_changed.wait_until(forever, () => Desk.is_closed()) })
+}
+
+pub fn stop() {
+  Desk.close()
+  desk_changed.wake_all()
+}
+
+fn do_jobs() {
   while desk_changed.wait_for_item(() => Desk.job()) is :ok(job) {
     due = Clock.monotonic() + wait_limit
     tasks.uncanceled(forever, () => saved.put(job.changed, job.missing, job.kept)) catch e {
@@ -69,6 +96,6 @@ pub fn run() {
 }
 
 fn move_to(take stage: Stage) {
-  Desk.set(stage)
+  Desk.set(stage, saved.state())
   desk_changed.wake_all()
 }

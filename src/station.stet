@@ -11,7 +11,6 @@ import ./notice { Notice, label }
 import ./packet { Answer, Body }
 import ./radio { Radio }
 import ./report { Id }
-import ./saved
 import ./saver
 
 pub data Station {
@@ -168,7 +167,7 @@ fn Station.carry_out(edit self, reaction: Reaction) {
   // The handset only gives its word that it holds a report if a restart wouldn't take that back.
   claim before Radio.send(_, _, packet) {
     if packet.body is :ack(answer) and answer.is_caller_known {
-      saved.has(answer.call.caller) returned true
+      saver.has_saved(answer.call.caller) returned true
     }
   }
 
@@ -208,6 +207,6 @@ fn vouching_only_if_saved(body: Body) -> Body {
   claim result == body or (body is :ack(made) and result is :ack(sent) and sent.call == made.call)
 
   :ack(answer) = body else return body
-  is_saved = saved.has(answer.call.caller)
+  is_saved = saver.has_saved(answer.call.caller)
   :ack(Answer { ..answer, is_caller_known: answer.is_caller_known and is_saved })
 }
