@@ -4,6 +4,7 @@ must only panic explicitly
 import addr
 import cli
 import cores
+import io
 import net
 import serving
 import system
@@ -65,6 +66,10 @@ fn restore(tour: [u8], profile: Profile) -> Handset {
 }
 
 fn run_station(options: Options, take key: TourKey, take handset: Handset) {
+  // Console and the rest of Stdout wait for a paused screen, and then drop what it hasn't taken.
+  claim never uses Console except [io.write_stdout]
+  claim never uses Stdout except [io.write_stdout]
+
   stored = Desk.on_disk()
   var running = Station {
     handset,
