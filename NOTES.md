@@ -28,6 +28,7 @@
 11. I'm only counted as here if I answered after that count began.
 12. Only a guide on the tour can dismiss anyone, and only those whom they named.
 13. A dismissal that I've been shown outlasts a restart of my handset, on a working disk.
+14. A paused screen only puts my alerts off, and never loses one.
 
 ## Other rules
 - A neighbor reaches a guest "in time" if the answer gets back to the guide within 30 seconds of the
@@ -77,7 +78,12 @@
   off later alerts too. After a save that failed or took longer, alerts don't wait for their own.
 - A guide confirms a join or a sign-out only once it's on their disk. While that disk is failing
   they still see it and get alerts, but the guest is kept waiting.
-- A handset keeps running when its standard input ends.
+- A handset keeps running when its standard input ends, and when its output is closed.
+- Lines wait for a paused screen, however many there are. But a `roll` that's typed while 1,000 are
+  waiting lists nobody, and says that it was cut short.
+- A handset that's stopped while its screen is paused loses the lines that were waiting. When it
+  starts again it repeats the alerts that still stand, and shows each `found` or `signed out` that
+  it owed for someone who was missing.
 - Anyone who has the tour's key is trusted, and could speak for any member.
 
 ### Free time

@@ -15,6 +15,7 @@ import ./radio
 import ./report { Name }
 import ./saved { Profile, database }
 import ./saver { Desk }
+import ./screen { Screen }
 import ./station { Station }
 import ./tour_key { TourKey }
 
@@ -80,8 +81,12 @@ fn run_station(options: Options, take key: TourKey, take handset: Handset) {
     owes_ending: stored.free_time.is_on,
   }
 
-  Console.line("listening on {options.listen}")
-  tasks.cancel_when(() => running.run(), wait_for_stop)
+  with Screen = screen.Backlog.new() {
+    screen.print_during(() => {
+      screen.show(["listening on {options.listen}"])
+      tasks.cancel_when(() => running.run(), wait_for_stop)
+    })
+  }
 }
 
 // A write holds up its whole thread, and anyone who reads the store meanwhile. So the store has a

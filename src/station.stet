@@ -7,11 +7,13 @@ import server/saved_state
 import ./free_time { SavedFreeTime }
 import ./handset { Handset, Reaction }
 import ./keyboard { Command, Keyboard }
+import ./member { Member }
 import ./notice { Notice, label }
 import ./packet { Answer, Body }
 import ./radio { Radio }
 import ./report { Id }
 import ./saver
+import ./screen
 
 pub data Station {
   handset: Handset,
@@ -19,8 +21,10 @@ pub data Station {
   keyboard: Keyboard = Keyboard.new(),
   beat: Duration,
   contacts: List<addr.Endpoint>,  // who to say hello to
-  shown_missing: Set<Id>,         // whom the lines shown so far leave the user searching for
-  owes_ending: Bool,              // whether free time was on when those lines were shown
+
+  // Who has been missing, and whether free time has been on, since the screen was last up to date.
+  shown_missing: Set<Id>,
+  owes_ending: Bool,
 }
 
 // Runs until it's canceled.
@@ -33,7 +37,7 @@ pub fn Station.run(edit self) {
   claim never uses files
   claim never uses saved_state.Store
 
-  Console.line(@handset.own_status().text())
+  screen.show([@handset.own_status().text()])
   @carry_out(Reaction { notices: @handset.returns_among(@shown_missing) })
   @keep_time()
   @carry_out(Reaction { notices: @handset.time_left() })
@@ -110,7 +114,7 @@ fn Station.obey(edit self, command: Command?) {
     some(:dismiss(who)) => @handset.dismiss(who)
     some(:roll) => return print_roll(@handset)
     none =>
-      return Console.line("the commands are roll, leave, join, free, gather, count and dismiss")
+      return screen.show(["the commands are roll, leave, join, free, gather, count and dismiss"])
   }
 
   is_new_order = @handset.free_time.order != last_order
@@ -120,49 +124,61 @@ fn Station.obey(edit self, command: Command?) {
   })
 }
 
+// Listings are left out on a screen that's far behind, or they could pile up without end.
 fn print_roll(handset: Handset) {
-  Console.line("roll: {handset.roll.members.size} besides you")
-  for member in handset.roll.members.values().sorted_by(member => member.report.name[..]) {
-    status = if member.is_missing {
-      "missing"
-    } else if handset.is_away(member) {
-      "away"
-    } else if member.report.status is :dismissed {
-      "signed_out"
-    } else {
-      member.report.status.name
+  var lines: List<LogLine> = ["roll: {handset.roll.members.size} besides you"]
+  if screen.is_far_behind() {
+    lines.push("roll: cut short, since the screen had fallen behind")
+  } else {
+    members = handset.roll.members.values().sorted_by(member => member.report.name[..])
+    for member in members {
+      lines.push("roll: {standing(member, handset)} {label(member.report)}")
     }
-
-    Console.line("roll: {status} {label(member.report)}")
   }
 
-  for notice in handset.time_left() { Console.line(notice.text()) }
+  screen.show(lines + handset.time_left().map(notice => notice.text()))
+}
+
+fn standing(member: Member, handset: Handset) -> LogLine {
+  if member.is_missing { return "missing" }
+  if handset.is_away(member) { return "away" }
+  match member.report.status {
+    :present => "present"
+    :suspected => "suspected"
+    :signed_out | :dismissed => "signed_out"
+  }
 }
 
 fn Station.carry_out(edit self, reaction: Reaction) {
   // The whole roll is offered to the disk before anything is shown or sent.
   claim before saver.remember(reports, _, _) { reports == (old @handset).reports() }
   claim before Radio.send(_, _, _) { saver.remember called }
-  claim before Console.line(_) { saver.remember called }
+  claim before screen.show(_) { saver.remember called }
 
-  // So is everyone who is missing, and nobody's mark is left out until every notice has been shown.
+  // So is everyone who is missing, and nobody's mark is left out until every line has been printed.
   claim before saver.remember(_, marked, _) {
     marked.has_all((old @handset).roll.missing())
-      and (marked.has_all(old @shown_missing) or Console.line.calls.size == reaction.notices.size)
+      and (marked.has_all(old @shown_missing) or screen.is_up_to_date returned true)
   }
 
-  claim if succeeds { @shown_missing == (old @handset).roll.missing() }
+  claim if succeeds {
+    @shown_missing.has_all((old @handset).roll.missing())
+      and (@shown_missing.has_all(old @shown_missing) or screen.is_up_to_date returned true)
+  }
 
-  // So is free time, which isn't saved as over until every notice has been shown.
+  // So is free time, which isn't saved as over until every line has been printed.
   claim before saver.remember(_, _, offered) {
     offered.order == (old @handset).free_time.order
       and offered.may_be_lost == (old @handset).roll.may_be_lost()
       and (offered.is_on == ((old @handset).free_time.is_on or old @owes_ending)
-        or (offered.is_on == (old @handset).free_time.is_on
-          and Console.line.calls.size == reaction.notices.size))
+        or (offered.is_on == (old @handset).free_time.is_on and screen.is_up_to_date returned true))
   }
 
-  claim if succeeds { @owes_ending == (old @handset).free_time.is_on }
+  claim if succeeds {
+    @owes_ending
+      == ((old @handset).free_time.is_on
+        or (old @owes_ending and not screen.is_up_to_date returned true))
+  }
 
   // The handset only gives its word that it holds a report if a restart wouldn't take that back.
   claim before Radio.send(_, _, packet) {
@@ -171,16 +187,11 @@ fn Station.carry_out(edit self, reaction: Reaction) {
     }
   }
 
-  // Each notice is shown, and there's one line for each and one packet for each message.
+  // The screen is given each notice's line, in order, and there's one packet for each message.
+  claim before screen.is_up_to_date() { screen.show returned _ }
+  claim before screen.show(lines) { lines == reaction.notices.map(notice => notice.text()) }
   claim if succeeds {
-    every notice in reaction.notices {
-      any Console.line(line) returned _ { line == notice.text() }
-    }
-  }
-
-  claim if succeeds {
-    Console.line.calls.size == reaction.notices.size
-      and Radio.send.calls.size == reaction.messages.size
+    screen.show.calls.size == 1 and Radio.send.calls.size == reaction.messages.size
   }
 
   // This comes first, so that a restart can't take back what the handset has said.
@@ -189,13 +200,17 @@ fn Station.carry_out(edit self, reaction: Reaction) {
   kept = @handset.free_time_to_save()
   until_shown = SavedFreeTime { ..kept, is_on: kept.is_on or @owes_ending }
   saver.remember(@handset.reports(), marked, until_shown)
-  for notice in reaction.notices { Console.line(notice.text()) }
+  screen.show(reaction.notices.map(notice => notice.text()))
+  is_printed = screen.is_up_to_date()
 
-  // A mark stays on the disk until its `found` has been shown, or a crash could swallow that line.
-  // So does free time, until its ending has.
-  if marked != missing or until_shown != kept { saver.remember(@handset.reports(), missing, kept) }
-  @shown_missing = missing
-  @owes_ending = kept.is_on
+  // A mark stays on the disk until its `found` has been printed, or a crash could swallow that
+  // line. So does free time, until its ending has.
+  if is_printed and (marked != missing or until_shown != kept) {
+    saver.remember(@handset.reports(), missing, kept)
+  }
+
+  @shown_missing = if is_printed { missing } else { marked }
+  @owes_ending = if is_printed { kept.is_on } else { until_shown.is_on }
   for message in reaction.messages {
     @radio.send(message.to, @handset.packet(vouching_only_if_saved(message.body)))
   }

@@ -150,6 +150,16 @@ test "a handset carries on after bad commands, and after its input ends" {
   })
 }
 
+test "a guide whose output is closed goes on answering and confirming" {
+  with_machines(() => {
+    (gail, _, _) = set_off()
+    gus = add_gus()
+    gail.close_output()
+    gail.type_text("roll\n")
+    expect says(switch_on("cy"), "confirmed by {label("gail")}") and not says(gus, "MISSING", 40s)
+  })
+}
+
 test "a bad disk causes no false alert, and hides no true one" {
   with_machines(() => {
     (gail, _, _) = set_off()
