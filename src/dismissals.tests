@@ -3,7 +3,7 @@ import tasks
 import server/scenarios { DiskFault, HostProcess, becomes_true, heal_network, host, wait }
 import ./machines {
   about, address_of, cut_off, guides_only, label, label_at, named_in, reply, restart_gail, says,
-  set_off, standing, start_on, switch_on, wait_until_said, with_machines,
+  set_off, standing, start_on, switch_on, switch_on_hal, wait_until_said, with_machines,
 }
 
 with scenarios
@@ -15,10 +15,6 @@ const several_matches = "nothing changed: give the name and address as roll show
 fn lose_ann(guides: [HostProcess]) {
   host("ann").power_loss()
   for guide in guides { expect says(guide, about("MISSING:", "ann"), 40s) }
-}
-
-fn switch_on_hal() -> HostProcess {
-  start_on("hal", "--name hal --data data --guide --join {address_of("gail")}")
 }
 
 fn join_as(name: Str, machine: Str) {

@@ -3,7 +3,7 @@ import tasks
 import server/scenarios { DiskFault, HostProcess, becomes_true, heal_network, host, wait }
 import ./machines {
   about, address_of, cut_off, guides_only, label, reply, restart_gail, says, set_off, standing,
-  start_on, switch_on, with_machines,
+  named_in, start_on, switch_on, switch_on_hal, with_machines,
 }
 
 with scenarios
@@ -239,6 +239,51 @@ test "a guide whose handset was off at the end is shown it once, and counts and 
     third = restart_gail()
     wait(40s)
     expect story(third) == [about("MISSING:", "ann")]
+  })
+}
+
+// Gail gives 20 seconds, and Ann wanders off. Hal is off from 10 s to 27 s, and so misses each
+// command, which comes with its time. Returns the guides once he has started again.
+fn while_hal_is_off(commands: [(Duration, Str)]) -> (HostProcess, HostProcess) {
+  (gail, hal, _, _) = set_off()
+  gail.type_text("free 20s\n")
+  wait(100ms)
+  cut_off(["ann"])
+  wait(9800ms)
+  expect standing(hal, "ann") == "away"
+  host("hal").power_loss()
+  var now = 10s
+  for (at, command) in commands {
+    wait(at - now)
+    now = at
+    gail.type_text("{command}\n")
+  }
+
+  wait(27s - now)
+  (gail, switch_on_hal())
+}
+
+test "a guide who was off for several extensions keeps a guest away until the last has ended" {
+  with_machines(() => {
+    var commands: List<(Duration, Str)> = [(14s, "free 10m"), (24s, "free 15m")]
+    if each(false, true) { commands.push((25s, "free 15m")) }
+    (gail, hal) = while_hal_is_off(commands)
+    wait(14m + 50s)
+    for guide in [gail, hal] {
+      expect standing(guide, "ann") == "away" and named_in(guide, "MISSING").is_empty()
+    }
+
+    for guide in [gail, hal] { expect says(guide, about("MISSING:", "ann"), 45s) }
+  })
+}
+
+test "a guide who was off when free time lapsed is alerted, though a new one has begun" {
+  with_machines(() => {
+    var commands: List<(Duration, Str)> = [(22s, "free 10m")]
+    if each(false, true) { commands.push((24s, "free 15m")) }
+    (gail, hal) = while_hal_is_off(commands)
+    wait(45s)
+    for guide in [gail, hal] { expect named_in(guide, "MISSING") == [label("ann")] }
   })
 }
 

@@ -18,6 +18,11 @@ pub fn switch_on(name: Str, through: Str = "gail", folder: Str = "data") -> Host
   start_on(name, "--name {name} --data {folder} {part}")
 }
 
+// Hal is a second guide.
+pub fn switch_on_hal() -> HostProcess {
+  start_on("hal", "--name hal --data data --guide --join {address_of("gail")}")
+}
+
 pub fn start_on(machine: Str, flags: Str) -> HostProcess {
   host(machine)
     .start_command("TOUR_KEY=the-harbor-walk-at-ten --listen {address_of(machine)} {flags}")
@@ -58,7 +63,7 @@ pub fn standing(handset: HostProcess, name: Str) -> Text? {
 // confirmed.
 pub fn set_off() -> (HostProcess, HostProcess, HostProcess, HostProcess) {
   (gail, bo, ann) = (switch_on("gail"), switch_on("bo"), switch_on("ann"))
-  hal = start_on("hal", "--name hal --data data --guide --join {address_of("gail")}")
+  hal = switch_on_hal()
   for handset in [gail, ann, bo] { expect says(handset, "confirmed by {label("hal")}") }
   for handset in [hal, ann, bo] { expect says(handset, "confirmed by {label("gail")}") }
   (gail, hal, ann, bo)
