@@ -21,6 +21,7 @@ pub type Tour {
   pub recording: List<Flight>? = none,  // If it's set, it gets every packet that's sent.
   pub held_back: Int? = none,           // This member's packets only get as far as the recording.
   cuts: Set<(Int, Int)> = Set(),
+  switched_off: Set<Int> = Set(),
   in_flight: List<Flight> = [],
   now: Int = 0,
   rng: random.Rng,
@@ -47,8 +48,8 @@ pub fn Tour.status(self, of: Int, seen_by: Int = 0) -> Status? {
 }
 
 // Returns who the guide has been alerted about, in order.
-pub fn Tour.alerts(self) -> List<Id> {
-  @notices[0].filter_map(notice => if notice is :missing(guest) { guest.id } else { none })
+pub fn Tour.alerts(self, guide: Int = 0) -> List<Id> {
+  @notices[guide].filter_map(notice => if notice is :missing(guest) { guest.id } else { none })
 }
 
 // Stops packets between two members, both ways.
@@ -107,8 +108,12 @@ fn Tour.note_own_line(edit self, member: Int, notice: Notice) {
   }
 }
 
+// It stays off until `restart`.
+pub fn Tour.switch_off(edit self, member: Int) { @switched_off.add(member) }
+
 // Starts a handset again from what it would have saved.
 pub fn Tour.restart(edit self, member: Int, role: Role) {
+  @switched_off.swap_remove(member)
   last = @handsets[member].me
   me = Report { ..last, role, incarnation: last.incarnation + 1 }
   (roll, kept) = (@handsets[member].roll, @handsets[member].free_time_to_save())
@@ -132,6 +137,7 @@ pub fn Tour.run(edit self, beats: Int) {
   for _ in 0..beats {
     @now += 1
     for member in 0..@handsets.size {
+      if @switched_off.has(member) { continue }
       @keep_time(member)
       reaction = @handsets[member].beat()
       @carry_out(member, reaction)
@@ -145,6 +151,7 @@ pub fn Tour.run(edit self, beats: Int) {
 }
 
 pub fn Tour.deliver(edit self, to: Int, packet: Packet) {
+  if @switched_off.has(to) { return }
   reaction = @handsets[to].receive(packet)
   @carry_out(to, reaction)
 }
