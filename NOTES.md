@@ -94,8 +94,9 @@
 - A guide excuses all but those whom they held as suspected or missing before they heard of it. A
   suspicion that comes in the same packet is excused, and so is anyone first heard of later.
 - A suspicion with a newer number doesn't clear anyone, so it doesn't excuse them either.
-- A guide who only hears of an extension after the first end excuses again whoever was `away`,
-  unless they've been reported missing or the handset has restarted since it showed the ending.
+- A guide who only hears of an extension after the first end excuses again whoever was excused then,
+  however many extensions they missed. That leaves out anyone who has been reported missing, and
+  every suspect if the handset has restarted since it showed the ending.
 - A `free` after the end is a new free time, so it doesn't excuse those who are still being sought.
 - The 60 beats of search after free time are whole ones, so the alert comes on the 61st.
 - Only a guide on the tour sees `away`. Everyone else's `roll` still says `suspected`.

@@ -6,7 +6,12 @@ pub type Length = Duration where 1s <= it <= 240m
 
 // A guide's `free`, or with no end, their `gather`. The end is a time of day and not a length, so a
 // packet that's late can't move it.
-pub data Order is Bytes { giver: Report, given_at: Moment, ends_at: Moment? }
+pub data Order is Bytes {
+  giver: Report,
+  given_at: Moment,
+  ends_at: Moment?,
+  unbroken_since: Moment? = none,  // for an extension, when the first `free` of its run was given
+}
 
 // Every handset ranks orders this way, so all settle on the same one.
 pub fn Order.supersedes(self, held: Order?) -> Bool {
@@ -14,10 +19,7 @@ pub fn Order.supersedes(self, held: Order?) -> Bool {
   if @given_at != other.given_at { @given_at > other.given_at } else { @giver.id > other.giver.id }
 }
 
-// Whether this order was given before another's time was up.
-pub fn Order.extends(self, earlier: Order?) -> Bool {
-  earlier?.ends_at is some(end) and @given_at < end
-}
+pub fn Order.began_at(self) -> Moment { @unbroken_since else @given_at }
 
 fn Order.gives_time_at(self, now: Moment) -> Bool { @ends_at is some(end) and now < end }
 
@@ -33,6 +35,9 @@ pub type FreeTime {
   pub readonly order: Order?,
   pub readonly is_on: Bool,
   pub readonly now: Moment = Moment.epoch(),  // the time that the handset was last told
+
+  // Whether the order's free time has been on at any time since the handset started.
+  pub readonly has_run: Bool,
 }
 
 pub spec fn is_later(order: Order, held: Order?) -> Bool {
@@ -56,13 +61,20 @@ pub spec fn has_heard(heard: Order?, was: FreeTime, now: FreeTime) -> Bool {
   }
 }
 
+// Whether an order's free time began before the end of one that the handset has had.
+pub spec fn is_unbroken(was: FreeTime, order: Order) -> Bool {
+  was.has_run
+    and was.order?.ends_at is some(end)
+    and (order.unbroken_since else order.given_at) < end
+}
+
 // Of any two guides' orders, exactly one wins.
 pub proof fn one_order_wins(a: Order, b: Order) {
   claim if a.giver.id != b.giver.id { a.supersedes(b) != b.supersedes(a) }
 }
 
 pub fn FreeTime.new(saved: SavedFreeTime) -> FreeTime {
-  FreeTime { order: saved.order, is_on: saved.is_on }
+  FreeTime { order: saved.order, is_on: saved.is_on, has_run: saved.is_on }
 }
 
 // What has ended stays so, even if the clock is set back.
@@ -71,11 +83,17 @@ pub fn FreeTime.set_time(edit self, now: Moment) {
   @is_on = @is_on and @order is some(order) and order.gives_time_at(now)
 }
 
+// A handset may only hear of an extension after the end that it holds, and may have missed others.
+pub fn FreeTime.is_extended_by(self, order: Order) -> Bool {
+  @has_run and @order?.ends_at is some(end) and order.began_at() < end
+}
+
 // Takes in an order, or returns false if it's a repeat or is out of date.
 pub fn FreeTime.hear(edit self, order: Order) -> Bool {
   if not order.supersedes(@order) { return false }
-  @order = order
   @is_on = order.gives_time_at(@now)
+  @has_run = @is_on or @is_extended_by(order)
+  @order = order
   true
 }
 
@@ -83,7 +101,8 @@ pub fn FreeTime.hear(edit self, order: Order) -> Bool {
 // little behind its giver's.
 pub fn FreeTime.next_order(self, giver: Report, length: Length?) -> Order {
   given_at = if @order is some(held) { max(@now, held.given_at + 1us) } else { @now }
-  Order { giver, given_at, ends_at: length.map(it => @now + it) }
+  unbroken_since: Moment? = if @is_on { @order?.began_at() } else { none }
+  Order { giver, given_at, ends_at: length.map(it => @now + it), unbroken_since }
 }
 
 pub fn FreeTime.time_left(self) -> Duration? {

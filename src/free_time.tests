@@ -1,6 +1,6 @@
 // Free time on whole tours in memory.
 import ./packet { Packet }
-import ./report { Status }
+import ./report { Id, Status }
 import ./samples { sample }
 import ./tours { Tour, under_way }
 
@@ -152,6 +152,23 @@ test "an extension that's heard late keeps people excused, but a new free time d
   tour.isolate(2)
   tour.run(100)
   expect tour.alerts() == if is_extension { [] } else { [2] }
+}
+
+test "a late extension doesn't excuse a guest who was reported missing, or after a restart" {
+  var tour = under_way(3)
+  tour.restart(1, :guide)
+  tour.give_free_time(1, 10s)
+  tour.run(1)
+  for member in [0, 2] { tour.isolate(member) }
+  tour.run(10)
+  tour.give_free_time(1, 5m)
+  has_restarted = each(false, true)
+  tour.run(if has_restarted { 20 } else { 80 })
+  if has_restarted { tour.restart(0, :guide) }
+  tour.heal()
+  tour.isolate(2)
+  tour.run(70)
+  expect tour.handsets[0].roll.missing() == Set.of([Id(2)]) and tour.alerts(guide: 1).is_empty()
 }
 
 test "a tour that comes back from free time in single file sets off no alert" {

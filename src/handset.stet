@@ -5,7 +5,9 @@ part handset_count, handset_dismissal, handset_free_time, handset_terms
 
 import addr
 import random
-import ./free_time { FreeTime, Length, Order, SavedFreeTime, has_heard, never_goes_back }
+import ./free_time {
+  FreeTime, Length, Order, SavedFreeTime, has_heard, is_unbroken, never_goes_back,
+}
 import ./head_count { HeadCount }
 import ./member { Member, Probe }
 import ./notice { Notice, is_named }

@@ -26,6 +26,12 @@ pub fn Handset.give_free_time(edit self, length: Length?) -> List<Notice> {
       and length is some(given)
       and @free_time.order?.ends_at == (old @free_time).now + given)
 
+  // An extension says when its free time began, and a new one doesn't pass for an extension.
+  claim if @free_time != old @free_time {
+    @free_time.order?.unbroken_since
+      == if old @free_time.is_on { (old @free_time).order?.began_at() } else { none }
+  }
+
   if not @me.is_leading() { return [:guides_only] }
   if length is none { return [:bad_length] }
   @follow(@free_time.next_order(@me, length))
@@ -80,10 +86,10 @@ fn Handset.follow(edit self, order: Order) -> List<Notice> {
   claim has_heard(order, old @free_time, @free_time)
   claim tells_of_ending(result, old @free_time, self)
 
-  (was_on, is_extension) = (@free_time.is_on, order.extends(@free_time.order))
+  (was_on, is_extension) = (@free_time.is_on, @free_time.is_extended_by(order))
   if not @free_time.hear(order) { return [] }
   if was_on and not @free_time.is_on { return @end_free_time() }
-  if @free_time.is_on and not was_on { @roll.begin_free_time(is_extension) }
+  if @free_time.is_on and not was_on and not is_extension { @roll.begin_free_time() }
   @time_left()
 }
 

@@ -37,13 +37,17 @@ pub spec fn is_excused(member: Member, handset: Handset) -> Bool {
   handset.free_time.is_on and not member.may_be_lost and not member.is_missing
 }
 
-// When free time begins, it leaves out just those who were already suspected, though it may take
-// back one whom the last free time excused. At no other time is anyone left out.
+// When free time begins, it leaves out just those who were already suspected. An extension changes
+// nothing, even if it's heard late, and at no other time is anyone left out.
 pub spec fn leaves_out_earlier_suspects(was: Handset, now: Handset) -> Bool {
-  if was.free_time.is_on or not now.free_time.is_on { return keeps_may_be_lost(was.roll, now.roll) }
+  begins = now.free_time.is_on
+    and not was.free_time.is_on
+    and now.free_time.order is some(order)
+    and not is_unbroken(was.free_time, order)
+  if not begins { return keeps_may_be_lost(was.roll, now.roll) }
   every id, after in now.roll.members {
     if was.roll.members.get(id) is some(before) and before.report.status is :suspected {
-      after.may_be_lost or before.was_away or may_end_search(before.report, after.report)
+      after.may_be_lost or may_end_search(before.report, after.report)
     } else {
       not after.may_be_lost
     }

@@ -120,13 +120,7 @@ pub fn Member.recall_alert(edit self) {
   if @report.status is :suspected { @is_missing = true }
 }
 
-pub fn Member.recall_may_be_lost(edit self) { @may_be_lost = @report.status is :suspected }
-
-// A handset may only hear that free time was extended after the first end has passed. Whoever was
-// away then still has leave to be.
-pub fn Member.begin_free_time(edit self, is_extension: Bool) {
-  @may_be_lost = @report.status is :suspected and not (is_extension and @was_away)
-}
+pub fn Member.note_may_be_lost(edit self) { @may_be_lost = @report.status is :suspected }
 
 pub fn Member.end_free_time(edit self) {
   if @report.status is :suspected and @is_excusable() {

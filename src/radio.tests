@@ -16,7 +16,7 @@ test "the largest packet fits in a datagram" {
   call = Call { ticket: ones, caller: largest, callee: largest }
   body = Body.ack(Answer { call, is_caller_known: true })
   latest = Moment.checked_from_micros(1 << 59) else panic("that's the last moment")
-  order = Order { giver: largest, given_at: latest, ends_at: latest }
+  order = Order { giver: largest, given_at: latest, ends_at: latest, unbroken_since: latest }
   packet = Packet { sender: largest, body, news: List.filled(max_news, largest) }
   expect bytes.try_decode<Packet>(encode_to_fit(packet)) == packet
   expect signature_size + encode_to_fit(packet).size <= max_datagram_size

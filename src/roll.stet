@@ -311,22 +311,21 @@ pub fn Roll.recall_may_be_lost(edit self, suspects: Set<Id>) {
             or (not _rest.has(other) and suspects.has(other) and was.report.status is :suspected))
     }
 
-    if suspects.has(id) { member.recall_may_be_lost() }
+    if suspects.has(id) { member.note_may_be_lost() }
   }
 }
 
-pub fn Roll.begin_free_time(edit self, is_extension: Bool) {
+pub fn Roll.begin_free_time(edit self) {
   claim @members.size == (old @members).size
   claim every id, now in @members {
     (old @members).get(id) is some(was)
       and is_believed_as_before(was, now)
       and now.age == was.age
       and now.was_away == was.was_away
-      and now.may_be_lost
-        == (was.report.status is :suspected and not (is_extension and was.was_away))
+      and now.may_be_lost == (was.report.status is :suspected)
   }
 
-  for _, edit member in @members { member.begin_free_time(is_extension) }
+  for _, edit member in @members { member.note_may_be_lost() }
 }
 
 pub fn Roll.end_free_time(edit self) {
