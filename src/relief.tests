@@ -1,0 +1,60 @@
+// A guide who comes to relieve another, with the real main on several simulated machines.
+import server/scenarios { HostProcess, becomes_true, heal_network, host, wait }
+import ./machines {
+  about, cut_off, label, named_in, reply, says, standing, switch_on, switch_on_hal, wait_until_said,
+  with_machines,
+}
+
+with scenarios
+
+// Returns Gail once Ann is missing, free time has begun and Bo has wandered off.
+fn lose_ann_before_free_time() -> HostProcess {
+  (gail, ann, bo) = (switch_on("gail"), switch_on("ann"), switch_on("bo"))
+  _ = host("hal")  // A partition only covers the machines that have been named.
+  for guest in [ann, bo] { expect says(guest, "you are on the tour") }
+  cut_off(["ann"])
+  expect says(gail, about("MISSING:", "ann"), 40s)
+  _ = reply(gail, "free 240m")
+  cut_off(["bo"])
+  gail
+}
+
+type Turn = nothing | restart | free
+
+test "a relief guide is alerted about a guest who was missing before free time, and no other" {
+  with_machines(() => {
+    gail = lose_ann_before_free_time()
+    var hal = switch_on_hal()
+    if each(false, true) {
+      wait_until_said(gail, about("joined:", "hal"))
+      gail.type_text("leave\n")
+      wait_until_said(gail, "you are signed out")
+      host("gail").power_loss()
+    }
+
+    turn = each(Turn.all)
+    if turn is not :nothing { wait(10s) }
+    if turn is :free { hal.type_text("free 200m\n") }
+    if turn is :restart {
+      host("hal").power_loss()
+      hal = switch_on_hal()
+    }
+
+    wait(1m)
+    expect named_in(hal, "MISSING") == [label("ann")]
+    expect standing(hal, "ann") == "missing" and standing(hal, "bo") == "away"
+  })
+}
+
+test "a relief guide excuses a guest who was found, and has wandered off again" {
+  with_machines(() => {
+    gail = lose_ann_before_free_time()
+    heal_network()
+    cut_off(["bo"])
+    expect says(gail, about("found:", "ann"))
+    cut_off(["ann"])
+    hal = switch_on_hal()
+    expect becomes_true(10s, () => standing(hal, "ann") == "away")
+    expect not says(hal, "MISSING", 2m) and standing(hal, "ann") == "away"
+  })
+}
