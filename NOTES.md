@@ -29,6 +29,8 @@
 12. Only a guide on the tour can dismiss anyone, and only those whom they named.
 13. A dismissal that I've been shown outlasts a restart of my handset, on a working disk.
 14. A paused screen only puts my alerts off, and never loses one.
+15. Free time never hides someone whom its giver was already seeking, and an unbroken one keeps
+    everyone else excused.
 
 ## Other rules
 - A neighbor reaches a guest "in time" if the answer gets back to the guide within 30 seconds of the
@@ -91,8 +93,13 @@
   tie goes to the higher id. If the winner's time is already up, it ends the other's free time.
 - A handset that missed both a `free` and the `gather` after it follows a late packet with that
   `free` until it hears of the `gather`, and never past the end that was given.
-- A guide excuses all but those whom they held as suspected or missing before they heard of it. A
-  suspicion that comes in the same packet is excused, and so is anyone first heard of later.
+- A guide excuses all but those whom its giver was seeking, and those whom they themselves held as
+  suspected or missing before they heard of it. Any other suspicion that comes in the same packet is
+  excused, and so is anyone else first heard of later.
+- A guide who had someone `away` searches for 60 beats from hearing that the giver was seeking them.
+- Whoever the giver was seeking is cleared once any guide has held them present or signed out with a
+  newer number. Being seen by a guest isn't enough. A guide who suspected them before hearing of the
+  free time, or has reported them missing, has to get that news first-hand, as a `present`.
 - A suspicion with a newer number doesn't clear anyone, so it doesn't excuse them either.
 - A guide who only hears of an extension after the first end excuses again whoever was excused then,
   however many extensions they missed. That leaves out anyone who has been reported missing, and

@@ -1,5 +1,6 @@
 // The guides' orders, and whether they make it free time.
 import bytes { Bytes }
+import ./lookout { Lookout }
 import ./report { Id, Report }
 
 pub type Length = Duration where 1s <= it <= 240m
@@ -28,6 +29,7 @@ pub data SavedFreeTime is Bytes {
   order: Order? = none,
   is_on: Bool = false,
   may_be_lost: Set<Id> = Set(),  // the suspects whom it doesn't excuse
+  lookouts: List<Lookout> = [],
 }
 
 // The latest order is kept after its end, so that no earlier one can be taken for news.

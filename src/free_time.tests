@@ -1,4 +1,6 @@
 // Free time on whole tours in memory.
+import ./free_time { SavedFreeTime }
+import ./handset { Handset }
 import ./packet { Packet }
 import ./report { Id, Status }
 import ./samples { sample }
@@ -181,6 +183,80 @@ test "a tour that comes back from free time in single file sets off no alert" {
   for member in 0..12 { tour.isolate(member, except: [member - 1, member + 1]) }
   tour.run(100)
   expect tour.alerts().is_empty()
+}
+
+// Gail, member 0, is seeking member 2 when she gives free time. Member 1 has gone home.
+fn free_time_during_a_search() -> Tour {
+  var tour = under_way(4)
+  tour.sign_out(1)
+  tour.run(2)
+  tour.switch_off(1)
+  tour.isolate(2)
+  tour.run(20)
+  tour.give_free_time(0, 240m)
+  tour.run(5)
+  tour
+}
+
+fn bring_relief(edit tour: Tour) {
+  tour.restart(1, :guide)
+  tour.rejoin(1)
+}
+
+test "a guide who hears late that a guest is sought gives her a whole search" {
+  var tour = free_time_during_a_search()
+  bring_relief(edit tour)
+  tour.isolate(1)
+  tour.deliver(1, Packet { ..tour.handsets[0].packet(:hello), lookouts: [] })
+  tour.run(100)
+  tour.deliver(1, tour.handsets[0].packet(:hello))
+  tour.run(59)
+  expect tour.alerts(guide: 1).is_empty()
+  tour.run(1)
+  expect tour.alerts(guide: 1) == [2]
+}
+
+test "no packet from before a guest was found keeps her sought, whenever it comes" {
+  var tour = free_time_during_a_search()
+  stale = tour.handsets[3].packet(:hello)
+  tour.heal()
+  tour.isolate(3)
+  tour.run(5)
+  tour.isolate(2)
+  tour.run(20)
+  bring_relief(edit tour)
+  for _ in 0..5 {
+    tour.deliver(1, stale)
+    tour.run(20)
+  }
+
+  expect tour.alerts(guide: 1).is_empty()
+}
+
+test "a guest who is only seen by another guest is still sought by every guide" {
+  var tour = free_time_during_a_search()
+  tour.heal()
+  tour.isolate(0)
+  tour.run(20)
+  expect tour.status(of: 2, seen_by: 3) == :present
+  tour.isolate(2)
+  tour.run(20)
+  tour.heal()
+  tour.isolate(2)
+  bring_relief(edit tour)
+  tour.run(80)
+  for guide in [0, 1] { expect tour.alerts(guide) == [2] }
+}
+
+test "a giver whose folder is from before lookouts still says whom she was seeking" {
+  var tour = free_time_during_a_search()
+  gail = tour.handsets[0]
+  kept = SavedFreeTime { ..gail.free_time_to_save(), lookouts: [] }
+  tour.handsets[0] = Handset.new(gail.me, gail.roll.reports(), seed: 1, kept: kept)
+  tour.switch_off(3)
+  bring_relief(edit tour)
+  tour.run(80)
+  expect tour.alerts(guide: 1) == [2]
 }
 
 // ## Restarts

@@ -11,7 +11,7 @@ import ./free_time {
 import ./head_count { HeadCount }
 import ./member { Member, Probe }
 import ./notice { Notice, is_named }
-import ./packet { Answer, Body, Call, Message, Packet, Ticket }
+import ./packet { Answer, Body, Call, Message, Packet, Ticket, max_news }
 import ./report { Id, Report, Status, is_out, max_incarnation }
 import ./roll {
   Roll, can_help, dismisses_nobody, hastens_no_alert, is_believed_as_before, keeps_confirmations,
@@ -115,6 +115,13 @@ pub fn Handset.new(
   prove every _, member in handset.roll.members { not member.is_alerted }
   handset.roll.recall_alerts(missing)
   handset.roll.recall_may_be_lost(kept.may_be_lost)
+  handset.roll.hear_lookouts(kept.lookouts, kept.is_on)
+
+  // A folder from before lookouts has none, even if its user was seeking someone at their `free`.
+  if kept.is_on and kept.order?.giver.id == me.id and kept.lookouts.is_empty() {
+    handset.roll.post_lookouts()
+  }
+
   handset.is_handing_over = handset.own_status() is :handing_over
   handset
 }
@@ -178,7 +185,9 @@ pub fn Handset.packet(edit self, body: Body) -> Packet {
   claim every report in result.news { @roll.report_on(report.id) == report }
   claim @me == old @me and @turns == old @turns and identical(@roll, old @roll)
 
-  Packet { sender: @me, body, news: @roll.news(edit @rng), order: @free_time.order }
+  news = @roll.news(edit @rng)
+  lookouts = @rng.sample(@roll.lookouts(), max_news)
+  Packet { sender: @me, body, news, order: @free_time.order, lookouts }
 }
 
 // ## Signing out, and coming back
@@ -381,6 +390,7 @@ pub fn Handset.receive(edit self, packet: Packet) -> Reaction {
   // This comes before the replies, so that one to a suspicion already has the number that clears
   // it.
   notices.append(@learn(packet.reports()))
+  @roll.hear_lookouts(packet.lookouts, @free_time.is_on)
   @roll.note_packet_from(packet.sender.id)
   prove keeps_confirmations(old @roll, @roll) and keeps_missing(old @roll, @roll)
   prove keeps_probes(old @roll, @roll) and leaves_out_earlier_suspects(old self, self)
@@ -444,6 +454,7 @@ fn Handset.learn(edit self, reports: [Report]) -> List<Notice> {
       @me = @me.correcting(report)
     } else {
       @roll.hear(report, edit notices)
+      if @me.role is :guide { @roll.note_if_cleared(report.id) }
     }
   }
 

@@ -34,7 +34,9 @@ pub fn Handset.give_free_time(edit self, length: Length?) -> List<Notice> {
 
   if not @me.is_leading() { return [:guides_only] }
   if length is none { return [:bad_length] }
-  @follow(@free_time.next_order(@me, length))
+  notices = @follow(@free_time.next_order(@me, length))
+  @roll.post_lookouts()
+  notices
 }
 
 pub fn Handset.gather(edit self) -> List<Notice> {
@@ -73,6 +75,7 @@ pub fn Handset.free_time_to_save(self) -> SavedFreeTime {
     order: @free_time.order,
     is_on: @free_time.is_on,
     may_be_lost: @roll.may_be_lost(),
+    lookouts: @roll.lookouts(),
   }
 }
 

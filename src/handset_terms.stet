@@ -34,7 +34,15 @@ pub spec fn says_signed_out(notices: [Notice]) -> Bool {
 // ## Free time
 
 pub spec fn is_excused(member: Member, handset: Handset) -> Bool {
-  handset.free_time.is_on and not member.may_be_lost and not member.is_missing
+  handset.free_time.is_on
+    and not member.may_be_lost
+    and not member.is_missing
+    and not is_looked_out_for(member)
+}
+
+// Whether a giver of free time has sought the member, and no guide has cleared a newer number.
+pub spec fn is_looked_out_for(member: Member) -> Bool {
+  member.sought_at is some(number) and member.cleared_at <= number
 }
 
 // When free time begins, it leaves out just those who were already suspected. An extension changes

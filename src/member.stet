@@ -1,7 +1,8 @@
 // All that a handset knows about one other member of the tour.
+import ./lookout { Lookout }
 import ./notice { Notice }
 import ./packet { Ticket }
-import ./report { Report }
+import ./report { Incarnation, Report }
 
 // A changed report is passed on ahead of the others for this many beats.
 const news_beats = 20
@@ -31,6 +32,10 @@ pub type Member {
   // Whether the member was an excused suspect when free time ended, and hasn't been cleared since.
   pub readonly was_away: Bool = false,
 
+  // The numbers of the member's lookout, which they only have once a giver has sought them.
+  pub readonly sought_at: Incarnation? = none,
+  pub readonly cleared_at: Incarnation = 0,
+
   // Whether this member has shown that they hold this handset's own status.
   pub readonly knows_my_status: Bool = false,
 }
@@ -51,7 +56,15 @@ fn Member.search_beats(self) -> Int {
 }
 
 // Whether free time, while it lasts, excuses the member.
-pub fn Member.is_excusable(self) -> Bool { not @may_be_lost and not @is_missing }
+pub fn Member.is_excusable(self) -> Bool {
+  not @may_be_lost
+    and not @is_missing
+    and not (@sought_at is some(number) and number >= @cleared_at)
+}
+
+pub fn Member.lookout(self) -> Lookout? {
+  Lookout { id: @report.id, sought_at: try @sought_at, cleared_at: @cleared_at }
+}
 
 // Takes in a report about this member, unless it's a repeat or is out of date. A suspicion with a
 // newer number starts the wait again, since the member must have answered someone in between.
@@ -121,6 +134,26 @@ pub fn Member.recall_alert(edit self) {
 }
 
 pub fn Member.note_may_be_lost(edit self) { @may_be_lost = @report.status is :suspected }
+
+// For the giver of a free time.
+pub fn Member.post_lookout(edit self) {
+  if @report.status is :suspected and not @is_excusable() {
+    @sought_at = max(@sought_at else 0, @report.incarnation)
+  }
+}
+
+// The search for someone who was away may have stopped long ago, so it starts again.
+pub fn Member.hear_lookout(edit self, lookout: Lookout, is_free_time: Bool) {
+  is_away = is_free_time and @report.status is :suspected and @is_excusable()
+  @sought_at = max(@sought_at else 0, lookout.sought_at)
+  @cleared_at = max(@cleared_at, lookout.cleared_at)
+  if is_away and not @is_excusable() { @age = 0 }
+}
+
+// For a guide. A guest may see someone whom the guides go on seeking.
+pub fn Member.note_if_cleared(edit self) {
+  if @report.status is not :suspected { @cleared_at = max(@cleared_at, @report.incarnation) }
+}
 
 pub fn Member.end_free_time(edit self) {
   if @report.status is :suspected and @is_excusable() {

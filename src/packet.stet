@@ -2,6 +2,7 @@
 import addr
 import bytes { Bytes }
 import ./free_time { Order }
+import ./lookout { Lookout }
 import ./report { Report }
 
 // An answer repeats the ticket of the call that it answers.
@@ -24,7 +25,7 @@ pub type Body =
   | ack(Answer)    // I am.
   | relay(Answer)  // They answered me.
 
-// With this much news, the largest packet that has no order still fits in a datagram.
+// With this much news, the largest packet that has no order or lookouts still fits in a datagram.
 pub const max_news = 9
 
 // `order` is the latest that the sender knows of.
@@ -33,6 +34,7 @@ pub data Packet is Bytes {
   body: Body,
   news: List<Report> = [],
   order: Order? = none,
+  lookouts: List<Lookout> = [],
 }
 
 // Returns every report that the packet carries.

@@ -25,11 +25,16 @@ pub fn Radio.send(self, to: addr.Endpoint, packet: Packet) {
   _ = Udp.send(@socket, net.any_host("{to.address}"), net.Port(to.port), datagram)
 }
 
-// With the longest names and addresses, an order takes the room of the last two items of news.
+// With long names and addresses, there isn't room for all of the news and the lookouts.
 fn encode_to_fit(packet: Packet) -> List<u8> {
-  encoded = bytes.encode(packet)
-  if signature_size + encoded.size <= max_datagram_size { return encoded }
-  bytes.encode(Packet { ..packet, news: packet.news.first_items(max_news - 2) })
+  var encoded = bytes.encode(packet)
+  for kept in reverse 0..max_news {
+    if signature_size + encoded.size <= max_datagram_size { break }
+    (news, lookouts) = (packet.news.first_items(kept), packet.lookouts.first_items(kept))
+    encoded = bytes.encode(Packet { ..packet, news, lookouts })
+  }
+
+  encoded
 }
 
 pub type Heard = datagrams(List<List<u8>>) | socket_failed

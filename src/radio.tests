@@ -1,4 +1,5 @@
 import ./free_time { Order }
+import ./lookout { Lookout }
 import ./packet { Answer, Body, Call, max_news }
 import ./report { Report, max_incarnation }
 
@@ -25,4 +26,11 @@ test "the largest packet fits in a datagram" {
   expect bytes.try_decode<Packet>(with_order)
     == Packet { ..packet, order, news: List.filled(7, largest) }
   expect signature_size + with_order.size <= max_datagram_size
+
+  lookout = Lookout { id: ones, sought_at: max_incarnation, cleared_at: max_incarnation }
+  with_lookouts =
+    encode_to_fit(Packet { ..packet, order, lookouts: List.filled(max_news, lookout) })
+  expect bytes.try_decode<Packet>(with_lookouts)
+    == Packet { ..packet, order, news: List.filled(6, largest), lookouts: List.filled(6, lookout) }
+  expect signature_size + with_lookouts.size <= max_datagram_size
 }

@@ -1,5 +1,6 @@
 // A handset's list of the other members of the tour.
 import random
+import ./lookout { Lookout }
 import ./member { Member }
 import ./notice { Notice }
 import ./packet { Ticket, max_news }
@@ -129,6 +130,8 @@ pub fn Roll.may_be_lost(self) -> Set<Id> {
 
   Set.of(@reports_where(member => member.may_be_lost).map(report => report.id))
 }
+
+pub fn Roll.lookouts(self) -> List<Lookout> { @members.filter_map((_, member) => member.lookout()) }
 
 pub fn Roll.has_guide_on_tour(self) -> Bool {
   @members.any((_, member) => member.report.is_leading())
@@ -326,6 +329,20 @@ pub fn Roll.begin_free_time(edit self) {
   }
 
   for _, edit member in @members { member.note_may_be_lost() }
+}
+
+pub fn Roll.post_lookouts(edit self) {
+  for _, edit member in @members { member.post_lookout() }
+}
+
+pub fn Roll.hear_lookouts(edit self, lookouts: [Lookout], is_free_time: Bool) {
+  for lookout in lookouts {
+    if edit @members.get(lookout.id) is some(member) { member.hear_lookout(lookout, is_free_time) }
+  }
+}
+
+pub fn Roll.note_if_cleared(edit self, id: Id) {
+  if edit @members.get(id) is some(member) { member.note_if_cleared() }
 }
 
 pub fn Roll.end_free_time(edit self) {
