@@ -38,8 +38,8 @@ pub fn named_in(handset: HostProcess, word: Str) -> List<Text> {
 }
 
 // Returns within a millisecond of the text being printed, where `says` may take most of a beat.
-pub fn wait_until_said(handset: HostProcess, text: Str) {
-  for _ in 0..5000 {
+pub fn wait_until_said(handset: HostProcess, text: Str, limit: Duration = 5s) {
+  for _ in 0..limit.ms() {
     if handset.stdout().contains(text) { break }
     wait(1ms)
   }

@@ -1,8 +1,8 @@
 // A guide who comes to relieve another, with the real main on several simulated machines.
 import server/scenarios { HostProcess, becomes_true, heal_network, host, wait }
 import ./machines {
-  about, cut_off, label, named_in, reply, says, standing, switch_on, switch_on_hal, wait_until_said,
-  with_machines,
+  about, cut_off, label, named_in, reply, says, set_off, standing, switch_on, switch_on_hal,
+  wait_until_said, with_machines,
 }
 
 with scenarios
@@ -56,5 +56,43 @@ test "a relief guide excuses a guest who was found, and has wandered off again" 
     hal = switch_on_hal()
     expect becomes_true(10s, () => standing(hal, "ann") == "away")
     expect not says(hal, "MISSING", 2m) and standing(hal, "ann") == "away"
+  })
+}
+
+// ## Signing out
+
+// Gail's roll has 56 others besides, who went home while Hal's handset was off.
+test "a guide is only signed out once her dismissal is on the other guide's disk" {
+  set_time_limit(120s)
+  with_machines(() => {
+    (gail, _, _, _) = set_off()
+    host("hal").power_loss()
+    for at in 0..56 {
+      guest = switch_on("guest{at}")
+      wait_until_said(guest, "listening")
+      guest.type_text("leave\n")
+      expect says(guest, "you are signed out")
+      host("guest{at}").power_loss()
+    }
+
+    _ = switch_on_hal()
+    cut_off(["gail"])
+    host("ann").power_loss()
+    expect becomes_true(10s, () => standing(gail, "ann") is "suspected" | "missing")
+    gail.type_text("dismiss ann\nleave\n")
+    wait(1m)
+
+    host("hal").set_disk_fault(:error)
+    heal_network()
+    host("gail").block_traffic_to(host("hal"))
+    host("hal").block_traffic_to(host("gail"))
+    expect not says(gail, "you are signed out", each(1ms, 40s))
+    host("hal").set_disk_fault(:ok)
+    wait_until_said(gail, "you are signed out, confirmed by {label("hal")}", 30s)
+    for name in ["gail", "hal"] { host(name).power_loss() }
+    cut_off(["hal"])
+    hal = switch_on_hal()
+    expect standing(hal, "ann") == "signed_out"
+    expect named_in(hal, "roll").count(line => line.starts_with("signed_out")) == 58
   })
 }

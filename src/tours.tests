@@ -178,7 +178,7 @@ fn Tour.carry_out(edit self, member: Int, reaction: Reaction) {
 }
 
 fn Tour.send(edit self, from: Int, to: Int, body: Body) {
-  if @cuts.has((from, to)) or @rng.below(100) < @loss_percent { return }
+  if @cuts.has((from, to)) or @switched_off.has(to) or @rng.below(100) < @loss_percent { return }
   sent = @handsets[from].packet(body)
   if edit @recording is some(flights) { flights.push(Flight { to, packet: sent, due: @now }) }
   if @held_back == from { return }
