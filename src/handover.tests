@@ -1,17 +1,18 @@
 // A guide who signs out and leaves the tour to another, on whole tours in memory.
+import random
 import ./handset { Handset }
-import ./report { Id, Report }
+import ./report { Id, Report, Status }
 import ./samples { sample }
 import ./tours { Tour }
 
 const gail = 0
 const hal = 1
 
-// Returns a tour of which only the first `live` handsets are on. Gail knows of everyone in `hers`,
+// Returns a tour of which only the first `size` handsets are on. Gail knows of everyone in `hers`,
 // and the others of those in `theirs`.
-fn tour_of(live: Int, hers: [Report], theirs: [Report], seed: u64) -> Tour {
+fn tour_of(size: Int, hers: [Report], theirs: [Report], seed: u64) -> Tour {
   var tour = Tour.new(250, seed)
-  everyone = List.filled_by(live, i => Report {
+  everyone = List.filled_by(size, i => Report {
     ..sample(u8(i)),
     role: if i <= hal { :guide } else { :guest },
   })
@@ -21,7 +22,7 @@ fn tour_of(live: Int, hers: [Report], theirs: [Report], seed: u64) -> Tour {
     tour.handsets[at] = Handset.new(me, known, seed +% u64(at))
   }
 
-  for other in live..250 { tour.switch_off(other) }
+  for other in size..250 { tour.switch_off(other) }
   tour
 }
 
@@ -61,4 +62,68 @@ test "the guide who takes over is alerted about latecomers whom only the first h
   expect is_confirmed_within(edit tour, 60)
   tour.run(120)
   expect tour.alerts(hal).filter(id => id != gail).sorted() == latecomers.map(late => Id(late))
+}
+
+// Bo reaches Hal, and the three others who are with Gail don't.
+const bo = 2
+const live = 6
+
+type Way = straight | through_bo
+type Mishap = walk(u8) | restart(u8) | replay | rejoin_and_leave
+type Mishaps = List<Mishap> where it.size <= 4
+
+// Returns the tour just after Gail's `leave`. She has news of `others`, whose handsets are off.
+fn at_leave(others: Int, way: Way, seed: u64) -> Tour {
+  var rng = random.new(seed)
+  hers = List.filled_by(others, i => sample(u8(live + i), Status.all[rng.below(4)], 1))
+  theirs = rng.sample(hers, rng.below(others + 1))
+    .map(known => sample(u8(known.id), :present, 2 * rng.below(2)))
+  var tour = tour_of(live, hers, theirs, seed)
+  for member in 0..live { tour.isolate(member) }
+  tour.give_free_time(gail, 240m)
+  tour.sign_out(gail)
+  tour.heal()
+  for near in bo + 1..live { tour.isolate(near, except: [gail]) }
+  if way is :through_bo { tour.cut(gail, hal) }
+  tour
+}
+
+// The tour checks, at each confirmation, that Hal holds all that she knew.
+test "within one neighbor, a guide hands over any roll in 60 beats" (
+  others: u8,
+  way: Way,
+  seed: u64,
+) {
+  set_time_limit(120s)
+  var tour = at_leave(244 - others % 245, way, seed)
+  expect is_confirmed_within(edit tour, 60)
+}
+
+test "no loss, delay, replay or restart gets a guide confirmed too soon, or never" (
+  others: u8,
+  way: Way,
+  mishaps: Mishaps,
+  seed: u64,
+) {
+  set_time_limit(120s)
+  var tour = at_leave(60 - others % 60, way, seed)
+  (tour.loss_percent, tour.repeat_percent, tour.max_delay) = (30, 10, 2)
+  tour.recording = []
+  for mishap in mishaps {
+    match mishap {
+      :walk(beats) => tour.run(beats % 10)
+      :restart(member) => tour.restart(member % 3, tour.handsets[member % 3].me.role)
+      :replay => tour.replay()
+      :rejoin_and_leave => {
+        tour.rejoin(gail)
+        for other in tour.handsets[gail].roll.reports().filter(report => report.id >= live) {
+          tour.dismiss(gail, Int(other.id))
+        }
+
+        tour.sign_out(gail)
+      }
+    }
+  }
+
+  expect is_confirmed_within(edit tour, 200)
 }

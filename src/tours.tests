@@ -7,6 +7,7 @@ import ./handset { Handset, Reaction }
 import ./notice { Notice }
 import ./packet { Body, Packet }
 import ./report { Id, Report, Role, Status }
+import ./roll { Roll }
 import ./samples { sample }
 
 pub data Flight { to: Int, packet: Packet, due: Int }
@@ -22,6 +23,7 @@ pub type Tour {
   pub held_back: Int? = none,           // This member's packets only get as far as the recording.
   cuts: Set<(Int, Int)> = Set(),
   switched_off: Set<Int> = Set(),
+  rolls_at_leave: Map<Int, Roll> = Map(),
   in_flight: List<Flight> = [],
   now: Int = 0,
   rng: random.Rng,
@@ -62,6 +64,7 @@ pub fn Tour.isolate(edit self, member: Int, except: [Int] = []) {
 }
 
 pub fn Tour.sign_out(edit self, member: Int) {
+  if @handsets[member].me.is_leading() { @rolls_at_leave[member] = @handsets[member].roll }
   notice = @handsets[member].sign_out()
   @note_own_line(member, notice)
 }
@@ -102,9 +105,22 @@ fn Tour.note_own_line(edit self, member: Int, notice: Notice) {
   me = @handsets[member].me
   if notice is :sign_out_confirmed(guide) {
     expect @handsets[Int(guide.id)].roll.members[me.id].report.incarnation >= me.incarnation
+    if @rolls_at_leave.get(member) is some(hers) { expect_handed_over(hers, @handsets[Int(guide.id)]) }
   } else {
     expect me.role is :guide
     expect not @handsets[member].roll.reports().any(other => other.is_leading())
+  }
+}
+
+fn expect_handed_over(hers: Roll, relief: Handset) {
+  for id, known in hers.members {
+    if id == relief.me.id { continue }
+    expect relief.roll.members.get(id) is some(held)
+      and held.report.incarnation >= known.report.incarnation
+      and (held.report.incarnation > known.report.incarnation
+        or known.report.is_on_tour()
+        or not held.report.is_on_tour())
+      and (held.sought_at else -1) >= (known.sought_at else -1)
   }
 }
 
