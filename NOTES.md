@@ -31,6 +31,8 @@
 14. A paused screen only puts my alerts off, and never loses one.
 15. Free time never hides someone whom its giver was already seeking, and an unbroken one keeps
     everyone else excused.
+16. Once I'm told that another guide has confirmed my sign-out, they're watching everyone whom I was
+    watching.
 
 ## Other rules
 - A neighbor reaches a guest "in time" if the answer gets back to the guide within 30 seconds of the
@@ -68,6 +70,12 @@
 - A suspicion with a newer number starts the 30 seconds again, but doesn't take back an alert.
 - Time that the guide's handset spends asleep or signed out doesn't count against a guest.
 - A guide who signs out gets no alerts, and confirms nobody's joining or signing out.
+- A guide's sign-out is only confirmed once the other guide has saved what she knew at `leave`, or
+  newer news: every member, suspicion, sign-out and dismissal, and whom a giver of free time was
+  seeking. After a restart it's what she knew then. Within one neighbor of him, with working disks
+  and no loss, that takes at most 60 beats.
+- She's kept waiting for as long as he can't take one of her members. That's if his roll is full, or
+  if he has them signed out with the very number that she has them on the tour with.
 - A guide's wait to be signed out ends once. If another guide comes back after that, it doesn't
   begin again until a restart, though that guide's confirmation is shown.
 - A tour may have several guides. Each gets its own alerts, including about the other guides. Guests

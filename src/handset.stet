@@ -1,13 +1,14 @@
 // The protocol, as one handset follows it. Nothing here waits or reads a clock, so tests can run a
 // whole tour in memory. Time passes in beats, and the station calls `beat` for each. Only free time
 // goes by the clock, which the station reads for it.
-part handset_count, handset_dismissal, handset_free_time, handset_terms
+part handset_count, handset_dismissal, handset_free_time, handset_handover, handset_terms
 
 import addr
 import random
 import ./free_time {
   FreeTime, Length, Order, SavedFreeTime, has_heard, is_unbroken, never_goes_back,
 }
+import ./handover { Handover, Way }
 import ./head_count { HeadCount }
 import ./member { Member, Probe }
 import ./notice { Notice, is_named }
@@ -28,6 +29,7 @@ pub type Handset {
 
   // Whether the user is a guide who has been told to wait for another to confirm their sign-out.
   pub readonly is_handing_over: Bool = false,
+  pub readonly handover: Handover = Handover.new([]),  // It's empty but for a signed-out guide.
   pub readonly free_time: FreeTime,
   pub readonly count: HeadCount? = none,
   turns: List<Id> = [],  // who is still to be pinged in this lap of the roll
@@ -122,6 +124,7 @@ pub fn Handset.new(
     handset.roll.post_lookouts()
   }
 
+  handset.begin_handover()
   handset.is_handing_over = handset.own_status() is :handing_over
   handset
 }
@@ -227,6 +230,7 @@ fn Handset.announce(edit self, status: Status) -> Notice {
   @is_handing_over = false
   @count = none
   @roll.start_over()
+  @begin_handover()
   notice = @own_status()
   @is_handing_over = notice is :handing_over
   notice
@@ -381,6 +385,7 @@ pub fn Handset.receive(edit self, packet: Packet) -> Reaction {
 
   // This comes first, so that a packet which begins a count is never an answer to it.
   @add_to_count(packet)
+  @add_to_handover(packet)
 
   // The order comes before the news, since a suspicion that arrives with it may be its doing.
   var notices: List<Notice> = if packet.order is some(order) { @follow(order) } else { [] }
@@ -390,7 +395,7 @@ pub fn Handset.receive(edit self, packet: Packet) -> Reaction {
   // This comes before the replies, so that one to a suspicion already has the number that clears
   // it.
   notices.append(@learn(packet.reports()))
-  @roll.hear_lookouts(packet.lookouts, @free_time.is_on)
+  @roll.hear_lookouts(packet.all_lookouts(), @free_time.is_on)
   @roll.note_packet_from(packet.sender.id)
   prove keeps_confirmations(old @roll, @roll) and keeps_missing(old @roll, @roll)
   prove keeps_probes(old @roll, @roll) and leaves_out_earlier_suspects(old self, self)
@@ -461,7 +466,8 @@ fn Handset.learn(edit self, reports: [Report]) -> List<Notice> {
   notices
 }
 
-// Returns a confirmation, if the answer is a guide's first word of this handset's own status.
+// Returns a confirmation, if the answer is a guide's first word of this handset's own status since
+// they saved all that it had to hand over.
 fn Handset.take_answer(edit self, answer: Answer) -> Notice? {
   claim if answer.is_caller_known
       and answer.call.caller == @me
@@ -478,9 +484,12 @@ fn Handset.take_answer(edit self, answer: Answer) -> Notice? {
       or (id == answer.call.callee.id and was.probe?.ticket == answer.call.ticket)
   }
 
-  Call { ticket, caller, callee } = answer.call
+  Call { ticket, caller, callee, .. } = answer.call
   @roll.take_answer(callee.id, ticket)
-  is_held_by_guide = callee.is_leading() and answer.is_caller_known and caller == @me
+  is_held_by_guide = callee.is_leading()
+    and answer.is_caller_known
+    and caller == @me
+    and @handover.owed_to(callee.id).is_empty()
   if not (is_held_by_guide and @roll.confirm_my_status(callee.id)) { return none }
   if @me.is_on_tour() { :join_confirmed(callee) } else { :sign_out_confirmed(callee) }
 }
@@ -524,7 +533,7 @@ fn Handset.answer(self, call: Call) -> Answer {
   known = @roll.report_on(call.caller.id)
   Answer {
     call: Call { ..call, caller: known else call.caller, callee: @me },
-    is_caller_known: known is not none,
+    is_caller_known: known is not none and call.entries.all(entry => @roll.covers(entry)),
   }
 }
 
@@ -590,7 +599,7 @@ pub fn Handset.beat(edit self) -> Reaction {
   ticket = @rng.next()
   if edit @count is some(count) { count.beat() }
   notices = alerts + @finish_count()
-  Reaction { notices, messages: @calls(ticket) + @count_messages() }
+  Reaction { notices, messages: @calls(ticket) + @count_messages() + @handover_messages(ticket) }
 }
 
 fn Handset.calls(self, search_ticket: Ticket) -> List<Message> {

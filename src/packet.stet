@@ -8,11 +8,33 @@ import ./report { Report }
 // An answer repeats the ticket of the call that it answers.
 pub type Ticket = u64
 
-// One handset's attempt to reach another.
-pub data Call { ticket: Ticket, caller: Report, callee: Report }
+// What a guide who signs out knew of one member.
+pub data Entry { report: Report, lookout: Lookout? }
 
-// `is_caller_known` is false if the callee's roll had no room for the caller, or if the callee
-// hasn't been able to save the caller's report yet.
+// Whether a handset that holds this report and lookout has the entry, or newer news. A sign-out
+// with the number of someone on the tour is neither, and would leave them unwatched.
+pub fn Entry.is_covered_by(self, held: Report, held_lookout: Lookout?) -> Bool {
+  if @report.supersedes(held) { return false }
+  if held.incarnation == @report.incarnation
+      and held.status is :signed_out
+      and @report.is_on_tour() {
+    return false
+  }
+
+  given = @lookout else return true
+  held_lookout is some(kept)
+    and kept.sought_at >= given.sought_at
+    and kept.cleared_at >= given.cleared_at
+}
+
+// With this many entries, the largest packet fits in a datagram once its news is left out.
+pub const max_entries = 5
+
+// One handset's attempt to reach another. Only a guide who is handing over sends entries.
+pub data Call { ticket: Ticket, caller: Report, callee: Report, entries: List<Entry> = [] }
+
+// `is_caller_known` is false if the callee's roll had no room for the caller or for an entry, or if
+// the callee hasn't been able to save them yet.
 pub data Answer { call: Call, is_caller_known: Bool }
 
 // A call goes straight there and back as a ping and an ack, or through a neighbor as an ask, a
@@ -25,7 +47,8 @@ pub type Body =
   | ack(Answer)    // I am.
   | relay(Answer)  // They answered me.
 
-// With this much news, the largest packet that has no order or lookouts still fits in a datagram.
+// With this much news, the largest packet that has no order, lookouts or entries still fits in a
+// datagram.
 pub const max_news = 9
 
 // `order` is the latest that the sender knows of.
@@ -48,17 +71,32 @@ pub fn Packet.reports(self) -> List<Report> {
 
 spec fn names(body: Body, report: Report) -> Bool {
   body == :tell(report)
-    or (body is :ask(call) | :ping(call) and (report == call.caller or report == call.callee))
-    or (body is :ack(answer) | :relay(answer)
-      and (report == answer.call.caller or report == answer.call.callee))
+    or (body is :ask(call) | :ping(call) and is_in_call(call, report))
+    or (body is :ack(answer) | :relay(answer) and is_in_call(answer.call, report))
+}
+
+spec fn is_in_call(call: Call, report: Report) -> Bool {
+  report == call.caller
+    or report == call.callee
+    or any entry in call.entries { entry.report == report }
 }
 
 fn Body.reports(self) -> List<Report> {
+  if self is :tell(report) { return [report] }
+  call = @call() else return []
+  [call.caller, call.callee] + call.entries.map(entry => entry.report)
+}
+
+pub fn Packet.all_lookouts(self) -> List<Lookout> {
+  call = @body.call() else return @lookouts
+  @lookouts + call.entries.filter_map(entry => entry.lookout)
+}
+
+fn Body.call(self) -> read Call? {
   match self {
-    :hello => []
-    :tell(report) => [report]
-    :ask(call) | :ping(call) => [call.caller, call.callee]
-    :ack(answer) | :relay(answer) => [answer.call.caller, answer.call.callee]
+    :hello | :tell(_) => none
+    :ask(call) | :ping(call) => call
+    :ack(answer) | :relay(answer) => answer.call
   }
 }
 

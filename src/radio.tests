@@ -1,6 +1,6 @@
 import ./free_time { Order }
 import ./lookout { Lookout }
-import ./packet { Answer, Body, Call, max_news }
+import ./packet { Answer, Body, Call, Entry, max_entries, max_news }
 import ./report { Report, max_incarnation }
 
 test "the largest packet fits in a datagram" {
@@ -33,4 +33,16 @@ test "the largest packet fits in a datagram" {
   expect bytes.try_decode<Packet>(with_lookouts)
     == Packet { ..packet, order, news: List.filled(6, largest), lookouts: List.filled(6, lookout) }
   expect signature_size + with_lookouts.size <= max_datagram_size
+
+  entries = List.filled(max_entries, Entry { report: largest, lookout })
+  handing_over = Body.relay(Answer { call: Call { ..call, entries }, is_caller_known: true })
+  with_entries = encode_to_fit(Packet {
+    ..packet,
+    body: handing_over,
+    order,
+    lookouts: List.filled(max_news, lookout),
+  })
+
+  expect bytes.try_decode<Packet>(with_entries)?.body == handing_over
+  expect signature_size + with_entries.size <= max_datagram_size
 }

@@ -3,7 +3,7 @@ import random
 import ./lookout { Lookout }
 import ./member { Member }
 import ./notice { Notice }
-import ./packet { Ticket, max_news }
+import ./packet { Entry, Ticket, max_news }
 import ./report { Id, Report, is_out, may_become }
 
 // With the handset's own user, that's a tour of 250.
@@ -132,6 +132,14 @@ pub fn Roll.may_be_lost(self) -> Set<Id> {
 }
 
 pub fn Roll.lookouts(self) -> List<Lookout> { @members.filter_map((_, member) => member.lookout()) }
+
+pub fn Roll.entries(self) -> List<Entry> {
+  @members.map((_, member) => Entry { report: member.report, lookout: member.lookout() })
+}
+
+pub fn Roll.covers(self, entry: Entry) -> Bool {
+  @members.get(entry.report.id) is some(held) and entry.is_covered_by(held.report, held.lookout())
+}
 
 pub fn Roll.has_guide_on_tour(self) -> Bool {
   @members.any((_, member) => member.report.is_leading())

@@ -6,6 +6,7 @@ import server/rules
 import server/saved_state
 import server/store
 import ./free_time { SavedFreeTime }
+import ./packet { Call, Entry }
 import ./report { Id, Name, Report, Role }
 
 pub type State {
@@ -75,8 +76,15 @@ pub fn State.others(self) -> List<Report> {
   @reports.all().values().filter(report => report.id != @own_id)
 }
 
-// Whether a restart would bring back this very report.
-pub fn State.has(self, report: Report) -> Bool { @reports.get(report.id) == report }
+// Whether a restart would bring back the caller's very report, and all that they're handing over.
+pub fn State.has(self, call: Call) -> Bool {
+  @reports.get(call.caller.id) == call.caller and call.entries.all(entry => @covers(entry))
+}
+
+fn State.covers(self, entry: Entry) -> Bool {
+  held = @reports.get(entry.report.id) else return false
+  entry.is_covered_by(held, @free_time.lookouts.first_where(lookout => lookout.id == held.id))
+}
 
 // Returns the reports that differ from what's on disk.
 pub fn State.unsaved(self, reports: [Report]) -> List<Report> {

@@ -2,6 +2,7 @@
 // mustn't silence a handset, or a guest would be reported missing and a guide would get no alerts.
 import tasks
 import ./free_time { SavedFreeTime }
+import ./packet { Call }
 import ./report { Id, Report }
 import ./saved
 
@@ -47,8 +48,7 @@ fn Tray.close(edit self) { @has_closed = true }
 
 fn Tray.is_closed(self) -> Bool { @has_closed }
 
-// Whether a restart would bring back this very report.
-pub fn has_saved(report: Report) -> Bool { Desk.on_disk().has(report) }
+pub fn has_saved(call: Call) -> Bool { Desk.on_disk().has(call) }
 
 // Saves the reports that have changed, who is missing and the free time, and returns once they're
 // on a healthy disk. If the disk is slow or failing it returns sooner, and a later call picks up

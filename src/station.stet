@@ -180,10 +180,10 @@ fn Station.carry_out(edit self, reaction: Reaction) {
         or (old @owes_ending and not screen.is_up_to_date returned true))
   }
 
-  // The handset only gives its word that it holds a report if a restart wouldn't take that back.
+  // The handset only gives its word that it holds something if a restart wouldn't take that back.
   claim before Radio.send(_, _, packet) {
     if packet.body is :ack(answer) and answer.is_caller_known {
-      saver.has_saved(answer.call.caller) returned true
+      saver.has_saved(answer.call) returned true
     }
   }
 
@@ -222,6 +222,6 @@ fn vouching_only_if_saved(body: Body) -> Body {
   claim result == body or (body is :ack(made) and result is :ack(sent) and sent.call == made.call)
 
   :ack(answer) = body else return body
-  is_saved = saver.has_saved(answer.call.caller)
+  is_saved = saver.has_saved(answer.call)
   :ack(Answer { ..answer, is_caller_known: answer.is_caller_known and is_saved })
 }

@@ -105,7 +105,9 @@ fn Tour.note_own_line(edit self, member: Int, notice: Notice) {
   me = @handsets[member].me
   if notice is :sign_out_confirmed(guide) {
     expect @handsets[Int(guide.id)].roll.members[me.id].report.incarnation >= me.incarnation
-    if @rolls_at_leave.get(member) is some(hers) { expect_handed_over(hers, @handsets[Int(guide.id)]) }
+    if @rolls_at_leave.get(member) is some(hers) {
+      expect_handed_over(hers, @handsets[Int(guide.id)])
+    }
   } else {
     expect me.role is :guide
     expect not @handsets[member].roll.reports().any(other => other.is_leading())

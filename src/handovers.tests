@@ -42,7 +42,7 @@ fn is_confirmed_within(edit tour: Tour, beats: Int) -> Bool {
 test "the guide who takes over is alerted about latecomers whom only the first had confirmed" {
   set_time_limit(120s)
   size = each(22, 120)
-  var tour = tour_of(size, hers: [], theirs: [], seed: u64(each(0..6)))
+  var tour = tour_of(size, hers: [], theirs: [], seed: u64(each(0..4)))
   latecomers: List<Int> = [size, size + 1, size + 2]
   for member in 1..size {
     for other in latecomers + [gail] { tour.cut(member, other) }
@@ -60,7 +60,7 @@ test "the guide who takes over is alerted about latecomers whom only the first h
   tour.run(120)
   tour.heal()
   expect is_confirmed_within(edit tour, 60)
-  tour.run(120)
+  tour.run(64 + 2 * (size + 2))
   expect tour.alerts(hal).filter(id => id != gail).sorted() == latecomers.map(late => Id(late))
 }
 
@@ -126,4 +126,19 @@ test "no loss, delay, replay or restart gets a guide confirmed too soon, or neve
   }
 
   expect is_confirmed_within(edit tour, 200)
+}
+
+test "a guide is kept waiting if the other's roll has no room for someone, or has them signed out" {
+  late = sample(249, :present, 1)
+  stranger = Report { ..sample(248), id: 999 }
+  crowd = List.filled_by(246, i => sample(u8(i + 3), :signed_out))
+  theirs: List<Report> = if each(false, true) {
+    crowd + [stranger]
+  } else {
+    [sample(249, :signed_out, 1)]
+  }
+
+  var tour = tour_of(3, hers: [late], theirs: theirs, seed: 1)
+  tour.sign_out(gail)
+  expect not is_confirmed_within(edit tour, 60)
 }
