@@ -8,16 +8,16 @@ import random
 import ./free_time {
   FreeTime, Length, Order, SavedFreeTime, has_heard, is_unbroken, never_goes_back,
 }
-import ./handover { Handover, Way }
+import ./handover { Handover, Way, has_vouched, vouches_for }
 import ./head_count { HeadCount }
-import ./member { Member, Probe }
+import ./member { Member, Probe, holds_lookout, is_looked_out_for }
 import ./notice { Notice, is_named }
-import ./packet { Answer, Body, Call, Message, Packet, Ticket, max_news }
+import ./packet { Answer, Body, Call, Entry, Message, Packet, Ticket, max_news }
 import ./report { Id, Report, Status, is_out, max_incarnation }
 import ./roll {
   Roll, can_help, dismisses_nobody, hastens_no_alert, is_believed_as_before, keeps_confirmations,
-  keeps_may_be_lost, keeps_missing, keeps_probes, keeps_waits, max_others, may_end_search,
-  moves_forward,
+  keeps_may_be_lost, keeps_missing, keeps_probes, keeps_suspects_lookouts, keeps_waits, max_others,
+  may_end_search, moves_forward,
 }
 
 // While a member is sought, each neighbor tries them once in this many beats.
@@ -55,11 +55,22 @@ pub type Handset {
     @is_handing_over == old @is_handing_over
   }
 
+  // What she has to hand over is settled at `leave`, and only a packet counts any of it as saved.
+  claim every method except [sign_out, rejoin, announce, begin_handover] {
+    @handover.entries == old @handover.entries
+  }
+
+  claim every method except [sign_out, rejoin, announce, begin_handover, receive, add_to_handover] {
+    identical(@handover, old @handover)
+  }
+
   // Someone who is marked missing stays so until a newer number or a dismissal comes.
   claim every method { keeps_missing(old @roll, @roll) }
 
   // Only the command dismisses anyone, or a packet that brings the news.
-  claim every method except [dismiss, receive, learn] { dismisses_nobody(old @roll, @roll) }
+  claim every method except [dismiss, receive, take_news, learn] {
+    dismisses_nobody(old @roll, @roll)
+  }
 
   // Nothing but a beat brings an alert closer, or counts one as given.
   claim every method except [beat] { hastens_no_alert(old @roll, @roll) }
@@ -98,12 +109,16 @@ pub fn Handset.new(
   }
 
   claim every _, member in result.roll.members { known.has(member.report) }
-  claim result.is_handing_over == has_to_hand_over(result)
+  claim result.is_handing_over == has_to_hand_over(result) and begins_handover(result)
 
   // A restart keeps the end of free time, and who is excused.
   claim result.free_time.order == kept.order and result.free_time.is_on == kept.is_on
   claim every id, member in result.roll.members {
     member.may_be_lost == (kept.may_be_lost.has(id) and member.report.status is :suspected)
+  }
+
+  claim every saved in kept.lookouts {
+    if result.roll.members.get(saved.id) is some(member) { holds_lookout(member, saved) }
   }
 
   var handset = Handset {
@@ -117,7 +132,7 @@ pub fn Handset.new(
   prove every _, member in handset.roll.members { not member.is_alerted }
   handset.roll.recall_alerts(missing)
   handset.roll.recall_may_be_lost(kept.may_be_lost)
-  handset.roll.hear_lookouts(kept.lookouts, kept.is_on)
+  handset.roll.hear_lookouts(kept.lookouts, is_free_time: false)
 
   // A folder from before lookouts has none, even if its user was seeking someone at their `free`.
   if kept.is_on and kept.order?.giver.id == me.id and kept.lookouts.is_empty() {
@@ -208,6 +223,7 @@ pub fn Handset.sign_out(edit self) -> Notice {
     (result is :alerts_off) == is_last_guide_out(self)
       and (result is :handing_over) == has_to_hand_over(self)
       and @is_handing_over == has_to_hand_over(self)
+      and begins_handover(self)
   }
 
   @announce(:signed_out)
@@ -267,8 +283,7 @@ pub fn Handset.receive(edit self, packet: Packet) -> Reaction {
   }
 
   // Any newer number is taken, and starts the wait for an alert again. A packet that changes
-  // nothing about a member doesn't put their alert off, unless it ends a free time that excused
-  // them.
+  // nothing about a member doesn't put their alert off, unless it ends their excuse.
   claim restarts_due_waits(old self, self)
   claim every heard in packet.reports() {
     if heard.id != @me.id and (old @roll).members.has(heard.id) {
@@ -279,6 +294,11 @@ pub fn Handset.receive(edit self, packet: Packet) -> Reaction {
   // So is a suspicion of the number that's held, and so is a newcomer, unless the roll is full.
   claim every heard in packet.reports() { has_taken_in(self, heard) }
   claim if packet.body is :relay(answer) { has_taken_in(self, answer.call.callee) }
+
+  // So is each lookout for someone on the roll.
+  claim every heard in packet.all_lookouts() {
+    if @roll.members.get(heard.id) is some(member) { holds_lookout(member, heard) }
+  }
 
   // A probe is only called off by its own answer, or by a change in the member's report.
   claim @turns == old @turns and @roll.members.size >= (old @roll).members.size
@@ -323,25 +343,32 @@ pub fn Handset.receive(edit self, packet: Packet) -> Reaction {
   }
 
   // A sign-out or a join is only confirmed by a guide's word that they hold that very report,
-  // number and all. So no confirmation of an earlier one will do.
+  // number and all. So no confirmation of an earlier one will do. A guide's sign-out also needs
+  // their word for each of her entries.
+  claim is_only_vouched_by(packet, old @handover, @handover)
   claim every notice in result.notices {
     match notice {
-      :sign_out_confirmed(guide) => @me.status is :signed_out and is_receipt(packet, self, guide)
+      :sign_out_confirmed(guide) => @me.status is :signed_out
+        and is_receipt(packet, self, guide)
+        and has_handed_over(@handover, guide.id)
       :join_confirmed(guide) => @me.status is :present and is_receipt(packet, self, guide)
       :alerts_off => is_last_guide_out(self)
       else => true
     }
   }
 
-  // A handset only gives that word for a report that's on its roll, and a neighbor doesn't alter
-  // it. No reply makes up a report.
+  // A handset only gives that word for what's on its roll, and a neighbor doesn't alter it. No
+  // reply makes up a report.
   claim every message in result.messages {
     match message.body {
       :ack(answer) => answer.call.callee == @me
-        and (answer.is_caller_known
-          or (packet.body is :ping(call) and call.caller == answer.call.caller))
+        and (@roll.report_on(answer.call.caller.id) == answer.call.caller
+          or (not answer.is_caller_known
+            and packet.body is :ping(call)
+            and call.caller == answer.call.caller))
+        and (packet.body is :ping(call) and call.entries == answer.call.entries)
         and (not answer.is_caller_known
-          or @roll.report_on(answer.call.caller.id) == answer.call.caller)
+          or every entry in answer.call.entries { @roll.covers(entry) })
       :relay(answer) => packet.body == :ack(answer)
       :ping(call) => packet.body == :ask(call)
       :tell(report) => report == @me
@@ -351,10 +378,11 @@ pub fn Handset.receive(edit self, packet: Packet) -> Reaction {
     }
   }
 
-  // A guide's first word of a sign-out is always shown.
+  // A guide's first word of a sign-out is always shown, once they've saved what was handed over.
   claim if packet.body is :ack(answer) | :relay(answer)
       and @me.status is :signed_out
       and is_receipt(packet, self, answer.call.callee)
+      and has_handed_over(@handover, answer.call.callee.id)
       and (old @roll).members.get(answer.call.callee.id) is some(guide)
       and not guide.knows_my_status {
     result.notices.has(:sign_out_confirmed(answer.call.callee))
@@ -387,19 +415,9 @@ pub fn Handset.receive(edit self, packet: Packet) -> Reaction {
   @add_to_count(packet)
   @add_to_handover(packet)
 
-  // The order comes before the news, since a suspicion that arrives with it may be its doing.
-  var notices: List<Notice> = if packet.order is some(order) { @follow(order) } else { [] }
-  prove keeps_confirmations(old @roll, @roll) and keeps_beliefs(old self, self)
-  prove leaves_out_earlier_suspects(old self, self)
-
   // This comes before the replies, so that one to a suspicion already has the number that clears
   // it.
-  notices.append(@learn(packet.reports()))
-  @roll.hear_lookouts(packet.all_lookouts(), @free_time.is_on)
-  @roll.note_packet_from(packet.sender.id)
-  prove keeps_confirmations(old @roll, @roll) and keeps_missing(old @roll, @roll)
-  prove keeps_probes(old @roll, @roll) and leaves_out_earlier_suspects(old self, self)
-  prove every notice in notices { is_true_of_others(notice, old @roll, packet.reports()) }
+  var notices = @take_news(packet)
   if packet.body is :ack(answer) | :relay(answer) and answer.call.caller.id == @me.id {
     if @take_answer(answer) is some(confirmation) { notices.push(confirmation) }
   }
@@ -408,6 +426,50 @@ pub fn Handset.receive(edit self, packet: Packet) -> Reaction {
   if @is_handing_over { @end_handover(edit notices) }
   notices.append(@finish_count())
   Reaction { notices, messages: @replies_to(packet) }
+}
+
+fn Handset.take_news(edit self, packet: Packet) -> List<Notice> {
+  claim has_heard(packet.order, old @free_time, @free_time)
+  claim tells_of_ending(result, old @free_time, self) and restarts_due_waits(old self, self)
+  claim keeps_confirmations(old @roll, @roll) and keeps_probes(old @roll, @roll)
+  claim @turns == old @turns and @roll.members.size >= (old @roll).members.size
+  claim every id, now in @roll.members {
+    (old @roll).report_on(id) == now.report or packet.reports().has(now.report)
+  }
+
+  claim every heard in packet.reports() { has_taken_in(self, heard) }
+  claim every heard in packet.all_lookouts() {
+    if @roll.members.get(heard.id) is some(member) { holds_lookout(member, heard) }
+  }
+
+  claim tells_of_returns(result, old @roll, @roll)
+  claim every notice in result { is_true_of_others(notice, old @roll, packet.reports()) }
+  claim every notice in result {
+    notice is not :missing(_) | :sign_out_confirmed(_) | :join_confirmed(_) | :alerts_off
+      and if notice is :counted(here, total) { here == 0 and total == 0 }
+  }
+
+  // The order comes before the news, since a suspicion that arrives with it may be its doing.
+  was_free_time = @free_time.is_on
+  var notices: List<Notice> = if packet.order is some(order) { @follow(order) } else { [] }
+  prove keeps_confirmations(old @roll, @roll) and keeps_beliefs(old self, self)
+  prove leaves_out_earlier_suspects(old self, self) and restarts_due_waits(old self, self)
+  notices.append(@learn(packet.reports()))
+  prove restarts_due_waits(old self, self)
+  prove leaves_out_earlier_suspects(old self, self)
+  prove every id, before in (old @roll).members {
+    if was_free_time
+        and before.report.status is :suspected
+        and @roll.members[id].report == before.report {
+      @roll.members[id].is_excusable() == before.is_excusable()
+    }
+  }
+
+  @roll.hear_lookouts(packet.all_lookouts(), is_free_time: was_free_time and @free_time.is_on)
+  prove restarts_due_waits(old self, self)
+  prove leaves_out_earlier_suspects(old self, self)
+  @roll.note_packet_from(packet.sender.id)
+  notices
 }
 
 // Ends a guide's wait if a packet's notices confirm the sign-out, or if nobody is left who could.
@@ -423,7 +485,7 @@ fn Handset.end_handover(edit self, edit notices: List<Notice>) {
 fn Handset.learn(edit self, reports: [Report]) -> List<Notice> {
   claim @me.id == old @me.id and keeps_waits(old @roll, @roll)
   claim every heard in reports { has_taken_in(self, heard) }
-  claim keeps_may_be_lost(old @roll, @roll)
+  claim keeps_may_be_lost(old @roll, @roll) and keeps_suspects_lookouts(old @roll, @roll)
   claim keeps_confirmations(old @roll, @roll) and are_about_others(result)
   claim every notice in result { is_true_of_others(notice, old @roll, reports) }
   claim tells_of_returns(result, old @roll, @roll)
@@ -450,6 +512,7 @@ fn Handset.learn(edit self, reports: [Report]) -> List<Notice> {
     invariant every notice in notices { is_true_of_others(notice, old @roll, reports) }
     invariant keeps_probes(old @roll, @roll) and keeps_may_be_lost(old @roll, @roll)
     invariant tells_of_returns(notices, old @roll, @roll)
+    invariant keeps_suspects_lookouts(old @roll, @roll)
     invariant @roll.members.size <= (old @roll).members.size + at
     invariant if (old @roll).members.size + reports.size <= max_others {
       every heard in reports[..at] { heard.id == @me.id or @roll.members.has(heard.id) }
@@ -472,6 +535,7 @@ fn Handset.take_answer(edit self, answer: Answer) -> Notice? {
   claim if answer.is_caller_known
       and answer.call.caller == @me
       and answer.call.callee.is_leading()
+      and has_handed_over(@handover, answer.call.callee.id)
       and @me.status is :signed_out
       and (old @roll).members.get(answer.call.callee.id) is some(guide)
       and guide.report.is_leading()
@@ -479,6 +543,7 @@ fn Handset.take_answer(edit self, answer: Answer) -> Notice? {
     result == :sign_out_confirmed(answer.call.callee)
   }
 
+  claim result is none or has_handed_over(@handover, answer.call.callee.id)
   claim every id, was in (old @roll).members {
     @roll.members[id].probe == was.probe
       or (id == answer.call.callee.id and was.probe?.ticket == answer.call.ticket)

@@ -32,6 +32,15 @@ pub fn Handset.give_free_time(edit self, length: Length?) -> List<Notice> {
       == if old @free_time.is_on { (old @free_time).order?.began_at() } else { none }
   }
 
+  // There's a lookout for everyone whom the giver goes on seeking, at the number that they have.
+  claim if @free_time != old @free_time and @free_time.is_on {
+    every _, member in @roll.members {
+      if member.report.status is :suspected and not is_excused(member, self) {
+        member.sought_at is some(number) and number >= member.report.incarnation
+      }
+    }
+  }
+
   if not @me.is_leading() { return [:guides_only] }
   if length is none { return [:bad_length] }
   notices = @follow(@free_time.next_order(@me, length))

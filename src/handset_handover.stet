@@ -2,11 +2,17 @@
 part of handset
 
 fn Handset.begin_handover(edit self) {
+  claim @me == old @me and @turns == old @turns and identical(@roll, old @roll)
+  claim begins_handover(self)
+
   is_leaving = @me.role is :guide and not @me.is_on_tour()
   @handover = Handover.new(if is_leaving { @roll.entries() } else { [] })
 }
 
 fn Handset.add_to_handover(edit self, packet: Packet) {
+  claim @me == old @me and @turns == old @turns and identical(@roll, old @roll)
+  claim is_only_vouched_by(packet, old @handover, @handover)
+
   if packet.body is :ack(answer) | :relay(answer) and answer.call.caller.id == @me.id {
     way: Way = if packet.body is :ack(_) { :straight } else { :through(packet.sender.address) }
     @handover.take_answer(answer, way)

@@ -27,6 +27,35 @@ pub spec fn has_to_hand_over(handset: Handset) -> Bool {
   handset.me.role is :guide and handset.me.status is :signed_out and not is_last_guide_out(handset)
 }
 
+// Whether a guide has vouched for every entry that the user had to hand over, but their own.
+pub spec fn has_handed_over(handover: Handover, guide: Id) -> Bool {
+  every entry in handover.entries {
+    entry.report.id == guide or has_vouched(handover, guide, entry)
+  }
+}
+
+// Whether a signed-out guide has her whole roll to hand over, and nobody has vouched for any of it.
+pub spec fn begins_handover(handset: Handset) -> Bool {
+  handset.handover.saved_by.size == 0
+    and if handset.me.role is :guide and handset.me.status is :signed_out {
+      every _, member in handset.roll.members {
+        handset.handover.entries.has(Entry { report: member.report, lookout: member.lookout() })
+      }
+    } else {
+      handset.handover.entries.size == 0
+    }
+}
+
+// Whether a guide has only come to vouch for an entry by an answer in this packet.
+pub spec fn is_only_vouched_by(packet: Packet, was: Handover, now: Handover) -> Bool {
+  every guide, saved in now.saved_by {
+    every entry in saved {
+      has_vouched(was, guide, entry)
+        or (packet.body is :ack(answer) | :relay(answer) and vouches_for(answer, guide, entry))
+    }
+  }
+}
+
 pub spec fn says_signed_out(notices: [Notice]) -> Bool {
   any notice in notices { notice is :sign_out_confirmed(_) | :alerts_off }
 }
@@ -38,11 +67,6 @@ pub spec fn is_excused(member: Member, handset: Handset) -> Bool {
     and not member.may_be_lost
     and not member.is_missing
     and not is_looked_out_for(member)
-}
-
-// Whether a giver of free time has sought the member, and no guide has cleared a newer number.
-pub spec fn is_looked_out_for(member: Member) -> Bool {
-  member.sought_at is some(number) and member.cleared_at <= number
 }
 
 // When free time begins, it leaves out just those who were already suspected. An extension changes
@@ -71,14 +95,18 @@ pub spec fn tells_of_ending(notices: [Notice], was: FreeTime, now: Handset) -> B
 }
 
 // Whether the wait for an alert has started again for just those whose reports have changed, and
-// the excused suspects if free time has ended.
+// the excused suspects who are excused no longer.
 pub spec fn restarts_due_waits(was: Handset, now: Handset) -> Bool {
   every id, before in was.roll.members {
-    is_called_back =
-      before.report.status is :suspected and is_excused(before, was) and not now.free_time.is_on
+    is_away = before.report.status is :suspected and is_excused(before, was)
+    is_called_back = is_away and not now.free_time.is_on
     now.roll.members.get(id) is some(after)
       and after.age
-        == (if after.report == before.report and not is_called_back { before.age } else { 0 })
+        == (if after.report == before.report and (not is_away or is_excused(after, now)) {
+          before.age
+        } else {
+          0
+        })
       and (after.report != before.report or after.was_away == (before.was_away or is_called_back))
   }
 }
@@ -90,7 +118,10 @@ pub spec fn keeps_beliefs(was: Handset, now: Handset) -> Bool {
     and now.roll.members.size == was.roll.members.size
     and (every id, _ in now.roll.members { was.roll.members.has(id) })
     and every id, before in was.roll.members {
-      now.roll.members.get(id) is some(after) and is_believed_as_before(before, after)
+      now.roll.members.get(id) is some(after)
+        and is_believed_as_before(before, after)
+        and after.sought_at == before.sought_at
+        and after.cleared_at == before.cleared_at
     }
 }
 

@@ -42,6 +42,32 @@ pub type Member {
   claim if @is_missing or @may_be_lost or @was_away { @report.status is :suspected }
   claim if @is_alerted { @is_missing }
 
+// Whether a giver of free time has sought the member, and no guide has cleared a newer number.
+pub spec fn is_looked_out_for(member: Member) -> Bool {
+  member.sought_at is some(number) and member.cleared_at <= number
+}
+
+pub spec fn holds_lookout(member: Member, lookout: Lookout) -> Bool {
+  member.sought_at is some(number)
+    and number >= lookout.sought_at
+    and member.cleared_at >= lookout.cleared_at
+}
+
+// Whether each number of a member's lookout is the highest of what it was and what was heard.
+pub spec fn has_taken_lookouts(heard: [Lookout], was: Member, now: Member) -> Bool {
+  id = was.report.id
+  keeps_lookout(was, now)
+    and (every lookout in heard { lookout.id != id or holds_lookout(now, lookout) })
+    and (now.sought_at == was.sought_at
+      or any lookout in heard { lookout.id == id and lookout.sought_at == now.sought_at })
+    and (now.cleared_at == was.cleared_at
+      or any lookout in heard { lookout.id == id and lookout.cleared_at == now.cleared_at })
+}
+
+pub spec fn keeps_lookout(was: Member, now: Member) -> Bool {
+  (now.sought_at else -1) >= (was.sought_at else -1) and now.cleared_at >= was.cleared_at
+}
+
 pub fn Member.new(report: Report) -> Member { Member { report } }
 
 pub fn Member.is_news(self) -> Bool { @age < news_beats }
@@ -143,10 +169,16 @@ pub fn Member.post_lookout(edit self) {
 }
 
 // The search for someone who was away may have stopped long ago, so it starts again.
-pub fn Member.hear_lookout(edit self, lookout: Lookout, is_free_time: Bool) {
+pub fn Member.hear_lookouts(edit self, lookouts: [Lookout], is_free_time: Bool) {
+  claim has_taken_lookouts(lookouts, old self, self)
+
   is_away = is_free_time and @report.status is :suspected and @is_excusable()
-  @sought_at = max(@sought_at else 0, lookout.sought_at)
-  @cleared_at = max(@cleared_at, lookout.cleared_at)
+  for lookout in lookouts {
+    if lookout.id != @report.id { continue }
+    @sought_at = max(@sought_at else 0, lookout.sought_at)
+    @cleared_at = max(@cleared_at, lookout.cleared_at)
+  }
+
   if is_away and not @is_excusable() { @age = 0 }
 }
 

@@ -3,7 +3,7 @@ import addr
 import bytes { Bytes }
 import ./free_time { Order }
 import ./lookout { Lookout }
-import ./report { Report }
+import ./report { Report, is_out }
 
 // An answer repeats the ticket of the call that it answers.
 pub type Ticket = u64
@@ -14,6 +14,19 @@ pub data Entry { report: Report, lookout: Lookout? }
 // Whether a handset that holds this report and lookout has the entry, or newer news. A sign-out
 // with the number of someone on the tour is neither, and would leave them unwatched.
 pub fn Entry.is_covered_by(self, held: Report, held_lookout: Lookout?) -> Bool {
+  // Without a newer number, whoever she watched is watched or dismissed, and no dismissal is lost.
+  claim if result {
+    held.incarnation > @report.incarnation
+      or (held.incarnation == @report.incarnation
+        and (is_out(@report) or held.status is not :signed_out)
+        and (@report.status is not :suspected or held.status is not :present)
+        and (@report.status is not :dismissed or is_out(held)))
+  }
+
+  claim if result and @lookout is some(hers) {
+    held_lookout is some(his) and his.sought_at >= hers.sought_at
+  }
+
   if @report.supersedes(held) { return false }
   if held.incarnation == @report.incarnation
       and held.status is :signed_out

@@ -1,7 +1,7 @@
 // A handset's list of the other members of the tour.
 import random
 import ./lookout { Lookout }
-import ./member { Member }
+import ./member { Member, has_taken_lookouts, keeps_lookout }
 import ./notice { Notice }
 import ./packet { Entry, Ticket, max_news }
 import ./report { Id, Report, is_out, may_become }
@@ -19,11 +19,30 @@ const probe_helpers = 3
 pub type Roll { pub readonly members: Map<Id, Member> = Map() }
   claim @members.size <= max_others
   claim every id, member in @members { member.report.id == id }
-  claim every method { moves_forward(old self, self) }
+  claim every method {
+    moves_forward(old self, self) and keeps_lookouts(old self, self)
+  }
 
 pub spec fn moves_forward(was: Roll, now: Roll) -> Bool {
   every id, before in was.members {
     now.members.get(id) is some(after) and may_become(before.report, after.report)
+  }
+}
+
+pub spec fn keeps_lookouts(was: Roll, now: Roll) -> Bool {
+  every id, before in was.members {
+    now.members.get(id) is some(after) and keeps_lookout(before, after)
+  }
+}
+
+// No report makes a lookout, and none lifts one unless it takes the place of the suspicion.
+pub spec fn keeps_suspects_lookouts(was: Roll, now: Roll) -> Bool {
+  every id, before in was.members {
+    now.members.get(id) is some(after)
+      and after.sought_at == before.sought_at
+      and (after.cleared_at == before.cleared_at
+        or before.report.status is not :suspected
+        or may_end_search(before.report, after.report))
   }
 }
 
@@ -333,6 +352,8 @@ pub fn Roll.begin_free_time(edit self) {
       and is_believed_as_before(was, now)
       and now.age == was.age
       and now.was_away == was.was_away
+      and now.sought_at == was.sought_at
+      and now.cleared_at == was.cleared_at
       and now.may_be_lost == (was.report.status is :suspected)
   }
 
@@ -340,13 +361,48 @@ pub fn Roll.begin_free_time(edit self) {
 }
 
 pub fn Roll.post_lookouts(edit self) {
+  claim @members.size == (old @members).size
+  claim every id, now in @members {
+    (old @members).get(id) is some(was)
+      and is_believed_as_before(was, now)
+      and now.age == was.age
+      and now.may_be_lost == was.may_be_lost
+      and now.was_away == was.was_away
+      and now.cleared_at == was.cleared_at
+      and if was.report.status is :suspected and not was.is_excusable() {
+        now.sought_at is some(number)
+          and number >= was.report.incarnation
+          and keeps_lookout(was, now)
+      } else {
+        now.sought_at == was.sought_at
+      }
+  }
+
   for _, edit member in @members { member.post_lookout() }
 }
 
 pub fn Roll.hear_lookouts(edit self, lookouts: [Lookout], is_free_time: Bool) {
-  for lookout in lookouts {
-    if edit @members.get(lookout.id) is some(member) { member.hear_lookout(lookout, is_free_time) }
+  claim @members.size == (old @members).size and keeps_may_be_lost(old self, self)
+  claim keeps_confirmations(old self, self) and keeps_probes(old self, self)
+  claim keeps_missing(old self, self) and hastens_no_alert(old self, self)
+  claim every id, now in @members {
+    (old @members).get(id) is some(was)
+      and is_believed_as_before(was, now)
+      and now.may_be_lost == was.may_be_lost
+      and now.was_away == was.was_away
+      and has_taken_lookouts(lookouts, was, now)
+      and now.age
+        == if is_free_time
+            and was.report.status is :suspected
+            and was.is_excusable()
+            and not now.is_excusable() {
+              0
+            } else {
+              was.age
+            }
   }
+
+  for _, edit member in @members { member.hear_lookouts(lookouts, is_free_time) }
 }
 
 pub fn Roll.note_if_cleared(edit self, id: Id) {
@@ -359,6 +415,8 @@ pub fn Roll.end_free_time(edit self) {
     (old @members).get(id) is some(was)
       and is_believed_as_before(was, now)
       and now.may_be_lost == was.may_be_lost
+      and now.sought_at == was.sought_at
+      and now.cleared_at == was.cleared_at
       and if was.report.status is :suspected and was.is_excusable() {
         now.age == 0 and now.was_away
       } else {

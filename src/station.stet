@@ -170,6 +170,7 @@ fn Station.carry_out(edit self, reaction: Reaction) {
   claim before saver.remember(_, _, offered) {
     offered.order == (old @handset).free_time.order
       and offered.may_be_lost == (old @handset).roll.may_be_lost()
+      and offered.lookouts == (old @handset).roll.lookouts()
       and (offered.is_on == ((old @handset).free_time.is_on or old @owes_ending)
         or (offered.is_on == (old @handset).free_time.is_on and screen.is_up_to_date returned true))
   }
