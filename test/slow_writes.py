@@ -10,7 +10,7 @@ from handsets import Tour
 
 BEAT = int(sys.argv[1]) / 1000 if len(sys.argv) > 1 else 0.1
 DELAY = sys.argv[2] if len(sys.argv) > 2 else "45"
-GAIL, ANN, BO, CY = range(4)
+GAIL, ANN, BO, CY, DI = range(5)
 
 
 def skip(reason):
@@ -19,10 +19,10 @@ def skip(reason):
     sys.exit(0)
 
 
-def slow_down(tour, member):
+def slow_down(tour, member, call, *only):
     tracer = tour.adopt(subprocess.Popen(
         ["strace", "-f", "-o", os.devnull, "-p", str(tour.running[member].pid),
-         "-e", "trace=pwrite64", "-e", f"inject=pwrite64:delay_enter={DELAY}s"],
+         "-e", f"trace={call}", "-e", f"inject={call}:delay_enter={DELAY}s", *only],
         stderr=subprocess.PIPE))
     said = tracer.stderr.readline().decode()
     if "attached" not in said:
@@ -32,15 +32,17 @@ def slow_down(tour, member):
 if not shutil.which("strace"):
     skip("strace isn't installed")
 
-with Tour(4, BEAT) as tour:
-    for member in [GAIL, ANN, BO]:
+with Tour(5, BEAT) as tour:
+    for member in [GAIL, ANN, BO, DI]:
         tour.switch_on(member)
-    for member in [ANN, BO]:
+    for member in [ANN, BO, DI]:
         tour.wait_for(member, "you are on the tour")
     for member in [GAIL, BO]:
-        slow_down(tour, member)
+        slow_down(tour, member, "pwrite64")
+    slow_down(tour, DI, "write", "-P", os.path.abspath(f"out-{DI}"))
 
-    # Gail has Ann's loss to save, and both she and Bo have Cy's joining.
+    # Gail has Ann's loss to save, and both she and Bo have Cy's joining. Di has that to
+    # print, and her output is a file.
     tour.switch_off([ANN])
     lost_at = time.monotonic()
     tour.switch_on(CY)
