@@ -67,10 +67,6 @@ fn restore(tour: [u8], profile: Profile) -> Handset {
 }
 
 fn run_station(options: Options, take key: TourKey, take handset: Handset) {
-  // Console and the rest of Stdout wait for a paused screen, and then drop what it hasn't taken.
-  claim never uses Console except [io.write_stdout]
-  claim never uses Stdout except [io.write_stdout]
-
   stored = Desk.on_disk()
   var running = Station {
     handset,
@@ -81,24 +77,28 @@ fn run_station(options: Options, take key: TourKey, take handset: Handset) {
     owes_ending: stored.free_time.is_on,
   }
 
-  with Screen = screen.Backlog.new() {
-    screen.print_during(() => {
-      screen.show(["listening on {options.listen}"])
-      tasks.cancel_when(() => running.run(), wait_for_stop)
-    })
-  }
+  screen.show(["listening on {options.listen}"])
+  tasks.cancel_when(() => running.run(), wait_for_stop)
+
+  // These outlast the station, whose last step may have something to save or to print.
+  saver.stop()
+  screen.stop()
 }
 
-// A write holds up its whole thread, and anyone who reads the store meanwhile. So the store has a
-// thread to itself, and the station only reaches it through the desk.
+// A write can hold up its whole thread, and the store's holds up anyone who reads it too. So the
+// station, the store and the screen each have a thread.
 fn serve(options: Options, profile: Profile, key: TourKey) {
+  // Console and the rest of Stdout wait for a paused screen, and then drop what it hasn't taken.
+  claim never uses Console except [io.write_stdout]
+  claim never uses Stdout except [io.write_stdout]
+
   _serving = serving.begin()
   restored = restore(key.fingerprint(), profile)
-  with Desk = saver.Tray.new(saved.state()) {
-    cores.each(2, core => {
-      if core == 1 { return database.upkeep().run(saver.run) }
-      run_station(options, key, restored)
-      saver.stop()  // Until now, the station's last step might have had something to save.
+  with Desk = saver.Tray.new(saved.state()), Screen = screen.Backlog.new() {
+    cores.each(3, core => match core {
+      0 => run_station(options, key, restored)
+      1 => database.upkeep().run(saver.run)
+      else => screen.run()
     })
   }
 }

@@ -1,4 +1,4 @@
-// Prints from a task of its own. A terminal may be paused for any time, and that mustn't stop the
+// Prints from a thread of its own. A terminal may be paused for any time, and that mustn't stop the
 // handset or lose a line.
 import io
 import tasks
@@ -14,10 +14,10 @@ const far_behind = 1000
 
 const backlog_changed = tasks.Notify.new()
 
-pub shared port Screen = Backlog { add, waiting, note_printed, size }
+pub locked port Screen = Backlog { add, waiting, note_printed, size, close, is_closed }
 
 // The lines that haven't been printed yet, oldest first.
-pub type Backlog { lines: List<Text> = [] }
+pub type Backlog { lines: List<Text> = [], has_closed: Bool = false }
 
 pub fn Backlog.new() -> Backlog { Backlog {} }
 
@@ -40,6 +40,10 @@ fn Backlog.note_printed(edit self, count: Size) {
 
 fn Backlog.size(self) -> Size { @lines.size }
 
+fn Backlog.close(edit self) { @has_closed = true }
+
+fn Backlog.is_closed(self) -> Bool { @has_closed }
+
 // Returns once the lines have been printed, or sooner if the screen is behind.
 pub fn show(lines: [LogLine]) {
   if lines.is_empty() { return }
@@ -58,12 +62,17 @@ fn catch_up(limit: Duration) {
   _ = tasks.uncanceled(limit, () => backlog_changed.wait_until(limit, () => Screen.size() == 0))
 }
 
-// Runs `work`, and prints what it shows.
-pub fn print_during<E>(work: fn() fails E) fails E {
-  tasks.cancel_when(() => {
-    work()
-    catch_up(shutdown_limit)
-  }, print_backlog)
+// Prints what's shown, until `stop` is called.
+pub fn run() {
+  tasks.cancel_when(print_backlog, () => {
+    _ = backlog_changed.wait_until(forever, () => Screen.is_closed())
+  })
+}
+
+pub fn stop() {
+  catch_up(shutdown_limit)
+  Screen.close()
+  backlog_changed.wake_all()
 }
 
 fn print_backlog() {

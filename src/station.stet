@@ -33,7 +33,8 @@ pub fn Station.run(edit self) {
   claim before Handset.receive(_, packet) { last Radio.read returned checked and checked == packet }
   claim never uses Radio.send except [Station.carry_out]
 
-  // No disk can hold up the handset. Even a read of the store waits for a write that's under way.
+  // No disk or screen can hold up the handset. Even a read of the store waits for a write.
+  claim never uses Stdout
   claim never uses files
   claim never uses saved_state.Store
 
