@@ -1,12 +1,11 @@
 # Notes
 
 ## Open questions
-1. What if a dismissed handset isn't dead? Its user never typed `leave`, and believes that they're
-   being watched. So for rule 4, it comes back by itself once it's in range, and the others see
-   `joined`. Or should it stay out until its user types `join`?
-2. A handset may give a newer number just before it dies, which the guide only hears after dismissing
-   it. That can't be told from a return, so the guide sees `joined`, is alerted again and has to
-   dismiss it again. Is that acceptable?
+1. Is a guide who extends another's free time its giver too? The handset takes them to be, so whoever
+   they're seeking then is no longer excused by any guide. The other reading would hide that guest.
+2. Hal gives free time, and hasn't heard that Gail, who is out of range, is seeking Ann. Gail then
+   hands over to him. He has Ann on his roll, but as `away`, since he was the giver. Should a
+   handover pass on Gail's search too?
 
 ## Rules that must always hold
 1. If I answer the guide, or a neighbor who tries me for the guide, I don't set off an alert.
@@ -107,7 +106,7 @@
 - A guide who had someone `away` searches for 60 beats from hearing that the giver was seeking them.
 - Whoever the giver was seeking is cleared once any guide has held them present or signed out with a
   newer number. Being seen by a guest isn't enough. A guide who suspected them before hearing of the
-  free time, or has reported them missing, has to get that news first-hand, as a `present`.
+  free time, or has reported them missing, goes on until their own roll has them present.
 - A suspicion with a newer number doesn't clear anyone, so it doesn't excuse them either.
 - A guide who only hears of an extension after the first end excuses again whoever was excused then,
   however many extensions they missed. That leaves out anyone who has been reported missing, and
@@ -127,6 +126,10 @@
 ### Dismissal
 - A dismissal is of the number that the guide holds. Only a newer number undoes it, and a dismissed
   handset gives one when it restarts or hears of the dismissal. It shows its user nothing about it.
+- So a dismissed handset that wasn't dead comes back by itself once it's in range, and the others see
+  `joined`. Its user doesn't have to type `join`.
+- A newer number that a handset gave just before it died can't be told from a return. If the guide
+  only hears it after the dismissal, they see `joined`, are alerted again and have to dismiss again.
 - Whoever hears of a dismissal takes it, even if they hold that member to be present.
 - A handset that first hears of a member after their dismissal lists them, but shows no line.
 - Spaces around the name are dropped, so a name that begins or ends with one needs its address.

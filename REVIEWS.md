@@ -119,3 +119,7 @@ README.md or NOTES.md allows each of these, or says nothing. I tried them, and t
 - Twenty guests and a guide whose syncs all take 900 ms, on simulated machines.
 - In memory: 40 handsets in four awkward layouts for ten minutes, with and without loss, and tours of
   22 and 120 that scatter in threes for two free times. Real Wi-Fi still hasn't been tried.
+
+## Since those reviews
+Bugs 1, 2, 4, 5 and 6 are fixed, and so is the relief guide who excused a missing guest. The owner
+accepted the other findings, which README.md gives as limits.

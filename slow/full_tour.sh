@@ -1,9 +1,16 @@
 #!/bin/sh
-# Takes the largest tour, of 250 built handsets, at the usual beat. It takes about four minutes.
+# Takes the largest tour, of 250 built handsets, at the usual beat. It takes about ten minutes.
 # Run it with the program's absolute path in PROGRAM.
 set -e
-script="$(cd "$(dirname "$0")/../test" && pwd)/tour.py"
+scripts="$(cd "$(dirname "$0")/../test" && pwd)"
 folder=$(mktemp -d)
 trap 'rm -r "$folder"' EXIT
-cd "$folder"
-"$script" 250 500
+
+run() {
+  mkdir "$folder/$1"
+  (cd "$folder/$1" && "$scripts/$1" "$2" 500)
+}
+
+run tour.py 250
+run handover.py 247
+run paused_screen.py 250
