@@ -57,7 +57,9 @@ pub spec fn never_goes_back(was: FreeTime, now: FreeTime) -> Bool {
 // A later order is taken as it was given, and any other changes nothing.
 pub spec fn has_heard(heard: Order?, was: FreeTime, now: FreeTime) -> Bool {
   if heard is some(order) and is_later(order, was.order) {
-    now.order == order and now.is_on == (order.ends_at is some(end) and was.now < end)
+    now.order == order
+      and now.is_on == (order.ends_at is some(end) and was.now < end)
+      and now.has_run == (now.is_on or is_unbroken(was, order))
   } else {
     now == was
   }

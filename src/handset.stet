@@ -113,6 +113,7 @@ pub fn Handset.new(
 
   // A restart keeps the end of free time, and who is excused.
   claim result.free_time.order == kept.order and result.free_time.is_on == kept.is_on
+  claim result.free_time.has_run == kept.is_on
   claim every id, member in result.roll.members {
     member.may_be_lost == (kept.may_be_lost.has(id) and member.report.status is :suspected)
   }

@@ -11,6 +11,7 @@ pub fn Handset.set_time(edit self, now: Moment) -> List<Notice> {
   claim @free_time.is_on
     == (old @free_time.is_on and @free_time.order?.ends_at is some(end) and now < end)
   claim @free_time.order == old @free_time.order and @free_time.now == now
+  claim @free_time.has_run == old @free_time.has_run
   claim tells_of_ending(result, old @free_time, self)
 
   was_on = @free_time.is_on

@@ -89,6 +89,9 @@ pub fn Member.is_excusable(self) -> Bool {
 }
 
 pub fn Member.lookout(self) -> Lookout? {
+  claim result?.sought_at == @sought_at
+  claim if result is some(it) { it.id == @report.id and it.cleared_at == @cleared_at }
+
   Lookout { id: @report.id, sought_at: try @sought_at, cleared_at: @cleared_at }
 }
 

@@ -150,13 +150,25 @@ pub fn Roll.may_be_lost(self) -> Set<Id> {
   Set.of(@reports_where(member => member.may_be_lost).map(report => report.id))
 }
 
-pub fn Roll.lookouts(self) -> List<Lookout> { @members.filter_map((_, member) => member.lookout()) }
+pub fn Roll.lookouts(self) -> List<Lookout> {
+  claim every _, member in @members {
+    if member.lookout() is some(lookout) { result.has(lookout) }
+  }
+
+  @members.filter_map((_, member) => member.lookout())
+}
 
 pub fn Roll.entries(self) -> List<Entry> {
   @members.map((_, member) => Entry { report: member.report, lookout: member.lookout() })
 }
 
 pub fn Roll.covers(self, entry: Entry) -> Bool {
+  claim if result {
+    @members.get(entry.report.id) is some(held)
+      and held.report.incarnation >= entry.report.incarnation
+      and entry.is_covered_by(held.report, held.lookout())
+  }
+
   @members.get(entry.report.id) is some(held) and entry.is_covered_by(held.report, held.lookout())
 }
 

@@ -28,6 +28,8 @@ fn Backlog.add(edit self, take lines: List<Text>) {
 }
 
 fn Backlog.waiting(self) -> List<Text>? {
+  claim if result is some(lines) { lines == @lines } else { @lines.size == 0 }
+
   if @lines.is_empty() { none } else { @lines }
 }
 
@@ -46,6 +48,9 @@ fn Backlog.is_closed(self) -> Bool { @has_closed }
 
 // Returns once the lines have been printed, or sooner if the screen is behind.
 pub fn show(lines: [LogLine]) {
+  claim before Screen.add(texts) { texts == lines.map(line => "{line}\n") }
+  claim if succeeds and lines.size > 0 { Screen.add.calls.size == 1 }
+
   if lines.is_empty() { return }
   has_kept_up = Screen.size() == 0
   Screen.add(lines.map(line => "{line}\n"))
