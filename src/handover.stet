@@ -3,8 +3,8 @@ import addr
 import ./packet { Answer, Entry, max_entries }
 import ./report { Id, is_out }
 
-// With this many, a full roll takes nine beats, and doesn't overflow a socket.
-const calls_per_beat = 6
+// With this many, a full roll takes five beats, and doesn't overflow a socket.
+const calls_per_beat = 10
 
 // The way by which a guide's last answer came.
 pub type Way = straight | through(neighbor: addr.Endpoint)

@@ -96,3 +96,27 @@ test "a guide is only signed out once her dismissal is on the other guide's disk
     expect named_in(hal, "roll").count(line => line.starts_with("signed_out")) == 58
   })
 }
+
+test "a full roll is handed over through one neighbor in 60 beats, on disks that only just work" {
+  set_time_limit(120s)
+  with_machines(() => {
+    (gail, _, _, _) = set_off()
+    cut_off(["hal", "bo"])
+    host("ann").power_loss()
+    for at in 0..246 {
+      wait_until_said(switch_on("guest{at}"), "listening")
+      for name in ["hal", "bo"] { host("guest{at}").block_traffic_to(host(name)) }
+      wait(50ms)
+      host("guest{at}").power_loss()
+    }
+
+    gail.type_text("leave\n")
+    wait(1m)
+    expect says(gail, "the roll is full")
+    for name in ["gail", "hal", "bo"] { host(name).set_disk_fault(:slow(900ms)) }
+    heal_network()
+    host("gail").block_traffic_to(host("hal"))
+    host("hal").block_traffic_to(host("gail"))
+    expect says(gail, "you are signed out, confirmed by {label("hal")}", 30s)
+  })
+}
