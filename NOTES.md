@@ -1,8 +1,9 @@
 # Notes
 
 ## Open questions
-1. Is a guide who extends another's free time its giver too? The handset takes them to be, so whoever
-   they're seeking then is no longer excused by any guide. The other reading would hide that guest.
+1. Is a guide who extends another's free time its giver too? The handset takes them to be, so
+   whoever they're seeking then is no longer excused by any guide. The other reading would hide that
+   guest.
 2. Hal gives free time, and hasn't heard that Gail, who is out of range, is seeking Ann. Gail then
    hands over to him. He has Ann on his roll, but as `away`, since he was the giver. Should a
    handover pass on Gail's search too?
@@ -126,11 +127,12 @@
 ### Dismissal
 - A dismissal is of the number that the guide holds. Only a newer number undoes it, and a dismissed
   handset gives one when it restarts or hears of the dismissal. It shows its user nothing about it.
-- So a dismissed handset that wasn't dead comes back by itself once it's in range, and the others see
-  `joined`. Its user doesn't have to type `join`.
+- So a dismissed handset that wasn't dead comes back by itself once it's in range, and the others
+  see `joined`. Its user doesn't have to type `join`.
 - A newer number that a handset gave just before it died can't be told from a return. If the guide
   only hears it after the dismissal, they see `joined`, are alerted again and have to dismiss again.
 - Whoever hears of a dismissal takes it, even if they hold that member to be present.
 - A handset that first hears of a member after their dismissal lists them, but shows no line.
 - Spaces around the name are dropped, so a name that begins or ends with one needs its address.
-- If what's typed is one member's name and another's name and address, those are matches that differ.
+- If what's typed is one member's name and another's name and address, those are matches that
+  differ.
