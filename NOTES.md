@@ -1,13 +1,5 @@
 # Notes
 
-## Open questions
-1. Is a guide who extends another's free time its giver too? The handset takes them to be, so
-   whoever they're seeking then is no longer excused by any guide. The other reading would hide that
-   guest.
-2. Hal gives free time, and hasn't heard that Gail, who is out of range, is seeking Ann. Gail then
-   hands over to him. He has Ann on his roll, but as `away`, since he was the giver. Should a
-   handover pass on Gail's search too?
-
 ## Rules that must always hold
 1. If I answer the guide, or a neighbor who tries me for the guide, I don't set off an alert.
 2. Once I'm suspected, only a newer incarnation number clears me. No late or repeated packet does.
@@ -104,6 +96,8 @@
 - A guide excuses all but those whom its giver was seeking, and those whom they themselves held as
   suspected or missing before they heard of it. Any other suspicion that comes in the same packet is
   excused, and so is anyone else first heard of later.
+- A guide who extends a free time is its giver too, so whoever they're seeking then is no longer
+  excused by any guide.
 - A guide who had someone `away` searches for 60 beats from hearing that the giver was seeking them.
 - Whoever the giver was seeking is cleared once any guide has held them present or signed out with a
   newer number. Being seen by a guest isn't enough. A guide who suspected them before hearing of the
