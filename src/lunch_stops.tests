@@ -191,6 +191,45 @@ test "free time covers a newcomer, outlasts its giver, and isn't shown to those 
   })
 }
 
+test "a missing guest who is dismissed in free time, and comes back, is excused from then on" {
+  with_machines(() => {
+    (gail, hal, _, _) = set_off()
+    cut_off(["ann"])
+    for guide in [gail, hal] { expect says(guide, about("MISSING:", "ann"), 40s) }
+    for command in ["free 10m", "dismiss ann"] { _ = reply(gail, command) }
+    expect says(hal, about("signed out:", "ann"))
+    heal_network()
+    for guide in [gail, hal] {
+      expect becomes_true(10s, () => named_in(guide, "joined").count(it => it == label("ann")) == 2)
+    }
+
+    cut_off(["ann"])
+    wait(1m)
+    for guide in [gail, hal] {
+      expect standing(guide, "ann") == "away" and named_in(guide, "MISSING") == [label("ann")]
+    }
+  })
+}
+
+test "a guest who was missing in one free time, and found after it, is excused in the next" {
+  with_machines(() => {
+    (gail, hal, _, _) = set_off()
+    cut_off(["ann"])
+    expect says(gail, about("MISSING:", "ann"), 40s)
+    _ = reply(gail, "free 5s")
+    expect says(gail, over, 6s)
+    heal_network()
+    expect says(gail, about("found:", "ann"), 10s)
+    wait(10s)
+    _ = reply(hal, "free 5m")
+    cut_off(["ann"])
+    wait(50s)
+    for guide in [gail, hal] {
+      expect standing(guide, "ann") == "away" and named_in(guide, "MISSING") == [label("ann")]
+    }
+  })
+}
+
 // ## Restarts
 
 test "a guest who was already suspected isn't excused until they're found, even by a restart" {

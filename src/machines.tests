@@ -2,6 +2,7 @@
 import server/scenarios { HostProcess, becomes_true, host, partition, wait }
 import ./main
 
+pub const tour_key = "TOUR_KEY=the-harbor-walk-at-ten"
 pub const guides_only = "nothing changed: only a guide on the tour can do that"
 
 pub fn with_machines(scene: fn()) { scenarios.run(main.main, autostart: false, scene) }
@@ -24,8 +25,7 @@ pub fn switch_on_hal() -> HostProcess {
 }
 
 pub fn start_on(machine: Str, flags: Str) -> HostProcess {
-  host(machine)
-    .start_command("TOUR_KEY=the-harbor-walk-at-ten --listen {address_of(machine)} {flags}")
+  host(machine).start_command("{tour_key} --listen {address_of(machine)} {flags}")
 }
 
 pub fn says(handset: HostProcess, text: Str, limit: Duration = 5s) -> Bool {

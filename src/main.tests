@@ -122,6 +122,19 @@ test "an address that other handsets can't send to is refused" {
   })
 }
 
+test "a beat or a name that's out of range is refused, with nothing on standard output" {
+  scenarios.run(main, autostart: false, () => {
+    (setting, complaint) = each(
+      ("--name Ann --beat 9ms", "must be from 10ms to 1m"),
+      ("--name Ann --beat 61s", "must be from 10ms to 1m"),
+      ("--name ThirtyThreeBytesMakeTooLongAName1", "must be 1 to 32 bytes"),
+    )
+    refused = run_command("TOUR_KEY={secret} --guide --data data --listen 127.0.0.1:8090 {setting}")
+    expect refused.exit_code == 2 and refused.stderr.contains(complaint)
+    expect refused.stdout.is_empty()
+  })
+}
+
 test "a packet from another tour, or with any byte changed, is ignored" {
   with_handset(() => {
     body = Body.ping(Call { ticket: 7, caller: sample(1), callee: own_report() })

@@ -61,6 +61,30 @@ test "a relief guide excuses a guest who was found, and has wandered off again" 
 
 // ## Signing out
 
+test "a guide who didn't give the free time only hands over her search if she extends it" {
+  with_machines(() => {
+    (gail, first_hal, _, _) = set_off()
+    first_hal.type_text("leave\n")
+    expect says(first_hal, "you are signed out, confirmed")
+    for name in ["hal", "ann"] { host(name).power_loss() }
+    expect says(gail, about("MISSING:", "ann"), 40s)
+
+    cut_off(["hal"])
+    hal = switch_on_hal()
+    hal.type_text("join\nfree 240m\n")
+    expect says(hal, "free time: ")
+    heal_network()
+    expect says(gail, "free time: ", 10s)
+    extends = each(false, true)
+    gail.type_text(if extends { "free 239m\nleave\n" } else { "leave\n" })
+    wait_until_said(gail, "you are signed out, confirmed")
+    host("gail").power_loss()
+    wait(1m)
+    expect named_in(hal, "MISSING") == if extends { [label("ann")] } else { [] }
+    expect standing(hal, "ann") == if extends { "missing" } else { "away" }
+  })
+}
+
 // Gail's roll has 56 others besides, who went home while Hal's handset was off.
 test "a guide is only signed out once her dismissal is on the other guide's disk" {
   set_time_limit(120s)

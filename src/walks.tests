@@ -4,8 +4,8 @@ import server/scenarios {
   DiskFault, HostProcess, becomes_true, heal_network, host, partition, wait,
 }
 import ./machines {
-  address_of, label, label_at, named_in, restart_gail, says, standing, start_on, switch_on,
-  wait_until_said, with_machines,
+  address_of, label, label_at, named_in, reply, restart_gail, tour_key, says, standing, start_on,
+  switch_on, wait_until_said, with_machines,
 }
 
 with scenarios
@@ -38,6 +38,20 @@ test "the guide is alerted about half a minute after a guest is lost, and told w
     expect not says(gail, "MISSING", 30s) and says(gail, "MISSING: {label("ann")}")
     heal_network()
     expect says(gail, "found: {label("ann")}") and not says(gail, "MISSING: {label("bo")}", 40s)
+  })
+}
+
+test "in README.md's example, the guide sees five lines and no others" {
+  with_machines(() => {
+    (gail, ann) = (switch_on("gail"), switch_on("ann"))
+    expect says(ann, "you are on the tour")
+    ann.signal(:int)
+    wait(1m)
+    _ = switch_on("ann")
+    wait(1m)
+    expect gail.stdout()
+      == "listening on {address_of("gail")}\nyou are guiding: alerts are on\n"
+        + "joined: {label("ann")}MISSING: {label("ann")}found: {label("ann")}"
   })
 }
 
@@ -349,6 +363,35 @@ test "a lost guest isn't hidden by a namesake who answers, restarts or signs out
     status = if action == "signs out" { "signed_out" } else { "present" }
     expect says(gail, "roll: missing {label("ann")}")
     expect says(gail, "roll: {status} {label_at("ann", machine: "other")}")
+  })
+}
+
+test "a guest who starts again with a new name and port is the same member, and causes no line" {
+  with_machines(() => {
+    (gail, ann) = (switch_on("gail"), switch_on("ann"))
+    expect says(ann, "you are on the tour")
+    before = gail.stdout()
+    host("ann").power_loss()
+    moved = "{host("ann").address()}:7001"
+    anne = host("ann").start_command(
+      "{tour_key} --listen {moved} --name Anne --data data --join {address_of("gail")}"
+    )
+    expect says(anne, "you are on the tour, confirmed")
+    wait(1m)
+    expect gail.stdout() == before
+    expect reply(gail, "roll") == "roll: 1 besides you\nroll: present \"Anne\" at {moved}"
+  })
+}
+
+test "a second handset on a folder that's in use exits with 3, and the first goes on working" {
+  with_machines(() => {
+    gail = switch_on("gail")
+    expect says(gail, "alerts are on")
+    second = host("gail").start_command(
+      "{tour_key} --listen {host("gail").address()}:7001 --name gail --data data --guide"
+    )
+    expect second.wait_for_exit(1m) == 3 and second.stdout().is_empty()
+    expect says(switch_on("ann"), "confirmed by {label("gail")}") and says(gail, "joined")
   })
 }
 

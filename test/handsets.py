@@ -1,10 +1,13 @@
 """Runs built handsets on loopback, for the scripts beside this file."""
 import os
+import pty
+import select
 import socket
 import subprocess
 import time
 
 ENVIRONMENT = {**os.environ, "TOUR_KEY": "the-harbor-walk-at-ten", "BACKUP_SENT": "none"}
+PAUSE, RESUME = b"\x13", b"\x11"  # Ctrl-S and Ctrl-Q
 
 
 def free_addresses(count):
@@ -24,6 +27,7 @@ class Tour:
         self.addresses = free_addresses(size)
         self.beat = beat
         self.running = {}
+        self.terminals = {}
         self.processes = []
 
     def __enter__(self):
@@ -50,6 +54,22 @@ class Tour:
             streams = {"stdin": subprocess.PIPE, "stdout": out, "stderr": out, **streams}
             self.running[member] = self.adopt(subprocess.Popen(
                 [*self.command(member), *flags], env=ENVIRONMENT, bufsize=0, **streams))
+
+    def switch_on_at_terminal(self, member):
+        """Returns the terminal, to type on. Its output only moves during `read_until`."""
+        self.terminals[member], theirs = pty.openpty()
+        self.switch_on(member, stdin=theirs, stdout=theirs, stderr=theirs)
+        os.close(theirs)
+        return self.terminals[member]
+
+    def read_until(self, member, text, limit=30):
+        """Adds what the member's terminal shows to their output."""
+        deadline = time.monotonic() + limit
+        while text not in self.output(member):
+            assert time.monotonic() < deadline, f"member {member} never saw {text}:\n{self.output(member)[-2000:]}"
+            if select.select([self.terminals[member]], [], [], 0.1)[0]:
+                with open(f"out-{member}", "ab") as out:
+                    out.write(os.read(self.terminals[member], 1 << 16))
 
     def switch_off(self, members):
         for member in members:

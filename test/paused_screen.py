@@ -1,38 +1,18 @@
 #!/usr/bin/env python3
 """Pauses a built handset's terminal with Ctrl-S: paused_screen.py [SIZE [BEAT_MS]]."""
 import os
-import pty
-import select
 import signal
 import subprocess
 import sys
 import time
 
-from handsets import Tour
+from handsets import PAUSE, RESUME, Tour
 
 SIZE = int(sys.argv[1]) if len(sys.argv) > 1 else 22
 BEAT = int(sys.argv[2]) / 1000 if len(sys.argv) > 2 else 0.1
 PATIENCE = 60 * BEAT
 ALERT_LIMIT = 30 + 2 * PATIENCE + 2 * SIZE * BEAT
 GAIL, HAL, ANN, BO, CY = range(5)
-PAUSE, RESUME = b"\x13", b"\x11"
-
-
-def switch_on_at_terminal(tour):
-    ours, hers = pty.openpty()
-    tour.switch_on(GAIL, stdin=hers, stdout=hers, stderr=hers)
-    os.close(hers)
-    return ours
-
-
-def read_until(terminal, text):
-    """Adds what the terminal shows to Gail's output."""
-    deadline = time.monotonic() + ALERT_LIMIT
-    while text not in tour.output(GAIL):
-        assert time.monotonic() < deadline, f"Gail never saw {text}:\n{tour.output(GAIL)[-2000:]}"
-        if select.select([terminal], [], [], 0.1)[0]:
-            with open(f"out-{GAIL}", "ab") as out:
-                out.write(os.read(terminal, 1 << 16))
 
 
 def alerts_about(member):
@@ -41,12 +21,12 @@ def alerts_about(member):
 
 
 with Tour(SIZE, BEAT) as tour:
-    terminal = switch_on_at_terminal(tour)
+    terminal = tour.switch_on_at_terminal(GAIL)
     tour.switch_on(HAL, "--guide")
     for member in range(ANN, SIZE):
         tour.switch_on(member)
     for member in range(1, SIZE):
-        read_until(terminal, f'joined: "member-{member}"')
+        tour.read_until(GAIL, f'joined: "member-{member}"', ALERT_LIMIT)
         tour.wait_for(member, 'confirmed by "member-0"')
 
     # Ann's handset dies, Bo is lost and found, and Cy signs out, all behind many listings.
@@ -62,7 +42,7 @@ with Tour(SIZE, BEAT) as tour:
     tour.wait_for(CY, 'signed out, confirmed by "member-0"')
 
     os.write(terminal, RESUME + b"join\n")
-    read_until(terminal, "nothing changed")
+    tour.read_until(GAIL, "nothing changed", ALERT_LIMIT)
     assert alerts_about(ANN) == ["MISSING"], alerts_about(ANN)
     assert alerts_about(BO) == ["MISSING", "found"] and alerts_about(CY) == ["signed out"]
     assert tour.output(GAIL).index("found") < tour.output(GAIL).index("signed out")
@@ -78,8 +58,8 @@ with Tour(SIZE, BEAT) as tour:
     time.sleep(5 * BEAT)
     tour.running[GAIL].terminate()
     tour.running[GAIL].wait(10)
-    terminal = switch_on_at_terminal(tour)
-    read_until(terminal, f'found: "member-{ANN}"')
+    terminal = tour.switch_on_at_terminal(GAIL)
+    tour.read_until(GAIL, f'found: "member-{ANN}"', ALERT_LIMIT)
 
     # With her output closed, she still confirms a guest.
     tour.switch_off([GAIL])
