@@ -10,14 +10,17 @@ import ./free_time {
 }
 import ./handover { Handover, Way, has_vouched, vouches_for }
 import ./head_count { HeadCount }
-import ./member { Member, Probe, holds_lookout, is_looked_out_for }
+import ./lookout { sought_number }
+import ./member {
+  Member, Probe, holds_lookout, is_looked_out_for, only_excuse_and_age_differ, only_probe_differs,
+}
 import ./notice { Notice, is_named }
 import ./packet { Answer, Body, Call, Entry, Message, Packet, Ticket, max_news }
 import ./report { Id, Report, Status, is_out, max_incarnation }
 import ./roll {
-  Roll, can_help, dismisses_nobody, hastens_no_alert, is_believed_as_before, keeps_confirmations,
-  keeps_may_be_lost, keeps_missing, keeps_probes, keeps_suspects_lookouts, keeps_waits, max_others,
-  may_end_search, moves_forward,
+  Roll, can_help, dismisses_nobody, hastens_no_alert, keeps_confirmations, keeps_may_be_lost,
+  keeps_missing, keeps_probes, keeps_suspects_lookouts, keeps_waits, max_others, may_end_search,
+  moves_forward,
 }
 
 // While a member is sought, each neighbor tries them once in this many beats.
@@ -115,7 +118,7 @@ pub fn Handset.new(
   claim result.free_time.order == kept.order and result.free_time.is_on == kept.is_on
   claim result.free_time.has_run == kept.is_on
   claim every id, member in result.roll.members {
-    member.may_be_lost == (kept.may_be_lost.has(id) and member.report.status is :suspected)
+    member.excuse.may_be_lost == (kept.may_be_lost.has(id) and member.report.status is :suspected)
   }
 
   claim every saved in kept.lookouts {
@@ -131,9 +134,16 @@ pub fn Handset.new(
 
   _ = handset.learn(known)
   prove every _, member in handset.roll.members { not member.is_alerted }
+  prove if fits_on_roll(known, me.id) {
+    every report in known { handset.roll.report_on(report.id) == report }
+  }
+
   handset.roll.recall_alerts(missing)
   handset.roll.recall_may_be_lost(kept.may_be_lost)
   handset.roll.hear_lookouts(kept.lookouts, is_free_time: false)
+  prove if fits_on_roll(known, me.id) {
+    every report in known { handset.roll.report_on(report.id) == report }
+  }
 
   // A folder from before lookouts has none, even if its user was seeking someone at their `free`.
   if kept.is_on and kept.order?.giver.id == me.id and kept.lookouts.is_empty() {
@@ -656,7 +666,7 @@ pub fn Handset.beat(edit self) -> Reaction {
     now.report.incarnation == was.report.incarnation
       and (now.report == was.report or now.report.status is :suspected)
       and now.age == if now.report == was.report { was.age + 1 } else { 0 }
-      and now.was_away == was.was_away
+      and now.excuse.was_away == was.excuse.was_away
   }
 
   @roll.beat()

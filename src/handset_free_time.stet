@@ -37,7 +37,7 @@ pub fn Handset.give_free_time(edit self, length: Length?) -> List<Notice> {
   claim if @free_time != old @free_time and @free_time.is_on {
     every _, member in @roll.members {
       if member.report.status is :suspected and not is_excused(member, self) {
-        member.sought_at is some(number) and number >= member.report.incarnation
+        sought_number(member.excuse.lookout) >= member.report.incarnation
       }
     }
   }
@@ -74,10 +74,7 @@ pub fn Handset.time_left(self) -> List<Notice> {
 
 // Whether the user's roll shows a member as away.
 pub fn Handset.is_away(self, member: Member) -> Bool {
-  @me.is_leading()
-    and @free_time.is_on
-    and member.is_excusable()
-    and member.report.status is :suspected
+  @me.is_leading() and member.is_away(@free_time.is_on)
 }
 
 pub fn Handset.free_time_to_save(self) -> SavedFreeTime {

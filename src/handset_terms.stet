@@ -64,7 +64,7 @@ pub spec fn says_signed_out(notices: [Notice]) -> Bool {
 
 pub spec fn is_excused(member: Member, handset: Handset) -> Bool {
   handset.free_time.is_on
-    and not member.may_be_lost
+    and not member.excuse.may_be_lost
     and not member.is_missing
     and not is_looked_out_for(member)
 }
@@ -79,9 +79,9 @@ pub spec fn leaves_out_earlier_suspects(was: Handset, now: Handset) -> Bool {
   if not begins { return keeps_may_be_lost(was.roll, now.roll) }
   every id, after in now.roll.members {
     if was.roll.members.get(id) is some(before) and before.report.status is :suspected {
-      after.may_be_lost or may_end_search(before.report, after.report)
+      after.excuse.may_be_lost or may_end_search(before.report, after.report)
     } else {
-      not after.may_be_lost
+      not after.excuse.may_be_lost
     }
   }
 }
@@ -107,7 +107,8 @@ pub spec fn restarts_due_waits(was: Handset, now: Handset) -> Bool {
         } else {
           0
         })
-      and (after.report != before.report or after.was_away == (before.was_away or is_called_back))
+      and (after.report != before.report
+        or after.excuse.was_away == (before.excuse.was_away or is_called_back))
   }
 }
 
@@ -119,9 +120,8 @@ pub spec fn keeps_beliefs(was: Handset, now: Handset) -> Bool {
     and (every id, _ in now.roll.members { was.roll.members.has(id) })
     and every id, before in was.roll.members {
       now.roll.members.get(id) is some(after)
-        and is_believed_as_before(before, after)
-        and after.sought_at == before.sought_at
-        and after.cleared_at == before.cleared_at
+        and only_excuse_and_age_differ(before, after)
+        and after.excuse.lookout == before.excuse.lookout
     }
 }
 
@@ -275,7 +275,7 @@ pub spec fn is_only_confirmed_by(packet: Packet, was: Roll, handset: Handset) ->
 // that free time doesn't excuse. For someone who was away, it has to be the 61st since that ended.
 pub spec fn is_overdue(member: Member, handset: Handset) -> Bool {
   member.report.status is :suspected
-    and member.age + 1 >= (if member.was_away { 61 } else { 60 })
+    and member.age + 1 >= (if member.excuse.was_away { 61 } else { 60 })
     and not member.is_alerted
     and not is_excused(member, handset)
 }
@@ -291,13 +291,7 @@ pub spec fn beats_until_suspected(handset: Handset, id: Id) -> Int {
 spec fn only_starts_probes(was: Roll, now: Roll) -> Bool {
   now.members.size == was.members.size and every id, before in was.members {
     now.members.get(id) is some(after)
-      and after.report == before.report
-      and after.age == before.age
-      and after.may_be_lost == before.may_be_lost
-      and after.was_away == before.was_away
-      and after.is_missing == before.is_missing
-      and after.is_alerted == before.is_alerted
-      and after.knows_my_status == before.knows_my_status
+      and only_probe_differs(before, after)
       and (before.probe is none or after.probe == before.probe)
   }
 }

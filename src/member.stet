@@ -1,8 +1,8 @@
 // All that a handset knows about one other member of the tour.
-import ./lookout { Lookout }
+import ./lookout { HeldLookout, Lookout, cleared_number, sought_number }
 import ./notice { Notice }
 import ./packet { Ticket }
-import ./report { Incarnation, Report }
+import ./report { Report }
 
 // A changed report is passed on ahead of the others for this many beats.
 const news_beats = 20
@@ -16,57 +16,85 @@ pub const patience = 60
 // An attempt to reach the member that hasn't been answered yet.
 pub data Probe { ticket: Ticket, age: Size = 0 }
 
+// What decides whether free time excuses the member.
+pub data Excuse {
+  // Whether they were already suspected when free time began, and haven't been cleared since.
+  may_be_lost: Bool = false,
+
+  // Whether they were away when free time ended, and haven't been cleared since.
+  was_away: Bool = false,
+  lookout: HeldLookout = :unposted(0),
+}
+
 pub type Member {
   pub readonly report: Report,
   pub readonly age: Size = 0,      // beats since the report changed
   pub readonly silence: Size = 0,  // beats since a packet came straight from the member
   pub readonly probe: Probe? = none,
+  pub readonly excuse: Excuse = Excuse {},
 
   // Whether the guide has been alerted, and whether that was since the handset last started.
   pub readonly is_missing: Bool = false,
   pub readonly is_alerted: Bool = false,
 
-  // Whether the member was already suspected when free time began, and hasn't been cleared since.
-  pub readonly may_be_lost: Bool = false,
-
-  // Whether the member was an excused suspect when free time ended, and hasn't been cleared since.
-  pub readonly was_away: Bool = false,
-
-  // The numbers of the member's lookout, which they only have once a giver has sought them.
-  pub readonly sought_at: Incarnation? = none,
-  pub readonly cleared_at: Incarnation = 0,
-
   // Whether this member has shown that they hold this handset's own status.
   pub readonly knows_my_status: Bool = false,
 }
-  claim if @is_missing or @may_be_lost or @was_away { @report.status is :suspected }
+  claim if @is_missing or @excuse.may_be_lost or @excuse.was_away { @report.status is :suspected }
   claim if @is_alerted { @is_missing }
+  claim if @excuse.lookout is :posted(lookout) { lookout.id == @report.id }
+
+// ## Terms for claims
+
+// Each of these names the parts of a member that may differ, and says that the rest doesn't.
+pub spec fn only_excuse_differs(was: Member, now: Member) -> Bool {
+  only_excuse_and_age_differ(was, now) and now.age == was.age
+}
+
+pub spec fn only_excuse_and_age_differ(was: Member, now: Member) -> Bool {
+  now == Member { ..was, excuse: now.excuse, age: now.age }
+}
+
+pub spec fn only_alert_differs(was: Member, now: Member) -> Bool {
+  now == Member { ..was, is_missing: now.is_missing, is_alerted: now.is_alerted }
+}
+
+pub spec fn only_probe_differs(was: Member, now: Member) -> Bool {
+  now == Member { ..was, probe: now.probe }
+}
+
+pub spec fn only_ages_probe_and_report_differ(was: Member, now: Member) -> Bool {
+  now == Member { ..was, age: now.age, silence: now.silence, probe: now.probe, report: now.report }
+}
 
 // Whether a giver of free time has sought the member, and no guide has cleared a newer number.
 pub spec fn is_looked_out_for(member: Member) -> Bool {
-  member.sought_at is some(number) and member.cleared_at <= number
+  cleared_number(member.excuse.lookout) <= sought_number(member.excuse.lookout)
 }
 
 pub spec fn holds_lookout(member: Member, lookout: Lookout) -> Bool {
-  member.sought_at is some(number)
-    and number >= lookout.sought_at
-    and member.cleared_at >= lookout.cleared_at
+  sought_number(member.excuse.lookout) >= lookout.sought_at
+    and cleared_number(member.excuse.lookout) >= lookout.cleared_at
 }
 
 // Whether each number of a member's lookout is the highest of what it was and what was heard.
 pub spec fn has_taken_lookouts(heard: [Lookout], was: Member, now: Member) -> Bool {
   id = was.report.id
+  (sought, cleared) = (sought_number(now.excuse.lookout), cleared_number(now.excuse.lookout))
   keeps_lookout(was, now)
     and (every lookout in heard { lookout.id != id or holds_lookout(now, lookout) })
-    and (now.sought_at == was.sought_at
-      or any lookout in heard { lookout.id == id and lookout.sought_at == now.sought_at })
-    and (now.cleared_at == was.cleared_at
-      or any lookout in heard { lookout.id == id and lookout.cleared_at == now.cleared_at })
+    and (sought == sought_number(was.excuse.lookout)
+      or any lookout in heard { lookout.id == id and lookout.sought_at == sought })
+    and (cleared == cleared_number(was.excuse.lookout)
+      or any lookout in heard { lookout.id == id and lookout.cleared_at == cleared })
 }
 
 pub spec fn keeps_lookout(was: Member, now: Member) -> Bool {
-  (now.sought_at else -1) >= (was.sought_at else -1) and now.cleared_at >= was.cleared_at
+  sought_number(now.excuse.lookout) >= sought_number(was.excuse.lookout)
+    and cleared_number(now.excuse.lookout) >= cleared_number(was.excuse.lookout)
 }
+
+// ## Reports, probes and alerts
 
 pub fn Member.new(report: Report) -> Member { Member { report } }
 
@@ -78,35 +106,24 @@ pub fn Member.is_sought(self) -> Bool { @report.status is :suspected and @age < 
 // Free time ends between two beats, and the part of a beat that's left mustn't count as a whole
 // one.
 fn Member.search_beats(self) -> Int {
-  if @was_away { patience + 1 } else { patience }
-}
-
-// Whether free time, while it lasts, excuses the member.
-pub fn Member.is_excusable(self) -> Bool {
-  not @may_be_lost
-    and not @is_missing
-    and not (@sought_at is some(number) and number >= @cleared_at)
-}
-
-pub fn Member.lookout(self) -> Lookout? {
-  claim result?.sought_at == @sought_at
-  claim if result is some(it) { it.id == @report.id and it.cleared_at == @cleared_at }
-
-  Lookout { id: @report.id, sought_at: try @sought_at, cleared_at: @cleared_at }
+  if @excuse.was_away { patience + 1 } else { patience }
 }
 
 // Takes in a report about this member, unless it's a repeat or is out of date. A suspicion with a
 // newer number starts the wait again, since the member must have answered someone in between.
 pub fn Member.hear(edit self, report: Report) -> Notice? {
+  proved require report.id == @report.id
+
   if not report.supersedes(@report) { return none }
   notice = @notice_of(report)
   @report = report
   @age = 0
   @probe = none  // Its silence would say nothing against a newer number.
-  @is_missing = @is_missing and report.status is :suspected
-  @is_alerted = @is_alerted and @is_missing
-  @may_be_lost = @may_be_lost and report.status is :suspected
-  @was_away = @was_away and report.status is :suspected
+  if report.status is not :suspected {
+    (@is_missing, @is_alerted) = (false, false)
+    @excuse = Excuse { lookout: @excuse.lookout }  // Only a guide lifts a lookout.
+  }
+
   notice
 }
 
@@ -146,7 +163,7 @@ pub fn Member.is_alert_due(self, is_free_time: Bool) -> Bool {
   @report.status is :suspected
     and @age >= @search_beats()
     and not @is_alerted
-    and not (is_free_time and @is_excusable())
+    and not @is_away(is_free_time)
 }
 
 // Returns true, just once, when a suspicion has stood long enough to alert the guide.
@@ -162,41 +179,6 @@ pub fn Member.recall_alert(edit self) {
   if @report.status is :suspected { @is_missing = true }
 }
 
-pub fn Member.note_may_be_lost(edit self) { @may_be_lost = @report.status is :suspected }
-
-// For the giver of a free time.
-pub fn Member.post_lookout(edit self) {
-  if @report.status is :suspected and not @is_excusable() {
-    @sought_at = max(@sought_at else 0, @report.incarnation)
-  }
-}
-
-// The search for someone who was away may have stopped long ago, so it starts again.
-pub fn Member.hear_lookouts(edit self, lookouts: [Lookout], is_free_time: Bool) {
-  claim has_taken_lookouts(lookouts, old self, self)
-
-  is_away = is_free_time and @report.status is :suspected and @is_excusable()
-  for lookout in lookouts {
-    if lookout.id != @report.id { continue }
-    @sought_at = max(@sought_at else 0, lookout.sought_at)
-    @cleared_at = max(@cleared_at, lookout.cleared_at)
-  }
-
-  if is_away and not @is_excusable() { @age = 0 }
-}
-
-// For a guide. A guest may see someone whom the guides go on seeking.
-pub fn Member.note_if_cleared(edit self) {
-  if @report.status is not :suspected { @cleared_at = max(@cleared_at, @report.incarnation) }
-}
-
-pub fn Member.end_free_time(edit self) {
-  if @report.status is :suspected and @is_excusable() {
-    @was_away = true
-    @age = 0
-  }
-}
-
 // Returns false if it was already known.
 pub fn Member.confirm_my_status(edit self) -> Bool { not replace(edit @knows_my_status, true) }
 
@@ -206,4 +188,58 @@ pub fn Member.start_over(edit self) {
   @knows_my_status = false
   @age = 0
   @probe = none
+}
+
+// ## Free time
+
+// Whether free time, while it lasts, excuses the member.
+pub fn Member.is_excusable(self) -> Bool {
+  not @is_missing and not @excuse.may_be_lost and not @excuse.lookout.stands()
+}
+
+// Whether the member is a suspect whom free time excuses.
+pub fn Member.is_away(self, is_free_time: Bool) -> Bool {
+  is_free_time and @report.status is :suspected and @is_excusable()
+}
+
+pub fn Member.lookout(self) -> Lookout? {
+  claim (result?.sought_at else -1) == sought_number(@excuse.lookout)
+  claim if result is some(it) {
+    it.id == @report.id and it.cleared_at == cleared_number(@excuse.lookout)
+  }
+
+  if @excuse.lookout is :posted(lookout) { lookout } else { none }
+}
+
+pub fn Member.note_may_be_lost(edit self) { @excuse.may_be_lost = @report.status is :suspected }
+
+// For the giver of a free time.
+pub fn Member.post_lookout(edit self) {
+  if @report.status is :suspected and not @is_excusable() {
+    @excuse.lookout.hear(Lookout { id: @report.id, sought_at: @report.incarnation, cleared_at: 0 })
+  }
+}
+
+// The search for someone who was away may have stopped long ago, so it starts again.
+pub fn Member.hear_lookouts(edit self, lookouts: [Lookout], is_free_time: Bool) {
+  claim has_taken_lookouts(lookouts, old self, self)
+
+  had_excuse = @is_away(is_free_time)
+  for lookout in lookouts {
+    if lookout.id == @report.id { @excuse.lookout.hear(lookout) }
+  }
+
+  if had_excuse and not @is_away(is_free_time) { @age = 0 }
+}
+
+// For a guide. A guest may see someone whom the guides go on seeking.
+pub fn Member.note_if_cleared(edit self) {
+  if @report.status is not :suspected { @excuse.lookout.clear(@report.incarnation) }
+}
+
+pub fn Member.end_free_time(edit self) {
+  if @is_away(is_free_time: true) {
+    @excuse.was_away = true
+    @age = 0
+  }
 }

@@ -1,7 +1,10 @@
 // A handset's list of the other members of the tour.
 import random
-import ./lookout { Lookout }
-import ./member { Member, has_taken_lookouts, keeps_lookout }
+import ./lookout { Lookout, cleared_number, sought_number }
+import ./member {
+  Excuse, Member, has_taken_lookouts, keeps_lookout, only_ages_probe_and_report_differ,
+  only_alert_differs, only_excuse_and_age_differ, only_excuse_differs,
+}
 import ./notice { Notice }
 import ./packet { Entry, Ticket, max_news }
 import ./report { Id, Report, is_out, may_become }
@@ -39,8 +42,8 @@ pub spec fn keeps_lookouts(was: Roll, now: Roll) -> Bool {
 pub spec fn keeps_suspects_lookouts(was: Roll, now: Roll) -> Bool {
   every id, before in was.members {
     now.members.get(id) is some(after)
-      and after.sought_at == before.sought_at
-      and (after.cleared_at == before.cleared_at
+      and sought_number(after.excuse.lookout) == sought_number(before.excuse.lookout)
+      and (after.excuse.lookout == before.excuse.lookout
         or before.report.status is not :suspected
         or may_end_search(before.report, after.report))
   }
@@ -51,7 +54,7 @@ pub spec fn keeps_waits(was: Roll, now: Roll) -> Bool {
   every id, before in was.members {
     now.members.get(id) is some(after)
       and after.age == if after.report == before.report { before.age } else { 0 }
-      and (after.report != before.report or after.was_away == before.was_away)
+      and (after.report != before.report or after.excuse.was_away == before.excuse.was_away)
   }
 }
 
@@ -71,10 +74,10 @@ pub spec fn keeps_missing(was: Roll, now: Roll) -> Bool {
 // Only a newer number or a dismissal takes away the mark `may_be_lost`, and nobody gains it.
 pub spec fn keeps_may_be_lost(was: Roll, now: Roll) -> Bool {
   every id, after in now.members {
-    if was.members.get(id) is some(before) and before.may_be_lost {
-      after.may_be_lost or may_end_search(before.report, after.report)
+    if was.members.get(id) is some(before) and before.excuse.may_be_lost {
+      after.excuse.may_be_lost or may_end_search(before.report, after.report)
     } else {
-      not after.may_be_lost
+      not after.excuse.may_be_lost
     }
   }
 }
@@ -111,13 +114,8 @@ pub spec fn hastens_no_alert(was: Roll, now: Roll) -> Bool {
   }
 }
 
-// Whether a member is as they were, apart from their excuse and their wait for an alert.
-pub spec fn is_believed_as_before(was: Member, now: Member) -> Bool {
-  now.report == was.report
-    and now.probe == was.probe
-    and now.is_missing == was.is_missing
-    and now.is_alerted == was.is_alerted
-    and now.knows_my_status == was.knows_my_status
+spec fn loses_excuse(was: Member, now: Member) -> Bool {
+  was.report.status is :suspected and was.is_excusable() and not now.is_excusable()
 }
 
 pub spec fn can_help(neighbor: Report, callee: Id) -> Bool {
@@ -145,9 +143,11 @@ pub fn Roll.missing(self) -> Set<Id> {
 }
 
 pub fn Roll.may_be_lost(self) -> Set<Id> {
-  claim every id: Id { result.has(id) == (@members.get(id)?.may_be_lost == true) }
+  claim every id: Id {
+    result.has(id) == (@members.get(id)?.excuse.may_be_lost == true)
+  }
 
-  Set.of(@reports_where(member => member.may_be_lost).map(report => report.id))
+  Set.of(@reports_where(member => member.excuse.may_be_lost).map(report => report.id))
 }
 
 pub fn Roll.lookouts(self) -> List<Lookout> {
@@ -227,6 +227,17 @@ pub fn Roll.dismiss(edit self, suspects: [Report]) -> List<Notice> {
 
   var notices = List<Notice>()
   for _, edit member in @members {
+    invariant every id, now in @members {
+      (old @members).get(id) is some(was)
+        and if not _rest.has(id) and suspects.has(was.report) and not is_out(was.report) {
+          now.report == Report { ..was.report, status: :dismissed }
+            and now.age == 0
+            and notices.has(:signed_out(now.report))
+        } else {
+          now == was
+        }
+    }
+
     if not suspects.has(member.report) { continue }
     dismissal = Report { ..member.report, status: :dismissed }
     if member.hear(dismissal) is some(notice) { notices.push(notice) }
@@ -250,10 +261,7 @@ pub fn Roll.take_answer(edit self, id: Id, ticket: Ticket) {
 pub fn Roll.beat(edit self) {
   claim every id, now in @members {
     (old @members).get(id) is some(was)
-      and now.is_missing == was.is_missing
-      and now.is_alerted == was.is_alerted
-      and now.may_be_lost == was.may_be_lost
-      and now.was_away == was.was_away
+      and only_ages_probe_and_report_differ(was, now)
       and now.report.incarnation == was.report.incarnation
       and if now.report == was.report {
         now.age == was.age + 1
@@ -266,7 +274,7 @@ pub fn Roll.beat(edit self) {
   claim @members.size == (old @members).size
   claim every id, was in old @members {
     spec now = @members[id]
-    now.knows_my_status == was.knows_my_status and match was.probe {
+    match was.probe {
       none => now.probe is none and now.report == was.report
       some(probe) => if probe.age + 1 < 4 {
         now.report == was.report
@@ -291,12 +299,7 @@ pub fn Roll.raise_alerts(edit self, is_free_time: Bool) -> List<Notice> {
 
   claim every id, was in old @members {
     spec now = @members[id]
-    now.report == was.report
-      and now.age == was.age
-      and now.probe == was.probe
-      and now.may_be_lost == was.may_be_lost
-      and now.was_away == was.was_away
-      and now.knows_my_status == was.knows_my_status
+    only_alert_differs(was, now)
       and now.is_missing == (was.is_missing or was.is_alert_due(is_free_time))
       and now.is_alerted == (was.is_alerted or was.is_alert_due(is_free_time))
       and if was.is_alert_due(is_free_time) { result.has(:missing(was.report)) }
@@ -314,11 +317,8 @@ pub fn Roll.recall_alerts(edit self, missing: Set<Id>) {
   claim @members.size == (old @members).size
   claim every id, now in @members {
     (old @members).get(id) is some(was)
-      and now.report == was.report
-      and now.age == was.age
+      and only_alert_differs(was, now)
       and now.is_alerted == was.is_alerted
-      and now.may_be_lost == was.may_be_lost
-      and now.knows_my_status == was.knows_my_status
       and now.is_missing
         == (was.is_missing or (missing.has(id) and was.report.status is :suspected))
   }
@@ -339,17 +339,19 @@ pub fn Roll.recall_may_be_lost(edit self, suspects: Set<Id>) {
   claim @members.size == (old @members).size
   claim every id, now in @members {
     (old @members).get(id) is some(was)
-      and is_believed_as_before(was, now)
-      and now.age == was.age
-      and now.may_be_lost
-        == (was.may_be_lost or (suspects.has(id) and was.report.status is :suspected))
+      and only_excuse_differs(was, now)
+      and now.excuse == Excuse {
+        ..was.excuse,
+        may_be_lost: was.excuse.may_be_lost
+          or (suspects.has(id) and was.report.status is :suspected),
+      }
   }
 
   for id, edit member in @members {
     invariant every other, now in @members {
       (old @members).get(other) is some(was)
-        and now.may_be_lost
-          == (was.may_be_lost
+        and now.excuse.may_be_lost
+          == (was.excuse.may_be_lost
             or (not _rest.has(other) and suspects.has(other) and was.report.status is :suspected))
     }
 
@@ -361,12 +363,8 @@ pub fn Roll.begin_free_time(edit self) {
   claim @members.size == (old @members).size
   claim every id, now in @members {
     (old @members).get(id) is some(was)
-      and is_believed_as_before(was, now)
-      and now.age == was.age
-      and now.was_away == was.was_away
-      and now.sought_at == was.sought_at
-      and now.cleared_at == was.cleared_at
-      and now.may_be_lost == (was.report.status is :suspected)
+      and only_excuse_differs(was, now)
+      and now.excuse == Excuse { ..was.excuse, may_be_lost: was.report.status is :suspected }
   }
 
   for _, edit member in @members { member.note_may_be_lost() }
@@ -376,17 +374,14 @@ pub fn Roll.post_lookouts(edit self) {
   claim @members.size == (old @members).size
   claim every id, now in @members {
     (old @members).get(id) is some(was)
-      and is_believed_as_before(was, now)
-      and now.age == was.age
-      and now.may_be_lost == was.may_be_lost
-      and now.was_away == was.was_away
-      and now.cleared_at == was.cleared_at
+      and only_excuse_differs(was, now)
+      and now.excuse == Excuse { ..was.excuse, lookout: now.excuse.lookout }
       and if was.report.status is :suspected and not was.is_excusable() {
-        now.sought_at is some(number)
-          and number >= was.report.incarnation
-          and keeps_lookout(was, now)
+        sought_number(now.excuse.lookout)
+            == max(sought_number(was.excuse.lookout), was.report.incarnation)
+          and cleared_number(now.excuse.lookout) == cleared_number(was.excuse.lookout)
       } else {
-        now.sought_at == was.sought_at
+        now == was
       }
   }
 
@@ -399,19 +394,10 @@ pub fn Roll.hear_lookouts(edit self, lookouts: [Lookout], is_free_time: Bool) {
   claim keeps_missing(old self, self) and hastens_no_alert(old self, self)
   claim every id, now in @members {
     (old @members).get(id) is some(was)
-      and is_believed_as_before(was, now)
-      and now.may_be_lost == was.may_be_lost
-      and now.was_away == was.was_away
+      and only_excuse_and_age_differ(was, now)
+      and now.excuse == Excuse { ..was.excuse, lookout: now.excuse.lookout }
       and has_taken_lookouts(lookouts, was, now)
-      and now.age
-        == if is_free_time
-            and was.report.status is :suspected
-            and was.is_excusable()
-            and not now.is_excusable() {
-              0
-            } else {
-              was.age
-            }
+      and now.age == if loses_excuse(was, now) and is_free_time { 0 } else { was.age }
   }
 
   for _, edit member in @members { member.hear_lookouts(lookouts, is_free_time) }
@@ -425,14 +411,12 @@ pub fn Roll.end_free_time(edit self) {
   claim @members.size == (old @members).size
   claim every id, now in @members {
     (old @members).get(id) is some(was)
-      and is_believed_as_before(was, now)
-      and now.may_be_lost == was.may_be_lost
-      and now.sought_at == was.sought_at
-      and now.cleared_at == was.cleared_at
       and if was.report.status is :suspected and was.is_excusable() {
-        now.age == 0 and now.was_away
+        only_excuse_and_age_differ(was, now)
+          and now.excuse == Excuse { ..was.excuse, was_away: true }
+          and now.age == 0
       } else {
-        now.age == was.age and now.was_away == was.was_away
+        now == was
       }
   }
 

@@ -71,7 +71,7 @@ fn has_dismissal(packet: Packet, guest: Report) -> Bool {
 
 spec fn beats_until_alert(guide: Handset, id: Id) -> Int {
   if guide.roll.members.get(id) is some(guest) and guest.report.status is :suspected {
-    max((if guest.was_away { 61 } else { 60 }) - guest.age, 1)
+    max((if guest.excuse.was_away { 61 } else { 60 }) - guest.age, 1)
   } else {
     beats_until_suspected(guide, id) + 60
   }

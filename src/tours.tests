@@ -122,7 +122,7 @@ fn expect_handed_over(hers: Roll, relief: Handset) {
       and (held.report.incarnation > known.report.incarnation
         or known.report.is_on_tour()
         or not held.report.is_on_tour())
-      and (held.sought_at else -1) >= (known.sought_at else -1)
+      and (held.lookout()?.sought_at else -1) >= (known.lookout()?.sought_at else -1)
   }
 }
 
