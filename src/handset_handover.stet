@@ -1,4 +1,5 @@
-// How a guide who has signed out gives her roll to the other guides.
+// How a guide confirms the user's joining or signing out. A user who is a guide first has to give
+// her roll to the other guides, and anyone else has nothing to hand over.
 part of handset
 
 fn Handset.begin_handover(edit self) {
@@ -45,4 +46,44 @@ fn Handset.handover_messages(self, ticket: Ticket) -> List<Message> {
   }
 
   messages
+}
+
+// Returns a confirmation, if the answer is a guide's first word of this handset's own status since
+// they saved all that it had to hand over.
+fn Handset.take_answer(edit self, answer: Answer) -> Notice? {
+  claim if answer.is_caller_known
+      and answer.call.caller == @me
+      and answer.call.callee.is_leading()
+      and has_handed_over(@handover, answer.call.callee.id)
+      and @me.status is :signed_out
+      and (old @roll).members.get(answer.call.callee.id) is some(guide)
+      and guide.report.is_leading()
+      and not guide.knows_my_status {
+    result == :sign_out_confirmed(answer.call.callee)
+  }
+
+  claim result is none or has_handed_over(@handover, answer.call.callee.id)
+  claim every id, was in (old @roll).members {
+    @roll.members[id].probe == was.probe
+      or (id == answer.call.callee.id and was.probe?.ticket == answer.call.ticket)
+  }
+
+  Call { ticket, caller, callee, .. } = answer.call
+  @roll.take_answer(callee.id, ticket)
+  is_held_by_guide = callee.is_leading()
+    and answer.is_caller_known
+    and caller == @me
+    and @handover.owed_to(callee.id).is_empty()
+  if not (is_held_by_guide and @roll.confirm_my_status(callee.id)) { return none }
+  if @me.is_on_tour() { :join_confirmed(callee) } else { :sign_out_confirmed(callee) }
+}
+
+// Ends a guide's wait if a packet's notices confirm the sign-out, or if nobody is left who could.
+fn Handset.end_handover(edit self, edit notices: List<Notice>) {
+  if notices.any(notice => notice is :sign_out_confirmed(_)) {
+    @is_handing_over = false
+  } else if not @roll.has_guide_on_tour() {
+    @is_handing_over = false
+    notices.push(:alerts_off)
+  }
 }

@@ -1,4 +1,4 @@
-// The terms that the claims in handset.stet use. They give the waits as plain numbers, so that a
+// The terms that the handset's claims use. They give the waits as plain numbers, so that a
 // slip in one of the code's constants breaks a proof.
 part of handset
 

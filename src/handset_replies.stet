@@ -1,0 +1,45 @@
+// What a handset sends back when a packet arrives, as a callee or as a neighbor.
+part of handset
+
+// A neighbor keeps no record of a call that it passes on, since the call names both of its ends.
+fn Handset.replies_to(self, packet: Packet) -> List<Message> {
+  sender = packet.sender.address
+  match packet.body {
+    :hello =>
+      @greeting_for(packet.sender.id).map(report => Message { to: sender, body: :tell(report) })
+    :ask(call) => @help_with(call)
+
+    // A ping for someone else may be for the last handset that had this address.
+    :ping(call) if call.callee.id == @me.id => [Message { to: sender, body: :ack(@answer(call)) }]
+    :ack(answer) if answer.call.caller.id != @me.id => [
+      Message { to: answer.call.caller.address, body: :relay(answer) },
+    ]
+    :ping(_) | :ack(_) | :relay(_) | :tell(_) => []
+  }
+}
+
+// The callee may have signed out, moved to a new address or answered someone else since the caller
+// last heard of them.
+fn Handset.help_with(self, call: Call) -> List<Message> {
+  latest = @roll.report_on(call.callee.id) else call.callee
+  ping = Message { to: latest.address, body: :ping(call) }
+  tell = Message { to: call.caller.address, body: :tell(latest) }
+  if not latest.is_on_tour() { return [tell] }
+  if latest.incarnation > call.callee.incarnation { [ping, tell] } else { [ping] }
+}
+
+// A hello is answered with the guides, and with any dismissal of its sender. Two guides who have
+// dismissed each other exchange nothing else.
+fn Handset.greeting_for(self, sender: Id) -> List<Report> {
+  @reports()
+    .filter(report => report.is_leading() or (report.id == sender and report.status is :dismissed))
+}
+
+// The caller is told what's believed of them, in case they're suspected and don't know it.
+fn Handset.answer(self, call: Call) -> Answer {
+  known = @roll.report_on(call.caller.id)
+  Answer {
+    call: Call { ..call, caller: known else call.caller, callee: @me },
+    is_caller_known: known is not none and call.entries.all(entry => @roll.covers(entry)),
+  }
+}
