@@ -2,16 +2,6 @@
 part of handset
 
 pub fn Handset.receive(edit self, packet: Packet) -> Reaction {
-  claim every notice in result.notices { notice is not :missing(_) }
-
-  // A lone guide's count of nobody is over before the packet's news puts anyone on the roll.
-  claim holds_only_answers(old @count, packet, @count)
-  claim names_the_rest(result.notices, old @count, packet, @roll)
-    or result.notices.has(:counted(0, 0))
-
-  claim has_heard(packet.order, old @free_time, @free_time)
-  claim tells_of_ending(result.notices, old @free_time, self)
-
   // The handset makes up nothing about anyone else.
   claim every id, now in @roll.members {
     (old @roll).report_on(id) == now.report or packet.reports().has(now.report)
@@ -42,9 +32,23 @@ pub fn Handset.receive(edit self, packet: Packet) -> Reaction {
     now.probe == was.probe or now.report != was.report or answers_probe(packet, was)
   }
 
-  // Nobody is shown as back without a newer number, and no alert is taken back in silence.
+  // No packet raises an alert, or takes one back in silence. Nobody is shown as back without a
+  // newer number.
+  claim every notice in result.notices { notice is not :missing(_) }
   claim every notice in result.notices { is_true_of_others(notice, old @roll, packet.reports()) }
   claim tells_of_returns(result.notices, old @roll, @roll)
+
+  // A lone guide's count of nobody is over before the packet's news puts anyone on the roll.
+  claim holds_only_answers(old @count, packet, @count)
+  claim names_the_rest(result.notices, old @count, packet, @roll)
+    or result.notices.has(:counted(0, 0))
+
+  // A later order is taken, and any ending that it brings is shown.
+  claim has_heard(packet.order, old @free_time, @free_time)
+  claim tells_of_ending(result.notices, old @free_time, self)
+
+  // The claims on `replies_to` say what a neighbor does, and what an answer vouches for.
+  claim result.messages == @replies_to(packet)
 
   // A suspect who is pinged answers with a number that clears the suspicion.
   claim if packet.body is :ping(call)
@@ -59,92 +63,12 @@ pub fn Handset.receive(edit self, packet: Packet) -> Reaction {
       and @me.incarnation > call.callee.incarnation
   }
 
-  // A neighbor passes on a call, unless it knows of a sign-out, and passes back the answer.
-  claim if packet.body is :ask(call)
-      and @roll.report_on(call.callee.id) is some(callee)
-      and not is_out(callee) {
-    result.messages.first() == Message { to: callee.address, body: :ping(call) }
-      and result.messages.size == if callee.incarnation > call.callee.incarnation { 2 } else { 1 }
-  }
-
-  claim if packet.body is :ask(call)
-      and not @roll.members.has(call.callee.id)
-      and not is_out(call.callee) {
-    result.messages == [Message { to: call.callee.address, body: :ping(call) }]
-  }
-
-  claim if packet.body is :ack(answer) and answer.call.caller.id != @me.id {
-    result.messages == [Message { to: answer.call.caller.address, body: :relay(answer) }]
-  }
-
-  // A sign-out or a join is only confirmed by a guide's word that they hold that very report,
-  // number and all. So no confirmation of an earlier one will do. A guide's sign-out also needs
-  // their word for each of her entries.
+  // A join or a sign-out is confirmed just when a guide has vouched for it, and for any handover.
   claim is_only_vouched_by(packet, old @handover, @handover)
-  claim every notice in result.notices {
-    match notice {
-      :sign_out_confirmed(guide) => @me.status is :signed_out
-        and is_receipt(packet, self, guide)
-        and has_handed_over(@handover, guide.id)
-      :join_confirmed(guide) => @me.status is :present and is_receipt(packet, self, guide)
-      :alerts_off => is_last_guide_out(self)
-      else => true
-    }
-  }
-
-  // A handset only gives that word for what's on its roll, and a neighbor doesn't alter it. No
-  // reply makes up a report.
-  claim every message in result.messages {
-    match message.body {
-      :ack(answer) => answer.call.callee == @me
-        and (@roll.report_on(answer.call.caller.id) == answer.call.caller
-          or (not answer.is_caller_known
-            and packet.body is :ping(call)
-            and call.caller == answer.call.caller))
-        and (packet.body is :ping(call) and call.entries == answer.call.entries)
-        and (not answer.is_caller_known
-          or every entry in answer.call.entries { @roll.covers(entry) })
-      :relay(answer) => packet.body == :ack(answer)
-      :ping(call) => packet.body == :ask(call)
-      :tell(report) => report == @me
-        or @roll.report_on(report.id) == report
-        or (packet.body is :ask(call) and call.callee == report)
-      :hello | :ask(_) => false
-    }
-  }
-
-  // A guide's first word of a sign-out is always shown, once they've saved what was handed over.
-  claim if packet.body is :ack(answer) | :relay(answer)
-      and @me.status is :signed_out
-      and is_receipt(packet, self, answer.call.callee)
-      and has_handed_over(@handover, answer.call.callee.id)
-      and (old @roll).members.get(answer.call.callee.id) is some(guide)
-      and not guide.knows_my_status {
-    result.notices.has(:sign_out_confirmed(answer.call.callee))
-  }
-
-  // Nothing else stops the handset from trying that guide.
   claim is_only_confirmed_by(packet, old @roll, self)
-
-  // A guide's wait lasts until they're told that it's over, which is as soon as no other guide is
-  // left. They aren't told that twice.
-  claim @is_handing_over == (old @is_handing_over and not says_signed_out(result.notices))
-  claim if @is_handing_over { not is_last_guide_out(self) }
-  claim if result.notices.has(:alerts_off) { old @is_handing_over }
-
-  // A neighbor who has a newer number than the one that it's asked about gives it to the caller.
-  claim if packet.body is :ask(call)
-      and @roll.report_on(call.callee.id) is some(callee)
-      and callee.incarnation > call.callee.incarnation {
-    result.messages.has(Message { to: call.caller.address, body: :tell(callee) })
-  }
-
-  // A neighbor who knows of a sign-out says so to whoever is looking for that guest.
-  claim if packet.body is :ask(call)
-      and @roll.report_on(call.callee.id) is some(callee)
-      and is_out(callee) {
-    result.messages == [Message { to: call.caller.address, body: :tell(callee) }]
-  }
+  claim confirms_only_on_receipt(result.notices, packet, self)
+  claim shows_first_receipt(result.notices, packet, old @roll, self)
+  claim waits_until_told(result.notices, old self, self)
 
   // This comes first, so that a packet which begins a count is never an answer to it.
   @add_to_count(packet)

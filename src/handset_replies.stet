@@ -3,6 +3,59 @@ part of handset
 
 // A neighbor keeps no record of a call that it passes on, since the call names both of its ends.
 fn Handset.replies_to(self, packet: Packet) -> List<Message> {
+  // A neighbor passes on a call, unless it knows of a sign-out, and passes back the answer.
+  claim if packet.body is :ask(call)
+      and @roll.report_on(call.callee.id) is some(callee)
+      and not is_out(callee) {
+    result.first() == Message { to: callee.address, body: :ping(call) }
+      and result.size == if callee.incarnation > call.callee.incarnation { 2 } else { 1 }
+  }
+
+  claim if packet.body is :ask(call)
+      and not @roll.members.has(call.callee.id)
+      and not is_out(call.callee) {
+    result == [Message { to: call.callee.address, body: :ping(call) }]
+  }
+
+  claim if packet.body is :ack(answer) and answer.call.caller.id != @me.id {
+    result == [Message { to: answer.call.caller.address, body: :relay(answer) }]
+  }
+
+  // A neighbor who has a newer number than the one that it's asked about gives it to the caller.
+  claim if packet.body is :ask(call)
+      and @roll.report_on(call.callee.id) is some(callee)
+      and callee.incarnation > call.callee.incarnation {
+    result.has(Message { to: call.caller.address, body: :tell(callee) })
+  }
+
+  // A neighbor who knows of a sign-out says so to whoever is looking for that guest.
+  claim if packet.body is :ask(call)
+      and @roll.report_on(call.callee.id) is some(callee)
+      and is_out(callee) {
+    result == [Message { to: call.caller.address, body: :tell(callee) }]
+  }
+
+  // A handset only vouches for what's on its roll, and a neighbor doesn't alter its word. No reply
+  // makes up a report.
+  claim every message in result {
+    match message.body {
+      :ack(answer) => answer.call.callee == @me
+        and (@roll.report_on(answer.call.caller.id) == answer.call.caller
+          or (not answer.is_caller_known
+            and packet.body is :ping(call)
+            and call.caller == answer.call.caller))
+        and (packet.body is :ping(call) and call.entries == answer.call.entries)
+        and (not answer.is_caller_known
+          or every entry in answer.call.entries { @roll.covers(entry) })
+      :relay(answer) => packet.body == :ack(answer)
+      :ping(call) => packet.body == :ask(call)
+      :tell(report) => report == @me
+        or @roll.report_on(report.id) == report
+        or (packet.body is :ask(call) and call.callee == report)
+      :hello | :ask(_) => false
+    }
+  }
+
   sender = packet.sender.address
   match packet.body {
     :hello =>

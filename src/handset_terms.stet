@@ -11,7 +11,7 @@ pub spec fn fits_on_roll(reports: [Report], own_id: Id) -> Bool {
   }
 }
 
-// ## Signing out
+// ## Joining and signing out
 
 // Whether the user is a guide who has signed out, and knows of no other who is still on the tour.
 // Nobody else may be told that they're signed out without a confirmation.
@@ -58,6 +58,72 @@ pub spec fn is_only_vouched_by(packet: Packet, was: Handover, now: Handover) -> 
 
 pub spec fn says_signed_out(notices: [Notice]) -> Bool {
   any notice in notices { notice is :sign_out_confirmed(_) | :alerts_off }
+}
+
+// Whether the packet has a guide's word that they hold the handset's own report, as it is now.
+// The guide has to be on the tour, and to have been when they gave it.
+pub spec fn is_receipt(packet: Packet, handset: Handset, guide: Report) -> Bool {
+  packet.body is :ack(answer) | :relay(answer)
+    and answer.is_caller_known
+    and answer.call.caller == handset.me
+    and answer.call.callee == guide
+    and guide.role is :guide
+    and not is_out(guide)
+    and handset.roll.members.get(guide.id) is some(member)
+    and member.report.role is :guide
+    and not is_out(member.report)
+}
+
+// Whether only a guide's receipt has stopped the handset from trying that guide.
+pub spec fn is_only_confirmed_by(packet: Packet, was: Roll, handset: Handset) -> Bool {
+  every id, now in handset.roll.members {
+    if now.knows_my_status and was.members.get(id)?.knows_my_status != true {
+      packet.body is :ack(answer) | :relay(answer)
+        and answer.call.callee.id == id
+        and is_receipt(packet, handset, answer.call.callee)
+    }
+  }
+}
+
+// Whether each confirmation is a guide's word that they hold that very report, number and all. So
+// no confirmation of an earlier one will do. A guide's sign-out also needs their word for each of
+// her entries, unless no other guide is left.
+pub spec fn confirms_only_on_receipt(notices: [Notice], packet: Packet, handset: Handset) -> Bool {
+  every notice in notices {
+    match notice {
+      :sign_out_confirmed(guide) => handset.me.status is :signed_out
+        and is_receipt(packet, handset, guide)
+        and has_handed_over(handset.handover, guide.id)
+      :join_confirmed(guide) => handset.me.status is :present and is_receipt(packet, handset, guide)
+      :alerts_off => is_last_guide_out(handset)
+      else => true
+    }
+  }
+}
+
+// Whether a guide's first word of a sign-out is shown, once they've saved what was handed over.
+pub spec fn shows_first_receipt(
+  notices: [Notice],
+  packet: Packet,
+  was: Roll,
+  now: Handset,
+) -> Bool {
+  if packet.body is :ack(answer) | :relay(answer)
+      and now.me.status is :signed_out
+      and is_receipt(packet, now, answer.call.callee)
+      and has_handed_over(now.handover, answer.call.callee.id)
+      and was.members.get(answer.call.callee.id) is some(guide)
+      and not guide.knows_my_status {
+    notices.has(:sign_out_confirmed(answer.call.callee))
+  }
+}
+
+// Whether a guide's wait lasts until they're told that it's over, which is as soon as no other
+// guide is left. They aren't told that twice.
+pub spec fn waits_until_told(notices: [Notice], was: Handset, now: Handset) -> Bool {
+  now.is_handing_over == (was.is_handing_over and not says_signed_out(notices))
+    and (not now.is_handing_over or not is_last_guide_out(now))
+    and (was.is_handing_over or not notices.has(:alerts_off))
 }
 
 // ## Free time
@@ -243,30 +309,6 @@ pub fn answers_probe(packet: Packet, member: Member) -> Bool {
   packet.body is :ack(answer) | :relay(answer)
     and answer.call.callee.id == member.report.id
     and member.probe?.ticket == answer.call.ticket
-}
-
-// Whether the packet has a guide's word that they hold the handset's own report, as it is now.
-// The guide has to be on the tour, and to have been when they gave it.
-pub spec fn is_receipt(packet: Packet, handset: Handset, guide: Report) -> Bool {
-  packet.body is :ack(answer) | :relay(answer)
-    and answer.is_caller_known
-    and answer.call.caller == handset.me
-    and answer.call.callee == guide
-    and guide.role is :guide
-    and not is_out(guide)
-    and handset.roll.members.get(guide.id) is some(member)
-    and member.report.role is :guide
-    and not is_out(member.report)
-}
-
-pub spec fn is_only_confirmed_by(packet: Packet, was: Roll, handset: Handset) -> Bool {
-  every id, now in handset.roll.members {
-    if now.knows_my_status and was.members.get(id)?.knows_my_status != true {
-      packet.body is :ack(answer) | :relay(answer)
-        and answer.call.callee.id == id
-        and is_receipt(packet, handset, answer.call.callee)
-    }
-  }
 }
 
 // ## On each beat
