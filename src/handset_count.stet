@@ -17,9 +17,7 @@ fn Handset.add_to_count(edit self, packet: Packet) {
   claim holds_only_answers(old @count, packet, @count)
 
   edit count = @count else return
-  if packet.body is :ack(answer) | :relay(answer) and answer.call.caller.id == @me.id {
-    count.take_answer(answer.call)
-  }
+  if packet.answer_to(@me.id) is some(answer) { count.take_answer(answer.call) }
 }
 
 // Ends the count and returns its lines, if everyone has answered or its time is up.

@@ -14,10 +14,9 @@ fn Handset.add_to_handover(edit self, packet: Packet) {
   claim @me == old @me and @turns == old @turns and identical(@roll, old @roll)
   claim is_only_vouched_by(packet, old @handover, @handover)
 
-  if packet.body is :ack(answer) | :relay(answer) and answer.call.caller.id == @me.id {
-    way: Way = if packet.body is :ack(_) { :straight } else { :through(packet.sender.address) }
-    @handover.take_answer(answer, way)
-  }
+  answer = packet.answer_to(@me.id) else return
+  way: Way = if packet.body is :ack(_) { :straight } else { :through(packet.sender.address) }
+  @handover.take_answer(answer, way)
 }
 
 // The entries go by the way that a guide last answered. A probe's few neighbors may be the wrong

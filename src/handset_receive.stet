@@ -77,12 +77,19 @@ pub fn Handset.receive(edit self, packet: Packet) -> Reaction {
   // This comes before the replies, so that one to a suspicion already has the number that clears
   // it.
   var notices = @take_news(packet)
-  if packet.body is :ack(answer) | :relay(answer) and answer.call.caller.id == @me.id {
+  if packet.answer_to(@me.id) is some(answer) {
     if @take_answer(answer) is some(confirmation) { notices.push(confirmation) }
   }
 
   prove is_only_confirmed_by(packet, old @roll, self) and keeps_missing(old @roll, @roll)
   if @is_handing_over { @end_handover(edit notices) }
+  prove confirms_only_on_receipt(notices, packet, self)
+    and waits_until_told(notices, old self, self)
+  prove every notice in notices {
+    if notice is :counted(here, total) { here == 0 and total == 0 }
+  }
+
+  prove holds_only_answers(old @count, packet, @count)
   notices.append(@finish_count())
   Reaction { notices, messages: @replies_to(packet) }
 }

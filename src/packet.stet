@@ -3,7 +3,7 @@ import addr
 import bytes { Bytes }
 import ./free_time { Order }
 import ./lookout { Lookout }
-import ./report { Report, is_out }
+import ./report { Id, Report, is_out }
 
 // An answer repeats the ticket of the call that it answers.
 pub type Ticket = u64
@@ -98,6 +98,15 @@ fn Body.reports(self) -> List<Report> {
   if self is :tell(report) { return [report] }
   call = @call() else return []
   [call.caller, call.callee] + call.entries.map(entry => entry.report)
+}
+
+// Returns the answer that the packet brings, straight or through a neighbor, to this member's call.
+pub fn Packet.answer_to(self, caller: Id) -> read Answer? {
+  if @body is :ack(answer) | :relay(answer) and answer.call.caller.id == caller {
+    answer
+  } else {
+    none
+  }
 }
 
 pub fn Packet.all_lookouts(self) -> List<Lookout> {
