@@ -57,14 +57,16 @@ pub fn Handset.new(
     every report in known { handset.roll.report_on(report.id) == report }
   }
 
-  // A folder from before lookouts has none, even if its user was seeking someone at their `free`.
-  if kept.is_on and kept.order?.giver.id == me.id and kept.lookouts.is_empty() {
-    handset.roll.post_lookouts()
-  }
-
+  upgrade_old_folder(edit handset.roll, kept, me.id)
   handset.begin_handover()
   handset.is_handing_over = handset.own_status() is :handing_over
   handset
+}
+
+// A folder from before lookouts has none, even if its user was seeking someone at their `free`.
+fn upgrade_old_folder(edit roll: Roll, saved: SavedFreeTime, own_id: Id) {
+  is_giver = saved.is_on and saved.order?.giver.id == own_id
+  if is_giver and saved.lookouts.is_empty() { roll.post_lookouts() }
 }
 
 // Returns a notice for each of `missing` who is back or has signed out. A handset that stopped just
