@@ -1,5 +1,4 @@
 // Free time on whole tours in memory.
-import ./free_time { SavedFreeTime }
 import ./handset { Handset }
 import ./packet { Packet }
 import ./report { Id, Status }
@@ -251,8 +250,9 @@ test "a guest who is only seen by another guest is still sought by every guide" 
 test "a giver whose folder is from before lookouts still says whom she was seeking" {
   var tour = free_time_during_a_search()
   gail = tour.handsets[0]
-  kept = SavedFreeTime { ..gail.free_time_to_save(), lookouts: [] }
-  tour.handsets[0] = Handset.new(gail.me, gail.roll.reports(), seed: 1, kept: kept)
+  var marks = gail.marks()
+  marks.free_time.lookouts.clear()
+  tour.handsets[0] = Handset.new(gail.me, gail.roll.reports(), seed: 1, marks: marks)
   tour.switch_off(3)
   bring_relief(edit tour)
   tour.run(80)

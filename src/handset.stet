@@ -14,6 +14,7 @@ import ./free_time {
 import ./handover { Handover, Way, has_vouched, vouches_for }
 import ./head_count { HeadCount }
 import ./lookout { sought_number }
+import ./marks { Marks }
 import ./member {
   Member, Probe, holds_lookout, is_looked_out_for, only_excuse_and_age_differ, only_probe_differs,
 }

@@ -195,14 +195,15 @@ test "a guest is kept waiting even when every guide has signed out" {
 test "a restart marks just the suspects who were missing, and owes a line for the others who were" {
   known = List.filled_by(6, i => sample(u8(i + 1), Status.all[i % 3]))
   missing = Set.of([Id(1), 2, 3])
-  guide = Handset.new(sample(0), known, seed: 1, missing: missing)
+  guide = Handset.new(sample(0), known, seed: 1, marks: Marks { missing })
   expect guide.roll.missing() == Set.of([Id(2)])
   expect guide.returns_among(missing) == [:found(known[0]), :signed_out(known[2])]
 }
 
 test "a guest stays missing on a handset that starts again signed out, or as a guest's" {
   me = each(sample(0, :signed_out), sample(1))
-  var handset = Handset.new(me, [sample(2, :suspected)], seed: 1, missing: Set.of([Id(2)]))
+  marks = Marks { missing: Set.of([Id(2)]) }
+  var handset = Handset.new(me, [sample(2, :suspected)], seed: 1, marks: marks)
   for _ in 0..100 { expect handset.beat().notices.is_empty() }
   expect notices_of(edit handset, sample(2, :suspected, 1)).is_empty()
   expect notices_of(edit handset, sample(2, :present, 2)) == [:found(sample(2, :present, 2))]

@@ -77,15 +77,6 @@ pub fn Handset.is_away(self, member: Member) -> Bool {
   @me.is_leading() and member.is_away(@free_time.is_on)
 }
 
-pub fn Handset.free_time_to_save(self) -> SavedFreeTime {
-  SavedFreeTime {
-    order: @free_time.order,
-    is_on: @free_time.is_on,
-    may_be_lost: @roll.may_be_lost(),
-    lookouts: @roll.lookouts(),
-  }
-}
-
 fn Handset.follow(edit self, order: Order) -> List<Notice> {
   claim keeps_beliefs(old self, self) and restarts_due_waits(old self, self)
   claim are_about_free_time_or_counts(result)

@@ -53,28 +53,26 @@ fn wait_for_stop() { _ = Signal.wait_for_term() }
 
 fn restore(tour: [u8], profile: Profile) -> Handset {
   // The handset starts from what was saved.
-  claim before Handset.new(me, known, _, missing, kept) {
+  claim before Handset.new(me, known, _, marks) {
     (last saved.begin_run returned own and own == me)
       and (last saved.state returned stored
         and known == stored.others()
-        and missing == stored.missing
-        and kept == stored.free_time)
+        and marks == stored.marks())
   }
 
   me = saved.begin_run(tour, profile, new_id: random_u64())
   stored = saved.state()
-  Handset.new(me, stored.others(), random_u64(), missing: stored.missing, kept: stored.free_time)
+  Handset.new(me, stored.others(), random_u64(), stored.marks())
 }
 
 fn run_station(options: Options, take key: TourKey, take handset: Handset) {
-  stored = Desk.on_disk()
+  marks = Desk.on_disk().marks()
   var running = Station {
     handset,
     radio: radio.open(options.listen, key),
     beat: options.beat,
     contacts: options.join,
-    shown_missing: stored.missing,
-    owes_ending: stored.free_time.is_on,
+    offered: marks,
   }
 
   screen.show(["listening on {options.listen}"])

@@ -6,6 +6,7 @@ import server/rules
 import server/saved_state
 import server/store
 import ./free_time { SavedFreeTime }
+import ./marks { Marks }
 import ./packet { Call, Entry }
 import ./report { Id, Name, Report, Role }
 
@@ -13,8 +14,8 @@ pub type State {
   tour: List<u8>? = none,  // the fingerprint of the tour's key
   own_id: Id? = none,
   reports: store.Table<Id, Report> = store.Table(),
-  pub readonly missing: Set<Id> = Set(),  // whom the user is searching for
-  pub readonly free_time: SavedFreeTime = SavedFreeTime {},
+  missing: Set<Id> = Set(),  // whom the user is searching for
+  free_time: SavedFreeTime = SavedFreeTime {},
 }
 
 pub State is store.Tables
@@ -93,12 +94,24 @@ pub fn State.unsaved(self, reports: [Report]) -> List<Report> {
   reports.filter(report => @reports.get(report.id) != report)
 }
 
-pub fn put(reports: [Report], missing: Set<Id>, kept: SavedFreeTime) {
-  database.change(rules.no_caller(), (draft, _) => draft.put(reports, missing, kept))
+pub fn State.marks(self) -> Marks {
+  claim result.missing == @missing and result.free_time == @free_time
+
+  Marks { missing: @missing, free_time: @free_time }
 }
 
-fn State.put(edit self, reports: [Report], missing: Set<Id>, kept: SavedFreeTime) {
-  claim if succeeds { @missing == missing and @free_time == kept }
+pub fn State.has_marks(self, marks: Marks) -> Bool {
+  @missing == marks.missing and @free_time == marks.free_time
+}
+
+pub fn State.has_order_of(self, marks: Marks) -> Bool { @free_time.order == marks.free_time.order }
+
+pub fn put(reports: [Report], marks: Marks) {
+  database.change(rules.no_caller(), (draft, _) => draft.put(reports, marks))
+}
+
+fn State.put(edit self, reports: [Report], marks: Marks) {
+  claim if succeeds { @missing == marks.missing and @free_time == marks.free_time }
 
   // Each member's last report is saved, and nobody else's is touched.
   claim every id: Id {
@@ -106,6 +119,6 @@ fn State.put(edit self, reports: [Report], missing: Set<Id>, kept: SavedFreeTime
   }
 
   for report in reports { @reports.put(report.id, report) }
-  @missing = missing
-  @free_time = kept
+  @missing = marks.missing
+  @free_time = marks.free_time
 }

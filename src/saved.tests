@@ -10,7 +10,8 @@ test "a call is only saved once each entry's report and lookout are, or newer on
     each(none, Lookout { ..lookout, sought_at: 0 }, lookout, Lookout { ..lookout, cleared_at: 2 })
 
   var disk = State {}
-  disk.put([sample(0)], Set(), SavedFreeTime { lookouts: if kept is some(it) { [it] } else { [] } })
+  lookouts: List<Lookout> = if kept is some(it) { [it] } else { [] }
+  disk.put([sample(0)], Marks { free_time: SavedFreeTime { lookouts } })
   if held is some(report) { disk.reports.put(2, report) }
   expect disk.has(call)
     == (held is not none and held != sample(2, :present, 1) and kept?.sought_at == 1)

@@ -1,9 +1,9 @@
 // Saves the roll from a thread of its own. A write or a sync can't be interrupted, and a bad disk
 // mustn't silence a handset, or a guest would be reported missing and a guide would get no alerts.
 import tasks
-import ./free_time { SavedFreeTime }
+import ./marks { Marks }
 import ./packet { Call }
-import ./report { Id, Report }
+import ./report { Report }
 import ./saved
 
 // How long a save may hold up the handset.
@@ -14,7 +14,7 @@ const desk_changed = tasks.Notify.new()
 
 pub locked port Desk = Tray { offer, job, set, on_disk, is_saving, was_slow, close, is_closed }
 
-pub data Job { changed: List<Report>, missing: Set<Id>, kept: SavedFreeTime }
+pub data Job { changed: List<Report>, marks: Marks }
 
 pub type Stage = idle | idle_after_slow_save | saving(Job) | waiting_to_retry
 
@@ -50,19 +50,18 @@ fn Tray.is_closed(self) -> Bool { @has_closed }
 
 pub fn has_saved(call: Call) -> Bool { Desk.on_disk().has(call) }
 
-// Saves the reports that have changed, who is missing and the free time, and returns once they're
-// on a healthy disk. If the disk is slow or failing it returns sooner, and a later call picks up
-// what was left.
-pub fn remember(reports: [Report], missing: Set<Id>, kept: SavedFreeTime) {
+// Saves the marks and the reports that have changed, and returns once they're on a healthy disk. If
+// the disk is slow or failing it returns sooner, and a later call picks up what was left.
+pub fn remember(reports: [Report], marks: Marks) {
   stored = Desk.on_disk()
   changed = stored.unsaved(reports)
-  if changed.is_empty() and missing == stored.missing and kept == stored.free_time { return }
+  if changed.is_empty() and stored.has_marks(marks) { return }
 
-  // Each wait also puts off the next beat. So marks alone aren't waited for on a disk that's known
-  // to be too slow, or every alert would hold up all those after it.
-  is_only_marks = changed.is_empty() and kept.order == stored.free_time.order
-  is_worth_waiting = not (is_only_marks and Desk.was_slow())
-  if not Desk.offer(Job { changed, missing, kept }) { return }
+  // Each wait also puts off the next beat. So on a disk that's known to be too slow, only a new
+  // report or order is waited for, or every alert would hold up all those after it.
+  has_news = not changed.is_empty() or not stored.has_order_of(marks)
+  is_worth_waiting = has_news or not Desk.was_slow()
+  if not Desk.offer(Job { changed, marks }) { return }
   desk_changed.wake_all()
   if is_worth_waiting {
     _ = tasks.uncanceled(
@@ -85,7 +84,7 @@ pub fn stop() {
 fn do_jobs() {
   while desk_changed.wait_for_item(() => Desk.job()) is :ok(job) {
     due = Clock.monotonic() + wait_limit
-    tasks.uncanceled(forever, () => saved.put(job.changed, job.missing, job.kept)) catch e {
+    tasks.uncanceled(forever, () => saved.put(job.changed, job.marks)) catch e {
       Log.line("couldn't save the roll, and will try again: {e}")
       move_to(:waiting_to_retry)
       _ = tasks.sleep(retry_delay)

@@ -4,14 +4,13 @@ import addr
 import error
 import tasks
 import server/saved_state
-import ./free_time { SavedFreeTime }
 import ./handset { Handset, Reaction }
 import ./keyboard { Command, Keyboard }
+import ./marks { Marks }
 import ./member { Member }
 import ./notice { Notice, label }
-import ./packet { Answer, Body }
+import ./packet { Answer, Body, Message }
 import ./radio { Radio }
-import ./report { Id }
 import ./saver
 import ./screen
 
@@ -22,9 +21,9 @@ pub data Station {
   beat: Duration,
   contacts: List<addr.Endpoint>,  // who to say hello to
 
-  // Who has been missing, and whether free time has been on, since the screen was last up to date.
-  shown_missing: Set<Id>,
-  owes_ending: Bool,
+  // The marks that were last offered to the disk. They have everyone who has been missing, and any
+  // free time that has been on, since the screen was last up to date.
+  offered: Marks,
 }
 
 // Runs until it's canceled.
@@ -39,7 +38,7 @@ pub fn Station.run(edit self) {
   claim never uses saved_state.Store
 
   screen.show([@handset.own_status().text()])
-  @carry_out(Reaction { notices: @handset.returns_among(@shown_missing) })
+  @carry_out(Reaction { notices: @handset.returns_among(@offered.missing) })
   @keep_time()
   @carry_out(Reaction { notices: @handset.time_left() })
   while not tasks.is_canceled() {
@@ -150,36 +149,32 @@ fn standing(member: Member, handset: Handset) -> LogLine {
   }
 }
 
+// Whether the marks are the handset's own, with all that `owed` has whose end may not have been
+// printed yet.
+spec fn is_safe_to_save(marks: Marks, handset: Handset, owed: Marks, is_printed: Bool) -> Bool {
+  marks.missing.has_all(handset.roll.missing())
+    and (is_printed or marks.missing.has_all(owed.missing))
+    and marks.free_time.is_on
+      == (handset.free_time.is_on or (owed.free_time.is_on and not is_printed))
+    and marks.free_time.order == handset.free_time.order
+    and marks.free_time.may_be_lost == handset.roll.may_be_lost()
+    and marks.free_time.lookouts == handset.roll.lookouts()
+}
+
 fn Station.carry_out(edit self, reaction: Reaction) {
   // The whole roll is offered to the disk before anything is shown or sent.
-  claim before saver.remember(reports, _, _) { reports == (old @handset).reports() }
+  claim before saver.remember(reports, _) { reports == (old @handset).reports() }
   claim before Radio.send(_, _, _) { saver.remember called }
   claim before screen.show(_) { saver.remember called }
 
-  // So is everyone who is missing, and nobody's mark is left out until every line has been printed.
-  claim before saver.remember(_, marked, _) {
-    marked.has_all((old @handset).roll.missing())
-      and (marked.has_all(old @shown_missing) or screen.is_up_to_date returned true)
+  // So are the marks. Nobody's `missing` is left out, and free time isn't saved as over, until
+  // every line has been printed.
+  claim before saver.remember(_, marks) {
+    is_safe_to_save(marks, old @handset, old @offered, screen.is_up_to_date returned true)
   }
 
   claim if succeeds {
-    @shown_missing.has_all((old @handset).roll.missing())
-      and (@shown_missing.has_all(old @shown_missing) or screen.is_up_to_date returned true)
-  }
-
-  // So is free time, which isn't saved as over until every line has been printed.
-  claim before saver.remember(_, _, offered) {
-    offered.order == (old @handset).free_time.order
-      and offered.may_be_lost == (old @handset).roll.may_be_lost()
-      and offered.lookouts == (old @handset).roll.lookouts()
-      and (offered.is_on == ((old @handset).free_time.is_on or old @owes_ending)
-        or (offered.is_on == (old @handset).free_time.is_on and screen.is_up_to_date returned true))
-  }
-
-  claim if succeeds {
-    @owes_ending
-      == ((old @handset).free_time.is_on
-        or (old @owes_ending and not screen.is_up_to_date returned true))
+    is_safe_to_save(@offered, old @handset, old @offered, screen.is_up_to_date returned true)
   }
 
   // The handset only gives its word that it holds something if a restart wouldn't take that back.
@@ -196,26 +191,22 @@ fn Station.carry_out(edit self, reaction: Reaction) {
     screen.show.calls.size == 1 and Radio.send.calls.size == reaction.messages.size
   }
 
-  // This comes first, so that a restart can't take back what the handset has said.
-  missing = @handset.roll.missing()
-  marked = missing.union(@shown_missing)
-  kept = @handset.free_time_to_save()
-  until_shown = SavedFreeTime { ..kept, is_on: kept.is_on or @owes_ending }
-  saver.remember(@handset.reports(), marked, until_shown)
+  // Saving first keeps a restart from taking back what the handset says. But a `missing` or a free
+  // time only leaves the disk once its end has been printed, or a crash could swallow that line.
+  marks = @handset.marks()
+  @save(marks.still_owing(@offered))
   screen.show(reaction.notices.map(notice => notice.text()))
-  is_printed = screen.is_up_to_date()
+  if screen.is_up_to_date() and @offered != marks { @save(marks) }
+  for message in reaction.messages { @send(message) }
+}
 
-  // A mark stays on the disk until its `found` has been printed, or a crash could swallow that
-  // line. So does free time, until its ending has.
-  if is_printed and (marked != missing or until_shown != kept) {
-    saver.remember(@handset.reports(), missing, kept)
-  }
+fn Station.save(edit self, take marks: Marks) {
+  saver.remember(@handset.reports(), marks)
+  @offered = marks
+}
 
-  @shown_missing = if is_printed { missing } else { marked }
-  @owes_ending = if is_printed { kept.is_on } else { until_shown.is_on }
-  for message in reaction.messages {
-    @radio.send(message.to, @handset.packet(vouching_only_if_saved(message.body)))
-  }
+fn Station.send(edit self, message: Message) {
+  @radio.send(message.to, @handset.packet(vouching_only_if_saved(message.body)))
 }
 
 // A save may be late or may have failed. The answer still goes out, so that nobody is suspected

@@ -134,8 +134,8 @@ pub fn Tour.restart(edit self, member: Int, role: Role) {
   @switched_off.swap_remove(member)
   last = @handsets[member].me
   me = Report { ..last, role, incarnation: last.incarnation + 1 }
-  (roll, kept) = (@handsets[member].roll, @handsets[member].free_time_to_save())
-  @handsets[member] = Handset.new(me, roll.reports(), @rng.next(), roll.missing(), kept)
+  (known, marks) = (@handsets[member].roll.reports(), @handsets[member].marks())
+  @handsets[member] = Handset.new(me, known, @rng.next(), marks)
   @note_own_line(member, @handsets[member].own_status())
   @keep_time(member)
   @notices[member].append(@handsets[member].time_left())
