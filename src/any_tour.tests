@@ -6,8 +6,8 @@ import ./report { Id, Report, Role, Status }
 import ./samples { sample }
 import ./tours { Tour, under_way }
 
-// Gail and Gus are the guides.
-type Who = gail | gus | ann | bo | cy
+// Gail and Hal are the guides.
+type Who = gail | hal | ann | bo | cy
 
 type Step =
   | walk(u8)
@@ -27,7 +27,7 @@ const guides = 2
 
 fn after_steps(steps: [Step], seed: u64) -> Tour {
   var tour = under_way(size, seed)
-  tour.restart(Int(Who.gus), :guide)
+  tour.restart(Int(Who.hal), :guide)
   (tour.loss_percent, tour.repeat_percent, tour.max_delay) = (10, 10, 2)
   tour.recording = []
   for step in steps {
@@ -89,12 +89,12 @@ test "so it is after dismissals of handsets that weren't dead, even of both guid
 ) {
   mistakes: List<Step> = [
     :lose(:ann),
-    :lose(:gus),
+    :lose(:hal),
     :walk(20),
     :dismiss(:gail, :ann),
-    :dismiss(:gail, :gus),
-    :dismiss(:gus, :gail),
-    :dismiss(:gus, :bo),
+    :dismiss(:gail, :hal),
+    :dismiss(:hal, :gail),
+    :dismiss(:hal, :bo),
   ]
   expect after_steps(mistakes, seed).status(Int(Who.ann)) == :dismissed
   expect_recovery(mistakes + steps, lost, seed)
@@ -149,7 +149,7 @@ test "once the network works, no guide who has signed out is left waiting" (
   seed: u64,
 ) {
   var tour = after_steps(steps, seed)
-  tour.sign_out(Int(Who.gus))
+  tour.sign_out(Int(Who.hal))
   tour.heal()
   (tour.loss_percent, tour.repeat_percent, tour.max_delay) = (0, 0, 0)
   tour.run(10)
@@ -229,11 +229,11 @@ test "two parties with two guides each become one tour again" (seed: u64) {
 // Neither pings the other, and the news on a packet is nearly all about those who have gone home.
 test "a hello brings back two guides who have dismissed each other" (seed: u64) {
   var tour = Tour.new(guides, seed)
-  (gail, gus) = (sample(0), Report { ..sample(1), role: :guide })
+  (gail, hal) = (sample(0), Report { ..sample(1), role: :guide })
   gone = List.filled_by(248, i => sample(u8(i + 2), :signed_out))
   tour.handsets = [
-    Handset.new(gail, gone + [Report { ..gus, status: :dismissed }], seed),
-    Handset.new(gus, gone + [Report { ..gail, status: :dismissed }], seed),
+    Handset.new(gail, gone + [Report { ..hal, status: :dismissed }], seed),
+    Handset.new(hal, gone + [Report { ..gail, status: :dismissed }], seed),
   ]
   for guide in 0..guides {
     for guest in gone { tour.cut(guide, Int(guest.id)) }

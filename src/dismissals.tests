@@ -2,8 +2,8 @@
 import tasks
 import server/scenarios { DiskFault, HostProcess, becomes_true, heal_network, host, wait }
 import ./machines {
-  about, address_of, cut_off, guides_only, label, label_at, named_in, reply, restart_gail, says,
-  set_off, standing, start_on, switch_on, switch_on_hal, wait_until_said, with_machines,
+  about, address_of, cut_off, guides_only, keep_apart, label, label_at, named_in, reply, restart,
+  says, set_off_with_hal, standing, start_on, switch_on, wait_until_said, with_machines,
 }
 
 with scenarios
@@ -34,7 +34,7 @@ fn standings_of_ann(handset: HostProcess) -> Text {
 
 test "a dismissed guest is signed out for everyone, isn't counted, and stays out across a restart" {
   with_machines(() => {
-    (gail, hal, _, bo) = set_off()
+    (gail, hal, _, bo) = set_off_with_hal()
     lose_ann([gail, hal])
     expect reply(gail, "dismiss ann") == about("signed out:", "ann")
     wait(5s)
@@ -47,7 +47,7 @@ test "a dismissed guest is signed out for everyone, isn't counted, and stays out
     expect says(hal, "count: 2 of 2 here", 1s)
 
     cut_off(["gail"])
-    restarted = restart_gail()
+    restarted = restart("gail")
     expect standing(restarted, "ann") == "signed_out"
     expect not says(restarted, about("MISSING:", "ann"), 40s)
   })
@@ -55,7 +55,7 @@ test "a dismissed guest is signed out for everyone, isn't counted, and stays out
 
 test "dead handsets with one name and address are dismissed together, and their spare isn't" {
   with_machines(() => {
-    (gail, _, _, _) = set_off()
+    (gail, _, _, _) = set_off_with_hal()
     dead = each(1, 2)
     for spare in 0..dead {
       host("ann").power_loss()
@@ -76,7 +76,7 @@ test "dead handsets with one name and address are dismissed together, and their 
 
 test "a guest who is dismissed while away is left out at the end of free time" {
   with_machines(() => {
-    (gail, hal, _, bo) = set_off()
+    (gail, hal, _, bo) = set_off_with_hal()
     _ = reply(gail, "free 5m")
     host("ann").power_loss()
     expect becomes_true(10s, () => standing(gail, "ann") == "away")
@@ -91,7 +91,7 @@ test "a guest who is dismissed while away is left out at the end of free time" {
 
 test "a dismissal ends each count that was only waiting for that guest" {
   with_machines(() => {
-    (gail, hal, _, _) = set_off()
+    (gail, hal, _, _) = set_off_with_hal()
     lose_ann([gail, hal])
     for guide in [gail, hal] { guide.type_text("count\n") }
     wait(2500ms)
@@ -102,7 +102,7 @@ test "a dismissal ends each count that was only waiting for that guest" {
 
 test "namesakes are told apart by address, and a name has to be whole and have its capitals" {
   with_machines(() => {
-    (gail, _, _, _) = set_off()
+    (gail, _, _, _) = set_off_with_hal()
     for machine in ["one", "two"] { join_as("Mary Lou", machine) }
     for machine in ["one", "two"] { host(machine).power_loss() }
     expect becomes_true(40s, () => named_in(gail, "MISSING").size == 2)
@@ -140,14 +140,13 @@ test "any name and address can be typed back as the roll shows them" {
 
 test "a guide whose handset was off hears of a dismissal from a guest, and isn't alerted again" {
   with_machines(() => {
-    (gail, hal, _, _) = set_off()
+    (gail, hal, _, _) = set_off_with_hal()
     lose_ann([gail, hal])
     host("hal").power_loss()
     _ = reply(gail, "dismiss ann")
     wait(2m)
-    host("gail").block_traffic_to(host("hal"))
-    host("hal").block_traffic_to(host("gail"))
-    restarted = switch_on_hal()
+    keep_apart("gail", "hal")
+    restarted = switch_on("hal")
     wait(40s)
     expect named_in(restarted, "signed out") == [label("ann")]
     expect named_in(restarted, "MISSING").is_empty()
@@ -156,7 +155,7 @@ test "a guide whose handset was off hears of a dismissal from a guest, and isn't
 
 test "a guide who is dismissed while suspected sets off no alert, and isn't waited for" {
   with_machines(() => {
-    (gail, _, _, _) = set_off()
+    (gail, _, _, _) = set_off_with_hal()
     host("hal").power_loss()
     expect becomes_true(10s, () => standing(gail, "hal") == "suspected")
     expect reply(gail, "dismiss hal") == about("signed out:", "hal")
@@ -167,7 +166,7 @@ test "a guide who is dismissed while suspected sets off no alert, and isn't wait
 
 test "only a guide on the tour can dismiss, and only a suspect whom they name" {
   with_machines(() => {
-    (gail, hal, _, bo) = set_off()
+    (gail, hal, _, bo) = set_off_with_hal()
     expect reply(gail, "dismiss") == "nothing changed: give a name, as in dismiss Ann"
     for name in ["zed", "bo", "gail"] { expect reply(gail, "dismiss {name}") == no_match }
 
@@ -187,7 +186,7 @@ test "only a guide on the tour can dismiss, and only a suspect whom they name" {
 
 test "a dismissed handset that was only out of range, or off, comes back and is watched again" {
   with_machines(() => {
-    (gail, hal, _, _) = set_off()
+    (gail, hal, _, _) = set_off_with_hal()
     cut_off(["ann"])
     wait(10s)
     expect reply(gail, "dismiss ann") == about("signed out:", "ann") and says(hal, "signed out")
@@ -208,7 +207,7 @@ test "a dismissed handset that was only out of range, or off, comes back and is 
 
 test "when two guides dismiss a guest at the same moment, everyone is shown it once" {
   with_machines(() => {
-    (gail, hal, _, bo) = set_off()
+    (gail, hal, _, bo) = set_off_with_hal()
     host("ann").power_loss()
     wait(10s)
     simulate(only: [], () => {
@@ -227,7 +226,7 @@ test "when two guides dismiss a guest at the same moment, everyone is shown it o
 
 test "a dismissal is on a guide's or a guest's disk by the time it's shown, even a sluggish one" {
   with_machines(() => {
-    (gail, _, _, bo) = set_off()
+    (gail, _, _, bo) = set_off_with_hal()
     lose_ann([gail])
     name = each("gail", "bo")
     host(name).set_disk_fault(each(DiskFault.ok, :slow(800ms)))
@@ -251,7 +250,7 @@ test "whenever the guide's handset crashes, a guest is either shown as dismissed
       wait(1s)
     })
 
-    restarted = restart_gail()
+    restarted = restart("gail")
     word = standing(restarted, "ann")
     was_shown = [gail, restarted].any(run => named_in(run, "signed out").has(label("ann")))
     expect word == if was_shown { "signed_out" } else { "missing" }
@@ -260,7 +259,7 @@ test "whenever the guide's handset crashes, a guest is either shown as dismissed
 
 test "a dismissal works on a bad disk, and is saved once the disk works again" {
   with_machines(() => {
-    (gail, hal, _, _) = set_off()
+    (gail, hal, _, _) = set_off_with_hal()
     lose_ann([gail])
     host("gail").set_disk_fault(each(DiskFault.full, :error, :slow(3s)))
     gail.type_text("dismiss ann\n")
@@ -268,6 +267,6 @@ test "a dismissal works on a bad disk, and is saved once the disk works again" {
     host("gail").set_disk_fault(:ok)
     wait(15s)
     cut_off(["gail"])
-    expect standing(restart_gail(), "ann") == "signed_out"
+    expect standing(restart("gail"), "ann") == "signed_out"
   })
 }

@@ -2,8 +2,8 @@
 import tasks
 import server/scenarios { DiskFault, HostProcess, becomes_true, heal_network, host, wait }
 import ./machines {
-  about, address_of, cut_off, guides_only, label, reply, restart_gail, says, set_off, standing,
-  named_in, start_on, switch_on, switch_on_hal, with_machines,
+  about, address_of, cut_off, guides_only, keep_apart, label, named_in, reply, restart, says,
+  set_off_with_hal, standing, start_on, switch_on, with_machines,
 }
 
 with scenarios
@@ -27,12 +27,8 @@ fn time_left(time: Str, giver: Str = "gail") -> Text {
 
 test "a count finds a guest through a neighbor, names those who have gone, and is one guide's own" {
   with_machines(() => {
-    (gail, hal, _, _) = set_off()
-    for guide in ["gail", "hal"] {
-      host(guide).block_traffic_to(host("bo"))
-      host("bo").block_traffic_to(host(guide))
-    }
-
+    (gail, hal, _, _) = set_off_with_hal()
+    for guide in ["gail", "hal"] { keep_apart(guide, "bo") }
     expect reply(gail, "count") == counting and says(gail, "count: 3 of 3 here", 2s)
     host("ann").power_loss()
     gail.type_text("count\n")
@@ -54,7 +50,7 @@ test "a guide who is alone counts nobody, at once" {
 
 test "a guest or a guide who has signed out is refused" {
   with_machines(() => {
-    (_, hal, ann, _) = set_off()
+    (_, hal, ann, _) = set_off_with_hal()
     hal.type_text("leave\n")
     wait(5s)
     for handset in [ann, hal] {
@@ -67,7 +63,7 @@ test "a guest or a guide who has signed out is refused" {
 
 test "a guide has to give a length from 1s to 240m, and can only gather during free time" {
   with_machines(() => {
-    (gail, _, _, _) = set_off()
+    (gail, _, _, _) = set_off_with_hal()
     for length in ["", "45", "0s", "-5m", "1.5m", "241m", "14401s"] {
       expect reply(gail, "free {length}")
         == "nothing changed: give a time from 1s to 240m, as in free 45m"
@@ -97,7 +93,7 @@ test "free time begins and ends on time, however slow the beat" {
 
 test "free time runs on while a handset sleeps, and one that sleeps through it shows nothing" {
   with_machines(() => {
-    (gail, _, ann, bo) = set_off()
+    (gail, _, ann, bo) = set_off_with_hal()
     host("bo").pause(20s)
     _ = reply(gail, "free 10s")
     host("ann").pause(20s)
@@ -108,7 +104,7 @@ test "free time runs on while a handset sleeps, and one that sleeps through it s
 
 test "when two guides give orders at the same moment, everyone settles on one" {
   with_machines(() => {
-    (gail, hal, ann, bo) = set_off()
+    (gail, hal, ann, bo) = set_off_with_hal()
     simulate(only: [], () => {
       _ = tasks.map([gail, hal], guide => guide.type_text("free 5m\n"))
       wait(3s)
@@ -125,7 +121,7 @@ test "when two guides give orders at the same moment, everyone settles on one" {
 
 test "a tour that scatters and is back in time sets off no alert, and is all counted" {
   with_machines(() => {
-    (gail, hal, ann, bo) = set_off()
+    (gail, hal, ann, bo) = set_off_with_hal()
     expect reply(gail, "free 5m") == time_left("5m 0s")
     cut_off(["gail", "hal", "ann", "bo"])
     wait(2m)
@@ -143,7 +139,7 @@ test "a tour that scatters and is back in time sets off no alert, and is all cou
 
 test "a guest who is late is named in the count, and one who stays away is reported missing" {
   with_machines(() => {
-    (gail, hal, ann, bo) = set_off()
+    (gail, hal, ann, bo) = set_off_with_hal()
     _ = reply(gail, "free 5m")
     cut_off(["ann", "bo"])
     wait(5m)
@@ -172,7 +168,7 @@ test "a guest who is late is named in the count, and one who stays away is repor
 
 test "free time covers a newcomer, outlasts its giver, and isn't shown to those who have left" {
   with_machines(() => {
-    (gail, hal, _, bo) = set_off()
+    (gail, hal, _, bo) = set_off_with_hal()
     _ = reply(gail, "free 5m")
     bo.type_text("leave\n")
     expect says(bo, "you are signed out")
@@ -193,7 +189,7 @@ test "free time covers a newcomer, outlasts its giver, and isn't shown to those 
 
 test "a missing guest who is dismissed in free time, and comes back, is excused from then on" {
   with_machines(() => {
-    (gail, hal, _, _) = set_off()
+    (gail, hal, _, _) = set_off_with_hal()
     cut_off(["ann"])
     for guide in [gail, hal] { expect says(guide, about("MISSING:", "ann"), 40s) }
     for command in ["free 10m", "dismiss ann"] { _ = reply(gail, command) }
@@ -213,7 +209,7 @@ test "a missing guest who is dismissed in free time, and comes back, is excused 
 
 test "a guest who was missing in one free time, and found after it, is excused in the next" {
   with_machines(() => {
-    (gail, hal, _, _) = set_off()
+    (gail, hal, _, _) = set_off_with_hal()
     cut_off(["ann"])
     expect says(gail, about("MISSING:", "ann"), 40s)
     _ = reply(gail, "free 5s")
@@ -234,7 +230,7 @@ test "a guest who was missing in one free time, and found after it, is excused i
 
 test "a guest who was already suspected isn't excused until they're found, even by a restart" {
   with_machines(() => {
-    (gail, _, _, _) = set_off()
+    (gail, _, _, _) = set_off_with_hal()
     cut_off(["ann"])
     expect becomes_true(10s, () => standing(gail, "ann") == "suspected")
     _ = reply(gail, "free 10m")
@@ -246,7 +242,7 @@ test "a guest who was already suspected isn't excused until they're found, even 
       wait(10s)
     }
 
-    restarted = restart_gail()
+    restarted = restart("gail")
     expect says(restarted, "free time: 9m ")
     expect standing(restarted, "ann") == if is_alerted { "missing" } else { "suspected" }
     expect standing(restarted, "bo") == "away"
@@ -264,7 +260,7 @@ test "a guest who was already suspected isn't excused until they're found, even 
 
 test "a guide whose handset was off at the end is shown it once, and counts and searches" {
   with_machines(() => {
-    (gail, _, _, _) = set_off()
+    (gail, _, _, _) = set_off_with_hal()
     _ = reply(gail, "free 2m")
     cut_off(["ann"])
     wait(1m)
@@ -275,7 +271,7 @@ test "a guide whose handset was off at the end is shown it once, and counts and 
     expect story(second) == [over, counting, "count: 2 of 3 here", about("count: not here", "ann")]
     expect says(second, about("MISSING:", "ann"), 2s)
 
-    third = restart_gail()
+    third = restart("gail")
     wait(40s)
     expect story(third) == [about("MISSING:", "ann")]
   })
@@ -284,7 +280,7 @@ test "a guide whose handset was off at the end is shown it once, and counts and 
 // Gail gives 20 seconds, and Ann wanders off. Hal is off from 10 s to 27 s, and so misses each
 // command, which comes with its time. Returns the guides once he has started again.
 fn while_hal_is_off(commands: [(Duration, Str)]) -> (HostProcess, HostProcess) {
-  (gail, hal, _, _) = set_off()
+  (gail, hal, _, _) = set_off_with_hal()
   gail.type_text("free 20s\n")
   wait(100ms)
   cut_off(["ann"])
@@ -299,7 +295,7 @@ fn while_hal_is_off(commands: [(Duration, Str)]) -> (HostProcess, HostProcess) {
   }
 
   wait(27s - now)
-  (gail, switch_on_hal())
+  (gail, switch_on("hal"))
 }
 
 test "a guide who was off for several extensions keeps a guest away until the last has ended" {
@@ -328,7 +324,7 @@ test "a guide who was off when free time lapsed is alerted, though a new one has
 
 test "a guest who restarts out of range is shown the time left, or the ending that they missed" {
   with_machines(() => {
-    (gail, _, _, _) = set_off()
+    (gail, _, _, _) = set_off_with_hal()
     _ = reply(gail, "free 1m")
     cut_off(["ann"])
     for expected in [time_left("0m 20s"), go_back, ""] {
@@ -355,7 +351,7 @@ test "whenever the guide's handset crashes, a free time that it showed ends, and
       }
     })
 
-    restarted = restart_gail()
+    restarted = restart("gail")
     wait(55s)
     lines = story(gail) + story(restarted)
     if lines.find_last_where(line => line.starts_with("free time: ")) is some(last_shown) {
@@ -368,7 +364,7 @@ test "whenever the guide's handset crashes, a free time that it showed ends, and
 
 test "a free time that's given as the handset shuts down is saved before it's shown" {
   with_machines(() => {
-    (gail, _, _, _) = set_off()
+    (gail, _, _, _) = set_off_with_hal()
     cut_off(["gail"])
     wait(100ms)
     gail.type_text("free 5m\nfree 9m\n")
@@ -380,7 +376,7 @@ test "a free time that's given as the handset shuts down is saved before it's sh
 
 test "free time works on a bad disk, and is saved once the disk works again" {
   with_machines(() => {
-    (gail, _, ann, _) = set_off()
+    (gail, _, ann, _) = set_off_with_hal()
     host("gail").set_disk_fault(each(DiskFault.full, :error, :slow(3s)))
     gail.type_text("free 5m\n")
     expect says(ann, "free time: ", 2s)
@@ -388,6 +384,6 @@ test "free time works on a bad disk, and is saved once the disk works again" {
     expect not says(gail, "MISSING", 40s)
     host("gail").set_disk_fault(:ok)
     wait(15s)
-    expect standing(restart_gail(), "ann") == "away"
+    expect standing(restart("gail"), "ann") == "away"
   })
 }

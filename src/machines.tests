@@ -13,15 +13,15 @@ pub fn label(name: Str) -> Text { label_at(name, machine: name) }
 
 pub fn label_at(name: Str, machine: Str) -> Text { "\"{name}\" at {address_of(machine)}\n" }
 
-// Starts a handset on the machine of that name. Gail is the guide.
+// Starts a handset on the machine of that name. Gail and Hal are the guides.
 pub fn switch_on(name: Str, through: Str = "gail", folder: Str = "data") -> HostProcess {
-  part = if name == "gail" { "--guide" } else { "--join {address_of(through)}" }
-  start_on(name, "--name {name} --data {folder} {part}")
-}
+  part = match name {
+    "gail" => "--guide"
+    "hal" => "--guide --join {address_of(through)}"
+    else => "--join {address_of(through)}"
+  }
 
-// Hal is a second guide.
-pub fn switch_on_hal() -> HostProcess {
-  start_on("hal", "--name hal --data data --guide --join {address_of("gail")}")
+  start_on(name, "--name {name} --data {folder} {part}")
 }
 
 pub fn start_on(machine: Str, flags: Str) -> HostProcess {
@@ -47,9 +47,9 @@ pub fn wait_until_said(handset: HostProcess, text: Str, limit: Duration = 5s) {
   expect handset.stdout().contains(text)
 }
 
-pub fn restart_gail() -> HostProcess {
-  host("gail").power_loss()
-  switch_on("gail")
+pub fn restart(name: Str) -> HostProcess {
+  host(name).power_loss()
+  switch_on(name)
 }
 
 // Types `roll`, and returns the word that it gives for one member.
@@ -59,11 +59,23 @@ pub fn standing(handset: HostProcess, name: Str) -> Text? {
   named_in(handset, "roll").filter_map(line => copy try line.strip_suffix(" {label(name)}")).last()
 }
 
-// Starts the guides Gail and Hal, and the guests Ann and Bo, and returns them once all are
-// confirmed.
-pub fn set_off() -> (HostProcess, HostProcess, HostProcess, HostProcess) {
-  (gail, bo, ann) = (switch_on("gail"), switch_on("bo"), switch_on("ann"))
-  hal = switch_on_hal()
+// Starts Gail and the guests Ann and Bo, and returns them once the tour is under way.
+pub fn set_off() -> (HostProcess, HostProcess, HostProcess) {
+  (gail, ann, bo) = (switch_on("gail"), switch_on("ann"), switch_on("bo"))
+  for guest in [ann, bo] { expect says(guest, "you are on the tour") }
+  (gail, ann, bo)
+}
+
+// Brings Hal to a tour that has set off without him.
+pub fn add_hal() -> HostProcess {
+  hal = switch_on("hal")
+  for name in ["gail", "ann", "bo"] { expect says(hal, "joined: {label(name)}") }
+  hal
+}
+
+// Starts Gail, Hal, Ann and Bo together, and returns them once both guides have confirmed the rest.
+pub fn set_off_with_hal() -> (HostProcess, HostProcess, HostProcess, HostProcess) {
+  (gail, bo, ann, hal) = (switch_on("gail"), switch_on("bo"), switch_on("ann"), switch_on("hal"))
   for handset in [gail, ann, bo] { expect says(handset, "confirmed by {label("hal")}") }
   for handset in [hal, ann, bo] { expect says(handset, "confirmed by {label("gail")}") }
   (gail, hal, ann, bo)
@@ -81,4 +93,10 @@ pub fn about(words: Str, name: Str) -> Text { "{words} {label(name).trim()}" }
 
 pub fn cut_off(names: [Str]) {
   for name in names { partition([host(name)]) }
+}
+
+// Puts two machines out of each other's range.
+pub fn keep_apart(one: Str, other: Str) {
+  host(one).block_traffic_to(host(other))
+  host(other).block_traffic_to(host(one))
 }

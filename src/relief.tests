@@ -1,8 +1,8 @@
 // A guide who comes to relieve another, with the real main on several simulated machines.
 import server/scenarios { HostProcess, becomes_true, heal_network, host, wait }
 import ./machines {
-  about, cut_off, label, named_in, reply, says, set_off, standing, switch_on, switch_on_hal,
-  wait_until_said, with_machines,
+  about, cut_off, keep_apart, label, named_in, reply, restart, says, set_off_with_hal, standing,
+  switch_on, wait_until_said, with_machines,
 }
 
 with scenarios
@@ -24,7 +24,7 @@ type Turn = nothing | restart | free
 test "a relief guide is alerted about a guest who was missing before free time, and no other" {
   with_machines(() => {
     gail = lose_ann_before_free_time()
-    var hal = switch_on_hal()
+    var hal = switch_on("hal")
     if each(false, true) {
       wait_until_said(gail, about("joined:", "hal"))
       gail.type_text("leave\n")
@@ -35,10 +35,7 @@ test "a relief guide is alerted about a guest who was missing before free time, 
     turn = each(Turn.all)
     if turn is not :nothing { wait(10s) }
     if turn is :free { hal.type_text("free 200m\n") }
-    if turn is :restart {
-      host("hal").power_loss()
-      hal = switch_on_hal()
-    }
+    if turn is :restart { hal = restart("hal") }
 
     wait(1m)
     expect named_in(hal, "MISSING") == [label("ann")]
@@ -53,7 +50,7 @@ test "a relief guide excuses a guest who was found, and has wandered off again" 
     cut_off(["bo"])
     expect says(gail, about("found:", "ann"))
     cut_off(["ann"])
-    hal = switch_on_hal()
+    hal = switch_on("hal")
     expect becomes_true(10s, () => standing(hal, "ann") == "away")
     expect not says(hal, "MISSING", 2m) and standing(hal, "ann") == "away"
   })
@@ -63,14 +60,14 @@ test "a relief guide excuses a guest who was found, and has wandered off again" 
 
 test "a guide who didn't give the free time only hands over her search if she extends it" {
   with_machines(() => {
-    (gail, first_hal, _, _) = set_off()
+    (gail, first_hal, _, _) = set_off_with_hal()
     first_hal.type_text("leave\n")
     expect says(first_hal, "you are signed out, confirmed")
     for name in ["hal", "ann"] { host(name).power_loss() }
     expect says(gail, about("MISSING:", "ann"), 40s)
 
     cut_off(["hal"])
-    hal = switch_on_hal()
+    hal = switch_on("hal")
     hal.type_text("join\nfree 240m\n")
     expect says(hal, "free time: ")
     heal_network()
@@ -89,7 +86,7 @@ test "a guide who didn't give the free time only hands over her search if she ex
 test "a guide is only signed out once her dismissal is on the other guide's disk" {
   set_time_limit(120s)
   with_machines(() => {
-    (gail, _, _, _) = set_off()
+    (gail, _, _, _) = set_off_with_hal()
     host("hal").power_loss()
     for at in 0..56 {
       guest = switch_on("guest{at}")
@@ -99,7 +96,7 @@ test "a guide is only signed out once her dismissal is on the other guide's disk
       host("guest{at}").power_loss()
     }
 
-    _ = switch_on_hal()
+    _ = switch_on("hal")
     cut_off(["gail"])
     host("ann").power_loss()
     expect becomes_true(10s, () => standing(gail, "ann") is "suspected" | "missing")
@@ -108,14 +105,13 @@ test "a guide is only signed out once her dismissal is on the other guide's disk
 
     host("hal").set_disk_fault(:error)
     heal_network()
-    host("gail").block_traffic_to(host("hal"))
-    host("hal").block_traffic_to(host("gail"))
+    keep_apart("gail", "hal")
     expect not says(gail, "you are signed out", each(1ms, 40s))
     host("hal").set_disk_fault(:ok)
     wait_until_said(gail, "you are signed out, confirmed by {label("hal")}", 30s)
     for name in ["gail", "hal"] { host(name).power_loss() }
     cut_off(["hal"])
-    hal = switch_on_hal()
+    hal = switch_on("hal")
     expect standing(hal, "ann") == "signed_out"
     expect named_in(hal, "roll").count(line => line.starts_with("signed_out")) == 58
   })
@@ -124,7 +120,7 @@ test "a guide is only signed out once her dismissal is on the other guide's disk
 test "a full roll is handed over through one neighbor in 60 beats, on disks that only just work" {
   set_time_limit(120s)
   with_machines(() => {
-    (gail, _, _, _) = set_off()
+    (gail, _, _, _) = set_off_with_hal()
     cut_off(["hal", "bo"])
     host("ann").power_loss()
     for at in 0..246 {
@@ -139,8 +135,7 @@ test "a full roll is handed over through one neighbor in 60 beats, on disks that
     expect says(gail, "the roll is full")
     for name in ["gail", "hal", "bo"] { host(name).set_disk_fault(:slow(900ms)) }
     heal_network()
-    host("gail").block_traffic_to(host("hal"))
-    host("hal").block_traffic_to(host("gail"))
+    keep_apart("gail", "hal")
     expect says(gail, "you are signed out, confirmed by {label("hal")}", 30s)
   })
 }

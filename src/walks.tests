@@ -1,11 +1,10 @@
 // These tests run the real main on several simulated machines at once.
 import tasks
-import server/scenarios {
-  DiskFault, HostProcess, becomes_true, heal_network, host, partition, wait,
-}
+import server/scenarios { DiskFault, HostProcess, becomes_true, heal_network, host, wait }
 import ./machines {
-  address_of, label, label_at, named_in, reply, restart_gail, tour_key, says, standing, start_on,
-  switch_on, wait_until_said, with_machines,
+  add_hal, address_of, cut_off, keep_apart, label, label_at, named_in, reply, restart, says,
+  set_off, set_off_with_hal, standing, start_on, switch_on, tour_key, wait_until_said,
+  with_machines,
 }
 
 with scenarios
@@ -24,17 +23,10 @@ test "guests join through anyone, even before the guide has started" {
   })
 }
 
-// Starts the guide and two guests, and returns them once the tour is under way.
-fn set_off() -> (HostProcess, HostProcess, HostProcess) {
-  (gail, ann, bo) = (switch_on("gail"), switch_on("ann"), switch_on("bo"))
-  for guest in [ann, bo] { expect says(guest, "you are on the tour") }
-  (gail, ann, bo)
-}
-
 test "the guide is alerted about half a minute after a guest is lost, and told when they're back" {
   with_machines(() => {
     (gail, _, _) = set_off()
-    partition([host("ann")])
+    cut_off(["ann"])
     expect not says(gail, "MISSING", 30s) and says(gail, "MISSING: {label("ann")}")
     heal_network()
     expect says(gail, "found: {label("ann")}") and not says(gail, "MISSING: {label("bo")}", 40s)
@@ -58,8 +50,7 @@ test "in README.md's example, the guide sees five lines and no others" {
 test "a guest who is only in range of a neighbor sets off no alert" {
   with_machines(() => {
     (gail, _, _) = set_off()
-    host("gail").block_traffic_to(host("ann"))
-    host("ann").block_traffic_to(host("gail"))
+    keep_apart("gail", "ann")
     expect not says(gail, "MISSING", 1m)
   })
 }
@@ -85,7 +76,7 @@ test "a guide whose handset restarts is still alerted about guests whom nobody e
 test "time that the guide's handset spends asleep doesn't count against a guest" {
   with_machines(() => {
     (gail, _, _) = set_off()
-    partition([host("ann")])
+    cut_off(["ann"])
     wait(10s)
     host("gail").pause(40s)
     wait(45s)
@@ -141,7 +132,7 @@ test "the roll shows how everyone stands" {
   with_machines(() => {
     (gail, ann, _) = set_off()
     ann.type_text("leave\n")
-    partition([host("bo")])
+    cut_off(["bo"])
     expect says(gail, "MISSING", 35s)
     gail.type_text("roll\n")
     expect says(
@@ -167,10 +158,10 @@ test "a handset carries on after bad commands, and after its input ends" {
 test "a guide whose output is closed goes on answering and confirming" {
   with_machines(() => {
     (gail, _, _) = set_off()
-    gus = add_gus()
+    hal = add_hal()
     gail.close_output()
     gail.type_text("roll\n")
-    expect says(switch_on("cy"), "confirmed by {label("gail")}") and not says(gus, "MISSING", 40s)
+    expect says(switch_on("cy"), "confirmed by {label("gail")}") and not says(hal, "MISSING", 40s)
   })
 }
 
@@ -179,11 +170,10 @@ test "a bad disk causes no false alert, and hides no true one" {
     (gail, _, _) = set_off()
     fault = each(DiskFault.full, :error, :slow(5m))
     for name in ["gail", "ann"] { host(name).set_disk_fault(fault) }
-    partition([host("ann")])
-    partition([host("bo")])
+    cut_off(["ann", "bo"])
     wait(10s)
     heal_network()
-    partition([host("bo")])
+    cut_off(["bo"])
     expect says(gail, "MISSING: {label("bo")}", 30s)
       and not says(gail, "MISSING: {label("ann")}", 30s)
   })
@@ -271,22 +261,15 @@ test "a guide with a sluggish disk keeps up with a crowd that arrives at once" {
   })
 }
 
-// Gus is a second guide.
-fn add_gus() -> HostProcess {
-  gus = start_on("gus", "--name gus --data data --guide --join {address_of("gail")}")
-  for name in ["gail", "ann", "bo"] { expect says(gus, "joined: {label(name)}") }
-  gus
-}
-
 test "each of two guides is alerted about a lost guest, and told when they're back" {
   with_machines(() => {
     (gail, _, bo) = set_off()
-    gus = add_gus()
-    partition([host("ann")])
+    hal = add_hal()
+    cut_off(["ann"])
     wait(40s)
     heal_network()
     wait(40s)
-    for guide in [gail, gus] {
+    for guide in [gail, hal] {
       expect named_in(guide, "MISSING") == [label("ann")]
       expect named_in(guide, "found") == [label("ann")]
     }
@@ -298,11 +281,11 @@ test "each of two guides is alerted about a lost guest, and told when they're ba
 test "a guide is alerted about the other guide, and guests aren't" {
   with_machines(() => {
     (gail, ann, _) = set_off()
-    gus = add_gus()
-    partition([host("gail")])
+    hal = add_hal()
+    cut_off(["gail"])
     wait(40s)
-    expect named_in(gus, "MISSING") == [label("gail")]
-    expect named_in(gail, "MISSING").sorted() == [label("ann"), label("bo"), label("gus")]
+    expect named_in(hal, "MISSING") == [label("gail")]
+    expect named_in(gail, "MISSING").sorted() == [label("ann"), label("bo"), label("hal")]
     expect named_in(ann, "MISSING").is_empty()
   })
 }
@@ -310,31 +293,31 @@ test "a guide is alerted about the other guide, and guests aren't" {
 test "when one guide signs out, just the other gives alerts and confirmations" {
   with_machines(() => {
     (gail, _, bo) = set_off()
-    gus = add_gus()
+    hal = add_hal()
     gail.type_text("leave\n")
-    expect says(gail, "alerts are off") and says(gus, "signed out: {label("gail")}")
+    expect says(gail, "alerts are off") and says(hal, "signed out: {label("gail")}")
 
     bo.type_text("leave\n")
-    partition([host("ann")])
+    cut_off(["ann"])
     wait(40s)
-    expect says(bo, "you are signed out, confirmed by {label("gus")}")
+    expect says(bo, "you are signed out, confirmed by {label("hal")}")
     expect not says(bo, "you are signed out, confirmed by {label("gail")}")
-    expect named_in(gus, "MISSING") == [label("ann")] and named_in(gail, "MISSING").is_empty()
+    expect named_in(hal, "MISSING") == [label("ann")] and named_in(gail, "MISSING").is_empty()
   })
 }
 
 test "a sign-out that one guide confirmed reaches the other after the guest has switched off" {
   with_machines(() => {
     (gail, ann, _) = set_off()
-    gus = add_gus()
-    partition([host("gus")])
+    hal = add_hal()
+    cut_off(["hal"])
     ann.type_text("leave\n")
     expect says(ann, "you are signed out, confirmed by {label("gail")}")
     host("ann").power_loss()
     wait(20s)
     heal_network()
     wait(40s)
-    for guide in [gail, gus] {
+    for guide in [gail, hal] {
       expect named_in(guide, "signed out") == [label("ann")]
       expect named_in(guide, "MISSING").is_empty()
     }
@@ -347,7 +330,7 @@ test "a lost guest isn't hidden by a namesake who answers, restarts or signs out
     flags = "--name ann --data data --join {address_of("gail")}"
     namesake = start_on("other", flags)
     expect says(namesake, "you are on the tour")
-    partition([host("ann")])
+    cut_off(["ann"])
     wait(10s)
 
     action = each("answers", "restarts", "signs out")
@@ -438,7 +421,7 @@ test "a sign-out is confirmed by a guide who was away, though the guest's contac
     wait(5s)
 
     // Gail hears of it from Ann, and so has no reason to ping Cy.
-    partition([host("cy")])
+    cut_off(["cy"])
     keeps_folder = each(true, false)
     if keeps_folder {
       gail.type_text("join\n")
@@ -469,7 +452,7 @@ test "a guest and a guide who both come back from signing out find each other ag
     for handset in [cy, gail] { handset.type_text("join\n") }
     wait(10s)
     expect cy.stdout().count("you are on the tour") == 2
-    partition([host("cy")])
+    cut_off(["cy"])
     expect says(gail, "MISSING: {label("cy")}", 35s)
   })
 }
@@ -477,26 +460,26 @@ test "a guest and a guide who both come back from signing out find each other ag
 test "a guide who takes over again watches a guest who came back while they were signed out" {
   with_machines(() => {
     (gail, ann) = (switch_on("gail"), switch_on("ann"))
-    gus = start_on("gus", "--name gus --data data --guide --join {address_of("gail")}")
-    expect says(ann, "confirmed by {label("gus")}") and says(ann, "confirmed by {label("gail")}")
+    hal = switch_on("hal")
+    expect says(ann, "confirmed by {label("hal")}") and says(ann, "confirmed by {label("gail")}")
     ann.type_text("leave\n")
     expect says(gail, "signed out: {label("ann")}")
     gail.type_text("leave\n")
     expect says(gail, "you are signed out, confirmed")
 
-    // Gail is away at lunch while Ann comes back, and Gus goes home.
-    partition([host("gail")])
+    // Gail is away at lunch while Ann comes back, and Hal goes home.
+    cut_off(["gail"])
     ann.type_text("join\n")
     wait(10s)
-    expect ann.stdout().count("you are on the tour, confirmed by {label("gus")}") == 2
-    gus.type_text("leave\n")
-    expect says(ann, "signed out: {label("gus")}")
-    host("gus").power_loss()
+    expect ann.stdout().count("you are on the tour, confirmed by {label("hal")}") == 2
+    hal.type_text("leave\n")
+    expect says(ann, "signed out: {label("hal")}")
+    host("hal").power_loss()
 
     heal_network()
     gail.type_text("join\n")
     wait(10s)
-    partition([host("ann")])
+    cut_off(["ann"])
     wait(40s)
     expect named_in(gail, "MISSING") == [label("ann")]
   })
@@ -509,20 +492,6 @@ const handing_over =
 
 const alerts_off = "you are signed out: alerts are off until you type join"
 
-// Starts two guides and two guests, and returns Gail, Gus and Bo once everyone is confirmed.
-fn set_off_with_gus() -> (HostProcess, HostProcess, HostProcess) {
-  (gail, ann, bo) = set_off()
-  gus = add_gus()
-  for handset in [gail, ann, bo] { expect says(handset, "confirmed by {label("gus")}") }
-  expect says(gus, "confirmed by {label("gail")}")
-  (gail, gus, bo)
-}
-
-fn restart_gus() -> HostProcess {
-  host("gus").power_loss()
-  start_on("gus", "--name gus --data data --guide --join {address_of("gail")}")
-}
-
 // Returns the lines in which a handset has said that it's signing out, or has signed out.
 fn sign_out_lines(handset: HostProcess) -> List<Text> {
   handset.stdout().lines().filter(line => line.starts_with("you are sign")).map(line => copy line)
@@ -532,13 +501,13 @@ fn signed_out_by(guide: Str) -> Text { "you are signed out, confirmed by {label(
 
 test "a guide who signs out out of range is kept waiting, across a restart, until it's confirmed" {
   with_machines(() => {
-    (_, gus, _) = set_off_with_gus()
-    partition([host("gus")])
-    gus.type_text("leave\n")
+    (_, hal, _, _) = set_off_with_hal()
+    cut_off(["hal"])
+    hal.type_text("leave\n")
     wait(50s)
-    expect sign_out_lines(gus) == [handing_over] and named_in(gus, "MISSING").is_empty()
+    expect sign_out_lines(hal) == [handing_over] and named_in(hal, "MISSING").is_empty()
 
-    restarted = restart_gus()
+    restarted = restart("hal")
     wait(5s)
     expect sign_out_lines(restarted) == [handing_over]
     heal_network()
@@ -549,41 +518,41 @@ test "a guide who signs out out of range is kept waiting, across a restart, unti
 
 test "a guide who switches off as soon as they're signed out isn't reported missing" {
   with_machines(() => {
-    (gail, gus, _) = set_off_with_gus()
-    gus.type_text("leave\n")
-    wait_until_said(gus, "you are signed out")
-    host("gus").power_loss()
+    (gail, hal, _, _) = set_off_with_hal()
+    hal.type_text("leave\n")
+    wait_until_said(hal, "you are signed out")
+    host("hal").power_loss()
     wait(100s)
-    expect named_in(gail, "signed out") == [label("gus")] and named_in(gail, "MISSING").is_empty()
+    expect named_in(gail, "signed out") == [label("hal")] and named_in(gail, "MISSING").is_empty()
   })
 }
 
 test "two guides who sign out apart stop waiting when they hear of each other" {
   with_machines(() => {
-    (gail, gus, _) = set_off_with_gus()
-    for name in ["gail", "gus"] { partition([host(name)]) }
-    for guide in [gail, gus] { guide.type_text("leave\n") }
+    (gail, hal, _, _) = set_off_with_hal()
+    cut_off(["gail", "hal"])
+    for guide in [gail, hal] { guide.type_text("leave\n") }
     wait(10s)
-    for guide in [gail, gus] { expect sign_out_lines(guide) == [handing_over] }
+    for guide in [gail, hal] { expect sign_out_lines(guide) == [handing_over] }
 
     heal_network()
     wait(20s)
-    for guide in [gail, gus] { expect sign_out_lines(guide) == [handing_over, alerts_off] }
+    for guide in [gail, hal] { expect sign_out_lines(guide) == [handing_over, alerts_off] }
   })
 }
 
 test "the last guide to sign out doesn't wait, and the first isn't told again" {
   with_machines(() => {
-    (gail, gus, _) = set_off_with_gus()
-    gus.type_text("leave\n")
-    expect says(gus, signed_out_by("gail"))
+    (gail, hal, _, _) = set_off_with_hal()
+    hal.type_text("leave\n")
+    expect says(hal, signed_out_by("gail"))
     gail.type_text("leave\n")
     wait(10ms)
     expect sign_out_lines(gail) == [alerts_off]
 
-    expect says(gus, "signed out: {label("gail")}", 10s)
+    expect says(hal, "signed out: {label("gail")}", 10s)
     expect sign_out_lines(gail) == [alerts_off]
-    expect sign_out_lines(gus) == [handing_over, signed_out_by("gail")]
+    expect sign_out_lines(hal) == [handing_over, signed_out_by("gail")]
   })
 }
 
@@ -594,8 +563,7 @@ test "a tour's only guide is signed out at once, and again at a restart" {
     wait(10ms)
     expect sign_out_lines(gail) == [alerts_off]
 
-    host("gail").power_loss()
-    restarted = switch_on("gail")
+    restarted = restart("gail")
     wait(5s)
     expect sign_out_lines(restarted) == [alerts_off]
   })
@@ -603,16 +571,16 @@ test "a tour's only guide is signed out at once, and again at a restart" {
 
 test "a guide waits for one who is suspected or missing, until they type join" {
   with_machines(() => {
-    (gail, gus, _) = set_off_with_gus()
-    partition([host("gus")])
+    (gail, hal, _, _) = set_off_with_hal()
+    cut_off(["hal"])
     wait(each(10s, 40s))
-    for guide in [gail, gus] { guide.type_text("leave\n") }
-    gus.type_text("join\n")
-    expect says(gus, "{handing_over}\nyou are guiding: alerts are on")
+    for guide in [gail, hal] { guide.type_text("leave\n") }
+    hal.type_text("join\n")
+    expect says(hal, "{handing_over}\nyou are guiding: alerts are on")
 
     heal_network()
-    expect says(gus, "signed out: {label("gail")}") and says(gail, signed_out_by("gus"))
-    expect sign_out_lines(gus) == [handing_over]
+    expect says(hal, "signed out: {label("gail")}") and says(gail, signed_out_by("hal"))
+    expect sign_out_lines(hal) == [handing_over]
   })
 }
 
@@ -620,22 +588,22 @@ test "a guide waits for one who is suspected or missing, until they type join" {
 
 // Cuts some guests off, and returns once Gail has been alerted about them.
 fn lose(gail: HostProcess, names: [Str]) {
-  for name in names { partition([host(name)]) }
+  cut_off(names)
   for name in names { expect says(gail, "MISSING: {label(name)}", 40s) }
 }
 
 test "a guest who was missing before the guide's restart is found after it, once" {
   with_machines(() => {
-    (gail, _, _) = set_off_with_gus()
+    (gail, _, _, _) = set_off_with_hal()
     lose(gail, ["ann"])
-    second = restart_gail()
+    second = restart("gail")
     expect standing(second, "ann") == "missing"
     wait(10s)
     heal_network()
     wait(40s)
     expect named_in(second, "found") == [label("ann")] and named_in(second, "MISSING").is_empty()
 
-    third = restart_gail()
+    third = restart("gail")
     expect standing(third, "ann") == "present"
     wait(40s)
     expect named_in(third, "found").is_empty() and named_in(third, "MISSING").is_empty()
@@ -644,12 +612,12 @@ test "a guest who was missing before the guide's restart is found after it, once
 
 test "a guide is told of missing guests who came back or signed out while the handset was off" {
   with_machines(() => {
-    (gail, _, bo) = set_off_with_gus()
+    (gail, _, _, bo) = set_off_with_hal()
     lose(gail, ["ann", "bo"])
     host("gail").power_loss()
     heal_network()
     bo.type_text("leave\n")
-    expect says(bo, signed_out_by("gus"))
+    expect says(bo, signed_out_by("hal"))
     wait(5s)
 
     restarted = switch_on("gail")
@@ -662,9 +630,9 @@ test "a guide is told of missing guests who came back or signed out while the ha
 
 test "a guest who stays away is missing throughout a restart, and the alert is repeated once" {
   with_machines(() => {
-    (gail, _, _) = set_off_with_gus()
+    (gail, _, _, _) = set_off_with_hal()
     lose(gail, ["ann"])
-    restarted = restart_gail()
+    restarted = restart("gail")
     for second in 0..80 {
       expect standing(restarted, "ann") == "missing"
 
@@ -679,10 +647,10 @@ test "a guest who stays away is missing throughout a restart, and the alert is r
 
 test "a guest who was only suspected at the guide's restart is neither missing nor found" {
   with_machines(() => {
-    _ = set_off_with_gus()
-    partition([host("ann")])
+    _ = set_off_with_hal()
+    cut_off(["ann"])
     wait(10s)
-    restarted = restart_gail()
+    restarted = restart("gail")
     expect standing(restarted, "ann") == "suspected"
     wait(10s)
     heal_network()
@@ -704,7 +672,7 @@ fn is_searching_for_ann(runs: [HostProcess]) -> Bool {
 
 // Starts Gail's handset again with nobody in range, and then brings Ann back.
 fn expect_alert_outlasts_restart(gail: HostProcess) {
-  partition([host("gail")])
+  cut_off(["gail"])
   host("gail").kill()
   restarted = switch_on("gail")
   word = standing(restarted, "ann")
@@ -720,7 +688,7 @@ test "whenever the guide's handset crashes, a guest is missing until the guide i
   with_machines(() => {
     (gail, ann) = (switch_on("gail"), switch_on("ann"))
     expect says(ann, "you are on the tour")
-    partition([host("ann")])
+    cut_off(["ann"])
     wait(30s)
     if each(false, true) { ann.type_text("leave\n") }
     simulate(only: [:crash, :power_loss], () => {
@@ -741,7 +709,7 @@ test "on a sluggish disk too, a guest is missing until the guide is told otherwi
     (gail, ann) = (switch_on("gail"), switch_on("ann"))
     expect says(ann, "you are on the tour")
     host("gail").set_disk_fault(:slow(800ms))
-    partition([host("ann")])
+    cut_off(["ann"])
     wait(30s)
     wait_until_said(gail, "MISSING")
     heal_network()
@@ -760,7 +728,7 @@ fn time_to_last_alert(fault: DiskFault) -> Duration {
     names: List<Str> = ["ann", "bo", "cy", "di"]
     for name in names { expect says(switch_on(name), "you are on the tour") }
     for name in names {
-      partition([host(name)])
+      cut_off([name])
       expect becomes_true(10s, () => standing(gail, name) == "suspected")
     }
 
@@ -796,7 +764,7 @@ test "an alert and a return that couldn't be saved are saved once the disk works
     host("gail").set_disk_fault(:ok)
     wait(15s)
 
-    restarted = restart_gail()
+    restarted = restart("gail")
     expect standing(restarted, "ann") == "missing" and standing(restarted, "bo") == "present"
     expect named_in(restarted, "found").is_empty()
   })
