@@ -2,8 +2,9 @@
 import tasks
 import server/scenarios { DiskFault, HostProcess, becomes_true, heal_network, host, wait }
 import ./machines {
-  about, address_of, cut_off, guides_only, keep_apart, label, label_at, named_in, reply, restart,
-  says, set_off_with_hal, standing, start_on, switch_on, wait_until_said, with_machines,
+  address_of, cut_off, guides_only, is_confirmed_by, keep_apart, label, label_at, named_in, reply,
+  restart, says, says_line, set_off_with_hal, standing, start_on, switch_on, wait_until_said,
+  with_machines,
 }
 
 with scenarios
@@ -14,12 +15,12 @@ const several_matches = "nothing changed: give the name and address as roll show
 // Returns once the guides have been alerted.
 fn lose_ann(guides: [HostProcess]) {
   host("ann").power_loss()
-  for guide in guides { expect says(guide, about("MISSING:", "ann"), 40s) }
+  for guide in guides { expect says_line(guide, "MISSING: {label("ann")}", 40s) }
 }
 
 fn join_as(name: Str, machine: Str) {
   guest = start_on(machine, "--name '{name}' --data data --join {address_of("gail")}")
-  expect says(guest, "confirmed by {label("gail")}")
+  expect is_confirmed_by(guest, "gail")
 }
 
 // Types `roll`, and returns the words that it gives for all who have Ann's name and address,
@@ -27,7 +28,7 @@ fn join_as(name: Str, machine: Str) {
 fn standings_of_ann(handset: HostProcess) -> Text {
   reply(handset, "roll")
     .lines()
-    .filter_map(line => copy try line.trim_prefix("roll: ").strip_suffix(about("", "ann")))
+    .filter_map(line => copy try line.trim_prefix("roll: ").strip_suffix(" {label("ann")}"))
     .sorted()
     .join(" ")
 }
@@ -36,7 +37,7 @@ test "a dismissed guest is signed out for everyone, isn't counted, and stays out
   with_machines(() => {
     (gail, hal, _, bo) = set_off_with_hal()
     lose_ann([gail, hal])
-    expect reply(gail, "dismiss ann") == about("signed out:", "ann")
+    expect reply(gail, "dismiss ann") == "signed out: {label("ann")}"
     wait(5s)
     for handset in [gail, hal, bo] {
       expect named_in(handset, "signed out") == [label("ann")]
@@ -49,7 +50,7 @@ test "a dismissed guest is signed out for everyone, isn't counted, and stays out
     cut_off(["gail"])
     restarted = restart("gail")
     expect standing(restarted, "ann") == "signed_out"
-    expect not says(restarted, about("MISSING:", "ann"), 40s)
+    expect not says(restarted, "MISSING: {label("ann")}", 40s)
   })
 }
 
@@ -59,7 +60,7 @@ test "dead handsets with one name and address are dismissed together, and their 
     dead = each(1, 2)
     for spare in 0..dead {
       host("ann").power_loss()
-      expect says(switch_on("ann", folder: "spare{spare}"), "confirmed by {label("gail")}")
+      expect is_confirmed_by(switch_on("ann", folder: "spare{spare}"), "gail")
     }
 
     expect becomes_true(40s, () => named_in(gail, "MISSING").size == dead)
@@ -80,11 +81,11 @@ test "a guest who is dismissed while away is left out at the end of free time" {
     _ = reply(gail, "free 5m")
     host("ann").power_loss()
     expect becomes_true(10s, () => standing(gail, "ann") == "away")
-    expect reply(gail, "dismiss ann") == about("signed out:", "ann")
+    expect reply(gail, "dismiss ann") == "signed out: {label("ann")}"
     wait(4m)
     for guide in [gail, hal] { expect reply(guide, "roll").contains("free time: 0m ") }
     wait(2m)
-    for guide in [gail, hal] { expect named_in(guide, "count") == ["2 of 2 here\n"] }
+    for guide in [gail, hal] { expect named_in(guide, "count") == ["2 of 2 here"] }
     for handset in [gail, hal, bo] { expect named_in(handset, "MISSING").is_empty() }
   })
 }
@@ -95,7 +96,7 @@ test "a dismissal ends each count that was only waiting for that guest" {
     lose_ann([gail, hal])
     for guide in [gail, hal] { guide.type_text("count\n") }
     wait(2500ms)
-    ending = "signed out: {label("ann")}count: 2 of 2 here"
+    ending = "signed out: {label("ann")}\ncount: 2 of 2 here"
     expect reply(gail, "dismiss ann") == ending and says(hal, ending, 1s)
   })
 }
@@ -114,10 +115,10 @@ test "namesakes are told apart by address, and a name has to be whole and have i
     }
 
     expect reply(gail, "dismiss Mary Lou at {address_of("two")}") == no_match
-    expect reply(gail, "dismiss {two.trim()}") == "signed out: {two.trim()}"
+    expect reply(gail, "dismiss {two}") == "signed out: {two}"
     gail.type_text("roll\n")
-    expect says(gail, "roll: missing {one}") and says(gail, "roll: signed_out {two}")
-    expect reply(gail, "DISMISS Mary Lou") == "signed out: {one.trim()}"
+    expect says_line(gail, "roll: missing {one}") and says_line(gail, "roll: signed_out {two}")
+    expect reply(gail, "DISMISS Mary Lou") == "signed out: {one}"
   })
 }
 
@@ -158,7 +159,7 @@ test "a guide who is dismissed while suspected sets off no alert, and isn't wait
     (gail, _, _, _) = set_off_with_hal()
     host("hal").power_loss()
     expect becomes_true(10s, () => standing(gail, "hal") == "suspected")
-    expect reply(gail, "dismiss hal") == about("signed out:", "hal")
+    expect reply(gail, "dismiss hal") == "signed out: {label("hal")}"
     expect not says(gail, "MISSING", 1m)
     expect reply(gail, "leave") == "you are signed out: alerts are off until you type join"
   })
@@ -189,7 +190,7 @@ test "a dismissed handset that was only out of range, or off, comes back and is 
     (gail, hal, _, _) = set_off_with_hal()
     cut_off(["ann"])
     wait(10s)
-    expect reply(gail, "dismiss ann") == about("signed out:", "ann") and says(hal, "signed out")
+    expect reply(gail, "dismiss ann") == "signed out: {label("ann")}" and says(hal, "signed out")
     if each(false, true) {
       host("ann").power_loss()
       _ = switch_on("ann")
@@ -263,7 +264,7 @@ test "a dismissal works on a bad disk, and is saved once the disk works again" {
     lose_ann([gail])
     host("gail").set_disk_fault(each(DiskFault.full, :error, :slow(3s)))
     gail.type_text("dismiss ann\n")
-    for guide in [gail, hal] { expect says(guide, about("signed out:", "ann"), 3s) }
+    for guide in [gail, hal] { expect says_line(guide, "signed out: {label("ann")}", 3s) }
     host("gail").set_disk_fault(:ok)
     wait(15s)
     cut_off(["gail"])

@@ -2,7 +2,7 @@
 import tasks
 import server/scenarios { DiskFault, HostProcess, becomes_true, heal_network, host, wait }
 import ./machines {
-  about, address_of, cut_off, guides_only, keep_apart, label, named_in, reply, restart, says,
+  address_of, cut_off, guides_only, keep_apart, label, named_in, reply, restart, says, says_line,
   set_off_with_hal, standing, start_on, switch_on, with_machines,
 }
 
@@ -22,7 +22,7 @@ fn story(handset: HostProcess) -> List<Text> {
 }
 
 fn time_left(time: Str, giver: Str = "gail") -> Text {
-  about("free time: {time} left, given by", giver)
+  "free time: {time} left, given by {label(giver)}"
 }
 
 test "a count finds a guest through a neighbor, names those who have gone, and is one guide's own" {
@@ -36,7 +36,7 @@ test "a count finds a guest through a neighbor, names those who have gone, and i
     expect story(gail) == [counting, "count: 3 of 3 here", counting]
     wait(1s)  // The wait for each beat only begins once the last one has sent its packets.
     expect story(gail)[3..]
-      == ["count: 1 of 3 here", about("count: not here", "ann"), about("count: not here", "bo")]
+      == ["count: 1 of 3 here", "count: not here {label("ann")}", "count: not here {label("bo")}"]
     expect story(hal).is_empty()
   })
 }
@@ -85,7 +85,7 @@ test "free time begins and ends on time, however slow the beat" {
     ann = start_on("ann", "--name ann --data data --join {address_of("gail")} --beat 1m")
     expect says(gail, "joined") and reply(gail, "free 2s") == time_left("0m 2s")
     wait(1700ms)
-    expect reply(ann, "roll").ends_with("{label("gail")}{time_left("0m 1s")}")
+    expect reply(ann, "roll").ends_with("{label("gail")}\n{time_left("0m 1s")}")
     wait(250ms)
     expect story(ann) == [time_left("0m 2s"), time_left("0m 1s"), go_back]
   })
@@ -125,7 +125,7 @@ test "a tour that scatters and is back in time sets off no alert, and is all cou
     expect reply(gail, "free 5m") == time_left("5m 0s")
     cut_off(["gail", "hal", "ann", "bo"])
     wait(2m)
-    away = ["ann", "bo", "hal"].map(name => "roll: away {label(name)}").join("")
+    away = ["ann", "bo", "hal"].map(name => "roll: away {label(name)}\n").join("")
     expect reply(gail, "roll") == "roll: 3 besides you\n{away}{time_left("3m 0s")}"
     wait(2m)
     heal_network()
@@ -153,15 +153,15 @@ test "a guest who is late is named in the count, and one who stays away is repor
       over,
       counting,
       "count: 1 of 3 here",
-      about("count: not here", "ann"),
-      about("count: not here", "bo"),
+      "count: not here {label("ann")}",
+      "count: not here {label("bo")}",
     ]
     for guide in [gail, hal] { expect story(guide) == counted }
     for guide in [gail, hal] { expect says(guide, "MISSING") }
     heal_network()
     wait(40s)
     for guide in [gail, hal] {
-      expect story(guide) == counted + [about("MISSING:", "ann"), about("found:", "ann")]
+      expect story(guide) == counted + ["MISSING: {label("ann")}", "found: {label("ann")}"]
     }
   })
 }
@@ -191,9 +191,9 @@ test "a missing guest who is dismissed in free time, and comes back, is excused 
   with_machines(() => {
     (gail, hal, _, _) = set_off_with_hal()
     cut_off(["ann"])
-    for guide in [gail, hal] { expect says(guide, about("MISSING:", "ann"), 40s) }
+    for guide in [gail, hal] { expect says_line(guide, "MISSING: {label("ann")}", 40s) }
     for command in ["free 10m", "dismiss ann"] { _ = reply(gail, command) }
-    expect says(hal, about("signed out:", "ann"))
+    expect says_line(hal, "signed out: {label("ann")}")
     heal_network()
     for guide in [gail, hal] {
       expect becomes_true(10s, () => named_in(guide, "joined").count(it => it == label("ann")) == 2)
@@ -211,11 +211,11 @@ test "a guest who was missing in one free time, and found after it, is excused i
   with_machines(() => {
     (gail, hal, _, _) = set_off_with_hal()
     cut_off(["ann"])
-    expect says(gail, about("MISSING:", "ann"), 40s)
+    expect says_line(gail, "MISSING: {label("ann")}", 40s)
     _ = reply(gail, "free 5s")
     expect says(gail, over, 6s)
     heal_network()
-    expect says(gail, about("found:", "ann"), 10s)
+    expect says_line(gail, "found: {label("ann")}", 10s)
     wait(10s)
     _ = reply(hal, "free 5m")
     cut_off(["ann"])
@@ -237,7 +237,7 @@ test "a guest who was already suspected isn't excused until they're found, even 
     cut_off(["bo"])
     is_alerted = each(true, false)
     if is_alerted {
-      expect not says(gail, "MISSING", 28s) and says(gail, about("MISSING:", "ann"), 3s)
+      expect not says(gail, "MISSING", 28s) and says_line(gail, "MISSING: {label("ann")}", 3s)
     } else {
       wait(10s)
     }
@@ -254,7 +254,7 @@ test "a guest who was already suspected isn't excused until they're found, even 
     wait(8m)
     expect says(restarted, over, 2m)
     expect story(restarted)[3..]
-      == [about("MISSING:", "ann"), about("found:", "ann"), over, counting]
+      == ["MISSING: {label("ann")}", "found: {label("ann")}", over, counting]
   })
 }
 
@@ -268,12 +268,12 @@ test "a guide whose handset was off at the end is shown it once, and counts and 
     wait(4m)
     second = switch_on("gail")
     wait(30s)
-    expect story(second) == [over, counting, "count: 2 of 3 here", about("count: not here", "ann")]
-    expect says(second, about("MISSING:", "ann"), 2s)
+    expect story(second) == [over, counting, "count: 2 of 3 here", "count: not here {label("ann")}"]
+    expect says_line(second, "MISSING: {label("ann")}", 2s)
 
     third = restart("gail")
     wait(40s)
-    expect story(third) == [about("MISSING:", "ann")]
+    expect story(third) == ["MISSING: {label("ann")}"]
   })
 }
 
@@ -308,7 +308,7 @@ test "a guide who was off for several extensions keeps a guest away until the la
       expect standing(guide, "ann") == "away" and named_in(guide, "MISSING").is_empty()
     }
 
-    for guide in [gail, hal] { expect says(guide, about("MISSING:", "ann"), 45s) }
+    for guide in [gail, hal] { expect says_line(guide, "MISSING: {label("ann")}", 45s) }
   })
 }
 
@@ -358,7 +358,7 @@ test "whenever the guide's handset crashes, a free time that it showed ends, and
       expect lines.find(over) is some(first_ending) and first_ending > last_shown
     }
 
-    expect lines.last() == about("MISSING:", "ann")
+    expect lines.last() == "MISSING: {label("ann")}"
   })
 }
 

@@ -11,7 +11,7 @@ pub fn address_of(name: Str) -> Text { "{host(name).address()}:7000" }
 
 pub fn label(name: Str) -> Text { label_at(name, machine: name) }
 
-pub fn label_at(name: Str, machine: Str) -> Text { "\"{name}\" at {address_of(machine)}\n" }
+pub fn label_at(name: Str, machine: Str) -> Text { "\"{name}\" at {address_of(machine)}" }
 
 // Starts a handset on the machine of that name. Gail and Hal are the guides.
 pub fn switch_on(name: Str, through: Str = "gail", folder: Str = "data") -> HostProcess {
@@ -32,9 +32,18 @@ pub fn says(handset: HostProcess, text: Str, limit: Duration = 5s) -> Bool {
   becomes_true(limit, () => handset.stdout().contains(text))
 }
 
+// Like `says`, but the text has to be the whole of a line, or of several in a row.
+pub fn says_line(handset: HostProcess, line: Str, limit: Duration = 5s) -> Bool {
+  says(handset, "\n{line}\n", limit)
+}
+
+pub fn is_confirmed_by(handset: HostProcess, guide: Str) -> Bool {
+  says(handset, "confirmed by {label(guide)}\n")
+}
+
 // Returns what a handset has printed on the lines that begin with a word, in order.
 pub fn named_in(handset: HostProcess, word: Str) -> List<Text> {
-  handset.stdout().lines().filter_map(line => "{try line.strip_prefix("{word}: ")}\n")
+  handset.stdout().lines().filter_map(line => copy try line.strip_prefix("{word}: "))
 }
 
 // Returns within a millisecond of the text being printed, where `says` may take most of a beat.
@@ -69,15 +78,15 @@ pub fn set_off() -> (HostProcess, HostProcess, HostProcess) {
 // Brings Hal to a tour that has set off without him.
 pub fn add_hal() -> HostProcess {
   hal = switch_on("hal")
-  for name in ["gail", "ann", "bo"] { expect says(hal, "joined: {label(name)}") }
+  for name in ["gail", "ann", "bo"] { expect says_line(hal, "joined: {label(name)}") }
   hal
 }
 
 // Starts Gail, Hal, Ann and Bo together, and returns them once both guides have confirmed the rest.
 pub fn set_off_with_hal() -> (HostProcess, HostProcess, HostProcess, HostProcess) {
   (gail, bo, ann, hal) = (switch_on("gail"), switch_on("bo"), switch_on("ann"), switch_on("hal"))
-  for handset in [gail, ann, bo] { expect says(handset, "confirmed by {label("hal")}") }
-  for handset in [hal, ann, bo] { expect says(handset, "confirmed by {label("gail")}") }
+  for handset in [gail, ann, bo] { expect is_confirmed_by(handset, "hal") }
+  for handset in [hal, ann, bo] { expect is_confirmed_by(handset, "gail") }
   (gail, hal, ann, bo)
 }
 
@@ -88,8 +97,6 @@ pub fn reply(handset: HostProcess, command: Str) -> Text {
   wait(50ms)
   handset.stdout()[before..].trim()
 }
-
-pub fn about(words: Str, name: Str) -> Text { "{words} {label(name).trim()}" }
 
 pub fn cut_off(names: [Str]) {
   for name in names { partition([host(name)]) }

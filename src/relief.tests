@@ -1,7 +1,7 @@
 // A guide who comes to relieve another, with the real main on several simulated machines.
 import server/scenarios { HostProcess, becomes_true, heal_network, host, wait }
 import ./machines {
-  about, cut_off, keep_apart, label, named_in, reply, restart, says, set_off_with_hal, standing,
+  cut_off, keep_apart, label, named_in, reply, restart, says, says_line, set_off_with_hal, standing,
   switch_on, wait_until_said, with_machines,
 }
 
@@ -13,7 +13,7 @@ fn lose_ann_before_free_time() -> HostProcess {
   _ = host("hal")  // A partition only covers the machines that have been named.
   for guest in [ann, bo] { expect says(guest, "you are on the tour") }
   cut_off(["ann"])
-  expect says(gail, about("MISSING:", "ann"), 40s)
+  expect says_line(gail, "MISSING: {label("ann")}", 40s)
   _ = reply(gail, "free 240m")
   cut_off(["bo"])
   gail
@@ -26,7 +26,7 @@ test "a relief guide is alerted about a guest who was missing before free time, 
     gail = lose_ann_before_free_time()
     var hal = switch_on("hal")
     if each(false, true) {
-      wait_until_said(gail, about("joined:", "hal"))
+      wait_until_said(gail, "joined: {label("hal")}\n")
       gail.type_text("leave\n")
       wait_until_said(gail, "you are signed out")
       host("gail").power_loss()
@@ -48,7 +48,7 @@ test "a relief guide excuses a guest who was found, and has wandered off again" 
     gail = lose_ann_before_free_time()
     heal_network()
     cut_off(["bo"])
-    expect says(gail, about("found:", "ann"))
+    expect says_line(gail, "found: {label("ann")}")
     cut_off(["ann"])
     hal = switch_on("hal")
     expect becomes_true(10s, () => standing(hal, "ann") == "away")
@@ -64,7 +64,7 @@ test "a guide who didn't give the free time only hands over her search if she ex
     first_hal.type_text("leave\n")
     expect says(first_hal, "you are signed out, confirmed")
     for name in ["hal", "ann"] { host(name).power_loss() }
-    expect says(gail, about("MISSING:", "ann"), 40s)
+    expect says_line(gail, "MISSING: {label("ann")}", 40s)
 
     cut_off(["hal"])
     hal = switch_on("hal")
@@ -108,7 +108,7 @@ test "a guide is only signed out once her dismissal is on the other guide's disk
     keep_apart("gail", "hal")
     expect not says(gail, "you are signed out", each(1ms, 40s))
     host("hal").set_disk_fault(:ok)
-    wait_until_said(gail, "you are signed out, confirmed by {label("hal")}", 30s)
+    wait_until_said(gail, "you are signed out, confirmed by {label("hal")}\n", 30s)
     for name in ["gail", "hal"] { host(name).power_loss() }
     cut_off(["hal"])
     hal = switch_on("hal")
@@ -136,6 +136,6 @@ test "a full roll is handed over through one neighbor in 60 beats, on disks that
     for name in ["gail", "hal", "bo"] { host(name).set_disk_fault(:slow(900ms)) }
     heal_network()
     keep_apart("gail", "hal")
-    expect says(gail, "you are signed out, confirmed by {label("hal")}", 30s)
+    expect says_line(gail, "you are signed out, confirmed by {label("hal")}", 30s)
   })
 }

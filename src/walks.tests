@@ -2,9 +2,9 @@
 import tasks
 import server/scenarios { DiskFault, HostProcess, becomes_true, heal_network, host, wait }
 import ./machines {
-  add_hal, address_of, cut_off, keep_apart, label, label_at, named_in, reply, restart, says,
-  set_off, set_off_with_hal, standing, start_on, switch_on, tour_key, wait_until_said,
-  with_machines,
+  add_hal, address_of, cut_off, is_confirmed_by, keep_apart, label, label_at, named_in, reply,
+  restart, says, says_line, set_off, set_off_with_hal, standing, start_on, switch_on, tour_key,
+  wait_until_said, with_machines,
 }
 
 with scenarios
@@ -13,12 +13,12 @@ test "guests join through anyone, even before the guide has started" {
   with_machines(() => {
     ann = switch_on("ann")
     bo = switch_on("bo", through: "ann")
-    expect says(ann, "joined: {label("bo")}") and not says(bo, "you are on the tour")
+    expect says_line(ann, "joined: {label("bo")}") and not says(bo, "you are on the tour")
 
     gail = switch_on("gail")
-    expect says(gail, "joined: {label("ann")}") and says(gail, "joined: {label("bo")}")
+    expect says_line(gail, "joined: {label("ann")}") and says_line(gail, "joined: {label("bo")}")
     for guest in [ann, bo] {
-      expect says(guest, "you are on the tour, confirmed by {label("gail")}")
+      expect says_line(guest, "you are on the tour, confirmed by {label("gail")}")
     }
   })
 }
@@ -27,9 +27,10 @@ test "the guide is alerted about half a minute after a guest is lost, and told w
   with_machines(() => {
     (gail, _, _) = set_off()
     cut_off(["ann"])
-    expect not says(gail, "MISSING", 30s) and says(gail, "MISSING: {label("ann")}")
+    expect not says(gail, "MISSING", 30s) and says_line(gail, "MISSING: {label("ann")}")
     heal_network()
-    expect says(gail, "found: {label("ann")}") and not says(gail, "MISSING: {label("bo")}", 40s)
+    expect says_line(gail, "found: {label("ann")}")
+      and not says(gail, "MISSING: {label("bo")}", 40s)
   })
 }
 
@@ -41,9 +42,14 @@ test "in README.md's example, the guide sees five lines and no others" {
     wait(1m)
     _ = switch_on("ann")
     wait(1m)
-    expect gail.stdout()
-      == "listening on {address_of("gail")}\nyou are guiding: alerts are on\n"
-        + "joined: {label("ann")}MISSING: {label("ann")}found: {label("ann")}"
+    expect gail.stdout() == """
+      listening on {address_of("gail")}
+      you are guiding: alerts are on
+      joined: {label("ann")}
+      MISSING: {label("ann")}
+      found: {label("ann")}
+
+      """
   })
 }
 
@@ -69,7 +75,8 @@ test "a guide whose handset restarts is still alerted about guests whom nobody e
     _ = set_off()
     for name in ["gail", "ann", "bo"] { host(name).power_loss() }
     gail = switch_on("gail")
-    expect says(gail, "MISSING: {label("ann")}", 35s) and says(gail, "MISSING: {label("bo")}")
+    expect says_line(gail, "MISSING: {label("ann")}", 35s)
+      and says_line(gail, "MISSING: {label("bo")}")
   })
 }
 
@@ -89,18 +96,18 @@ test "a guest who signs out stays out across restarts, until they type join" {
   with_machines(() => {
     (gail, ann, _) = set_off()
     ann.type_text("leave\n")
-    expect says(ann, "you are signed out, confirmed by {label("gail")}")
-    expect says(gail, "signed out: {label("ann")}")
+    expect says_line(ann, "you are signed out, confirmed by {label("gail")}")
+    expect says_line(gail, "signed out: {label("ann")}")
     for name in ["gail", "ann", "bo"] { host(name).power_loss() }
 
     restarted_gail = switch_on("gail")
-    expect says(restarted_gail, "MISSING: {label("bo")}", 35s)
+    expect says_line(restarted_gail, "MISSING: {label("bo")}", 35s)
     expect not says(restarted_gail, label("ann"))
 
     restarted_ann = switch_on("ann")
     expect says(restarted_ann, "you are signed out, confirmed")
     restarted_ann.type_text("join\n")
-    expect says(restarted_gail, "joined: {label("ann")}")
+    expect says_line(restarted_gail, "joined: {label("ann")}")
   })
 }
 
@@ -116,7 +123,7 @@ test "whenever the guide's handset crashes, a sign-out that it confirmed is stil
     for name in ["gail", "ann"] { host(name).power_loss() }
     gail = switch_on("gail")
     gail.type_text("roll\n")
-    if is_confirmed { expect says(gail, "roll: signed_out {label("ann")}") }
+    if is_confirmed { expect says_line(gail, "roll: signed_out {label("ann")}") }
   })
 }
 
@@ -124,7 +131,7 @@ test "a handset that shuts down hasn't signed out" {
   with_machines(() => {
     (gail, ann, _) = set_off()
     ann.signal(:term)
-    expect ann.wait_for_exit(1s) == 0 and says(gail, "MISSING: {label("ann")}", 35s)
+    expect ann.wait_for_exit(1s) == 0 and says_line(gail, "MISSING: {label("ann")}", 35s)
   })
 }
 
@@ -135,9 +142,9 @@ test "the roll shows how everyone stands" {
     cut_off(["bo"])
     expect says(gail, "MISSING", 35s)
     gail.type_text("roll\n")
-    expect says(
+    expect says_line(
       gail,
-      "roll: 2 besides you\nroll: signed_out {label("ann")}roll: missing {label("bo")}",
+      "roll: 2 besides you\nroll: signed_out {label("ann")}\nroll: missing {label("bo")}",
     )
   })
 }
@@ -161,7 +168,7 @@ test "a guide whose output is closed goes on answering and confirming" {
     hal = add_hal()
     gail.close_output()
     gail.type_text("roll\n")
-    expect says(switch_on("cy"), "confirmed by {label("gail")}") and not says(hal, "MISSING", 40s)
+    expect is_confirmed_by(switch_on("cy"), "gail") and not says(hal, "MISSING", 40s)
   })
 }
 
@@ -174,7 +181,7 @@ test "a bad disk causes no false alert, and hides no true one" {
     wait(10s)
     heal_network()
     cut_off(["bo"])
-    expect says(gail, "MISSING: {label("bo")}", 30s)
+    expect says_line(gail, "MISSING: {label("bo")}", 30s)
       and not says(gail, "MISSING: {label("ann")}", 30s)
   })
 }
@@ -184,14 +191,14 @@ test "what couldn't be saved is saved once the disk works again" {
     (gail, ann, _) = set_off()
     host("gail").set_disk_fault(each(DiskFault.full, :error, :slow(3s)))
     ann.type_text("leave\n")
-    expect says(gail, "signed out: {label("ann")}")
+    expect says_line(gail, "signed out: {label("ann")}")
     host("gail").set_disk_fault(:ok)
     wait(15s)
     for name in ["gail", "ann", "bo"] { host(name).power_loss() }
 
     restarted_gail = switch_on("gail")
     restarted_gail.type_text("roll\n")
-    expect says(restarted_gail, "roll: signed_out {label("ann")}")
+    expect says_line(restarted_gail, "roll: signed_out {label("ann")}")
   })
 }
 
@@ -201,7 +208,8 @@ test "a guide confirms no join or sign-out that a restart would lose, until the 
     host("gail").set_disk_fault(each(DiskFault.full, :error, :slow(30s)))
     ann.type_text("leave\n")
     cy = switch_on("cy")
-    expect says(gail, "signed out: {label("ann")}") and says(gail, "joined: {label("cy")}")
+    expect says_line(gail, "signed out: {label("ann")}")
+      and says_line(gail, "joined: {label("cy")}")
     expect not says(ann, "you are signed out", 10s) and not says(cy, "you are on the tour")
 
     host("gail").set_disk_fault(:ok)
@@ -240,8 +248,8 @@ test "guests who join and sign out at the same moment are all heard" {
       }
     })
 
-    for name in ["ann", "bo"] { expect says(gail, "signed out: {label(name)}") }
-    for name in ["cy", "di"] { expect says(gail, "joined: {label(name)}") }
+    for name in ["ann", "bo"] { expect says_line(gail, "signed out: {label(name)}") }
+    for name in ["cy", "di"] { expect says_line(gail, "joined: {label(name)}") }
   })
 }
 
@@ -295,12 +303,12 @@ test "when one guide signs out, just the other gives alerts and confirmations" {
     (gail, _, bo) = set_off()
     hal = add_hal()
     gail.type_text("leave\n")
-    expect says(gail, "alerts are off") and says(hal, "signed out: {label("gail")}")
+    expect says(gail, "alerts are off") and says_line(hal, "signed out: {label("gail")}")
 
     bo.type_text("leave\n")
     cut_off(["ann"])
     wait(40s)
-    expect says(bo, "you are signed out, confirmed by {label("hal")}")
+    expect says_line(bo, "you are signed out, confirmed by {label("hal")}")
     expect not says(bo, "you are signed out, confirmed by {label("gail")}")
     expect named_in(hal, "MISSING") == [label("ann")] and named_in(gail, "MISSING").is_empty()
   })
@@ -312,7 +320,7 @@ test "a sign-out that one guide confirmed reaches the other after the guest has 
     hal = add_hal()
     cut_off(["hal"])
     ann.type_text("leave\n")
-    expect says(ann, "you are signed out, confirmed by {label("gail")}")
+    expect says_line(ann, "you are signed out, confirmed by {label("gail")}")
     host("ann").power_loss()
     wait(20s)
     heal_network()
@@ -344,8 +352,8 @@ test "a lost guest isn't hidden by a namesake who answers, restarts or signs out
     expect named_in(gail, "MISSING") == [label("ann")] and named_in(gail, "found").is_empty()
     gail.type_text("roll\n")
     status = if action == "signs out" { "signed_out" } else { "present" }
-    expect says(gail, "roll: missing {label("ann")}")
-    expect says(gail, "roll: {status} {label_at("ann", machine: "other")}")
+    expect says_line(gail, "roll: missing {label("ann")}")
+    expect says_line(gail, "roll: {status} {label_at("ann", machine: "other")}")
   })
 }
 
@@ -374,7 +382,7 @@ test "a second handset on a folder that's in use exits with 3, and the first goe
       "{tour_key} --listen {host("gail").address()}:7001 --name gail --data data --guide"
     )
     expect second.wait_for_exit(1m) == 3 and second.stdout().is_empty()
-    expect says(switch_on("ann"), "confirmed by {label("gail")}") and says(gail, "joined")
+    expect is_confirmed_by(switch_on("ann"), "gail") and says(gail, "joined")
   })
 }
 
@@ -389,7 +397,7 @@ test "a guest who loses their folder joins as someone new, and their old self is
 
     gail.type_text("roll\n")
     expect says(gail, "roll: 3 besides you")
-    for status in ["missing", "present"] { expect says(gail, "roll: {status} {label("ann")}") }
+    for status in ["missing", "present"] { expect says_line(gail, "roll: {status} {label("ann")}") }
   })
 }
 
@@ -403,7 +411,7 @@ test "a guide who loses their folder gets the roll back from the guests" {
     expect named_in(gail, "MISSING").sorted() == [label("bo"), label("gail")]
 
     ann.type_text("leave\n")
-    expect says(ann, "you are signed out, confirmed by {label("gail")}")
+    expect says_line(ann, "you are signed out, confirmed by {label("gail")}")
   })
 }
 
@@ -413,10 +421,10 @@ test "a sign-out is confirmed by a guide who was away, though the guest's contac
     cy = switch_on("cy", through: "bo")
     expect says(cy, "you are on the tour")
     bo.type_text("leave\n")
-    expect says(cy, "signed out: {label("bo")}")
+    expect says_line(cy, "signed out: {label("bo")}")
     host("bo").power_loss()
     gail.type_text("leave\n")
-    expect says(cy, "signed out: {label("gail")}")
+    expect says_line(cy, "signed out: {label("gail")}")
     cy.type_text("leave\n")
     wait(5s)
 
@@ -432,7 +440,7 @@ test "a sign-out is confirmed by a guide who was away, though the guest's contac
 
     wait(5s)
     heal_network()
-    expect says(cy, "you are signed out, confirmed by {label("gail")}", 10s)
+    expect says_line(cy, "you are signed out, confirmed by {label("gail")}", 10s)
   })
 }
 
@@ -442,18 +450,18 @@ test "a guest and a guide who both come back from signing out find each other ag
     cy = switch_on("cy", through: "bo")
     expect says(cy, "you are on the tour")
     bo.type_text("leave\n")
-    expect says(cy, "signed out: {label("bo")}")
+    expect says_line(cy, "signed out: {label("bo")}")
     host("bo").power_loss()  // Cy's contact has gone home.
     gail.type_text("leave\n")
-    expect says(cy, "signed out: {label("gail")}")
+    expect says_line(cy, "signed out: {label("gail")}")
     cy.type_text("leave\n")
-    expect says(gail, "signed out: {label("cy")}", 10s)
+    expect says_line(gail, "signed out: {label("cy")}", 10s)
 
     for handset in [cy, gail] { handset.type_text("join\n") }
     wait(10s)
     expect cy.stdout().count("you are on the tour") == 2
     cut_off(["cy"])
-    expect says(gail, "MISSING: {label("cy")}", 35s)
+    expect says_line(gail, "MISSING: {label("cy")}", 35s)
   })
 }
 
@@ -461,9 +469,9 @@ test "a guide who takes over again watches a guest who came back while they were
   with_machines(() => {
     (gail, ann) = (switch_on("gail"), switch_on("ann"))
     hal = switch_on("hal")
-    expect says(ann, "confirmed by {label("hal")}") and says(ann, "confirmed by {label("gail")}")
+    expect is_confirmed_by(ann, "hal") and is_confirmed_by(ann, "gail")
     ann.type_text("leave\n")
-    expect says(gail, "signed out: {label("ann")}")
+    expect says_line(gail, "signed out: {label("ann")}")
     gail.type_text("leave\n")
     expect says(gail, "you are signed out, confirmed")
 
@@ -473,7 +481,7 @@ test "a guide who takes over again watches a guest who came back while they were
     wait(10s)
     expect ann.stdout().count("you are on the tour, confirmed by {label("hal")}") == 2
     hal.type_text("leave\n")
-    expect says(ann, "signed out: {label("hal")}")
+    expect says_line(ann, "signed out: {label("hal")}")
     host("hal").power_loss()
 
     heal_network()
@@ -497,7 +505,7 @@ fn sign_out_lines(handset: HostProcess) -> List<Text> {
   handset.stdout().lines().filter(line => line.starts_with("you are sign")).map(line => copy line)
 }
 
-fn signed_out_by(guide: Str) -> Text { "you are signed out, confirmed by {label(guide).trim()}" }
+fn signed_out_by(guide: Str) -> Text { "you are signed out, confirmed by {label(guide)}" }
 
 test "a guide who signs out out of range is kept waiting, across a restart, until it's confirmed" {
   with_machines(() => {
@@ -550,7 +558,7 @@ test "the last guide to sign out doesn't wait, and the first isn't told again" {
     wait(10ms)
     expect sign_out_lines(gail) == [alerts_off]
 
-    expect says(hal, "signed out: {label("gail")}", 10s)
+    expect says_line(hal, "signed out: {label("gail")}", 10s)
     expect sign_out_lines(gail) == [alerts_off]
     expect sign_out_lines(hal) == [handing_over, signed_out_by("gail")]
   })
@@ -579,7 +587,7 @@ test "a guide waits for one who is suspected or missing, until they type join" {
     expect says(hal, "{handing_over}\nyou are guiding: alerts are on")
 
     heal_network()
-    expect says(hal, "signed out: {label("gail")}") and says(gail, signed_out_by("hal"))
+    expect says_line(hal, "signed out: {label("gail")}") and says(gail, signed_out_by("hal"))
     expect sign_out_lines(hal) == [handing_over]
   })
 }
@@ -589,7 +597,7 @@ test "a guide waits for one who is suspected or missing, until they type join" {
 // Cuts some guests off, and returns once Gail has been alerted about them.
 fn lose(gail: HostProcess, names: [Str]) {
   cut_off(names)
-  for name in names { expect says(gail, "MISSING: {label(name)}", 40s) }
+  for name in names { expect says_line(gail, "MISSING: {label(name)}", 40s) }
 }
 
 test "a guest who was missing before the guide's restart is found after it, once" {
