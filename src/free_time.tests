@@ -282,10 +282,10 @@ test "no replay brings back a free time that was replaced and then ended, even a
   for edit notices in tour.notices { notices.clear() }
   tour.gather(gail)
   tour.run(22)
-  old_packets = tour.recording.take() else panic("it was recording")
+  old_packets = tour.end_recording()
   for has_restarted in [false, true] {
     if has_restarted { tour.restart(gail, :guide) }
-    for flight in old_packets { tour.deliver(flight.to, flight.packet) }
+    tour.play_back(old_packets)
   }
 
   tour.run(60)

@@ -22,14 +22,11 @@ test "no held or repeated packet counts a guest who is gone, or one whom only th
   if each(false, true) { tour.count_heads(0) }
   tour.run(3)
   tour.isolate(2)
-  old_packets = tour.recording.take() else panic("it was recording")
+  old_packets = tour.end_recording().filter(flight => flight.to != 2)
   if each(false, true) { tour.restart(0, :guide) }
   tour.count_heads(0)
   for _ in 0..21 {
-    for flight in old_packets {
-      if flight.to != 2 { tour.deliver(flight.to, flight.packet) }
-    }
-
+    tour.play_back(old_packets)
     expect outcome(tour) is none
     tour.run(1)
   }

@@ -174,10 +174,19 @@ pub fn Tour.deliver(edit self, to: Int, packet: Packet) {
   @carry_out(to, reaction)
 }
 
+// Returns every packet that has been sent since `recording` was set.
+pub fn Tour.end_recording(edit self) -> List<Flight> {
+  @recording.take() else panic("it was recording")
+}
+
+pub fn Tour.play_back(edit self, flights: [Flight]) {
+  for flight in flights { @deliver(flight.to, flight.packet) }
+}
+
 // Delivers every packet again, newest first, and leaves out of the recording what that sets off.
 pub fn Tour.replay(edit self) {
-  old_packets = @recording.take() else panic("it was recording")
-  for flight in reverse old_packets { @deliver(flight.to, flight.packet) }
+  old_packets = @end_recording()
+  @play_back(old_packets.reversed())
   @recording = old_packets
 }
 

@@ -126,14 +126,11 @@ test "replaying every packet ever sent doesn't hide a lost guest, or find them" 
   tour.run(10)
   tour.heal()
   tour.run(15)
-  old_packets = tour.recording.take() else panic("it was recording")
+  old_packets = tour.end_recording().filter(flight => flight.to != 3)
 
   tour.isolate(3)
   for _ in 0..90 {
-    for flight in old_packets {
-      if flight.to != 3 { tour.deliver(flight.to, flight.packet) }
-    }
-
+    tour.play_back(old_packets)
     tour.run(1)
   }
 
@@ -166,17 +163,14 @@ test "after leave, join and leave, no replayed answer confirms the second sign-o
   tour.run(3)
   _ = tour.handsets[3].rejoin()
   tour.run(3)
-  old_packets = tour.recording.take() else panic("it was recording")
+  old_packets = tour.end_recording().filter(flight => flight.to == 3)
   confirmed: List<Notice> = [:sign_out_confirmed(sample(0)), :join_confirmed(sample(0))]
   expect tour.notices[3] == confirmed
 
   tour.isolate(3)
   tour.sign_out(3)
   for _ in 0..3 {
-    for flight in old_packets {
-      if flight.to == 3 { tour.deliver(3, flight.packet) }
-    }
-
+    tour.play_back(old_packets)
     tour.run(1)
   }
 
@@ -262,15 +256,12 @@ test "after the guide's restart, old packets don't find a missing guest, and the
   tour.run(20)
   tour.isolate(3)
   tour.run(80)
-  old_packets = tour.recording.take() else panic("it was recording")
+  old_packets = tour.end_recording().filter(flight => flight.to == 0)
   expect tour.alerts() == [3]
 
   tour.restart(0, :guide)
   for _ in 0..20 {
-    for flight in old_packets {
-      if flight.to == 0 { tour.deliver(0, flight.packet) }
-    }
-
+    tour.play_back(old_packets)
     tour.run(1)
     expect tour.handsets[0].roll.missing() == Set.of([Id(3)])
   }
