@@ -1,4 +1,4 @@
-import ./samples { sample }
+import ./sample_helpers { sample }
 
 fn handset_of(me: Report, known: [Report]) -> Handset { Handset.new(me, known, seed: 1) }
 

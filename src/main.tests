@@ -10,7 +10,7 @@ import server/scenarios {
 import ./free_time { Order }
 import ./packet { Answer, Body, Call, Packet }
 import ./report { Report, Status }
-import ./samples { sample }
+import ./sample_helpers { sample }
 
 with scenarios
 

@@ -1,4 +1,4 @@
-import ./samples { sample }
+import ./sample_helpers { sample }
 
 expect sample(1, :suspected, 4).supersedes(sample(1, :present, 4))
 expect sample(1, :present, 5).supersedes(sample(1, :suspected, 4))

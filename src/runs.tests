@@ -1,5 +1,5 @@
 // These show that the runs aren't cut short, since a run that stopped at once would meet its claim.
-import ./samples { sample }
+import ./sample_helpers { sample }
 
 fn beats(count: Size) -> List<Event> { List.filled(count, Event.beat) }
 

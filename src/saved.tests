@@ -1,5 +1,5 @@
 import ./lookout { Lookout }
-import ./samples { sample }
+import ./sample_helpers { sample }
 
 test "a call is only saved once each entry's report and lookout are, or newer ones" {
   lookout = Lookout { id: 2, sought_at: 1, cleared_at: 0 }

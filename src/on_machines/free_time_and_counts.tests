@@ -1,7 +1,7 @@
 // Free time and head counts, with the real main on several simulated machines.
 import tasks
 import server/scenarios { DiskFault, HostProcess, becomes_true, heal_network, host, wait }
-import ./machines {
+import ./machine_helpers {
   address_of, cut_off, guides_only, keep_apart, label, named_in, reply, restart, says, says_line,
   set_off_with_hal, standing, start_on, switch_on, with_machines,
 }

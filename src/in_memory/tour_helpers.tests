@@ -2,13 +2,13 @@
 // repeat packets. Member 0 is the guide, and each of the others joins through the one before.
 import addr
 import random
-import ./free_time { Length }
-import ./handset { Handset, Reaction }
-import ./notice { Notice }
-import ./packet { Body, Packet }
-import ./report { Id, Report, Role, Status }
-import ./roll { Roll }
-import ./samples { sample }
+import ../free_time { Length }
+import ../handset { Handset, Reaction }
+import ../notice { Notice }
+import ../packet { Body, Packet }
+import ../report { Id, Report, Role, Status }
+import ../roll { Roll }
+import ../sample_helpers { sample }
 
 pub data Flight { to: Int, packet: Packet, due: Int }
 

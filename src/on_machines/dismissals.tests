@@ -1,7 +1,7 @@
 // Dismissing a dead handset, with the real main on several simulated machines.
 import tasks
 import server/scenarios { DiskFault, HostProcess, becomes_true, heal_network, host, wait }
-import ./machines {
+import ./machine_helpers {
   address_of, cut_off, guides_only, is_confirmed_by, keep_apart, label, label_at, named_in, reply,
   restart, says, says_line, set_off_with_hal, standing, start_on, switch_on, wait_until_said,
   with_machines,

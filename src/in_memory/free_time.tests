@@ -1,9 +1,9 @@
 // Free time on whole tours in memory.
-import ./handset { Handset }
-import ./packet { Packet }
-import ./report { Id, Status }
-import ./samples { sample }
-import ./tours { Tour, under_way }
+import ../handset { Handset }
+import ../packet { Packet }
+import ../report { Id, Status }
+import ../sample_helpers { sample }
+import ./tour_helpers { Tour, under_way }
 
 test "guides who give orders apart settle on the later, even if it's the shorter or is over" {
   var tour = under_way(4)

@@ -1,7 +1,7 @@
 // These tests run the real main on several simulated machines at once.
 import tasks
 import server/scenarios { DiskFault, HostProcess, becomes_true, heal_network, host, wait }
-import ./machines {
+import ./machine_helpers {
   add_hal, address_of, cut_off, is_confirmed_by, keep_apart, label, label_at, named_in, reply,
   restart, says, says_line, set_off, set_off_with_hal, standing, start_on, switch_on, tour_key,
   wait_until_said, with_machines,

@@ -1,9 +1,9 @@
 // A guide who signs out and leaves the tour to another, on whole tours in memory.
 import random
-import ./handset { Handset }
-import ./report { Id, Report, Status }
-import ./samples { sample }
-import ./tours { Tour }
+import ../handset { Handset }
+import ../report { Id, Report, Status }
+import ../sample_helpers { sample }
+import ./tour_helpers { Tour }
 
 const gail = 0
 const hal = 1

@@ -1,6 +1,6 @@
 // Helpers for tests that run the real main on several simulated machines at once.
 import server/scenarios { HostProcess, becomes_true, host, partition, wait }
-import ./main
+import ../main
 
 pub const tour_key = "TOUR_KEY=the-harbor-walk-at-ten"
 pub const guides_only = "nothing changed: only a guide on the tour can do that"

@@ -1,8 +1,8 @@
 // The rules in NOTES.md, tried on whole tours in memory.
-import ./notice { Notice }
-import ./report { Id }
-import ./samples { sample }
-import ./tours { Tour, under_way }
+import ../notice { Notice }
+import ../report { Id }
+import ../sample_helpers { sample }
+import ./tour_helpers { Tour, under_way }
 
 test "guests who join through one another all get on every roll" (seed: u64) {
   var tour = Tour.new(6, seed)

@@ -1,5 +1,6 @@
 // Counts on whole tours in memory.
-import ./tours { Tour, under_way }
+import ../report { Id }
+import ./tour_helpers { Tour, under_way }
 
 // Returns the total and the absent ids of the guide's last count, if it has ended.
 fn outcome(tour: Tour) -> (Int, Int, List<Id>)? {

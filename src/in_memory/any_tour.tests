@@ -1,10 +1,10 @@
 // The rules in NOTES.md, tried on generated tours. The proofs are about one handset, and these show
 // that a group of them works together, whatever has happened to it.
-import ./handset { Handset }
-import ./notice { Notice }
-import ./report { Id, Report, Role, Status }
-import ./samples { sample }
-import ./tours { Tour, under_way }
+import ../handset { Handset }
+import ../notice { Notice }
+import ../report { Id, Report, Role, Status }
+import ../sample_helpers { sample }
+import ./tour_helpers { Tour, under_way }
 
 // Gail and Hal are the guides.
 type Who = gail | hal | ann | bo | cy

@@ -1,6 +1,6 @@
 // A guide who comes to relieve another, with the real main on several simulated machines.
 import server/scenarios { HostProcess, becomes_true, heal_network, host, wait }
-import ./machines {
+import ./machine_helpers {
   cut_off, keep_apart, label, named_in, reply, restart, says, says_line, set_off_with_hal, standing,
   switch_on, wait_until_said, with_machines,
 }

@@ -1,8 +1,8 @@
 // Whom free time excuses, tried on generated tours with more than one guide.
-import ./packet { Packet }
-import ./report { Id, Report }
-import ./samples { sample }
-import ./tours { Tour, under_way }
+import ../packet { Packet }
+import ../report { Id, Report }
+import ../sample_helpers { sample }
+import ./tour_helpers { Tour, under_way }
 
 const gail = 0
 const hal = 1

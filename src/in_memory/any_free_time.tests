@@ -1,8 +1,8 @@
 // The rules for free time and counts, tried on generated tours against a plain list of the orders
 // that were given.
-import ./notice { Notice }
-import ./report { Id }
-import ./tours { Tour, under_way }
+import ../notice { Notice }
+import ../report { Id }
+import ./tour_helpers { Tour, under_way }
 
 type Who = gail | hal | ann | bo
 type Guide = gail | hal
