@@ -1,5 +1,5 @@
-// A whole tour of handsets in memory, on a network that a test can cut, and make lose, delay and
-// repeat packets. Member 0 is the guide, and each of the others joins through the one before.
+// Helpers for tests that run a whole tour in memory, on a network that they can cut, and make lose,
+// delay and repeat packets. Member 0 is the guide, and each other joins through the one before.
 import addr
 import random
 import ../free_time { Length }

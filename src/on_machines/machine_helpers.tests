@@ -13,6 +13,8 @@ pub fn label(name: Str) -> Text { label_at(name, machine: name) }
 
 pub fn label_at(name: Str, machine: Str) -> Text { "\"{name}\" at {address_of(machine)}" }
 
+pub fn signed_out_by(guide: Str) -> Text { "you are signed out, confirmed by {label(guide)}" }
+
 // Starts a handset on the machine of that name. Gail and Hal are the guides.
 pub fn switch_on(name: Str, through: Str = "gail", folder: Str = "data") -> HostProcess {
   part = match name {
