@@ -20,7 +20,7 @@ pub spec fn has_vouched(handover: Handover, guide: Id, entry: Entry) -> Bool {
 }
 
 pub spec fn vouches_for(answer: Answer, guide: Id, entry: Entry) -> Bool {
-  answer.is_caller_known
+  answer.is_vouched_for
     and answer.call.callee.id == guide
     and answer.call.callee.role is :guide
     and not is_out(answer.call.callee)
@@ -41,7 +41,7 @@ pub fn Handover.take_answer(edit self, answer: Answer, way: Way) {
   guide = answer.call.callee
   if not guide.is_leading() { return }
   @ways[guide.id] = way
-  if not answer.is_caller_known { return }
+  if not answer.is_vouched_for { return }
 
   edit saved = @saved_by.get_or_insert(guide.id, [])
   for entry in answer.call.entries { saved.push_unique(entry) }

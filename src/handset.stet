@@ -19,7 +19,7 @@ import ./member {
   Member, Probe, holds_lookout, is_looked_out_for, only_excuse_and_age_differ, only_probe_differs,
 }
 import ./notice { Notice, is_named }
-import ./packet { Answer, Body, Call, Entry, Message, Packet, Ticket, max_news }
+import ./packet { Answer, Body, Call, Entry, Message, Packet, Ticket, max_lookouts }
 import ./report { Id, Report, Status, is_out, max_incarnation }
 import ./roll {
   Roll, can_help, dismisses_nobody, hastens_no_alert, keeps_confirmations, keeps_may_be_lost,
@@ -97,6 +97,6 @@ pub fn Handset.packet(edit self, body: Body) -> Packet {
   claim @me == old @me and @turns == old @turns and identical(@roll, old @roll)
 
   news = @roll.news(edit @rng)
-  lookouts = @rng.sample(@roll.lookouts(), max_news)
+  lookouts = @rng.sample(@roll.lookouts(), max_lookouts)
   Packet { sender: @me, body, news, order: @free_time.order, lookouts }
 }

@@ -65,7 +65,7 @@ test "everyone on the tour is pinged once in a lap" {
 }
 
 fn ack(call: Call) -> Packet {
-  Packet { sender: call.callee, body: :ack(Answer { call, is_caller_known: true }) }
+  Packet { sender: call.callee, body: :ack(Answer { call, is_vouched_for: true }) }
 }
 
 fn first_ping(reaction: Reaction) -> Call {

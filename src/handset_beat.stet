@@ -1,7 +1,7 @@
 // What a handset does on each beat: it probes members in turn, searches for suspects and alerts.
 part of handset
 
-// While a member is sought, each neighbor tries them once in this many beats.
+// While a search for a member is running, each neighbor tries them once in this many beats.
 const sweep_beats = 10
 
 pub fn Handset.beat(edit self) -> Reaction {
@@ -41,7 +41,7 @@ pub fn Handset.beat(edit self) -> Reaction {
   // A handset keeps trying each guide who hasn't confirmed its joining or signing out.
   claim keeps_confirmations(old @roll, @roll)
   claim every _, member in @roll.members {
-    if member.report.role is :guide and not is_out(member.report) and not member.knows_my_status {
+    if member.report.role is :guide and not is_out(member.report) and not member.has_confirmed {
       member.probe is not none
     }
   }
@@ -78,7 +78,7 @@ fn Handset.calls(self, search_ticket: Ticket) -> List<Message> {
     }
 
     if member.probe is some(probe) { messages.append(@probe_messages(member.report, probe)) }
-    if member.is_sought() and @me.is_on_tour() {
+    if member.is_search_running() and @me.is_on_tour() {
       messages.append(@search_messages(member, search_ticket))
     }
   }
@@ -90,7 +90,7 @@ fn Handset.calls(self, search_ticket: Ticket) -> List<Message> {
 fn Handset.start_probes(edit self) {
   claim @me == old @me and only_starts_probes(old @roll, @roll)
   claim every _, member in @roll.members {
-    if member.report.is_leading() and not member.knows_my_status { member.probe is not none }
+    if member.report.is_leading() and not member.has_confirmed { member.probe is not none }
   }
 
   claim every id, was in (old @roll).members {
@@ -100,12 +100,12 @@ fn Handset.start_probes(edit self) {
   }
 
   if @me.is_on_tour() and @next_turn() is some(id) { @roll.start_probe(id, @rng.next()) }
-  unaware_guides =
-    @roll.reports_where(member => member.report.is_leading() and not member.knows_my_status)
+  awaited_guides =
+    @roll.reports_where(member => member.report.is_leading() and not member.has_confirmed)
   spec after_turn = @roll
-  for at, guide in unaware_guides {
+  for at, guide in awaited_guides {
     invariant only_starts_probes(after_turn, @roll)
-    invariant every done in unaware_guides[..at] { @roll.members.get(done.id)?.probe is not none }
+    invariant every done in awaited_guides[..at] { @roll.members.get(done.id)?.probe is not none }
 
     @roll.start_probe(guide.id, @rng.next())
   }

@@ -26,7 +26,7 @@ fn Handset.handover_messages(self, ticket: Ticket) -> List<Message> {
 
   var messages = List<Message>()
   for id, guide in @roll.members {
-    if not guide.report.is_leading() or guide.knows_my_status { continue }
+    if not guide.report.is_leading() or guide.has_confirmed { continue }
     call = Call { ticket, caller: @me, callee: guide.report }
     if @is_handing_over {
       helpers = @roll.reports_where(
@@ -50,14 +50,14 @@ fn Handset.handover_messages(self, ticket: Ticket) -> List<Message> {
 // Returns a confirmation, if the answer is a guide's first word of this handset's own status since
 // they saved all that it had to hand over.
 fn Handset.take_answer(edit self, answer: Answer) -> Notice? {
-  claim if answer.is_caller_known
+  claim if answer.is_vouched_for
       and answer.call.caller == @me
       and answer.call.callee.is_leading()
       and has_handed_over(@handover, answer.call.callee.id)
       and @me.status is :signed_out
       and (old @roll).members.get(answer.call.callee.id) is some(guide)
       and guide.report.is_leading()
-      and not guide.knows_my_status {
+      and not guide.has_confirmed {
     result == :sign_out_confirmed(answer.call.callee)
   }
 
@@ -70,10 +70,10 @@ fn Handset.take_answer(edit self, answer: Answer) -> Notice? {
   Call { ticket, caller, callee, .. } = answer.call
   @roll.take_answer(callee.id, ticket)
   is_held_by_guide = callee.is_leading()
-    and answer.is_caller_known
+    and answer.is_vouched_for
     and caller == @me
     and @handover.owed_to(callee.id).is_empty()
-  if not (is_held_by_guide and @roll.confirm_my_status(callee.id)) { return none }
+  if not (is_held_by_guide and @roll.note_confirmation(callee.id)) { return none }
   if @me.is_on_tour() { :join_confirmed(callee) } else { :sign_out_confirmed(callee) }
 }
 

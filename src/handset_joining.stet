@@ -7,7 +7,7 @@ pub fn Handset.sign_out(edit self) -> Notice {
 
   // An earlier confirmation doesn't count for this sign-out, and the command itself confirms
   // nothing.
-  claim @me == old @me or every _, member in @roll.members { not member.knows_my_status }
+  claim @me == old @me or every _, member in @roll.members { not member.has_confirmed }
   claim result is :signing_out | :handing_over | :alerts_off | :no_change | :out_of_numbers
   claim if @me == old @me {
     result is :no_change | :out_of_numbers and @is_handing_over == old @is_handing_over
@@ -23,7 +23,7 @@ pub fn Handset.sign_out(edit self) -> Notice {
 
 pub fn Handset.rejoin(edit self) -> Notice {
   claim if old @me.incarnation < max_incarnation { @me.status is :present }
-  claim @me == old @me or every _, member in @roll.members { not member.knows_my_status }
+  claim @me == old @me or every _, member in @roll.members { not member.has_confirmed }
   claim result is :joining | :alerts_on | :no_change | :out_of_numbers
 
   @announce(:present)
@@ -58,7 +58,7 @@ pub fn Handset.own_status(self) -> Notice {
 
 // A handset says hello on each beat until a guide has it on the roll.
 pub fn Handset.is_joining(self) -> Bool {
-  not @roll.members.any((_, member) => member.report.role is :guide and member.knows_my_status)
+  not @roll.members.any((_, member) => member.report.role is :guide and member.has_confirmed)
 }
 
 // Returns this beat's hellos. No turn is taken between two handsets if either is held as signed

@@ -41,11 +41,11 @@ fn Handset.replies_to(self, packet: Packet) -> List<Message> {
     match message.body {
       :ack(answer) => answer.call.callee == @me
         and (@roll.report_on(answer.call.caller.id) == answer.call.caller
-          or (not answer.is_caller_known
+          or (not answer.is_vouched_for
             and packet.body is :ping(call)
             and call.caller == answer.call.caller))
         and (packet.body is :ping(call) and call.entries == answer.call.entries)
-        and (not answer.is_caller_known
+        and (not answer.is_vouched_for
           or every entry in answer.call.entries { @roll.covers(entry) })
       :relay(answer) => packet.body == :ack(answer)
       :ping(call) => packet.body == :ask(call)
@@ -93,6 +93,6 @@ fn Handset.answer(self, call: Call) -> Answer {
   known = @roll.report_on(call.caller.id)
   Answer {
     call: Call { ..call, caller: known else call.caller, callee: @me },
-    is_caller_known: known is not none and call.entries.all(entry => @roll.covers(entry)),
+    is_vouched_for: known is not none and call.entries.all(entry => @roll.covers(entry)),
   }
 }

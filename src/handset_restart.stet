@@ -7,7 +7,7 @@ pub fn Handset.new(me: Report, known: [Report], seed: u64, marks: Marks = Marks 
   claim every id, member in result.roll.members {
     member.age == 0
       and not member.is_alerted
-      and not member.knows_my_status
+      and not member.has_confirmed
       and member.is_missing == (marks.missing.has(id) and member.report.status is :suspected)
   }
 

@@ -64,7 +64,7 @@ pub spec fn says_signed_out(notices: [Notice]) -> Bool {
 // The guide has to be on the tour, and to have been when they gave it.
 pub spec fn is_receipt(packet: Packet, handset: Handset, guide: Report) -> Bool {
   packet.body is :ack(answer) | :relay(answer)
-    and answer.is_caller_known
+    and answer.is_vouched_for
     and answer.call.caller == handset.me
     and answer.call.callee == guide
     and guide.role is :guide
@@ -77,7 +77,7 @@ pub spec fn is_receipt(packet: Packet, handset: Handset, guide: Report) -> Bool 
 // Whether only a guide's receipt has stopped the handset from trying that guide.
 pub spec fn is_only_confirmed_by(packet: Packet, was: Roll, handset: Handset) -> Bool {
   every id, now in handset.roll.members {
-    if now.knows_my_status and was.members.get(id)?.knows_my_status != true {
+    if now.has_confirmed and was.members.get(id)?.has_confirmed != true {
       packet.body is :ack(answer) | :relay(answer)
         and answer.call.callee.id == id
         and is_receipt(packet, handset, answer.call.callee)
@@ -113,7 +113,7 @@ pub spec fn shows_first_receipt(
       and is_receipt(packet, now, answer.call.callee)
       and has_handed_over(now.handover, answer.call.callee.id)
       and was.members.get(answer.call.callee.id) is some(guide)
-      and not guide.knows_my_status {
+      and not guide.has_confirmed {
     notices.has(:sign_out_confirmed(answer.call.callee))
   }
 }

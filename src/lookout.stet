@@ -2,9 +2,11 @@
 import bytes { Bytes }
 import ./report { Id, Incarnation }
 
-// `sought_at` is the member's number when a giver was seeking them, and `cleared_at` is the highest
-// at which a guide has held them as not suspected. Both only go up, so no late packet can lift a
-// lookout or bring one back. It belongs to no order, so it outlasts any that replaces the first.
+// `sought_at` and `cleared_at` are the member's incarnation numbers, and not times. The first is
+// the one for which a giver posted the lookout, and says nothing about whether a search is running.
+// The second is the highest at which a guide has held them as not suspected. Both only go up, so no
+// late packet can lift a lookout or bring one back. It belongs to no order, so it outlasts any that
+// replaces the first.
 pub data Lookout is Bytes { id: Id, sought_at: Incarnation, cleared_at: Incarnation }
 
 // What a handset holds of one member's lookout. A guide notes clearings even before one is posted,

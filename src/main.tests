@@ -78,7 +78,7 @@ test "a handset answers a ping with its own report" {
     expect me.name == "Ann" and me.status is :present and "{me.address}" == "127.0.0.1:8090"
     expect ping(me)?.body == :ack(Answer {
       call: Call { ticket: 7, caller: sample(1), callee: me },
-      is_caller_known: true,
+      is_vouched_for: true,
     })
   })
 }
@@ -214,7 +214,7 @@ test "a full roll outlasts a power loss, with every number, suspicion and sign-o
       stale = Report { ..other, status: :present, incarnation: 0 }
       reply = send(signed(:ping(Call { ticket: 7, caller: stale, callee: me })))
       expect reply?.body is some(:ack(answer))
-        and answer.is_caller_known
+        and answer.is_vouched_for
         and answer.call.caller == other
     }
   })

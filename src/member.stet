@@ -37,8 +37,9 @@ pub type Member {
   pub readonly is_missing: Bool = false,
   pub readonly is_alerted: Bool = false,
 
-  // Whether this member has shown that they hold this handset's own status.
-  pub readonly knows_my_status: Bool = false,
+  // Whether this member is a guide who has saved the user's own joining or signing out, and all of
+  // any handover.
+  pub readonly has_confirmed: Bool = false,
 }
   claim if @is_missing or @excuse.may_be_lost or @excuse.was_away { @report.status is :suspected }
   claim if @is_alerted { @is_missing }
@@ -101,7 +102,9 @@ pub fn Member.new(report: Report) -> Member { Member { report } }
 pub fn Member.is_news(self) -> Bool { @age < news_beats }
 
 // Whether the member is suspected, and still has time to answer before the guide is alerted.
-pub fn Member.is_sought(self) -> Bool { @report.status is :suspected and @age < @search_beats() }
+pub fn Member.is_search_running(self) -> Bool {
+  @report.status is :suspected and @age < @search_beats()
+}
 
 // Free time ends between two beats, and the part of a beat that's left mustn't count as a whole
 // one.
@@ -179,13 +182,13 @@ pub fn Member.recall_alert(edit self) {
   if @report.status is :suspected { @is_missing = true }
 }
 
-// Returns false if it was already known.
-pub fn Member.confirm_my_status(edit self) -> Bool { not replace(edit @knows_my_status, true) }
+// Returns false if the member had already confirmed it.
+pub fn Member.note_confirmation(edit self) -> Bool { not replace(edit @has_confirmed, true) }
 
 // For when this handset's own user signs out or comes back. The member hasn't heard that yet, and
 // nobody looks for a suspect while signed out, so that time mustn't count against them.
 pub fn Member.start_over(edit self) {
-  @knows_my_status = false
+  @has_confirmed = false
   @age = 0
   @probe = none
 }

@@ -46,9 +46,12 @@ pub const max_entries = 5
 // One handset's attempt to reach another. Only a guide who is handing over sends entries.
 pub data Call { ticket: Ticket, caller: Report, callee: Report, entries: List<Entry> = [] }
 
-// `is_caller_known` is false if the callee's roll had no room for the caller or for an entry, or if
-// the callee hasn't been able to save them yet.
-pub data Answer { call: Call, is_caller_known: Bool }
+// A callee vouches for a call once it holds the caller's report and every entry, on its roll and on
+// its disk. It can't if its roll has no room for one of them, or if the save isn't done yet.
+pub data Answer { call: Call, is_vouched_for: Bool }
+
+// Packets have the field under the name that it had before there were entries.
+pub Answer is Bytes { is_vouched_for as "is_caller_known" }
 
 // A call goes straight there and back as a ping and an ack, or through a neighbor as an ask, a
 // ping, an ack and a relay. Each leads only to the next, so no packet can go round in circles.
@@ -63,6 +66,9 @@ pub type Body =
 // With this much news, the largest packet that has no order, lookouts or entries still fits in a
 // datagram.
 pub const max_news = 9
+
+// The radio leaves out some of these, and of the news, if a packet would be too long.
+pub const max_lookouts = 9
 
 // `order` is the latest that the sender knows of.
 pub data Packet is Bytes {

@@ -3,7 +3,7 @@
 import addr
 import bytes
 import net
-import ./packet { Packet, max_news }
+import ./packet { Packet, max_lookouts, max_news }
 import ./tour_key { TourKey, signature_size }
 
 // This fits in one frame on Wi-Fi or Ethernet, so a packet is never split into fragments.
@@ -28,7 +28,7 @@ pub fn Radio.send(self, to: addr.Endpoint, packet: Packet) {
 // With long names and addresses, there isn't room for all of the news and the lookouts.
 fn encode_to_fit(packet: Packet) -> List<u8> {
   var encoded = bytes.encode(packet)
-  for kept in reverse 0..max_news {
+  for kept in reverse 0..max(max_news, max_lookouts) {
     if signature_size + encoded.size <= max_datagram_size { break }
     (news, lookouts) = (packet.news.first_items(kept), packet.lookouts.first_items(kept))
     encoded = bytes.encode(Packet { ..packet, news, lookouts })

@@ -98,7 +98,7 @@ pub spec fn keeps_probes(was: Roll, now: Roll) -> Bool {
 
 pub spec fn keeps_confirmations(was: Roll, now: Roll) -> Bool {
   every id, after in now.members {
-    after.knows_my_status == (was.members.get(id) is some(before) and before.knows_my_status)
+    after.has_confirmed == (was.members.get(id) is some(before) and before.has_confirmed)
   }
 }
 
@@ -423,10 +423,10 @@ pub fn Roll.end_free_time(edit self) {
   for _, edit member in @members { member.end_free_time() }
 }
 
-// Notes that a guide holds this handset's own status, and returns false if that's nothing new.
-pub fn Roll.confirm_my_status(edit self, id: Id) -> Bool {
+// Notes that a guide has confirmed the user's own status, and returns false if that's nothing new.
+pub fn Roll.note_confirmation(edit self, id: Id) -> Bool {
   edit member = @members.get(id) else return false
-  member.report.is_leading() and member.confirm_my_status()
+  member.report.is_leading() and member.note_confirmation()
 }
 
 pub fn Roll.start_over(edit self) {

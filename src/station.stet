@@ -179,7 +179,7 @@ fn Station.carry_out(edit self, reaction: Reaction) {
 
   // The handset only gives its word that it holds something if a restart wouldn't take that back.
   claim before Radio.send(_, _, packet) {
-    if packet.body is :ack(answer) and answer.is_caller_known {
+    if packet.body is :ack(answer) and answer.is_vouched_for {
       saver.has_saved(answer.call) returned true
     }
   }
@@ -216,5 +216,5 @@ fn vouching_only_if_saved(body: Body) -> Body {
 
   :ack(answer) = body else return body
   is_saved = saver.has_saved(answer.call)
-  :ack(Answer { ..answer, is_caller_known: answer.is_caller_known and is_saved })
+  :ack(Answer { ..answer, is_vouched_for: answer.is_vouched_for and is_saved })
 }

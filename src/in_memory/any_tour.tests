@@ -113,7 +113,7 @@ fn expect_recovery(steps: [Step], lost: Who, seed: u64) {
 
       // Everyone on the tour is confirmed by each guide, and a guest who has left by at least one.
       if handset.me.is_on_tour() {
-        expect handset.roll.members[u64(guide)].knows_my_status
+        expect handset.roll.members[u64(guide)].has_confirmed
       } else if handset.me.role is :guest {
         expect not handset.is_joining()
       }
@@ -205,7 +205,7 @@ fn expect_reunion(people: People, seed: u64) {
     for other in handsets.filter(handset => handset.me.id != guide.me.id) {
       if other.me.is_on_tour() {
         expect guide.roll.report_on(other.me.id) == other.me
-        expect other.roll.members[guide.me.id].knows_my_status
+        expect other.roll.members[guide.me.id].has_confirmed
       } else {
         expect guide.roll.report_on(other.me.id)?.status == :signed_out and not other.is_joining()
       }
