@@ -14,10 +14,11 @@ import ./handset { Handset }
 import ./radio
 import ./report { Name }
 import ./saved { Profile, database }
-import ./saver { Desk }
+import ./saver { Saves }
 import ./screen { Screen }
 import ./station { Station }
 import ./tour_key { TourKey }
+import ./worker { Stopped }
 
 type Beat = Duration where 10ms <= it <= 1m, "must be from 10ms to 1m"
 
@@ -66,13 +67,12 @@ fn restore(tour: [u8], profile: Profile) -> Handset {
 }
 
 fn run_station(options: Options, take key: TourKey, take handset: Handset) {
-  marks = Desk.on_disk().marks()
   var running = Station {
     handset,
     radio: radio.open(options.listen, key),
     beat: options.beat,
     contacts: options.join,
-    offered: marks,
+    offered: saver.saved_marks(),
   }
 
   screen.show(["listening on {options.listen}"])
@@ -85,6 +85,8 @@ fn run_station(options: Options, take key: TourKey, take handset: Handset) {
 
 // A write can hold up its whole thread, and the store's holds up anyone who reads it too. So the
 // station, the store and the screen each have a thread.
+type Thread = station | store | screen
+
 fn serve(options: Options, profile: Profile, key: TourKey) {
   // Console and the rest of Stdout wait for a paused screen, and then drop what it hasn't taken.
   claim never uses Console except [io.write_stdout]
@@ -92,11 +94,16 @@ fn serve(options: Options, profile: Profile, key: TourKey) {
 
   _serving = serving.begin()
   restored = restore(key.fingerprint(), profile)
-  with Desk = saver.Tray.new(saved.state()), Screen = screen.Backlog.new() {
-    cores.each(3, core => match core {
-      0 => run_station(options, key, restored)
-      1 => database.upkeep().run(saver.run)
-      else => screen.run()
+  with Saves = saver.SaveSlot.new(saved.state()),
+      Screen = screen.Backlog.new(),
+      Stopped = worker.StoppedWorkers.new() {
+    cores.each(Thread.all.size, core => {
+      thread = Thread.all.get(core) else panic("there's a core for each thread")
+      match thread {
+        :station => run_station(options, key, restored)
+        :store => database.upkeep().run(saver.run)
+        :screen => screen.run()
+      }
     })
   }
 }

@@ -2,6 +2,7 @@
 // handset or lose a line.
 import io
 import tasks
+import ./worker { Worker }
 
 // How long a screen that has kept up may hold up the handset.
 const wait_limit = 100ms
@@ -12,12 +13,10 @@ const shutdown_limit = 1s
 // That's four listings of a full roll.
 const far_behind = 1000
 
-const backlog_changed = tasks.Notify.new()
-
-pub locked port Screen = Backlog { add, waiting, note_printed, size, close, is_closed }
+pub locked port Screen = Backlog { add, waiting, note_printed, size }
 
 // The lines that haven't been printed yet, oldest first.
-pub type Backlog { lines: List<Text> = [], has_closed: Bool = false }
+pub type Backlog { lines: List<Text> = [] }
 
 pub fn Backlog.new() -> Backlog { Backlog {} }
 
@@ -42,10 +41,6 @@ fn Backlog.note_printed(edit self, count: Size) {
 
 fn Backlog.size(self) -> Size { @lines.size }
 
-fn Backlog.close(edit self) { @has_closed = true }
-
-fn Backlog.is_closed(self) -> Bool { @has_closed }
-
 // Returns once the lines have been printed, or sooner if the screen is behind.
 pub fn show(lines: [LogLine]) {
   claim before Screen.add(texts) { texts == lines.map(line => "{line}\n") }
@@ -54,7 +49,7 @@ pub fn show(lines: [LogLine]) {
   if lines.is_empty() { return }
   has_kept_up = Screen.size() == 0
   Screen.add(lines.map(line => "{line}\n"))
-  backlog_changed.wake_all()
+  Worker.screen.wake()
   if has_kept_up { catch_up(wait_limit) }
 }
 
@@ -63,25 +58,16 @@ pub fn is_up_to_date() -> Bool { Screen.size() == 0 }
 
 pub fn is_far_behind() -> Bool { Screen.size() >= far_behind }
 
-fn catch_up(limit: Duration) {
-  _ = tasks.uncanceled(limit, () => backlog_changed.wait_until(limit, () => Screen.size() == 0))
-}
+fn catch_up(limit: Duration) { Worker.screen.wait_until(limit, () => Screen.size() == 0) }
 
 // Prints what's shown, until `stop` is called.
 pub fn run() {
-  tasks.cancel_when(print_backlog, () => {
-    _ = backlog_changed.wait_until(forever, () => Screen.is_closed())
-  })
+  Worker.screen.run(() => Screen.waiting(), lines => print(lines))
 }
 
 pub fn stop() {
   catch_up(shutdown_limit)
-  Screen.close()
-  backlog_changed.wake_all()
-}
-
-fn print_backlog() {
-  while backlog_changed.wait_for_item(() => Screen.waiting()) is :ok(lines) { print(lines) }
+  Worker.screen.stop()
 }
 
 fn print(lines: [Text]) {
@@ -95,5 +81,5 @@ fn print(lines: [Text]) {
   }
 
   Screen.note_printed(lines.size)
-  backlog_changed.wake_all()
+  Worker.screen.wake()
 }
