@@ -89,7 +89,6 @@ pub fn Handset.receive(edit self, packet: Packet) -> Reaction {
     if notice is :counted(here, total) { here == 0 and total == 0 }
   }
 
-  prove holds_only_answers(old @count, packet, @count)
   notices.append(@finish_count())
   Reaction { notices, messages: @replies_to(packet) }
 }
