@@ -63,7 +63,7 @@ pub fn Handset.receive(edit self, packet: Packet) -> Reaction {
       and @me.incarnation > call.callee.incarnation
   }
 
-  // A join or a sign-out is confirmed just when a guide has vouched for it, and for any handover.
+  // A join or a sign-out is only confirmed once a guide has vouched for it, and for any handover.
   claim is_only_vouched_by(packet, old @handover, @handover)
   claim is_only_confirmed_by(packet, old @roll, self)
   claim confirms_only_on_receipt(result.notices, packet, self)
